@@ -1,7 +1,7 @@
 // Amounts of food, as a cook writes them: "250 g", "1.5 l", or just "3" for things that are
 // counted.
 
-type Thousandths = Decimal(3)
+pub type Thousandths = Decimal(3)
 
 // An exact number of grams, milliliters or pieces.
 pub type Amount = Thousandths where it >= 0
