@@ -1,0 +1,111 @@
+// Reads the file in which a chef writes the recipes, the costs and tonight's amounts. Each entry is
+// a heading such as "batch stock: have 9 l, makes 6 l", with its recipe indented below it.
+import time { TimeOfDay }
+import ./menu { Menu, Mistake, Money, Price, Recipe }
+import ./quantity { Quantity }
+
+pub data Kitchen { menu: Menu, closes: TimeOfDay }
+
+data Line { number: Int, text: Str }
+data Entry { heading: Line, recipe: List<Line> }
+
+pub fn parse(text: Str) -> Kitchen {
+  var menu = Menu.new(), closes: TimeOfDay? = none
+  for entry in entries(text) {
+    (title, details) = entry.heading.text.cut(':')
+    (kind, name) = title.trim().cut(' ')
+    if not entry.recipe.is_empty() and kind is not "batch" | "part" | "dish" {
+      fail entry.heading.mistake("only a batch, a part or a dish has indented lines below it")
+    }
+
+    if title.trim() == "closes" {
+      if closes is not none {
+        fail entry.heading.mistake("the closing time is given twice")
+      }
+
+      closes = TimeOfDay.parse((details else "").trim())
+        else fail entry.heading.mistake(expected("closes: 22:30").message)
+      continue
+    }
+
+    var recipe = Recipe.new()
+    for line in entry.recipe {
+      add_line(edit recipe, menu, line.text) catch e { fail line.mistake(e.message) }
+    }
+
+    add_entry(edit menu, kind, name else "", details else "", recipe) catch e {
+      fail entry.heading.mistake(e.message)
+    }
+  }
+
+  if menu.dishes.is_empty() { fail Mistake { message: "there are no dishes" } }
+  Kitchen { menu, closes: closes else fail expected("closes: 22:30") }
+}
+
+fn entries(text: Str) -> List<Entry> {
+  var found = List<Entry>()
+  for index, written in text.trim_prefix("\u{feff}").lines() {
+    line = Line { number: index + 1, text: written.trim() }
+    if line.text.is_empty() or line.text.starts_with("#") { continue }
+    if written.starts_with(line.text) {
+      found.push(Entry { heading: line, recipe: [] })
+    } else {
+      edit entry = found.last() else fail line.mistake("this is indented, but has no heading")
+      entry.recipe.push(line)
+    }
+  }
+
+  found
+}
+
+fn Line.mistake(self, message: Str) -> Mistake { Mistake { message: "line {@number}: {message}" } }
+
+fn expected(example: Str) -> Mistake { Mistake { message: "expected a line like \"{example}\"" } }
+
+fn add_line(edit recipe: Recipe, menu: Menu, text: Str) {
+  (name, some(used)) = text.cut(':') else fail expected("butter: 20 g")
+  recipe.add_line(menu, name.trim(), parse_quantity(used))
+}
+
+fn add_entry(edit menu: Menu, kind: Str, written_name: Str, details: Str, recipe: Recipe) {
+  name = written_name.trim()
+  match kind {
+    "ingredient" if name != "" => {
+      misfit = expected("ingredient butter: have 2 kg, costs 2.40 per 250 g")
+      (have, costs) = two_fields(details, "have", "costs") else fail misfit
+      (price, some(pack)) = costs.cut_text(" per ") else fail misfit
+      menu.add_ingredient(name, parse_quantity(have), parse_price(price), parse_quantity(pack))
+    }
+    "batch" if name != "" => {
+      (have, makes) =
+        two_fields(details, "have", "makes") else fail expected("batch stock: have 9 l, makes 6 l")
+      menu.add_batch(name, parse_quantity(have), parse_quantity(makes), recipe)
+    }
+    "part" if name != "" => {
+      if not details.is_blank() { fail expected("part pan sauce") }
+      menu.add_part(name, recipe)
+    }
+    "dish" if name != "" => {
+      price = field(details, "price") else fail expected("dish Onion soup: price 9.00")
+      menu.add_dish(name, parse_price(price), recipe)
+    }
+    else => fail Mistake { message: "expected ingredient, batch, part or dish, and then a name" }
+  }
+}
+
+fn field(text: Str, label: Str) -> Str? { text.trim().strip_prefix(label) }
+
+fn two_fields(text: Str, first_label: Str, second_label: Str) -> (Str, Str)? {
+  (first, second) = text.cut(',')
+  (try field(first, first_label), try field(try second, second_label))
+}
+
+fn parse_quantity(text: Str) -> Quantity {
+  Quantity.parse(text)
+    else fail Mistake { message: "\"{text.trim()}\" isn't an amount like 250 g, 1.5 l or 3" }
+}
+
+fn parse_price(text: Str) -> Price {
+  if Money.read(text.trim()) is some(price) and price >= 0 { return price }
+  fail Mistake { message: "\"{text.trim()}\" isn't a price like 9.50" }
+}

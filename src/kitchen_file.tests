@@ -1,0 +1,57 @@
+const bistro: Str = embed "../demo/bistro.txt"
+const start = "closes: 22:00\ningredient egg: have 6, costs 3 per 12\n"
+
+fn mistake_in(text: Str) -> Text {
+  _ = parse(text) catch mistake { return mistake.message }
+  "no mistake"
+}
+
+test "the demo loads" {
+  kitchen = parse(bistro)
+  expect kitchen.closes == TimeOfDay.of(22, 30, 0)
+  expect kitchen.menu.dishes.size == 6 and kitchen.menu.items.size == 16
+  expect kitchen.menu.opening_stock.of("demi-glace") == 1500
+  expect kitchen.menu.items["stock"].batch?.makes == 6000
+  expect kitchen.menu.dishes["Braised short rib"].needs["stock"] == 200
+  expect kitchen.menu.dishes["Sole meunière"].earns() == 18.52
+}
+
+test "a file from Windows loads, with tabs and stray spaces" {
+  text = "\u{feff}{start}dish  Omelet : price 8 \n\tegg : 3\n".replace("\n", "\r\n")
+  expect parse(text).menu.dishes["Omelet"].cost == 0.75
+}
+
+test "a mistake is reported with its line" {
+  (rest, message) = each(
+    ("dish A: price 8", "line 3: A has no ingredients"),
+    ("dish A: price -8\n egg: 1", `line 3: "-8" isn't a price like 9.50`),
+    ("dish A: 8\n egg: 1", `line 3: expected a line like "dish Onion soup: price 9.00"`),
+    ("dish A: price 8\n 2 egg", `line 4: expected a line like "butter: 20 g"`),
+    ("dish A: price 8\n egg: two", `line 4: "two" isn't an amount like 250 g, 1.5 l or 3`),
+    ("dish egg: price 8\n egg: 1", "line 3: there's already something called egg"),
+    ("dish: price 8", "line 3: expected ingredient, batch, part or dish, and then a name"),
+    ("part a\n a: 1", "line 4: there's no ingredient, batch or part called a above this"),
+    ("part a: makes 2\n egg: 1", `line 3: expected a line like "part pan sauce"`),
+    ("batch a: have 1 l, makes 0 l\n egg: 1", "line 3: this amount of a can't be 0"),
+    ("batch a: have 1 l, makes 1 kg\n egg: 1", "line 3: a is measured in ml or l"),
+    ("ingredient a: have 1 kg, costs 2 per 1", "line 3: a is measured in g or kg"),
+    (" egg: 1", "line 2: only a batch, a part or a dish has indented lines below it"),
+    ("closes: 23:00", "line 3: the closing time is given twice"),
+    ("", "there are no dishes"),
+  )
+  expect mistake_in(start + rest) == message
+}
+
+test "a file needs a closing time, and begins with a heading" {
+  omelet = "{start}dish Omelet: price 8\n egg: 3"
+  wanted = `expected a line like "closes: 22:30"`
+  expect mistake_in(omelet.replace("closes: 22:00", "")) == wanted
+  expect mistake_in(omelet.replace("22:00", "25:00")) == "line 1: {wanted}"
+  expect mistake_in(" {omelet}") == "line 1: this is indented, but has no heading"
+}
+
+test "a damaged file never causes a panic" (position: u16, removed: u8, inserted: Text) {
+  before = bistro.first_bytes(Int(position) % bistro.size)
+  after = bistro.last_bytes(max(bistro.size - before.size - Int(removed), 0))
+  _ = mistake_in("{before}{inserted}{after}")
+}
