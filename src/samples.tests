@@ -1,0 +1,43 @@
+// A small kitchen that many tests share. Its three dishes compete for two liters of broth.
+import time
+import ./evening { Action, Evening }
+import ./kitchen_file
+
+// Soup earns 5.00, Risotto 19.00 and Steak 20.00.
+pub const small_kitchen = """
+  closes: 22:00
+  ingredient bones: have 5 kg, costs 4 per 1 kg
+  ingredient rice: have 2 kg, costs 5 per 1 kg
+  ingredient steaks: have 4, costs 9.60 per 1
+  batch broth: have 2 l, makes 4 l
+    bones: 2 kg
+  batch glaze: have 300 ml, makes 500 ml
+    broth: 1 l
+  part sauce
+    glaze: 50 ml
+    broth: 60 ml
+  dish Soup: price 6
+    broth: 500 ml
+  dish Risotto: price 20
+    broth: 250 ml
+    rice: 100 g
+  dish Steak: price 30
+    steaks: 1
+    sauce: 1
+    broth: 40 ml
+  """
+
+// A time such as "19:30" on the evening of the tests, in UTC.
+pub fn clock(text: Str) -> Moment {
+  time.parse("2027-01-07T{text}:00Z") else panic("{text} isn't a time")
+}
+
+pub fn evening_after(actions: [Action], kitchen: Str = small_kitchen) -> Evening {
+  var tonight = Evening.new(Frozen.of(kitchen_file.parse(kitchen).menu))
+  for action in actions { tonight.apply(action, clock("19:00")) }
+  tonight
+}
+
+pub fn counts(tonight: Evening) -> List<Int> {
+  tonight.menu.dishes.map((name, _) => tonight.left(name).portions)
+}
