@@ -1,5 +1,6 @@
 // One evening's service: the stock, the orders, and the rules by which they change.
 import ./menu { Menu }
+import ./quantity { Measure, Quantity }
 import ./stock { Limit, Stock, needed }
 
 pub type Stage = waiting | cooking | served | canceled
@@ -14,10 +15,17 @@ pub type Action =
   | cancel(id: Text)
   | withdraw(dish: Text)
   | restore(dish: Text)
+  | batch(item: Text)
+  | waste(item: Text, Quantity)
+  // Says how much is really there, after a delivery or a slip.
+  | recount(item: Text, Quantity)
 
 pub type Refusal =
   | unknown_dish(Text)
   | unknown_order(Text)
+  | unknown_item(Text)
+  | not_a_batch(item: Text)
+  | wrong_measure(item: Text, Measure)
   | id_taken(Text)
   | withdrawn(dish: Text)
   | already(id: Text, Stage)
@@ -27,6 +35,9 @@ pub fn Refusal.message(self) -> Text {
   match self {
     :unknown_dish(dish) => "there's no dish called {dish}"
     :unknown_order(id) => "there's no order {id}"
+    :unknown_item(item) => "there's no ingredient or batch called {item}"
+    :not_a_batch(item) => "there's no batch recipe for {item}"
+    :wrong_measure(item, measure) => "{item} is measured {measure.described}"
     :id_taken(id) => "there's already an order {id}"
     :withdrawn(dish) => "{dish} is withdrawn"
     :already(id, stage) => "order {id} is already {stage.name}"
@@ -62,6 +73,17 @@ spec fn Evening.effect(self, action: Action, item: Text) -> Int {
     :order(_, dish) => -@per_portion(dish, item)
     :cancel(id) => if @tickets.get(id) is some(ticket) and ticket.stage is :waiting {
       @per_portion(ticket.dish, item)
+    } else {
+      0
+    }
+    :batch(made) => if @menu.items.get(made)?.batch is some(batch) {
+      (if item == made { batch.makes.units } else { 0 }) - needed(batch.needs, item).units
+    } else {
+      0
+    }
+    :waste(wasted, lost) => if item == wasted { -lost.amount.units } else { 0 }
+    :recount(counted, found) => if item == counted {
+      found.amount.units - @stock.of(item).units
     } else {
       0
     }
@@ -140,6 +162,16 @@ pub fn Evening.apply(edit self, action: Action, at: Moment) {
       @check_dish(dish)
       _ = @withdrawn.swap_remove(dish)
     }
+    :batch(item) => @make_batch(item)
+    :waste(item, lost) => {
+      @check_measure(item, lost)
+      if lost.amount > @stock.of(item) { fail Refusal.stock(:not_enough(item)) }
+      @stock.amounts[item] = @stock.of(item) - lost.amount
+    }
+    :recount(item, found) => {
+      @check_measure(item, found)
+      @stock.amounts[item] = found.amount
+    }
   }
 }
 
@@ -171,4 +203,18 @@ fn Evening.advance(edit self, id: Str, to: Stage) {
   }
 
   ticket.stage = to
+}
+
+fn Evening.make_batch(edit self, item: Str) {
+  batch = @menu.items.get(item)?.batch else fail Refusal.not_a_batch(item)
+  var after = @stock
+  after.remove(batch.needs) catch problem { fail Refusal.stock(problem) }
+  after.amounts[item] =
+    after.of(item).checked_add(batch.makes) else fail Refusal.stock(:too_much(item))
+  @stock = after
+}
+
+fn Evening.check_measure(self, item: Str, given: Quantity) {
+  measure = @menu.items.get(item)?.measure else fail Refusal.unknown_item(item)
+  if given.measure != measure { fail Refusal.wrong_measure(item, measure) }
 }

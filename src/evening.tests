@@ -1,4 +1,4 @@
-import ./samples { counts, evening_after }
+import ./samples { clock, counts, evening_after, grams, milliliters }
 
 test "an order lowers the count of every dish that shares its broth" {
   expect counts(evening_after([])) == [4, 8, 4]
@@ -46,4 +46,127 @@ test "unknown dishes and orders are refused" {
   expect evening_after([:order("1", "broth")]) fails Refusal.unknown_dish("broth")
   expect evening_after([:withdraw("Pie")]) fails Refusal.unknown_dish("Pie")
   expect evening_after([:cancel("1")]) fails Refusal.unknown_order("1")
+}
+
+test "a batch uses its ingredients once, and serving it doesn't use them again" {
+  tonight = evening_after([:batch("broth"), :order("1", "Soup"), :cook("1"), :serve("1")])
+  expect tonight.stock.of("bones") == 3000 and tonight.stock.of("broth") == 5500
+}
+
+test "a batch that's made from another takes from that pot, and not from its ingredients" {
+  after = evening_after([:batch("glaze")]).stock
+  expect after.of("glaze") == 800 and after.of("broth") == 1000 and after.of("bones") == 5000
+}
+
+test "a batch needs a recipe, all of its ingredients and room" {
+  broth = Action.batch("broth")
+  expect evening_after([:batch("rice")]) fails Refusal.not_a_batch("rice")
+  expect evening_after([broth, broth, broth]) fails Refusal.stock(:not_enough("bones"))
+  expect evening_after([
+    :recount("broth", milliliters(9_223_372_036_854_775)),
+    broth,
+  ]) fails Refusal.stock(:too_much("broth"))
+}
+
+test "waste lowers the counts, and has to be something that's there" {
+  expect counts(evening_after([:waste("broth", milliliters(1))])) == [3, 7, 4]
+  expect counts(evening_after([:waste("broth", milliliters(2000))])) == [0, 0, 0]
+  expect evening_after([:waste("rice", grams(2001))]) fails Refusal.stock(:not_enough("rice"))
+  expect evening_after([:waste("broth", grams(1))]) fails Refusal.wrong_measure("broth", :volume)
+  expect evening_after([:waste("sauce", grams(1))]) fails Refusal.unknown_item("sauce")
+}
+
+test "a recount replaces the amount" {
+  expect counts(evening_after([:recount("rice", grams(250))])) == [4, 2, 4]
+}
+
+// The small kitchen, written out by hand. Amounts are of bones, rice, steaks, broth and glaze.
+table Plate | title: Str | takes: [Int; 5] {
+  soup      | "Soup"     | [0, 0, 0, 500, 0]
+  risotto   | "Risotto"  | [0, 100, 0, 250, 0]
+  steak     | "Steak"    | [0, 0, 1, 100, 50]
+}
+
+table Pot | changes: [Int; 5] {
+  broth   | [-2000, 0, 0, 4000, 0]
+  glaze   | [0, 0, 0, -1000, 500]
+}
+
+const model_items = [0, 1, 2, 3, 4]
+
+type Number = Int where 0 <= it < 6
+
+type Step =
+  | order(Number, Plate)
+  | cook(Number)
+  | serve(Number)
+  | cancel(Number)
+  | make(Pot)
+  | spill(u8)
+
+fn Step.action(self) -> Action {
+  match self {
+    :order(n, plate) => :order("{n}", plate.title)
+    :cook(n) => :cook("{n}")
+    :serve(n) => :serve("{n}")
+    :cancel(n) => :cancel("{n}")
+    :make(pot) => :batch(pot.name)
+    :spill(amount) => :waste("broth", milliliters(quantity.Thousandths.units(1000 * Int(amount))))
+  }
+}
+
+// The model keeps no running totals. It works everything out from the steps that were accepted.
+fn model_amount(history: [Step], item: Size) -> Int {
+  [5000, 2000, 4, 2000, 300][item] + history.sum(step => match step {
+    :order(n, plate) => {
+      had_begun = history.has(:cook(n)) or history.has(:serve(n))
+      if history.has(:cancel(n)) and not had_begun { 0 } else { -plate.takes[item] }
+    }
+    :make(pot) => pot.changes[item]
+    :spill(amount) => if item == 3 { -Int(amount) } else { 0 }
+    else => 0
+  })
+}
+
+fn model_accepts(history: [Step], step: Step) -> Bool {
+  is_in_turn = match step {
+    :order(n, _) => not was_ordered(history, n)
+    :cook(n) => is_live(history, n) and not history.has(:serve(n)) and not history.has(step)
+    :serve(n) => is_live(history, n) and not history.has(step)
+    :cancel(n) => is_live(history, n)
+    else => true
+  }
+
+  is_in_turn and model_items.all(item => model_amount(history + [step], item) >= 0)
+}
+
+fn was_ordered(history: [Step], n: Number) -> Bool {
+  history.any(step => step is :order(ordered, _) and ordered == n)
+}
+
+fn is_live(history: [Step], n: Number) -> Bool {
+  was_ordered(history, n) and not history.has(:cancel(n))
+}
+
+test "an evening matches a plain model" (steps: List<Step>) {
+  var tonight = evening_after([]), history = List<Step>()
+  for step in steps {
+    if model_accepts(history, step) {
+      tonight.apply(step.action(), clock("19:00"))
+      history.push(step)
+    } else {
+      expect tonight.apply(step.action(), clock("19:00")) fails _
+    }
+
+    amounts = List.filled_by(5, item => model_amount(history, item))
+    expect tonight.stock.amounts.map((_, amount) => amount.units) == amounts.map(n => n * 1000)
+    for plate in Plate.all {
+      var portions = 0
+      while model_items.all(item => plate.takes[item] * (portions + 1) <= amounts[item]) {
+        portions += 1
+      }
+
+      expect tonight.left(plate.title).portions == portions
+    }
+  }
 }

@@ -2,6 +2,7 @@
 import time
 import ./evening { Action, Evening }
 import ./kitchen_file
+import ./quantity { Amount, Quantity }
 
 // Soup earns 5.00, Risotto 19.00 and Steak 20.00.
 pub const small_kitchen = """
@@ -41,3 +42,6 @@ pub fn evening_after(actions: [Action], kitchen: Str = small_kitchen) -> Evening
 pub fn counts(tonight: Evening) -> List<Int> {
   tonight.menu.dishes.map((name, _) => tonight.left(name).portions)
 }
+
+pub fn grams(amount: Amount) -> Quantity { Quantity { amount, measure: :weight } }
+pub fn milliliters(amount: Amount) -> Quantity { Quantity { amount, measure: :volume } }
