@@ -1,0 +1,104 @@
+// The evening's log, which this screen, other screens and a till all append to.
+//
+// The evening here is only ever what the log's whole lines add up to. Even our own actions take
+// effect by being read back, so every screen agrees, before a restart and after it.
+import io
+import ./evening { Action, Evening }
+import ./log_line { Event }
+import ./menu { Menu }
+
+// This ends a line that a crash left unfinished, so that "cancel 12" can't be read as "cancel 1".
+const cut_short_mark = " [cut short]"
+const lock_wait = 2s
+const max_attempts = 5
+
+// A line of the log that had no effect.
+pub data Skipped { number: Int, line: Text, reason: Text }
+
+pub data Refused { reason: Text }
+
+pub type Journal {
+  path: Path,
+  pub readonly evening: Evening,
+  // The time on the first line that had an effect.
+  pub readonly began: Moment? = none,
+  pub readonly skipped: List<Skipped> = [],
+  pub readonly line_count: Int = 0,
+  whole_lines: Frozen<List<u8>> = Frozen.of([]),
+}
+
+pub type Change = same | grown | rewritten
+
+// Creates the log if it's missing.
+pub fn Journal.open(path: Path, take menu: Frozen<Menu>) -> Journal {
+  _ = io.open_to_write(path)
+  var journal = Journal { path, evening: Evening.new(menu) }
+  _ = journal.catch_up()
+  journal
+}
+
+// Applies the lines that are new. If an old one was edited, it starts again from the top.
+pub fn Journal.catch_up(edit self) -> Change {
+  var contents = io.read(@path)
+  contents.truncate(if contents.find_last('\n') is some(last) { last + 1 } else { 0 })
+  if contents == @whole_lines.value { return :same }
+
+  has_only_grown = contents.starts_with(@whole_lines.value)
+  if not has_only_grown {
+    self = Journal { path: @path, evening: Evening.new(@evening.menu) }
+  }
+
+  for line in contents[@whole_lines.size..].utf8_lossy().lines() {
+    @line_count += 1
+    if line.is_blank() { continue }
+    @apply_line(line) catch refused {
+      @skipped.push(Skipped { number: @line_count, line, reason: refused.reason })
+    }
+  }
+
+  @whole_lines = Frozen.of(contents)
+  if has_only_grown { :grown } else { :rewritten }
+}
+
+fn Journal.apply_line(edit self, line: Str) {
+  if line.ends_with(cut_short_mark) { fail Refused { reason: "it was cut short" } }
+  event = Event.parse(line) else fail Refused { reason: "it can't be read" }
+  @evening.apply(event.action, event.at) catch why { fail Refused { reason: why.message() } }
+  if @began is none { @began = event.at }
+}
+
+// Returns once the action is on the disk and has taken effect. `choose` sees the evening while
+// other screens are locked out, so that it can pick an id that's free.
+//
+// After an `io.Error` the line may be in the log all the same, and `catch_up` then finds it.
+pub fn Journal.record(edit self, at: Moment, choose: fn(Evening) -> Action) -> Action {
+  // This fails if the log has gone, where taking a turn would quietly start a new evening.
+  _ = @catch_up()
+
+  for _ in 0..max_attempts {
+    var turn = io.open_appender(@path, wait: lock_wait, append_only: true)
+    _ = @catch_up()
+    action = choose(@evening)
+    var trial = copy @evening
+    trial.apply(action, at) catch why { fail Refused { reason: why.message() } }
+    if @append(edit turn, Event { at, action }.written()) { return action }
+  }
+
+  fail io.error(@path, :changed)
+}
+
+// Returns false if the line isn't in the log. A till takes no lock, so it can get in the way, and
+// only reading back tells whether it did.
+fn Journal.append(edit self, edit turn: io.Appender, line: Str) -> Bool {
+  (start, skipped_before) = (@whole_lines.size, @skipped.size)
+  ending = if turn.size > start { "{cut_short_mark}\n" } else { "" }
+  turn.add("{ending}{line}\n") catch io.Error { reason: :changed, .. } {}
+  io.sync(@path)
+
+  if @catch_up() is :rewritten { fail io.error(@path, :changed) }
+  if @skipped[skipped_before..].first_where(skip => skip.line == line) is some(ours) {
+    fail Refused { reason: ours.reason }
+  }
+
+  @whole_lines.value[start..].split('\n').has(line.bytes)
+}
