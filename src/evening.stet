@@ -41,7 +41,7 @@ pub fn Refusal.message(self) -> Text {
     :id_taken(id) => "there's already an order {id}"
     :withdrawn(dish) => "{dish} is withdrawn"
     :already(id, stage) => "order {id} is already {stage.name}"
-    :stock(:not_enough(item)) => "there isn't enough {item}"
+    :stock(:not_enough(item)) => "not enough {item}"
     :stock(:too_much(item)) => "that's too much {item} to count"
   }
 }
