@@ -5,9 +5,14 @@ import ./journal { Journal }
 
 pub data Notice { text: Text, is_problem: Bool = false }
 
+pub type Dialog = cancel(id: Text)
+
 pub data App {
   journal: Journal,
   dish_row: Size = 0,
+  // A position among all of the tickets, so that it keeps to its order when others come and go.
+  ticket_position: Size = 0,
+  dialog: Dialog? = none,
   // What became of the last key.
   notice: Notice? = none,
   // Why the log can't be read. While this is set, the counts may be out of date.
@@ -17,6 +22,27 @@ pub data App {
 pub fn App.tonight(self) -> read Evening { @journal.evening }
 
 pub fn App.selected_dish(self) -> Str { @tonight().menu.dishes.key_at(@dish_row) }
+
+// The positions of the tickets that are waiting or cooking.
+pub fn App.open_orders(self) -> List<Size> {
+  tickets = @tonight().tickets
+  var positions = List<Size>()
+  for position in 0..tickets.size {
+    if tickets.value_at(position).stage is :waiting | :cooking { positions.push(position) }
+  }
+
+  positions
+}
+
+// If the selected order has been closed, this is the row of the next one, or else the last.
+pub fn App.order_row(self, open: [Size]) -> Size {
+  open.find_where(position => position >= @ticket_position) else max(open.size - 1, 0)
+}
+
+pub fn App.selected_order(self) -> Text? {
+  open = @open_orders()
+  @tonight().tickets.key_at(try open.get(@order_row(open)))
+}
 
 // Takes in what a till or another screen has added to the log.
 pub fn App.refresh(edit self) {

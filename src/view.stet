@@ -2,16 +2,12 @@
 import extra/term_ui as ui
 import extra/tui { Style }
 import ./app { App }
+import ./dialogs
+import ./styles { alarm, caution, good, muted, plain, strong }
 
 const refresh_interval = 500ms
 const notice_time = 8s
 const few_portions = 5
-
-const plain = Style {}
-const muted = Style { dim: true }
-const caution = Style { color: :yellow, bold: true }
-const alarm = Style { color: :red, bold: true }
-const good = Style { color: :green }
 
 data Cell { text: Text, style: Style = plain }
 
@@ -23,10 +19,16 @@ const dish_columns = [
   ui.TableColumn { title: "Earns", width: :fit, align: :right },
 ]
 
+const order_columns = [
+  ui.TableColumn { title: "#", width: :at_most(6) },
+  ui.TableColumn { title: "Dish" },
+  ui.TableColumn { title: "Stage", width: :fixed(7) },
+]
+
 pub fn show(edit app: App, now: Moment) {
   if ui.every("refresh", refresh_interval) { app.refresh() }
 
-  ui.label(" Portions left tonight", style: Style { bold: true })
+  ui.label(" Portions left tonight", style: strong)
   ui.panel("Dishes", padding: (1, 0), () => {
     app.dish_row = cell_table(
       "dishes",
@@ -37,9 +39,15 @@ pub fn show(edit app: App, now: Moment) {
     )
   })
 
+  ui.panel("Orders", padding: (1, 0), () => order_table(edit app))
   status_line(edit app)
-  ui.label(" 1-9 order  o order selected  p pull or put back  q quit", style: muted)
+  ui.label(
+    " Dish: 1-9 or o order  p pull/put back   Order: c cook  s serve  x cancel",
+    style: muted,
+  )
+  ui.label(" Tab and arrows select  q quit", style: muted)
   shortcuts(edit app, now)
+  dialogs.show(edit app, now)
 }
 
 fn shortcuts(edit app: App, now: Moment) {
@@ -50,6 +58,11 @@ fn shortcuts(edit app: App, now: Moment) {
   if ui.is_pressed(:char('o')) { app.order(app.dish_row, now) }
   if ui.is_pressed(:char('p')) { app.withdraw_or_restore(now) }
   if ui.is_pressed(:char('q')) { ui.quit() }
+  if app.selected_order() is some(id) {
+    if ui.is_pressed(:char('c')) { app.perform(:cook(id), now) }
+    if ui.is_pressed(:char('s')) { app.perform(:serve(id), now) }
+    if ui.is_pressed(:char('x')) { app.dialog = :cancel(id) }
+  }
 }
 
 // Returns the row that's now selected.
@@ -81,13 +94,25 @@ fn dish_cells(app: App, row: Size) -> List<Cell> {
 }
 
 fn count_style(portions: Int) -> Style {
-  if portions == 0 {
-    alarm
-  } else if portions <= few_portions {
-    caution
-  } else {
-    Style { bold: true }
-  }
+  if portions == 0 { alarm } else if portions <= few_portions { caution } else { strong }
+}
+
+fn order_table(edit app: App) {
+  open = app.open_orders()
+  selected = app.order_row(open)
+  chosen =
+    cell_table("orders", order_columns, open.size, selected, row => order_cells(app, open[row]))
+  if open.get(chosen) is some(position) { app.ticket_position = position }
+}
+
+fn order_cells(app: App, position: Size) -> List<Cell> {
+  tickets = app.tonight().tickets
+  ticket = tickets.value_at(position)
+  [
+    Cell { text: tickets.key_at(position) },
+    Cell { text: ticket.dish },
+    Cell { text: ticket.stage.name, style: if ticket.stage is :cooking { good } else { plain } },
+  ]
 }
 
 fn status_line(edit app: App) {

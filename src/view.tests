@@ -8,6 +8,8 @@ import ./samples { clock, small_kitchen }
 with Fs, Disk, FileInfo, FileControl = FakeDisk.new()
 
 const down = "\x1b[B"
+const escape = "\x1b"
+const to_orders = "\x1b[Z"  // Shift-Tab
 
 type Screen { app: App, session: ui.Session, now: Moment, text: Text = "" }
 
@@ -84,4 +86,37 @@ test "it says so for as long as the log can't be read" {
   io.rename("away", "log")
   screen.wait(refresh_interval)
   expect not screen.words().contains("may be out of date")
+}
+
+test "an order is listed until it's served" {
+  var screen = Screen()
+  screen.press("13")
+  expect screen.words().contains("k1 Soup waiting")
+  screen.press("c")
+  expect screen.words().contains("k1 Soup cooking")
+  screen.press("sc")
+  expect not screen.words().contains("k1 Soup") and screen.words().contains("k2 Steak cooking")
+}
+
+test "x asks first, and says whether stock comes back" {
+  var screen = Screen()
+  screen.press("11x")
+  expect screen.words().contains("its stock comes back")
+  screen.press(escape)
+  expect screen.words().contains("Soup 2 broth")
+  screen.press("x\r")
+  expect screen.words().contains("Soup 3 broth")
+  screen.press("cx")
+  expect screen.words().contains("no stock comes back")
+  screen.press("\r")
+  expect screen.words().contains("Soup 3 broth") and screen.words().contains("k2 is canceled")
+}
+
+test "the selection keeps to its order when a till closes an earlier one" {
+  var screen = Screen()
+  screen.press("123{to_orders}{down}")
+  till_writes("19:00", "cancel k1")
+  screen.wait(refresh_interval)
+  screen.press("c")
+  expect screen.words().contains("k2 Risotto cooking")
 }
