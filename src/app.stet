@@ -2,14 +2,20 @@
 import io
 import ./evening { Action, Evening }
 import ./journal { Journal }
+import ./quantity { Quantity }
 
 pub data Notice { text: Text, is_problem: Bool = false }
 
-pub type Dialog = cancel(id: Text)
+pub type Adjustment = waste | recount
+
+pub data AmountForm { adjustment: Adjustment, item: Text, typed: Text = "", mistake: Text? = none }
+
+pub type Dialog = cancel(id: Text) | batch(item: Text) | amount(AmountForm)
 
 pub data App {
   journal: Journal,
   dish_row: Size = 0,
+  item_row: Size = 0,
   // A position among all of the tickets, so that it keeps to its order when others come and go.
   ticket_position: Size = 0,
   dialog: Dialog? = none,
@@ -22,6 +28,14 @@ pub data App {
 pub fn App.tonight(self) -> read Evening { @journal.evening }
 
 pub fn App.selected_dish(self) -> Str { @tonight().menu.dishes.key_at(@dish_row) }
+
+// Batches come first, since they're what a cook makes and watches during service.
+pub fn App.listed_items(self) -> List<Text> {
+  items = @tonight().menu.items
+  items.keys().sorted_by(name => items[name].batch is none)
+}
+
+pub fn App.selected_item(self) -> Text { @listed_items()[@item_row] }
 
 // The positions of the tickets that are waiting or cooking.
 pub fn App.open_orders(self) -> List<Size> {
@@ -73,6 +87,33 @@ fn free_id(tonight: Evening) -> Text {
 pub fn App.withdraw_or_restore(edit self, now: Moment) {
   dish = @selected_dish()
   @perform(if @tonight().withdrawn.has(dish) { :restore(dish) } else { :withdraw(dish) }, now)
+}
+
+pub fn App.ask_for_batch(edit self) {
+  item = @selected_item()
+  if @tonight().menu.items[item].batch is none {
+    return @warn("There's no batch recipe for {item}. After a delivery, press r.")
+  }
+
+  @dialog = :batch(item)
+}
+
+pub fn App.ask_for_amount(edit self, adjustment: Adjustment) {
+  @dialog = :amount(AmountForm { adjustment, item: @selected_item() })
+}
+
+// An amount that was mistyped leaves the form open, to be corrected.
+pub fn App.submit_amount(edit self, form: AmountForm, now: Moment) {
+  measure = @tonight().menu.items[form.item].measure
+  if Quantity.parse(form.typed) is some(given) and given.measure == measure {
+    @dialog = none
+    match form.adjustment {
+      :waste => @perform(:waste(form.item, given), now)
+      :recount => @perform(:recount(form.item, given), now)
+    }
+  } else {
+    @dialog = :amount(AmountForm { ..form, mistake: "Give an amount {measure.described}." })
+  }
 }
 
 pub fn App.perform(edit self, action: Action, now: Moment) { @record(now, _ => action) }

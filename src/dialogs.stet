@@ -1,13 +1,15 @@
 // The boxes that open over the screen.
 import extra/term_ui as ui
-import ./app { App }
+import ./app { AmountForm, App }
 import ./evening { Action }
-import ./styles { muted }
+import ./styles { alarm, muted, plain }
 
 pub fn show(edit app: App, now: Moment) {
   dialog = app.dialog else return
   match dialog {
     :cancel(id) => cancel(edit app, id, now)
+    :batch(item) => batch(edit app, item, now)
+    :amount(form) => amount(edit app, form, now)
   }
 }
 
@@ -23,6 +25,37 @@ fn cancel(edit app: App, id: Str, now: Moment) {
     }
 
     confirm_keys(edit app, :cancel(id), "Enter cancel it   Esc keep it", now)
+  })
+}
+
+fn batch(edit app: App, item: Str, now: Moment) {
+  ui.dialog("batch", "A fresh batch of {item}?", () => {
+    menu = app.tonight().menu
+    recipe = menu.items[item].batch else panic("this opens only for a batch")
+    ui.text("It makes {menu.quantity(item, recipe.makes).written()}, and uses:")
+    for used, need in recipe.needs {
+      have = app.tonight().on_hand(used)
+      style = if have.amount < need { alarm } else { plain }
+      ui.text("  {used}: {menu.quantity(used, need).written()} of {have.written()}", style)
+    }
+
+    confirm_keys(edit app, :batch(item), "Enter record it   Esc go back", now)
+  })
+}
+
+fn amount(edit app: App, take form: AmountForm, now: Moment) {
+  (title, question) = match form.adjustment {
+    :waste => ("Waste", "How much was lost?")
+    :recount => ("Recount", "How much is there, apart from what open orders need?")
+  }
+
+  ui.dialog("amount", "{title}: {form.item}", () => {
+    ui.text("{app.tonight().on_hand(form.item).written()} free now. {question}")
+    is_submitted = ui.text_input("amount", edit form.typed)
+    if form.mistake is some(mistake) { ui.text(mistake, alarm) }
+    app.dialog = :amount(form)
+    if is_submitted { app.submit_amount(form, now) }
+    escape_key(edit app, "Enter record it   Esc go back")
   })
 }
 

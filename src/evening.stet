@@ -67,6 +67,8 @@ pub fn Evening.left(self, dish: Str) -> Limit {
   @stock.limit(@menu.dishes[dish].needs)
 }
 
+pub fn Evening.on_hand(self, item: Str) -> Quantity { @menu.quantity(item, @stock.of(item)) }
+
 // How much of an item an action should add to stock, if it's accepted.
 spec fn Evening.effect(self, action: Action, item: Text) -> Int {
   match action {

@@ -19,6 +19,12 @@ const dish_columns = [
   ui.TableColumn { title: "Earns", width: :fit, align: :right },
 ]
 
+const item_columns = [
+  ui.TableColumn { title: "Item" },
+  ui.TableColumn { title: "Free", width: :fit, align: :right },
+  ui.TableColumn { title: "Can make", width: :fit, align: :right },
+]
+
 const order_columns = [
   ui.TableColumn { title: "#", width: :at_most(6) },
   ui.TableColumn { title: "Dish" },
@@ -39,13 +45,17 @@ pub fn show(edit app: App, now: Moment) {
     )
   })
 
-  ui.panel("Orders", padding: (1, 0), () => order_table(edit app))
+  ui.row(() => {
+    ui.panel("Stock", padding: (1, 0), () => item_table(edit app))
+    ui.panel("Orders", padding: (1, 0), () => order_table(edit app))
+  })
+
   status_line(edit app)
   ui.label(
     " Dish: 1-9 or o order  p pull/put back   Order: c cook  s serve  x cancel",
     style: muted,
   )
-  ui.label(" Tab and arrows select  q quit", style: muted)
+  ui.label(" Stock: w waste  b batch  r recount      Tab and arrows select  q quit", style: muted)
   shortcuts(edit app, now)
   dialogs.show(edit app, now)
 }
@@ -57,6 +67,9 @@ fn shortcuts(edit app: App, now: Moment) {
 
   if ui.is_pressed(:char('o')) { app.order(app.dish_row, now) }
   if ui.is_pressed(:char('p')) { app.withdraw_or_restore(now) }
+  if ui.is_pressed(:char('w')) { app.ask_for_amount(:waste) }
+  if ui.is_pressed(:char('r')) { app.ask_for_amount(:recount) }
+  if ui.is_pressed(:char('b')) { app.ask_for_batch() }
   if ui.is_pressed(:char('q')) { ui.quit() }
   if app.selected_order() is some(id) {
     if ui.is_pressed(:char('c')) { app.perform(:cook(id), now) }
@@ -95,6 +108,25 @@ fn dish_cells(app: App, row: Size) -> List<Cell> {
 
 fn count_style(portions: Int) -> Style {
   if portions == 0 { alarm } else if portions <= few_portions { caution } else { strong }
+}
+
+fn item_table(edit app: App) {
+  items = app.listed_items()
+  app.item_row =
+    cell_table("stock", item_columns, items.size, app.item_row, row => item_cells(app, items[row]))
+}
+
+fn item_cells(app: App, name: Str) -> List<Cell> {
+  tonight = app.tonight()
+  batches = tonight.menu.items[name].batch.map(batch => tonight.stock.limit(batch.needs).portions)
+  [
+    Cell { text: name },
+    Cell {
+      text: tonight.on_hand(name).written(),
+      style: if tonight.stock.of(name) == 0 { alarm } else { plain },
+    },
+    Cell { text: batches?.with_noun("batch", "batches") else "" },
+  ]
 }
 
 fn order_table(edit app: App) {

@@ -9,6 +9,7 @@ with Fs, Disk, FileInfo, FileControl = FakeDisk.new()
 
 const down = "\x1b[B"
 const escape = "\x1b"
+const to_stock = "\t"
 const to_orders = "\x1b[Z"  // Shift-Tab
 
 type Screen { app: App, session: ui.Session, now: Moment, text: Text = "" }
@@ -119,4 +120,41 @@ test "the selection keeps to its order when a till closes an earlier one" {
   screen.wait(refresh_interval)
   screen.press("c")
   expect screen.words().contains("k2 Risotto cooking")
+}
+
+test "the stock lists batches first, with how many more could be made" {
+  screen = Screen()
+  expect screen.app.listed_items() == ["broth", "glaze", "bones", "rice", "steaks"]
+  expect screen.words().contains("broth 2 l 2 batches")
+}
+
+test "w records waste, and its digits aren't orders" {
+  var screen = Screen()
+  screen.press("w1.2 l\r")
+  expect screen.words().contains("broth 800 ml") and screen.words().contains("Soup 1 broth")
+  expect screen.app.tonight().tickets.is_empty()
+}
+
+test "an amount without its unit can be corrected or abandoned" {
+  var screen = Screen()
+  screen.press("w2\r")
+  expect screen.words().contains("Give an amount in ml or l.")
+  screen.press("ml\rw1 l{escape}")
+  expect screen.app.dialog is none and screen.words().contains("broth 1.998 l")
+}
+
+test "b shows the recipe, and records a batch" {
+  var screen = Screen()
+  screen.press("b")
+  expect screen.words().contains("bones: 2 kg of 5 kg")
+  screen.press("\r")
+  expect screen.words().contains("Soup 12 broth") and screen.words().contains("bones 3 kg")
+}
+
+test "a bought ingredient is recounted, not made" {
+  var screen = Screen()
+  screen.press("{to_stock}{down}{down}b")
+  expect screen.words().contains("no batch recipe for bones")
+  screen.press("r9kg\r")
+  expect screen.words().contains("bones 9 kg") and screen.words().contains("broth 2 l 4 batches")
 }
