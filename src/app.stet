@@ -2,6 +2,7 @@
 import io
 import ./evening { Action, Evening }
 import ./journal { Journal }
+import ./outlook { Hours, Outlook }
 import ./quantity { Quantity }
 
 pub data Notice { text: Text, is_problem: Bool = false }
@@ -14,6 +15,8 @@ pub type Dialog = cancel(id: Text) | batch(item: Text) | amount(AmountForm)
 
 pub data App {
   journal: Journal,
+  hours: Hours,
+  outlook: Outlook,
   dish_row: Size = 0,
   item_row: Size = 0,
   // A position among all of the tickets, so that it keeps to its order when others come and go.
@@ -23,6 +26,10 @@ pub data App {
   notice: Notice? = none,
   // Why the log can't be read. While this is set, the counts may be out of date.
   log_problem: Text? = none,
+}
+
+pub fn App.new(take log: Journal, take hours: Hours, now: Moment) -> App {
+  App { outlook: Outlook(log.evening, hours, log.began, now), journal: log, hours }
 }
 
 pub fn App.tonight(self) -> read Evening { @journal.evening }
@@ -58,8 +65,13 @@ pub fn App.selected_order(self) -> Text? {
   @tonight().tickets.key_at(try open.get(@order_row(open)))
 }
 
+pub fn App.refresh(edit self, now: Moment) {
+  @follow_log()
+  @outlook = Outlook(@tonight(), @hours, @journal.began, now)
+}
+
 // Takes in what a till or another screen has added to the log.
-pub fn App.refresh(edit self) {
+fn App.follow_log(edit self) {
   change = @journal.catch_up() catch e {
     @log_problem = "Can't read the log, so this may be out of date: {e.unquoted()}"
     return
@@ -120,12 +132,14 @@ pub fn App.perform(edit self, action: Action, now: Moment) { @record(now, _ => a
 
 fn App.record(edit self, now: Moment, choose: fn(Evening) -> Action) {
   action = @journal.record(now, choose) catch e {
+    @refresh(now)
     return @warn(match e {
       journal.Refused(refused) => "Refused: {refused.reason}."
       io.Error(error) => "Couldn't save, so check before you repeat it: {error.unquoted()}"
     })
   }
 
+  @refresh(now)
   @notice = Notice { text: confirmation(action) }
 }
 

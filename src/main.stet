@@ -6,11 +6,13 @@ import io
 import screen_io { ScreenIo }
 import system
 import terminal
+import zone
 import extra/term_ui as ui
 import ./app { App }
 import ./journal { Journal }
 import ./kitchen_file
 import ./menu
+import ./outlook { Hours }
 import ./view
 
 // Shows how many of each dish are left tonight, and when they'll sell out.
@@ -35,7 +37,8 @@ fn load(kitchen_path: Path, log_path: Path) -> App {
     fail CannotStart { reason: "the log can't be the kitchen file" }
   }
 
-  App { journal: Journal.open(log_path, Frozen.of(kitchen.menu)) }
+  hours = Hours { zone: zone.local(system.time_zone()), closes: kitchen.closes }
+  App(Journal.open(log_path, Frozen.of(kitchen.menu)), hours, Clock.now())
 }
 
 // Takes over the terminal, runs the view until it ends, and then puts the terminal back.
@@ -56,6 +59,7 @@ fn main() -> u8 {
   var app = load(options.kitchen.path(), options.log.path()) catch e {
     return match e {
       CannotStart(problem) => io.report(1, "portions: {system.unquoted_line(problem.reason)}")
+      zone.UnknownZone(error) => io.report(1, "portions: {error}")
       io.Error(error) => io.report(1, "portions: {error}")
     }
   }

@@ -8,6 +8,7 @@ import ./styles { alarm, caution, good, muted, plain, strong }
 const refresh_interval = 500ms
 const notice_time = 8s
 const few_portions = 5
+const soon = 30m
 
 data Cell { text: Text, style: Style = plain }
 
@@ -16,6 +17,9 @@ const dish_columns = [
   ui.TableColumn { title: "Dish", width: :weighted(3) },
   ui.TableColumn { title: "Left", width: :fit, align: :right },
   ui.TableColumn { title: "Scarcest", width: :weighted(2) },
+  ui.TableColumn { title: "Pace", width: :fit, align: :right },
+  ui.TableColumn { title: "Will sell", width: :fit, align: :right },
+  ui.TableColumn { title: "Sells out", width: :fixed(14) },
   ui.TableColumn { title: "Earns", width: :fit, align: :right },
 ]
 
@@ -32,9 +36,9 @@ const order_columns = [
 ]
 
 pub fn show(edit app: App, now: Moment) {
-  if ui.every("refresh", refresh_interval) { app.refresh() }
+  if ui.every("refresh", refresh_interval) { app.refresh(now) }
 
-  ui.label(" Portions left tonight", style: strong)
+  heading(app)
   ui.panel("Dishes", padding: (1, 0), () => {
     app.dish_row = cell_table(
       "dishes",
@@ -58,6 +62,20 @@ pub fn show(edit app: App, now: Moment) {
   ui.label(" Stock: w waste  b batch  r recount      Tab and arrows select  q quit", style: muted)
   shortcuts(edit app, now)
   dialogs.show(edit app, now)
+}
+
+fn heading(app: App) {
+  (now, closing) = (app.outlook.at, app.outlook.closing)
+  ui.row(gap: 2, padding: (1, 0), () => {
+    ui.label("Portions left tonight", style: strong, width: :fill)
+    ui.label(app.hours.clock_time(now), style: strong)
+    if now <= closing {
+      ui.label("closes {app.hours.clock_time(closing)}")
+    } else {
+      // The date gives away a log that's left over from another evening.
+      ui.label("closed {app.hours.zone.format("%H:%M on %d %b", closing)}", style: caution)
+    }
+  })
 }
 
 fn shortcuts(edit app: App, now: Moment) {
@@ -102,8 +120,30 @@ fn dish_cells(app: App, row: Size) -> List<Cell> {
     Cell { text: name, style: Style { dim: is_withdrawn, strike: is_withdrawn } },
     Cell { text: "{left.portions}", style: count_style(left.portions) },
     Cell { text: left.item },
+    Cell { text: "{app.outlook.pace.per_hour(row)}/h" },
+    Cell { text: "{app.outlook.until_closing.dishes[row].sold}" },
+    if is_withdrawn { Cell { text: "withdrawn", style: muted } } else { sell_out_cell(app, row) },
     Cell { text: tonight.menu.dishes[name].earns().text() },
   ]
+}
+
+fn sell_out_cell(app: App, row: Size) -> Cell {
+  sell_out = app.outlook.with_overtime.dishes[row].sell_out
+    else return Cell { text: "lasts", style: good }
+  if sell_out.after == 0s { return Cell { text: "SOLD OUT", style: alarm } }
+
+  moment = app.outlook.at + sell_out.after
+  time = app.hours.clock_time(moment)
+  if moment > app.outlook.closing { return Cell { text: "lasts to {time}", style: good } }
+  Cell {
+    text: "{time} in {rough(sell_out.after)}",
+    style: if sell_out.after <= soon { alarm } else { caution },
+  }
+}
+
+fn rough(wait: Duration) -> Text {
+  minutes = wait / 1m
+  if minutes < 60 { "{minutes}m" } else { "{minutes / 60}h{(minutes % 60).zero_pad(2)}" }
 }
 
 fn count_style(portions: Int) -> Style {

@@ -1,8 +1,10 @@
 // A Session runs the view with no terminal.
 import io
 import system { FakeDisk }
+import zone { Zone }
 import ./journal { Journal }
 import ./kitchen_file
+import ./outlook { Hours }
 import ./samples { clock, small_kitchen }
 
 with Fs, Disk, FileInfo, FileControl = FakeDisk.new()
@@ -16,7 +18,8 @@ type Screen { app: App, session: ui.Session, now: Moment, text: Text = "" }
 
 fn Screen.new(kitchen_text: Str = small_kitchen, size: (Int, Int) = (80, 24)) -> Screen {
   kitchen = kitchen_file.parse(kitchen_text)
-  app = App { journal: Journal.open("log", Frozen.of(kitchen.menu)) }
+  hours = Hours { zone: Zone.new_utc(), closes: kitchen.closes }
+  app = App(Journal.open("log", Frozen.of(kitchen.menu)), hours, clock("19:00"))
   var screen = Screen { app, session: ui.Session.new(size), now: clock("19:00") }
   screen.press("")
   screen
@@ -40,8 +43,8 @@ fn Screen.words(self) -> Text { @text.words().list().join(" ") }
 fn till_writes(time: Str, words: Str) { io.append_lines("log", "2027-01-07T{time}:00Z {words}\n") }
 
 test "each dish has its count, its scarcest ingredient and what it earns" {
-  expect Screen().words().contains("1 Soup 4 broth 5.00")
-  expect Screen().words().contains("3 Steak 4 steaks 20.00")
+  expect Screen().words().contains("1 Soup 4 broth 0/h 0 lasts 5.00")
+  expect Screen().words().contains("3 Steak 4 steaks 0/h 0 lasts 20.00")
 }
 
 test "a digit orders its dish, and o orders the selected one" {
@@ -157,4 +160,25 @@ test "a bought ingredient is recounted, not made" {
   expect screen.words().contains("no batch recipe for bones")
   screen.press("r9kg\r")
   expect screen.words().contains("bones 9 kg") and screen.words().contains("broth 2 l 4 batches")
+}
+
+test "an order sets a pace, which says when each dish sells out until it fades" {
+  var screen = Screen()
+  screen.press("2")
+  expect screen.words().contains("19:00 closes 22:00")
+  expect screen.words().contains("Soup 3 broth 0/h 0 20:00 in 1h00")
+  expect screen.words().contains("Risotto 7 broth 6/h 7 20:10 in 1h10")
+  screen.wait(30m)
+  expect screen.words().contains("Risotto 7 broth 2/h 5 lasts to 23:00")
+  screen.wait(1m)
+  expect screen.words().contains("Risotto 7 broth 0/h 0 lasts 19.00")
+  screen.wait(3h)
+  expect screen.words().contains("closed 22:00 on 07 Jan")
+}
+
+test "dishes that are sold out or withdrawn say so" {
+  var screen = Screen()
+  screen.press("1p3333")
+  expect screen.words().contains("Soup 2 broth 0/h 0 withdrawn")
+  expect screen.words().contains("Steak 0 steaks 24/h 0 SOLD OUT")
 }

@@ -1,0 +1,44 @@
+// All that the screen predicts. It's worked out once for each refresh, and not for each frame.
+import time { TimeOfDay }
+import zone { LocalTime, Zone }
+import ./evening { Evening }
+import ./forecast { Forecast, Pace }
+
+// A sell-out this soon after closing is still shown, since it's a near thing.
+const overtime = 2h
+
+pub data Hours { zone: Zone, closes: TimeOfDay }
+
+pub fn Hours.first_closing_from(self, start: Moment) -> Moment {
+  today = @zone.to_local(start).date
+  if @closing_on(today) >= start { return @closing_on(today) }
+  @closing_on(today.plus_days(1) else panic("the clock isn't at the end of the year 9999"))
+}
+
+fn Hours.closing_on(self, date: time.Date) -> Moment {
+  match @zone.to_moment(LocalTime { date, time: @closes }) {
+    :unique(moment) => moment
+    :ambiguous(one, other) | :skipped(one, other) => max(one, other)
+  }
+}
+
+pub fn Hours.clock_time(self, moment: Moment) -> Text { @zone.format("%H:%M", moment) }
+
+pub data Outlook {
+  at: Moment,
+  closing: Moment,
+  pace: Pace,
+  until_closing: Forecast,
+  with_overtime: Forecast,
+}
+
+// `began` is the time of the evening's first event, which a till with a wrong clock may have put in
+// the future.
+pub fn Outlook.new(tonight: Evening, hours: Hours, began: Moment?, now: Moment) -> Outlook {
+  closing = hours.first_closing_from(min(began else now, now))
+  remaining = max(closing - now, 0s)
+  pace = Pace.of(tonight, now)
+  until_closing = forecast.predict(tonight, pace, remaining)
+  with_overtime = forecast.predict(tonight, pace, remaining + overtime)
+  Outlook { at: now, closing, pace, until_closing, with_overtime }
+}

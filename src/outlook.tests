@@ -1,0 +1,26 @@
+import ./samples { clock, evening_after }
+
+fn closing_at(text: Str, rule: Str = "UTC0") -> Hours {
+  Hours {
+    zone: zone.parse_posix(rule) else panic("{rule} isn't a zone"),
+    closes: TimeOfDay.parse(text) else panic("{text} isn't a time"),
+  }
+}
+
+test "closing is by the local clock, and may be after midnight" {
+  expect closing_at("22:00").first_closing_from(clock("19:00")) == clock("22:00")
+  expect closing_at("01:00").first_closing_from(clock("19:00")) == clock("01:00") + 24h
+  expect closing_at("22:00", "CET-1").first_closing_from(clock("19:00")) == clock("21:00")
+}
+
+test "an evening that has closed doesn't run on until tomorrow's closing" {
+  tonight = evening_after([:order("1", "Soup")])
+  outlook = Outlook(tonight, closing_at("19:01"), clock("19:00"), clock("19:02"))
+  expect outlook.closing == clock("19:01") and outlook.until_closing.dishes[0].sold == 0
+}
+
+test "a first event with a wild date doesn't put closing far off" {
+  began = time.parse(each("0000-01-01T00:00:00Z", "9999-12-31T23:59:59Z"))
+  hours = closing_at("22:00", each("EST5", "JST-9"))
+  expect Outlook(evening_after([]), hours, began, clock("19:00")).closing <= clock("19:00") + 24h
+}
