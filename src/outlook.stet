@@ -1,6 +1,7 @@
 // All that the screen predicts. It's worked out once for each refresh, and not for each frame.
 import time { TimeOfDay }
 import zone { LocalTime, Zone }
+import ./advice { Advice }
 import ./evening { Evening }
 import ./forecast { Forecast, Pace }
 
@@ -30,6 +31,7 @@ pub data Outlook {
   pace: Pace,
   until_closing: Forecast,
   with_overtime: Forecast,
+  suggestion: Advice?,
 }
 
 // `began` is the time of the evening's first event, which a till with a wrong clock may have put in
@@ -40,5 +42,6 @@ pub fn Outlook.new(tonight: Evening, hours: Hours, began: Moment?, now: Moment) 
   pace = Pace.of(tonight, now)
   until_closing = forecast.predict(tonight, pace, remaining)
   with_overtime = forecast.predict(tonight, pace, remaining + overtime)
-  Outlook { at: now, closing, pace, until_closing, with_overtime }
+  suggestion = advice.best(tonight, pace, remaining)
+  Outlook { at: now, closing, pace, until_closing, with_overtime, suggestion }
 }

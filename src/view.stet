@@ -1,6 +1,7 @@
 // What the screen shows, and what each key does.
 import extra/term_ui as ui
 import extra/tui { Style }
+import ./advice { Advice }
 import ./app { App }
 import ./dialogs
 import ./styles { alarm, caution, good, muted, plain, strong }
@@ -49,6 +50,7 @@ pub fn show(edit app: App, now: Moment) {
     )
   })
 
+  if app.outlook.suggestion is some(suggested) { suggestion(suggested) }
   ui.row(() => {
     ui.panel("Stock", padding: (1, 0), () => item_table(edit app))
     ui.panel("Orders", padding: (1, 0), () => order_table(edit app))
@@ -148,6 +150,16 @@ fn rough(wait: Duration) -> Text {
 
 fn count_style(portions: Int) -> Style {
   if portions == 0 { alarm } else if portions <= few_portions { caution } else { strong }
+}
+
+fn suggestion(suggested: Advice) {
+  when = if suggested.after_portions == 0 { "now" } else { "after {suggested.after_portions} more" }
+  gain = (F64(suggested.gain_in_cents) / 100).to_fixed(2)
+  dishes = suggested.extra_portions.map(((dish, extra)) => "{extra} {dish}").join(", ")
+  ui.column(padding: (1, 0), () => {
+    ui.text("▶ Withdraw {suggested.dish} {when}, to earn {gain} extra by closing.", caution)
+    ui.label("  Saves {suggested.saved_item} for {dishes}.")
+  })
 }
 
 fn item_table(edit app: App) {

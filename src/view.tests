@@ -182,3 +182,14 @@ test "dishes that are sold out or withdrawn say so" {
   expect screen.words().contains("Soup 2 broth 0/h 0 withdrawn")
   expect screen.words().contains("Steak 0 steaks 24/h 0 SOLD OUT")
 }
+
+test "the screen suggests a withdrawal until it's made" {
+  var screen = Screen()
+  screen.press("21")
+  expect screen.words().contains("Withdraw Soup now, to earn 66.00 extra by closing.")
+  expect screen.words().contains("Saves broth for 4 Risotto.")
+  screen.press("b\r")
+  expect screen.words().contains("Withdraw Soup after 1 more")
+  screen.press("p")
+  expect not screen.words().contains("Withdraw ")
+}

@@ -1,0 +1,88 @@
+import ./quantity { Amount, Thousandths }
+import ./samples { clock, evening_after, grams, milliliters, small_kitchen }
+
+// `orders` are of Soup, Risotto and Steak, in each of the next two hours.
+fn advice_with(broth: Amount, take orders: List<Int>, kitchen: Str = small_kitchen) -> Advice? {
+  best(
+    evening_after([:recount("broth", milliliters(broth))], kitchen),
+    Pace { span: 1h, orders },
+    2h,
+  )
+}
+
+test "the poor earner gives way" {
+  // Left alone, 2 l makes 2 soups and 4 risottos, for 86.00. It could make 8 risottos, for 152.00.
+  expect advice_with(2000, [2, 4, 0]) == Advice {
+    dish: "Soup",
+    after_portions: 0,
+    saved_item: "broth",
+    extra_portions: [("Risotto", 4)],
+    gain_in_cents: 6600,
+  }
+}
+
+test "it stays on for as long as there's broth to spare" {
+  expect advice_with(3000, [2, 4, 0]) is some(Advice { dish: "Soup", after_portions: 2, .. })
+}
+
+test "what counts is the earnings from the scarce item, and not from a plate" {
+  dear_soup = small_kitchen.replace("price 6", "price 31")
+  expect advice_with(2000, [2, 4, 0], dear_soup)?.dish == "Soup"
+  dearer_soup = small_kitchen.replace("price 6", "price 51")
+  expect advice_with(2000, [2, 4, 0], dearer_soup)?.dish == "Risotto"
+}
+
+test "there's no advice if all lasts, if nothing competes, or if the rivals earn the same" {
+  expect advice_with(9000, [2, 4, 1]) is none
+  expect advice_with(2000, [9, 0, 0]) is none
+  expect advice_with(2000, [0, 0, 0]) is none
+  expect advice_with(2000, [2, 4, 0], small_kitchen.replace("price 6", "price 39")) is none
+}
+
+test "broth isn't saved for a dish that will run out of something else" {
+  expect best(
+    evening_after([:recount("rice", grams(200))]),
+    Pace { span: 1h, orders: [4, 4, 0] },
+    2h,
+  ) is none
+}
+
+type Few = Int where 0 <= it <= 6
+
+// Takes two hours of real orders, and returns the cents that they earn.
+fn play(take tonight: Evening, orders: [Few], pulled: Str = "", limit: Int = 0) -> Int {
+  var cents = 0
+  for minute in 1..=120 {
+    for index, (dish, earns) in [("Soup", 500), ("Risotto", 1900), ("Steak", 2000)] {
+      if orders[index] == 0 or minute % (60 / orders[index]) != 0 { continue }
+      if dish == pulled and tonight.tickets.count((_, ticket) => ticket.dish == dish) >= limit {
+        continue
+      }
+
+      tonight.apply(:order("{minute}-{dish}", dish), clock("19:00")) catch _ { continue }
+      cents += earns
+    }
+  }
+
+  cents
+}
+
+test "following the advice earns what it says, and no less than pulling any dish now" (
+  orders: [Few; 3],
+  broth: u8,
+  rice: Few,
+) {
+  tonight = evening_after([
+    :recount("broth", milliliters(Thousandths.units(Int(broth) * 50_000))),
+    :recount("rice", grams(Thousandths.units(rice * 200_000))),
+  ])
+  left_alone = play(tonight, orders)
+  var advised = left_alone
+  if best(tonight, Pace { span: 1h, orders: orders.map(n => Int(n)) }, 2h) is some(advice) {
+    advised = play(tonight, orders, advice.dish, advice.after_portions)
+    expect advised > left_alone and i128(advised - left_alone) == advice.gain_in_cents
+    expect advice.saved_item == "broth"
+  }
+
+  for dish in ["Soup", "Risotto", "Steak"] { expect play(tonight, orders, dish) <= advised }
+}
