@@ -1,7 +1,7 @@
 // The state of the screen, and what a cook can do to it. The caller says what time it is.
 import io
 import ./evening { Action, Evening }
-import ./journal { Journal }
+import ./journal { Journal, Skipped }
 import ./outlook { Hours, Outlook }
 import ./quantity { Quantity }
 
@@ -11,7 +11,7 @@ pub type Adjustment = waste | recount
 
 pub data AmountForm { adjustment: Adjustment, item: Text, typed: Text = "", mistake: Text? = none }
 
-pub type Dialog = cancel(id: Text) | batch(item: Text) | amount(AmountForm)
+pub type Dialog = cancel(id: Text) | batch(item: Text) | amount(AmountForm) | skipped_lines
 
 pub data App {
   journal: Journal,
@@ -26,6 +26,7 @@ pub data App {
   notice: Notice? = none,
   // Why the log can't be read. While this is set, the counts may be out of date.
   log_problem: Text? = none,
+  last_skip_seen: Skipped? = none,
 }
 
 pub fn App.new(take log: Journal, take hours: Hours, now: Moment) -> App {
@@ -81,6 +82,16 @@ fn App.follow_log(edit self) {
   if change is :rewritten {
     @warn("The log was edited, and has been read again from the top.")
   }
+}
+
+pub fn App.unseen_skip(self) -> Skipped? {
+  latest = try @journal.skipped.last()
+  if @last_skip_seen == latest { none } else { latest }
+}
+
+pub fn App.show_skipped_lines(edit self) {
+  @last_skip_seen = @journal.skipped.last()
+  @dialog = :skipped_lines
 }
 
 pub fn App.order(edit self, row: Size, now: Moment) {

@@ -10,6 +10,7 @@ pub fn show(edit app: App, now: Moment) {
     :cancel(id) => cancel(edit app, id, now)
     :batch(item) => batch(edit app, item, now)
     :amount(form) => amount(edit app, form, now)
+    :skipped_lines => skipped_lines(edit app)
   }
 }
 
@@ -57,6 +58,25 @@ fn amount(edit app: App, take form: AmountForm, now: Moment) {
     if is_submitted { app.submit_amount(form, now) }
     escape_key(edit app, "Enter record it   Esc go back")
   })
+}
+
+fn skipped_lines(edit app: App) {
+  ui.dialog(
+    "skipped",
+    "Log lines that had no effect",
+    width: :percent(90),
+    height: :percent(70),
+    () => {
+      skipped = app.journal.skipped
+      if skipped.is_empty() { ui.label("There are none.") }
+      ui.scroll_list("lines", skipped.size, follows_end: true, index => {
+        ui.text("Line {skipped[index].number}: {skipped[index].reason}")
+        ui.label("  {skipped[index].line}", style: muted)
+      })
+
+      escape_key(edit app, "↑ ↓ scroll   Esc go back")
+    },
+  )
 }
 
 fn confirm_keys(edit app: App, action: Action, help: Str, now: Moment) {

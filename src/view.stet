@@ -61,7 +61,10 @@ pub fn show(edit app: App, now: Moment) {
     " Dish: 1-9 or o order  p pull/put back   Order: c cook  s serve  x cancel",
     style: muted,
   )
-  ui.label(" Stock: w waste  b batch  r recount      Tab and arrows select  q quit", style: muted)
+  ui.label(
+    " Stock: w waste  b batch  r recount      Tab ↑ ↓ select  l skipped  q quit",
+    style: muted,
+  )
   shortcuts(edit app, now)
   dialogs.show(edit app, now)
 }
@@ -90,6 +93,7 @@ fn shortcuts(edit app: App, now: Moment) {
   if ui.is_pressed(:char('w')) { app.ask_for_amount(:waste) }
   if ui.is_pressed(:char('r')) { app.ask_for_amount(:recount) }
   if ui.is_pressed(:char('b')) { app.ask_for_batch() }
+  if ui.is_pressed(:char('l')) { app.show_skipped_lines() }
   if ui.is_pressed(:char('q')) { ui.quit() }
   if app.selected_order() is some(id) {
     if ui.is_pressed(:char('c')) { app.perform(:cook(id), now) }
@@ -201,6 +205,10 @@ fn order_cells(app: App, position: Size) -> List<Cell> {
 
 fn status_line(edit app: App) {
   if app.log_problem is some(problem) { ui.label(" {problem}", style: alarm) }
+  if app.unseen_skip() is some(skip) {
+    ui.label(" Press l: log line {skip.number} was skipped: {skip.reason}.", style: alarm)
+  }
+
   notice = app.notice else return ui.label("")
   ui.label(" {notice.text}", style: if notice.is_problem { alarm } else { good })
 

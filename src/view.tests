@@ -193,3 +193,17 @@ test "the screen suggests a withdrawal until it's made" {
   screen.press("p")
   expect not screen.words().contains("Withdraw ")
 }
+
+test "a till's order that can't be made raises an alarm until someone looks" {
+  var screen = Screen()
+  screen.press("3333")
+  till_writes("19:00", "order 7 Pie")
+  till_writes("19:00", "order 8 Steak")
+  screen.wait(1m)
+  screen.press("c")
+  expect screen.words().contains("log line 6 was skipped: not enough steaks.")
+  screen.press("l")
+  expect screen.words().contains("order 7 Pie") and screen.words().contains("order 8 Steak")
+  screen.press(escape)
+  expect not screen.words().contains("was skipped")
+}
