@@ -11,7 +11,12 @@ pub type Adjustment = waste | recount
 
 pub data AmountForm { adjustment: Adjustment, item: Text, typed: Text = "", mistake: Text? = none }
 
-pub type Dialog = cancel(id: Text) | batch(item: Text) | amount(AmountForm) | skipped_lines
+pub type Dialog =
+  | cancel(id: Text)
+  | batch(item: Text)
+  | amount(AmountForm)
+  | dish(name: Text)
+  | skipped_lines
 
 pub data App {
   journal: Journal,

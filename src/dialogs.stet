@@ -2,7 +2,7 @@
 import extra/term_ui as ui
 import ./app { AmountForm, App }
 import ./evening { Action }
-import ./styles { alarm, muted, plain }
+import ./styles { alarm, caution, muted, plain }
 
 pub fn show(edit app: App, now: Moment) {
   dialog = app.dialog else return
@@ -10,6 +10,7 @@ pub fn show(edit app: App, now: Moment) {
     :cancel(id) => cancel(edit app, id, now)
     :batch(item) => batch(edit app, item, now)
     :amount(form) => amount(edit app, form, now)
+    :dish(name) => dish(edit app, name)
     :skipped_lines => skipped_lines(edit app)
   }
 }
@@ -57,6 +58,25 @@ fn amount(edit app: App, take form: AmountForm, now: Moment) {
     app.dialog = :amount(form)
     if is_submitted { app.submit_amount(form, now) }
     escape_key(edit app, "Enter record it   Esc go back")
+  })
+}
+
+fn dish(edit app: App, name: Str) {
+  ui.dialog("dish", name, width: :fixed(66), () => {
+    tonight = app.tonight()
+    recipe = tonight.menu.dishes[name]
+    ui.text("Sells for {recipe.price}, and its ingredients cost {recipe.cost}.\n")
+    for item, need in recipe.needs {
+      allows = tonight.stock.allows(item, need)
+      amounts = "{tonight.menu.quantity(item, need).written()} of {tonight.on_hand(item).written()}"
+      style = if allows == tonight.left(name).portions { caution } else { plain }
+      ui.text("{item}: {amounts}, enough for {allows}", style)
+
+      rivals = tonight.menu.dishes.filter((other, its) => other != name and its.needs.has(item))
+      if not rivals.is_empty() { ui.label("  also in {rivals.keys().join(", ")}", muted) }
+    }
+
+    escape_key(edit app, "Esc go back")
   })
 }
 

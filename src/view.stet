@@ -58,11 +58,11 @@ pub fn show(edit app: App, now: Moment) {
 
   status_line(edit app)
   ui.label(
-    " Dish: 1-9 or o order  p pull/put back   Order: c cook  s serve  x cancel",
+    " Dish: 1-9, o order  p pull/put back  i info  Order: c cook  s serve  x cancel",
     style: muted,
   )
   ui.label(
-    " Stock: w waste  b batch  r recount      Tab ↑ ↓ select  l skipped  q quit",
+    " Stock: w waste  b batch  r recount           Tab ↑ ↓ select  l skipped  q quit",
     style: muted,
   )
   shortcuts(edit app, now)
@@ -90,6 +90,7 @@ fn shortcuts(edit app: App, now: Moment) {
 
   if ui.is_pressed(:char('o')) { app.order(app.dish_row, now) }
   if ui.is_pressed(:char('p')) { app.withdraw_or_restore(now) }
+  if ui.is_pressed(:char('i')) { app.dialog = :dish(app.selected_dish()) }
   if ui.is_pressed(:char('w')) { app.ask_for_amount(:waste) }
   if ui.is_pressed(:char('r')) { app.ask_for_amount(:recount) }
   if ui.is_pressed(:char('b')) { app.ask_for_batch() }

@@ -207,3 +207,22 @@ test "a till's order that can't be made raises an alarm until someone looks" {
   screen.press(escape)
   expect not screen.words().contains("was skipped")
 }
+
+test "i explains a dish's count" {
+  var screen = Screen()
+  screen.press("{down}{down}i")
+  expect screen.words().contains("Sells for 30.00, and its ingredients cost 10.00.")
+  expect screen.words().contains("broth: 100 ml of 2 l, enough for 20")
+  expect screen.words().contains("also in Soup, Risotto")
+}
+
+test "after any keys, on a screen of any size, a restart finds the same evening" (
+  choices: List<u8>,
+  columns: u8,
+  rows: u8,
+) {
+  keys = "1,2,3,o,p,i,c,s,x,w,b,r,l,0.5 l,\r,\t,{down},{escape}".split(',').map(key => "{key}")
+  var screen = Screen(size: (Int(columns), Int(rows) / 4))
+  for choice in choices { screen.press(keys[Int(choice) % keys.size]) }
+  expect Screen().app.tonight() == screen.app.tonight()
+}
