@@ -3,7 +3,7 @@
 //
 // Dishes are known here by their positions on the menu.
 import ./evening { Evening }
-import ./menu { Menu }
+import ./quantity { Amount }
 import ./stock { Need, Stock }
 
 const longest_span = 30m
@@ -42,7 +42,13 @@ pub data Forecast { dishes: List<Outcome>, leftovers: Stock }
 pub data Withdrawal { dish: Int, after_portions: Int }
 
 data Arrival { offset: Duration, dish: Int }
-data User { dish: Int, need: Need }
+
+// A dish's need of an item. The advice forecasts twice for each dish, so the loop goes by
+// positions, which is many times faster than going by names.
+data Draw { dish: Int, shelf: Int, need: Need }
+
+// `draws` holds those that the amount still covers. The largest is last, and is the next to go.
+data Shelf { item: Text, amount: Amount, draws: List<Draw> }
 
 pub fn predict(
   tonight: Evening,
@@ -50,28 +56,31 @@ pub fn predict(
   horizon: Duration,
   withdrawal: Withdrawal? = none,
 ) -> Forecast {
-  dishes = tonight.menu.dishes
-  var forecast = Forecast { dishes: List.filled(dishes.size, Outcome {}), leftovers: tonight.stock }
-  var users = users_by_item(tonight.menu)
-  for item in users.keys() { forecast.note_sell_outs(item, edit users[item], 0s) }
+  recipes = List.filled_by(tonight.menu.dishes.size, dish => draws_of(tonight, dish))
+  var shelves = shelves_for(tonight.stock, recipes)
+  var outcomes = List.filled(recipes.size, Outcome {})
+  for edit shelf in shelves { shelf.note_sell_outs(edit outcomes, 0s) }
 
   arrivals = arrivals_in_one_span(pace)
   for span_index in 0..=horizon / pace.span {
     for arrival in arrivals {
       after = pace.span * span_index + arrival.offset
       if after > horizon { break }
-      edit outcome = forecast.dishes[arrival.dish]
+      edit outcome = outcomes[arrival.dish]
       if outcome.sell_out is not none { continue }
       if withdrawal == Withdrawal { dish: arrival.dish, after_portions: outcome.sold } { continue }
 
       outcome.sold += 1
-      needs = dishes.value_at(arrival.dish).needs
-      forecast.leftovers.remove(needs) catch _ { panic("a dish that isn't sold out can be made") }
-      for item, _ in needs { forecast.note_sell_outs(item, edit users[item], after) }
+      for draw in recipes[arrival.dish] {
+        edit shelf = shelves[draw.shelf]
+        shelf.amount -= draw.need
+        shelf.note_sell_outs(edit outcomes, after)
+      }
     }
   }
 
-  forecast
+  leftovers = Stock { amounts: Map.of(shelves, shelf => (shelf.item, shelf.amount)) }
+  Forecast { dishes: outcomes, leftovers }
 }
 
 // Each dish's orders are evenly spaced. In a tie, the dish that's higher on the menu goes first.
@@ -86,23 +95,27 @@ fn arrivals_in_one_span(pace: Pace) -> List<Arrival> {
   arrivals.sorted_by(arrival => arrival.offset)
 }
 
-// The dish that needs the most of an item is last in its list, and is the first to sell out.
-fn users_by_item(menu: Menu) -> Map<Text, List<User>> {
-  var users = Map<Text, List<User>>()
-  for dish in 0..menu.dishes.size {
-    for item, need in menu.dishes.value_at(dish).needs {
-      users.get_or_insert(item, []).push(User { dish, need })
-    }
-  }
-
-  for position in 0..users.size { users.value_at(position).sort_by(user => user.need) }
-  users
+fn draws_of(tonight: Evening, dish: Int) -> List<Draw> {
+  tonight.menu.dishes.value_at(dish).needs.map((item, need) => {
+    shelf = tonight.stock.amounts.position(item) else panic("every item has an opening amount")
+    Draw { dish, shelf, need }
+  })
 }
 
-fn Forecast.note_sell_outs(edit self, item: Str, edit users: List<User>, after: Duration) {
-  while users.last() is some(user) and user.need > @leftovers.of(item) {
-    edit outcome = @dishes[user.dish]
-    if outcome.sell_out is none { outcome.sell_out = SellOut { after, item } }
-    _ = users.pop()
+fn shelves_for(on_hand: Stock, recipes: [List<Draw>]) -> List<Shelf> {
+  var shelves = on_hand.amounts.map((item, amount) => Shelf { item, amount, draws: [] })
+  for recipe in recipes {
+    for draw in recipe { shelves[draw.shelf].draws.push(draw) }
+  }
+
+  for edit shelf in shelves { shelf.draws.sort_by(draw => draw.need) }
+  shelves
+}
+
+fn Shelf.note_sell_outs(edit self, edit outcomes: List<Outcome>, after: Duration) {
+  while @draws.last() is some(draw) and draw.need > @amount {
+    edit outcome = outcomes[draw.dish]
+    if outcome.sell_out is none { outcome.sell_out = SellOut { after, item: @item } }
+    _ = @draws.pop()
   }
 }

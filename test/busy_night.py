@@ -1,0 +1,73 @@
+#!/usr/bin/env python3
+"""Runs the built program, $PROGRAM, on 100 dishes and 20,000 orders, and keys in more orders while
+a till appends its own without taking any lock."""
+import datetime
+import fcntl
+import os
+import pty
+import struct
+import subprocess
+import termios
+import threading
+import time
+
+EARLIER_ORDERS, KEYED_ORDERS = 20_000, 30
+now = datetime.datetime.now(datetime.timezone.utc)
+
+with open("kitchen.txt", "w") as kitchen:
+    print(f"closes: {now + datetime.timedelta(hours=5):%H:%M}", file=kitchen)
+    for item in range(500):
+        print(f"ingredient i{item}: have {12 + item % 20} kg, costs 9 per 1 kg", file=kitchen)
+    for dish in range(100):
+        print(f"dish Dish {dish}: price {10 + dish * 7 % 30}", file=kitchen)
+        for line in range(10):
+            print(f"  i{(dish * 5 + line) % 500}: 20 g", file=kitchen)
+
+log = open("tonight.log", "a", buffering=1)
+for number in range(EARLIER_ORDERS):
+    at = now - datetime.timedelta(hours=3) * (1 - number / EARLIER_ORDERS)
+    log.write(f"{at.isoformat()} order {number} Dish {number % 100}\n")
+
+keyboard, terminal = pty.openpty()
+fcntl.ioctl(terminal, termios.TIOCSWINSZ, struct.pack("4H", 24, 80, 0, 0))
+program = subprocess.Popen(
+    [os.environ["PROGRAM"], "kitchen.txt", "tonight.log"],
+    stdin=terminal,
+    stdout=terminal,
+    env={**os.environ, "TZ": "UTC"},
+)
+os.close(terminal)
+
+screen = b""
+while b"Scarcest" not in screen:
+    screen += os.read(keyboard, 65536)
+
+till_orders = []
+
+
+def till():
+    while program.poll() is None and len(till_orders) < 5000:
+        till_orders.append(f"t{len(till_orders)}")
+        log.write(f"{now.isoformat()} order {till_orders[-1]} Dish {len(till_orders) % 100}\n")
+        time.sleep(0.005)
+
+
+till_thread = threading.Thread(target=till)
+till_thread.start()
+os.write(keyboard, b"1" * KEYED_ORDERS + b"q")
+try:
+    while output := os.read(keyboard, 65536):
+        screen += output
+except OSError:
+    pass  # The program has closed the terminal.
+
+assert program.wait() == 0
+till_thread.join()
+assert b"Withdraw Dish" in screen
+
+with open("tonight.log") as lines:
+    ids = [line.split()[2] for line in lines]
+assert len(ids) == len(set(ids)), "an order was logged twice"
+assert [id for id in ids if id.startswith("t")] == till_orders, "a till's order was lost"
+keyed = sum(id.startswith("k") for id in ids)
+assert keyed == KEYED_ORDERS, f"{keyed} keyed orders were logged"
