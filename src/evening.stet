@@ -121,6 +121,13 @@ pub fn Evening.apply(edit self, action: Action, at: Moment) {
         and (old @stock).covers(@menu.dishes[dish].needs, 1))
   }
 
+  // **A batch is made exactly when its ingredients are there,** unless it would overflow.
+  claim if action is :batch(item) and @menu.items.get(item)?.batch is some(batch) {
+    if (old @stock).of(item).units + batch.makes.units <= Int.max_value() {
+      succeeds == (old @stock).covers(batch.needs, 1)
+    }
+  }
+
   // **Any order can be canceled,** unless what comes back would overflow.
   claim if action is :cancel(id) and (old @tickets).get(id) is some(ticket) {
     if (old @stock).has_room_for(@menu.dishes[ticket.dish].needs) {
