@@ -52,8 +52,9 @@ fn amount(edit app: App, take form: AmountForm, now: Moment) {
   }
 
   ui.dialog("amount", "{title}: {form.item}", () => {
-    ui.text("{app.tonight().on_hand(form.item).written()} free now. {question}")
-    is_submitted = ui.text_input("amount", edit form.typed)
+    free = app.tonight().on_hand(form.item)
+    ui.text("{free.written()} free now. {question}")
+    is_submitted = ui.text_input("amount", edit form.typed, "an amount {free.measure.described}")
     if form.mistake is some(mistake) { ui.text(mistake, alarm) }
     app.dialog = :amount(form)
     if is_submitted { app.submit_amount(form, now) }

@@ -11,6 +11,11 @@ const notice_time = 8s
 const few_portions = 5
 const soon = 30m
 
+const key_help = [
+  " Dish: 1-9, o order  p pull/put back  i info   Order: c cook  s serve  x cancel",
+  " Stock: w waste  b batch  r recount            Tab ↑↓ select  l skipped  q quit",
+]
+
 data Cell { text: Text, style: Style = plain }
 
 const dish_columns = [
@@ -39,32 +44,19 @@ const order_columns = [
 pub fn show(edit app: App, now: Moment) {
   if ui.every("refresh", refresh_interval) { app.refresh(now) }
 
-  heading(app)
-  ui.panel("Dishes", padding: (1, 0), () => {
-    app.dish_row = cell_table(
-      "dishes",
-      dish_columns,
-      app.tonight().menu.dishes.size,
-      app.dish_row,
-      row => dish_cells(app, row),
-    )
+  ui.with_size((_, rows) => {
+    heading(app)
+    dish_panel(edit app, rows / 2)
+    if app.outlook.suggestion is some(suggested) { suggestion(suggested) }
+    ui.row(() => {
+      ui.panel("Stock", padding: (1, 0), () => item_table(edit app))
+      ui.panel("Orders", padding: (1, 0), () => order_table(edit app))
+    })
+
+    status_line(edit app)
+    for line in key_help { ui.label(line, style: muted) }
   })
 
-  if app.outlook.suggestion is some(suggested) { suggestion(suggested) }
-  ui.row(() => {
-    ui.panel("Stock", padding: (1, 0), () => item_table(edit app))
-    ui.panel("Orders", padding: (1, 0), () => order_table(edit app))
-  })
-
-  status_line(edit app)
-  ui.label(
-    " Dish: 1-9, o order  p pull/put back  i info  Order: c cook  s serve  x cancel",
-    style: muted,
-  )
-  ui.label(
-    " Stock: w waste  b batch  r recount           Tab ↑ ↓ select  l skipped  q quit",
-    style: muted,
-  )
   shortcuts(edit app, now)
   dialogs.show(edit app, now)
 }
@@ -115,6 +107,20 @@ fn cell_table(
     cell = cells(row)[column]
     ui.label(cell.text, style: cell.style, align: columns[column].align)
   })
+}
+
+fn dish_panel(edit app: App, max_rows: Size) {
+  count = app.tonight().menu.dishes.size
+  border_and_titles = 3
+  ui.panel(
+    "Dishes",
+    height: :fixed(min(count + border_and_titles, max_rows)),
+    padding: (1, 0),
+    () => {
+      app.dish_row =
+        cell_table("dishes", dish_columns, count, app.dish_row, row => dish_cells(app, row))
+    },
+  )
 }
 
 fn dish_cells(app: App, row: Size) -> List<Cell> {

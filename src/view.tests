@@ -47,6 +47,10 @@ test "each dish has its count, its scarcest ingredient and what it earns" {
   expect Screen().words().contains("3 Steak 4 steaks 0/h 0 lasts 20.00")
 }
 
+test "a short menu leaves its spare rows to the stock and the orders" {
+  expect Screen(size: (80, 50)).text.lines()[7].contains("Stock")
+}
+
 test "a digit orders its dish, and o orders the selected one" {
   var screen = Screen()
   screen.press("1{down}o9")
