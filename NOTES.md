@@ -14,3 +14,18 @@
 5. Whatever is refused changes nothing.
 6. We're told to withdraw a dish only if, at the current pace, that saves an ingredient for other dishes and earns more by closing time.
 7. Whatever the screen has confirmed is still there after a crash, and counts once.
+
+## Other rules
+- A dish's pace is its orders in the last 30 minutes. Early on it goes by the time since the first order, and at least 10 minutes. Canceled orders, refused ones, those dated in the future and withdrawn dishes don't count.
+- The forecast spaces each dish's orders evenly, gives a tie to the dish that's higher on the menu, and supposes that no more batches are made. It looks two hours past closing, and a dish that gets that far just "lasts".
+- Closing is the first time that the local clock shows `closes` after the log's first event. Nothing is suggested after that.
+- One withdrawal is suggested at a time, the one that gains most. The dish keeps the portions that no other dish would use ("after 3 more"). Pairs of dishes aren't tried, and diners aren't supposed to switch to another dish.
+- An order can be served without being cooked, and canceled after it's served (by a till, since the screen lists only open orders). Serving counts as cooking having begun.
+- Batches are whole. A batch or waste that needs more than is free is refused, and a recount mends the amount.
+- A share of a part that would need more than three decimal places is a mistake in the kitchen file, and isn't rounded. Only a dish's cost is rounded, to the cent.
+- Names are matched exactly, capitals included, and can't contain a colon.
+- Log lines apply in the order that they're written, whatever their times. One that can't be read or is refused is skipped, and raises an alarm until someone presses l.
+- A last line with no line break doesn't count. The screen's next action marks it `[cut short]`, and it's skipped from then on.
+- There's no undo key. If the log is edited, it's read again from the top.
+- The kitchen file is read only at the start, and the whole log is then applied to it as it now stands.
+- The exit code is 0 after q, 130 after Ctrl-C, 1 if a file or the terminal can't be used, and 2 for a wrong command line.
