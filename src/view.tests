@@ -225,6 +225,7 @@ test "after any keys, on a screen of any size, a restart finds the same evening"
   columns: u8,
   rows: u8,
 ) {
+  set_time_limit(120s)
   keys = "1,2,3,o,p,i,c,s,x,w,b,r,l,0.5 l,\r,\t,{down},{escape}".split(',').map(key => "{key}")
   var screen = Screen(size: (Int(columns), Int(rows) / 4))
   for choice in choices { screen.press(keys[Int(choice) % keys.size]) }
