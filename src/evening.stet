@@ -56,6 +56,9 @@ pub type Evening {
   claim every _, ticket in @tickets { @menu.dishes.has(ticket.dish) }
 
 pub fn Evening.new(take menu: Frozen<Menu>) -> Evening {
+  claim identical(result.menu, menu) and identical(result.stock, menu.opening_stock)
+  claim result.tickets.is_empty() and result.withdrawn.is_empty()
+
   Evening { stock: menu.opening_stock, menu }
 }
 
@@ -156,6 +159,18 @@ pub fn Evening.apply(edit self, action: Action, at: Moment) {
   claim every id: Text {
     (action is :order(named, _) | :cook(named) | :serve(named) | :cancel(named) and named == id)
       or @tickets.get(id) == (old @tickets).get(id)
+  }
+
+  // **A dish leaves the menu, or comes back, only by an action that names it.**
+  claim if action is :withdraw(dish) | :restore(dish) { succeeds == @menu.dishes.has(dish) }
+  claim if succeeds {
+    every dish: Text {
+      @withdrawn.has(dish) == match action {
+        :withdraw(named) if named == dish => true
+        :restore(named) if named == dish => false
+        else => (old @withdrawn).has(dish)
+      }
+    }
   }
 
   match action {

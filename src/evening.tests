@@ -42,6 +42,12 @@ test "a withdrawn dish takes no orders until it's restored, but its open ones go
   expect evening_after([:order("1", "Soup"), :withdraw("Soup"), :serve("1")]) succeeds
 }
 
+test "withdrawing and restoring touch only their own dish, and can be repeated" {
+  pulled: List<Action> = [:withdraw("Soup"), :withdraw("Steak"), :withdraw("Soup")]
+  expect evening_after(pulled + [:restore("Soup")]).withdrawn.keys() == ["Steak"]
+  expect evening_after(pulled + [:restore("Risotto"), :batch("broth")]).withdrawn.size == 2
+}
+
 test "unknown dishes and orders are refused" {
   expect evening_after([:order("1", "broth")]) fails Refusal.unknown_dish("broth")
   expect evening_after([:withdraw("Pie")]) fails Refusal.unknown_dish("Pie")
