@@ -102,6 +102,10 @@ spec fn Evening.per_portion(self, dish: Text, item: Text) -> Int {
 
 spec fn Evening.stage_of(self, id: Text) -> Stage? { @tickets.get(id)?.stage }
 
+spec fn Evening.is_measured(self, item: Text, measure: Measure) -> Bool {
+  @menu.items.get(item)?.measure == some(measure)
+}
+
 // This is the only way in which an evening changes.
 pub fn Evening.apply(edit self, action: Action, at: Moment) {
   // **A refusal changes nothing.**
@@ -131,12 +135,30 @@ pub fn Evening.apply(edit self, action: Action, at: Moment) {
     }
   }
 
-  // **Any order can be canceled,** unless what comes back would overflow.
-  claim if action is :cancel(id) and (old @tickets).get(id) is some(ticket) {
-    if (old @stock).has_room_for(@menu.dishes[ticket.dish].needs) {
-      succeeds == (ticket.stage is not :canceled)
-    }
+  claim if action is :batch(item) and @menu.items.get(item)?.batch is none { fails }
+
+  // **Cooking and serving are accepted exactly when it's their turn,** whatever is in stock.
+  claim if action is :cook(id) { succeeds == ((old self).stage_of(id) is some(:waiting)) }
+  claim if action is :serve(id) {
+    succeeds == ((old self).stage_of(id) is some(:waiting | :cooking))
   }
+
+  // **Any order can be canceled once,** unless what comes back would overflow.
+  claim if action is :cancel(id) {
+    succeeds
+      == ((old @tickets).get(id) is some(ticket) and match ticket.stage {
+        :waiting => (old @stock).has_room_for(@menu.dishes[ticket.dish].needs)
+        :cooking | :served => true
+        :canceled => false
+      })
+  }
+
+  // **Waste and recounts are accepted exactly when they fit the item,** and the waste was there.
+  claim if action is :waste(item, lost) {
+    succeeds == (@is_measured(item, lost.measure) and lost.amount <= (old @stock).of(item))
+  }
+
+  claim if action is :recount(item, found) { succeeds == @is_measured(item, found.measure) }
 
   // **Nothing comes back twice, or after cooking has begun.** A ticket keeps its dish, and never
   // goes back to waiting.

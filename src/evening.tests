@@ -30,6 +30,17 @@ test "an order never goes back a stage, or through one twice" {
   expect evening_after([order, :cancel("1"), order]) fails Refusal.id_taken("1")
 }
 
+test "an order can be cooked, served and sent back after its dish has sold out" {
+  sold_out: List<Action> = [:order("1", "Soup"), :recount("broth", milliliters(0))]
+  expect counts(evening_after(sold_out + [:cook("1"), :serve("1"), :cancel("1")])) == [0, 0, 0]
+}
+
+test "a full pot stops only a cancellation that would put something back" {
+  full: List<Action> = [:order("1", "Soup"), :recount("broth", milliliters(9_223_372_036_854_775))]
+  expect evening_after(full + [:cancel("1")]) fails Refusal.stock(:too_much("broth"))
+  expect evening_after(full + [:cook("1"), :cancel("1")]) succeeds
+}
+
 test "the last portion can be ordered, and no more" {
   orders = List.filled_by(5, n => Action.order("{n}", "Soup"))
   expect counts(evening_after(orders[..4])) == [0, 0, 0]

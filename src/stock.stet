@@ -15,7 +15,12 @@ pub type Problem = not_enough(item: Text) | too_much(item: Text)
 
 pub spec fn needed(needs: Needs, item: Text) -> Amount { needs.get(item) else 0 }
 
-pub fn Stock.of(self, item: Str) -> Amount { @amounts.get(item) else 0 }
+pub fn Stock.of(self, item: Str) -> Amount {
+  // The other claims read the stock through this, so it can't be left to agree with itself.
+  claim if @amounts.has(item) { result == @amounts[item] } else { result == 0 }
+
+  @amounts.get(item) else 0
+}
 
 pub spec fn Stock.covers(self, needs: Needs, portions: Int) -> Bool {
   every item, need in needs { need.units * portions <= @of(item).units }
