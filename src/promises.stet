@@ -1,0 +1,64 @@
+// What a cook relies on from one action to the next. The claims on `Evening.apply` restate its
+// rules one call at a time, and these say what the rules are for, without looking at them.
+//
+// The program never calls these functions. Each plays out a story, and is proved to return true.
+import ./evening { Action, Evening }
+
+fn is_accepted(edit tonight: Evening, action: Action, at: Moment) -> Bool {
+  tonight.apply(action, at) catch _ { return false }
+  true
+}
+
+// **The count on the screen is how many orders will be taken.** One is turned down only at 0, and
+// each that's taken lowers the count by exactly one.
+pub fn count_is_honored(take tonight: Evening, id: Text, dish: Text, at: Moment) -> Bool {
+  require tonight.menu.dishes.has(dish)
+  require not tonight.withdrawn.has(dish) and not tonight.tickets.has(id)
+  claim result
+
+  shown = tonight.left(dish).portions
+  if not is_accepted(edit tonight, :order(id, dish), at) { return shown == 0 }
+  shown > 0 and tonight.left(dish).portions == shown - 1
+}
+
+// **An order that was keyed in by mistake can be taken back without a trace in the stock.**
+pub fn slip_costs_nothing(
+  take tonight: Evening,
+  id: Text,
+  dish: Text,
+  item: Text,
+  at: Moment,
+) -> Bool {
+  claim result
+
+  before = tonight.stock.of(item)
+  if not is_accepted(edit tonight, :order(id, dish), at) { return true }
+  is_accepted(edit tonight, :cancel(id), at) and tonight.stock.of(item) == before
+}
+
+// **Food that's in the pan, on a table or already given back is never counted again,** whatever
+// happens before the cancellation. This doesn't suppose that the cook's key was accepted, so it
+// would be false if a start of cooking could be wrongly refused.
+pub fn used_food_stays_used(
+  take tonight: Evening,
+  id: Text,
+  step: Action,
+  later: [Action],
+  item: Text,
+  at: Moment,
+) -> Bool {
+  require tonight.tickets.has(id)
+  require step == :cook(id) or step == :serve(id) or step == :cancel(id)
+  claim result
+
+  if not is_accepted(edit tonight, step, at) and step is :cancel(_) { return true }
+  for action in later {
+    invariant tonight.tickets.get(id) is some(ticket) and ticket.stage is not :waiting
+
+    _ = is_accepted(edit tonight, action, at)
+  }
+
+  before = tonight.stock.of(item)
+  _ = is_accepted(edit tonight, :cancel(id), at)
+  tonight.stock.of(item) == before
+}
