@@ -6,7 +6,7 @@
 //
 // A recipe can use only what was added before it, which rules out cycles.
 import ./quantity { Amount, Measure, Quantity }
-import ./stock { Need, Needs, Stock }
+import ./stock { Need, Needs, Stock, needed }
 
 pub type Money = Decimal(2)
 pub type Price = Money where it >= 0
@@ -26,6 +26,8 @@ pub type Menu {
   pub readonly opening_stock: Stock = Stock { amounts: Map() },
   parts: Map<Text, Needs> = Map(),
 }
+  // What's kept in stock is never also a part, so flattening can't go through a batch.
+  claim every name, _ in @parts { not @items.has(name) }
 
 // The needs of a recipe whose lines are still being added.
 pub type Recipe { needs: Map<Text, Need> }
@@ -34,13 +36,51 @@ pub data Mistake { message: Text }
 
 pub fn Menu.new() -> Menu { Menu {} }
 
-pub fn Recipe.new() -> Recipe { Recipe { needs: Map() } }
+pub fn Recipe.new() -> Recipe {
+  claim result.needs.is_empty()
+
+  Recipe { needs: Map() }
+}
 
 pub fn Menu.quantity(self, item: Str, amount: Amount) -> Quantity {
   Quantity { amount, measure: @items[item].measure }
 }
 
+// In thousandths of the item's unit.
+spec fn Recipe.takes(self, item: Text) -> Int { (@needs.get(item) else 0).units }
+
+// How much of an item one line of a recipe calls for. It's in millionths, since a part's need and
+// its servings each have three decimal places, and so nothing here is rounded.
+spec fn Menu.called_for(self, name: Text, used: Quantity, item: Text) -> Int {
+  if @parts.get(name) is some(part_needs) {
+    needed(part_needs, item).units * used.amount.units
+  } else if item == name {
+    1000 * used.amount.units
+  } else {
+    0
+  }
+}
+
+// The name is known, the amount is in its unit and above 0, and every total can be counted exactly.
+spec fn Recipe.can_take(self, menu: Menu, name: Text, used: Quantity) -> Bool {
+  measure = if menu.parts.has(name) { some(Measure.pieces) } else { menu.items.get(name)?.measure }
+  measure == some(used.measure) and used.amount > 0 and every item: Text {
+    millionths = menu.called_for(name, used, item)
+    millionths % 1000 == 0 and @takes(item) + millionths / 1000 <= Int.max_value()
+  }
+}
+
 pub fn Recipe.add_line(edit self, menu: Menu, name: Str, used: Quantity) {
+  // **A line adds exactly what it calls for.** A part adds its share of each of its own needs. An
+  // ingredient or a batch adds only itself, so a batch's ingredients are never reached through it.
+  claim if succeeds {
+    every item: Text {
+      1000 * @takes(item) == 1000 * (old self).takes(item) + menu.called_for(name, used, item)
+    }
+  }
+
+  claim if (old self).can_take(menu, name, used) { succeeds }
+
   if menu.parts.get(name) is some(part_needs) {
     servings = positive(name, amount_in(name, used, :pieces))
     for item, need in part_needs { @add_need(item, scaled(item, need, servings)) }
@@ -59,6 +99,10 @@ fn Recipe.add_need(edit self, item: Str, need: Need) {
 
 // Rounding here would make a count wrong, so a product that isn't exact is refused.
 fn scaled(item: Str, need: Need, servings: Need) -> Need {
+  spec exact = need.units * servings.units
+  claim if succeeds { 1000 * result.units == exact }
+  claim succeeds == (exact % 1000 == 0 and exact / 1000 <= Int.max_value())
+
   product = need.mul(servings, :up) else fail too_much(item)
   if need.mul(servings, :down) != product {
     fail Mistake { message: "this share of {item} needs more than three decimal places" }
@@ -96,7 +140,25 @@ fn Menu.cost_of(self, needs: Needs) -> F64 {
   needs.map((item, need) => F64(need) * @items[item].cost_per_unit).sum()
 }
 
+// **An entry never changes another,** so a recipe keeps the needs that it was flattened into.
+spec fn Menu.only_adds(self, earlier: Menu, name: Text) -> Bool {
+  not (earlier.items.has(name) or earlier.parts.has(name) or earlier.dishes.has(name))
+    and every other: Text {
+      other == name
+        or (identical(@items.get(other), earlier.items.get(other))
+          and identical(@parts.get(other), earlier.parts.get(other))
+          and identical(@dishes.get(other), earlier.dishes.get(other))
+          and @opening_stock.of(other) == earlier.opening_stock.of(other))
+    }
+}
+
 pub fn Menu.add_ingredient(edit self, name: Str, have: Quantity, price: Price, pack: Quantity) {
+  claim if succeeds {
+    @only_adds(old self, name) and @opening_stock.of(name) == have.amount
+  }
+
+  claim if succeeds { @items.get(name) is some(item) and item.batch is none }
+
   @check_unused(name)
   pack_size = positive(name, amount_in(name, pack, have.measure))
   @items[name] = Item { measure: have.measure, cost_per_unit: F64(price) / F64(pack_size) }
@@ -105,6 +167,16 @@ pub fn Menu.add_ingredient(edit self, name: Str, have: Quantity, price: Price, p
 
 // What's on hand was made before the evening began, so it takes nothing from the opening stock.
 pub fn Menu.add_batch(edit self, name: Str, have: Quantity, size: Quantity, recipe: Recipe) {
+  claim if succeeds {
+    @only_adds(old self, name) and @opening_stock.of(name) == have.amount
+  }
+
+  claim if succeeds {
+    @items.get(name)?.batch is some(batch)
+      and identical(batch.needs, recipe.needs)
+      and batch.makes == size.amount
+  }
+
   @check_unused(name)
   needs = recipe.finished(name)
   makes = positive(name, amount_in(name, size, have.measure))
@@ -114,11 +186,21 @@ pub fn Menu.add_batch(edit self, name: Str, have: Quantity, size: Quantity, reci
 }
 
 pub fn Menu.add_part(edit self, name: Str, recipe: Recipe) {
+  claim if succeeds {
+    @only_adds(old self, name) and identical(@parts[name], recipe.needs)
+  }
+
   @check_unused(name)
   @parts[name] = recipe.finished(name)
 }
 
 pub fn Menu.add_dish(edit self, name: Str, price: Price, recipe: Recipe) {
+  claim if succeeds {
+    @only_adds(old self, name) and identical(@dishes[name].needs, recipe.needs)
+  }
+
+  claim if succeeds { @dishes[name].price == price }
+
   @check_unused(name)
   needs = recipe.finished(name)
   cost = Money.from_float(@cost_of(needs), :half_even)

@@ -41,6 +41,20 @@ fn mistake_in(menu: Menu, name: Str, used: Str) -> Text {
   "no mistake"
 }
 
+test "an item's total, or a dish's cost, can be too large to count" {
+  huge = ("butter", "9000000000000000 g")
+  expect recipe_of(sauces(), [huge, huge]) fails Mistake {
+    message: "that's too much butter to count",
+  }
+
+  var menu = sauces()
+  menu.add_ingredient("saffron", some_of("1 g"), 20, some_of("1 g"))
+  recipe = recipe_of(menu, [("saffron", "9000000000000000 g")])
+  expect menu.add_dish("Paella", 20, recipe) fails Mistake {
+    message: "the cost of Paella is too large to count",
+  }
+}
+
 test "a line that can't be counted exactly is refused" {
   (name, used, message) = each(
     ("broth", "1 kg", "broth is measured in ml or l"),
