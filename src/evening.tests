@@ -1,3 +1,5 @@
+import random
+import ./drawn_kitchen { Kitchen, take_from }
 import ./samples { clock, counts, evening_after, grams, milliliters }
 
 test "an order lowers the count of every dish that shares its broth" {
@@ -184,6 +186,40 @@ test "an evening matches a plain model" (steps: List<Step>) {
       }
 
       expect tonight.left(plate.title).portions == portions
+    }
+  }
+}
+
+test "in a drawn kitchen, stock and counts follow the recipes as they're written" (seed: u64) {
+  var rng = random.new(seed)
+  kitchen = Kitchen.drawn(edit rng)
+  recipes = kitchen.all(:batch) + kitchen.all(:dish)
+  var tonight = kitchen.opened(), amounts = kitchen.opening_amounts()
+  for id in 0..20 {
+    for item in kitchen.items() {
+      expect tonight.stock.of(kitchen.name(item)).units == amounts[item]
+    }
+
+    for dish in kitchen.all(:dish) {
+      needs = kitchen.needs(dish)
+      var rest = copy amounts, portions = 0
+      while take_from(edit rest, needs) { portions += 1 }
+      expect tonight.left(kitchen.name(dish)).portions == portions
+    }
+
+    chosen = recipes[rng.below(recipes.size)]
+    (name, entry) = (kitchen.name(chosen), kitchen.entries[chosen])
+    action: Action = if entry.kind is :batch { :batch(name) } else { :order("{id}", name) }
+    if not take_from(edit amounts, kitchen.needs(chosen)) {
+      expect tonight.apply(action, clock("19:00")) fails Refusal.stock(:not_enough(_))
+      continue
+    }
+
+    tonight.apply(action, clock("19:00"))
+    if entry.kind is :batch {
+      amounts[chosen] += entry.size
+    } else {
+      tonight.apply(:serve("{id}"), clock("19:00"))
     }
   }
 }

@@ -1,3 +1,6 @@
+import random
+import ./drawn_kitchen
+
 const bistro: Str = embed "../demo/bistro.txt"
 const start = "closes: 22:00\ningredient egg: have 6, costs 3 per 12\n"
 
@@ -54,4 +57,28 @@ test "a damaged file never causes a panic" (position: u16, removed: u8, inserted
   before = bistro.first_bytes(Int(position) % bistro.size)
   after = bistro.last_bytes(max(bistro.size - before.size - Int(removed), 0))
   _ = mistake_in("{before}{inserted}{after}")
+}
+
+test "a drawn kitchen's needs and costs are those of every path through its recipes" (seed: u64) {
+  var rng = random.new(seed)
+  drawn = drawn_kitchen.Kitchen.drawn(edit rng)
+  loaded = parse(drawn.file()).menu
+  for entry in drawn.all(:batch) + drawn.all(:dish) {
+    var expected_needs = Map<Text, Int>()
+    for item, need in drawn.needs(entry) {
+      if need > 0 { expected_needs[drawn.name(item)] = need }
+    }
+
+    name = drawn.name(entry)
+    needs = loaded.items.get(name)?.batch?.needs else loaded.dishes[name].needs
+    expect Map.of_pairs(needs.map((item, need) => (item, need.units))) == expected_needs
+  }
+
+  for entry in drawn.all(:dish) {
+    dish = loaded.dishes[drawn.name(entry)]
+    expect dish.earns().units == drawn.entries[entry].cents - dish.cost.units
+
+    // Costs are worked out in floats, so one that ends in half a cent may be rounded either way.
+    expect (F64(dish.cost.units) - drawn.cost_in_cents(entry)).abs() <= 0.500001
+  }
 }
