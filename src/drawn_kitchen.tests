@@ -36,7 +36,7 @@ pub fn Kitchen.drawn(edit rng: Rng) -> Kitchen {
   var kitchen = Kitchen { entries: [] }
   for _ in 0..2 { kitchen.add(edit rng, :ingredient) }
   for kind in middle { kitchen.add(edit rng, kind) }
-  for _ in 0..rng.between(2, 5) { kitchen.add(edit rng, :dish) }
+  for _ in 0..rng.between(2, 7) { kitchen.add(edit rng, :dish) }
   for item in kitchen.items() {
     kitchen.entries[item].have = kitchen.scarce_amount(edit rng, item)
   }

@@ -1,3 +1,5 @@
+import random
+import ./drawn_service { Service }
 import ./quantity { Thousandths }
 import ./samples { clock, evening_after, grams, milliliters }
 
@@ -86,5 +88,26 @@ test "it matches a model that goes minute by minute" (
   for dish, outcome in found.dishes {
     expect outcome.sold == sold[dish]
     expect outcome.sell_out?.after == out_at[dish].map(minute => 1m * minute)
+  }
+}
+
+test "in a drawn kitchen, it matches the orders played out one by one" (seed: u64) {
+  var rng = random.new(seed)
+  service = Service.drawn(edit rng)
+  (tonight, pace) = (service.kitchen.opened(), Pace { span: service.span, orders: service.orders })
+  for pulled in [none, some((rng.below(service.orders.size), rng.below(6)))] {
+    played = service.play(pulled)
+    withdrawal = pulled.map(((dish, after_portions)) => Withdrawal { dish, after_portions })
+    found = predict(tonight, pace, service.remaining, withdrawal)
+    expect found.dishes.map(outcome => outcome.sold) == played.sold
+    for dish, shortage in played.shortages {
+      sell_out = found.dishes[dish].sell_out
+      expect sell_out?.after == shortage?.after
+      if sell_out is some(told) and shortage is some(short) { expect short.items.has(told.item) }
+    }
+
+    for item in service.kitchen.items() {
+      expect found.leftovers.of(service.kitchen.name(item)).units == played.amounts[item]
+    }
   }
 }
