@@ -1,3 +1,5 @@
+import random
+import ./drawn_service { Service }
 import ./quantity { Amount, Thousandths }
 import ./samples { clock, evening_after, grams, milliliters, small_kitchen }
 
@@ -47,6 +49,24 @@ test "broth isn't saved for a dish that will run out of something else" {
   ) is none
 }
 
+// Soup then loses 0.50 a bowl.
+fn with_cheap_soup() -> Text { small_kitchen.replace("price 6", "price 0.50") }
+
+test "a dish that loses money gives way, but keeps what no other dish would use" {
+  expect advice_with(2000, [2, 4, 0], with_cheap_soup())
+    is some(Advice { dish: "Soup", after_portions: 0, gain_in_cents: 7700, .. })
+  expect advice_with(3000, [2, 4, 0], with_cheap_soup())
+    is some(Advice { dish: "Soup", after_portions: 2, .. })
+}
+
+test "a loss alone is no reason to withdraw a dish, and nothing is saved for one" {
+  expect advice_with(2000, [9, 0, 0], with_cheap_soup()) is none
+
+  // Risotto loses 1.00 for half as much broth, so pulling it would cut the losses.
+  both_lose = with_cheap_soup().replace("price 20", "price 0")
+  expect advice_with(2000, [2, 4, 0], both_lose) is none
+}
+
 type Few = Int where 0 <= it <= 6
 
 // Takes two hours of real orders, and returns the cents that they earn.
@@ -85,4 +105,42 @@ test "following the advice earns what it says, and no less than pulling any dish
   }
 
   for dish in ["Soup", "Risotto", "Steak"] { expect play(tonight, orders, dish) <= advised }
+}
+
+fn advice_for(service: Service) -> Advice? {
+  pace = Pace { span: service.span, orders: service.orders }
+  best(service.kitchen.opened(), pace, service.remaining)
+}
+
+// What withdrawing a dish would gain, if it plainly saves something for a dish that makes money.
+fn clear_gain(service: Service, pulled: Int) -> Int? {
+  (before, after) = (service.play(), service.play((pulled, service.harmless_portions(pulled))))
+  for dish, margin in service.margins() {
+    short = before.shortages[dish] else continue
+    is_helped = margin > 0 and after.sold[dish] > before.sold[dish]
+    if is_helped and short.items.all(item => service.uses(pulled, item)) {
+      return service.gain(before, after)
+    }
+  }
+
+  none
+}
+
+test "in a drawn kitchen, the advice comes true, and no other dish would gain more" (seed: u64) {
+  var rng = random.new(seed)
+  service = Service.drawn(edit rng)
+  advice = advice_for(service)
+  if advice is some(given) { service.expect_to_pay_off(given) }
+  for dish in 0..service.orders.size {
+    if clear_gain(service, dish) is some(gain) {
+      expect i128(gain) <= (advice?.gain_in_cents else 0)
+    }
+  }
+}
+
+test "drawn evenings often call for advice, both at once and after some portions" {
+  var rng = random.new(1)
+  given = List.filled_by(200, _ => advice_for(Service.drawn(edit rng))).filter_map(advice => advice)
+  expect given.count(advice => advice.after_portions == 0) >= 40
+  expect given.count(advice => advice.after_portions > 0) >= 10
 }

@@ -1,6 +1,7 @@
 // The rest of an evening in a drawn kitchen, played out one order at a time. It's the plain model
 // of the forecast, and is what the advice is judged by. Dishes are known by their menu positions.
 import random { Rng }
+import ./advice { Advice }
 import ./drawn_kitchen { Kitchen, take_from }
 
 pub data Service {
@@ -63,6 +64,51 @@ fn Played.note_shortages(edit self, kitchen: Kitchen, needs: [List<Int>], after:
   }
 }
 
+// What each dish earns, in cents. The rounding of a cost is tested with the kitchen file.
+pub fn Service.margins(self) -> List<Int> {
+  @kitchen.opened().menu.dishes.map((_, dish) => dish.price.units - dish.cost.units)
+}
+
+pub fn Service.gain(self, before: Played, after: Played) -> Int {
+  var cents = 0
+  for dish, margin in @margins() { cents += margin * (after.sold[dish] - before.sold[dish]) }
+  cents
+}
+
+// How many of a dish can be sold before that costs another dish a portion.
+pub fn Service.harmless_portions(self, dish: Int) -> Int {
+  var wanted = @play((dish, 0)).sold
+  loop {
+    wanted[dish] += 1
+    if @play((dish, wanted[dish])).sold != wanted { return wanted[dish] - 1 }
+  }
+}
+
+pub fn Service.uses(self, dish: Int, item: Str) -> Bool {
+  @kitchen.items().any(entry => @kitchen.name(entry) == item and @needs(dish)[entry] > 0)
+}
+
+fn Service.position(self, name: Str) -> Int {
+  @kitchen.all(:dish).find_where(dish => @kitchen.name(dish) == name)
+    else panic("{name} is no dish")
+}
+
+// Follows the advice, and expects all that the screen says of it to come true.
+pub fn Service.expect_to_pay_off(self, advice: Advice) {
+  pulled = @position(advice.dish)
+  (before, after) = (@play(), @play((pulled, advice.after_portions)))
+  expect advice.gain_in_cents > 0 and advice.gain_in_cents == i128(@gain(before, after))
+  expect advice.after_portions == @harmless_portions(pulled)
+  expect after.sold[pulled] < before.sold[pulled] and @uses(pulled, advice.saved_item)
+  expect not advice.extra_portions.is_empty()
+  for (name, extra) in advice.extra_portions {
+    helped = @position(name)
+    expect extra > 0 and after.sold[helped] == before.sold[helped] + extra
+    expect @margins()[helped] > 0
+    expect before.shortages[helped] is some(short) and short.items.has(advice.saved_item)
+  }
+}
+
 // The items that run out during the evening, and that two dishes or more have been drawing on.
 pub fn Service.contested_items(self) -> List<Int> {
   played = @play()
@@ -78,8 +124,9 @@ pub fn Service.contested_items(self) -> List<Int> {
   })
 }
 
-test "drawn evenings often have two shared ingredients that both run out" {
+test "drawn evenings often have two shared ingredients that run out, and dishes that lose money" {
   var rng = random.new(1)
   services = List.filled_by(200, _ => Service.drawn(edit rng))
   expect services.count(service => service.contested_items().size >= 2) >= 40
+  expect services.count(service => service.margins().any(margin => margin < 0)) >= 40
 }

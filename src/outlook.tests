@@ -1,3 +1,6 @@
+import random
+import ./drawn_service { Service }
+import ./quantity { Quantity }
 import ./samples { clock, evening_after }
 
 fn closing_at(text: Str, rule: Str = "UTC0") -> Hours {
@@ -23,4 +26,35 @@ test "a first event with a wild date doesn't put closing far off" {
   began = time.parse(each("0000-01-01T00:00:00Z", "9999-12-31T23:59:59Z"))
   hours = closing_at("22:00", each("EST5", "JST-9"))
   expect Outlook(evening_after([]), hours, began, clock("19:00")).closing <= clock("19:00") + 24h
+}
+
+// Takes one span of the service's orders, and then puts the stock back to its opening amounts.
+fn after_one_span(service: Service, began: Moment) -> Evening {
+  opened = service.kitchen.opened()
+  items = opened.menu.items.keys()
+  var tonight = copy opened
+  for item in items {
+    tonight.apply(:recount(item, Quantity { ..opened.on_hand(item), amount: 1_000_000_000 }), began)
+  }
+
+  for dish, count in service.orders {
+    for nth in 0..count {
+      tonight.apply(:order("{dish}-{nth}", service.name(dish)), began + service.span * nth / count)
+    }
+  }
+
+  for item in items { tonight.apply(:recount(item, opened.on_hand(item)), began) }
+  tonight
+}
+
+test "in a drawn kitchen, the suggestion pays off by closing at the pace of real orders" (
+  seed: u64,
+) {
+  var rng = random.new(seed)
+  service = Service.drawn(edit rng)
+  now = clock("22:00") - service.remaining
+  began = now - service.span
+  outlook = Outlook(after_one_span(service, began), closing_at("22:00"), began, now)
+  expect outlook.until_closing.dishes.map(outcome => outcome.sold) == service.play().sold
+  if outlook.suggestion is some(given) { service.expect_to_pay_off(given) }
 }
