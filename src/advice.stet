@@ -14,11 +14,16 @@ pub data Advice {
 }
 
 pub fn best(tonight: Evening, pace: Pace, remaining: Duration) -> Advice? {
+  // **Following the advice saves the item that it names, and earns what it says,** by the forecast.
+  claim if result is some(advice) { advice.is_sound(tonight, pace, remaining) }
+
   unchanged = predict(tonight, pace, remaining)
   if unchanged.dishes.all(outcome => outcome.sell_out is none) { return none }
 
   var options = List<Advice>()
   for dish, outcome in unchanged.dishes {
+    invariant every option in options { option.is_sound(tonight, pace, remaining) }
+
     if outcome.sold == 0 { continue }
 
     // Withdrawing it at once could leave food unsold, so it keeps what the others won't use.
@@ -36,8 +41,22 @@ pub fn best(tonight: Evening, pace: Pace, remaining: Duration) -> Advice? {
 
 // Returns none unless the withdrawal earns more, and saves an item for a dish that makes money.
 fn weigh(menu: Menu, withdrawal: Withdrawal, unchanged: Forecast, changed: Forecast) -> Advice? {
+  proved require unchanged.dishes.size == menu.dishes.size
+  claim if result is some(advice) {
+    advice.pays_off(menu, unchanged, changed)
+      and menu.dishes.position(advice.dish) == withdrawal.dish
+      and advice.after_portions == withdrawal.after_portions
+  }
+
   var gain_in_cents = i128(0), helped = Map<Text, List<(Text, Int)>>()
   for dish, before in unchanged.dishes {
+    invariant gain_in_cents == gain(menu, unchanged, changed, dish)
+    invariant every item, _ in helped {
+      0 <= withdrawal.dish < menu.dishes.size
+        and menu.dishes.value_at(withdrawal.dish).needs.has(item)
+        and any earlier in 0..dish { is_helped(menu, unchanged, changed, earlier, item) }
+    }
+
     extra = changed.dishes[dish].sold - before.sold
     earns = menu.dishes.value_at(dish).earns()
     gain_in_cents += i128(extra) * i128(earns.units)
@@ -56,4 +75,50 @@ fn weigh(menu: Menu, withdrawal: Withdrawal, unchanged: Forecast, changed: Forec
     extra_portions: saved.value,
     gain_in_cents,
   }
+}
+
+// The rest of this file is the words of the claims above.
+
+pub spec fn Advice.is_sound(self, tonight: Evening, pace: Pace, remaining: Duration) -> Bool {
+  dish = tonight.menu.dishes.position(@dish) else return false
+  @pays_off(
+    tonight.menu,
+    predict(tonight, pace, remaining),
+    predict(tonight, pace, remaining, Withdrawal { dish, after_portions: @after_portions }),
+  )
+}
+
+spec fn Advice.pays_off(self, menu: Menu, unchanged: Forecast, changed: Forecast) -> Bool {
+  @gain_in_cents > 0
+    and @gain_in_cents == gain(menu, unchanged, changed, menu.dishes.size)
+    and menu.dishes.get(@dish) is some(withdrawn)
+    and withdrawn.needs.has(@saved_item)
+    and any dish in 0..menu.dishes.size { is_helped(menu, unchanged, changed, dish, @saved_item) }
+}
+
+// How many more cents the first `count` dishes earn in the changed forecast.
+spec fn gain(menu: Menu, unchanged: Forecast, changed: Forecast, count: Int) -> Int {
+  range_list(0, count).sum(dish => extra_sold(unchanged, changed, dish) * margin(menu, dish))
+}
+
+// The dish would have run out of the item, now sells more, and makes money.
+spec fn is_helped(
+  menu: Menu,
+  unchanged: Forecast,
+  changed: Forecast,
+  dish: Int,
+  item: Text,
+) -> Bool {
+  unchanged.dishes.get(dish)?.sell_out?.item == some(item)
+    and extra_sold(unchanged, changed, dish) > 0
+    and margin(menu, dish) > 0
+}
+
+spec fn extra_sold(unchanged: Forecast, changed: Forecast, dish: Int) -> Int {
+  (changed.dishes.get(dish)?.sold else 0) - (unchanged.dishes.get(dish)?.sold else 0)
+}
+
+spec fn margin(menu: Menu, dish: Int) -> Int {
+  if dish < 0 or dish >= menu.dishes.size { return 0 }
+  menu.dishes.value_at(dish).price.units - menu.dishes.value_at(dish).cost.units
 }

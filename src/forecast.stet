@@ -56,6 +56,9 @@ pub fn predict(
   horizon: Duration,
   withdrawal: Withdrawal? = none,
 ) -> Forecast {
+  require pace.orders.size == tonight.menu.dishes.size
+  claim result.dishes.size == tonight.menu.dishes.size
+
   recipes = List.filled_by(tonight.menu.dishes.size, dish => draws_of(tonight, dish))
   var shelves = shelves_for(tonight.stock, recipes)
   var outcomes = List.filled(recipes.size, Outcome {})

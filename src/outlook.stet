@@ -37,6 +37,11 @@ pub data Outlook {
 // `began` is the time of the evening's first event, which a till with a wrong clock may have put in
 // the future.
 pub fn Outlook.new(tonight: Evening, hours: Hours, began: Moment?, now: Moment) -> Outlook {
+  // **The suggestion pays off by closing,** at the pace that's shown, and not only in overtime.
+  claim if result.suggestion is some(given) {
+    given.is_sound(tonight, result.pace, max(result.closing - now, 0s))
+  }
+
   closing = hours.first_closing_from(min(began else now, now))
   remaining = max(closing - now, 0s)
   pace = Pace.of(tonight, now)
