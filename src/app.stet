@@ -156,6 +156,10 @@ fn App.record(edit self, now: Moment, choose: fn(Evening) -> Action) {
   }
 
   @refresh(now)
+  if @journal.is_at_risk {
+    return @warn("The disk has failed, so a power cut may lose this. {confirmation(action)}")
+  }
+
   @notice = Notice { text: confirmation(action) }
 }
 

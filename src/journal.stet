@@ -9,6 +9,9 @@ import ./menu { Menu }
 
 // This ends a line that a crash left unfinished, so that "cancel 12" can't be read as "cancel 1".
 const cut_short_mark = " [cut short]"
+
+// This line tells other screens, and this one after a restart, that a sync has failed.
+const disk_failure_mark = "[the disk failed here]"
 const lock_wait = 2s
 const max_attempts = 5
 
@@ -24,6 +27,10 @@ pub type Journal {
   pub readonly began: Moment? = none,
   pub readonly skipped: List<Skipped> = [],
   pub readonly line_count: Int = 0,
+  // A sync has failed. That can spoil a block of the file without a sign, so a power cut may now
+  // lose later lines too, though their own syncs succeed. Mending it would mean cutting or
+  // replacing the file, which could lose a till's lines.
+  pub readonly is_at_risk: Bool = false,
   whole_lines: Frozen<List<u8>> = Frozen.of([]),
 }
 
@@ -45,7 +52,7 @@ pub fn Journal.catch_up(edit self) -> Change {
 
   has_only_grown = contents.starts_with(@whole_lines.value)
   if not has_only_grown {
-    self = Journal { path: @path, evening: Evening.new(@evening.menu) }
+    self = Journal { path: @path, evening: Evening.new(@evening.menu), is_at_risk: @is_at_risk }
   }
 
   for line in contents[@whole_lines.size..].utf8_lossy().lines() {
@@ -61,14 +68,19 @@ pub fn Journal.catch_up(edit self) -> Change {
 }
 
 fn Journal.apply_line(edit self, line: Str) {
+  if line == disk_failure_mark {
+    @is_at_risk = true
+    fail Refused { reason: "the disk failed here" }
+  }
+
   if line.ends_with(cut_short_mark) { fail Refused { reason: "it was cut short" } }
   event = Event.parse(line) else fail Refused { reason: "it can't be read" }
   @evening.apply(event.action, event.at) catch why { fail Refused { reason: why.message() } }
   if @began is none { @began = event.at }
 }
 
-// Returns once the action is on the disk and has taken effect. `choose` sees the evening while
-// other screens are locked out, so that it can pick an id that's free.
+// Returns once the action has taken effect and, unless `is_at_risk`, is on the disk. `choose` sees
+// the evening while other screens are locked out, so that it can pick an id that's free.
 //
 // After an `io.Error` the line may be in the log all the same, and `catch_up` then finds it.
 pub fn Journal.record(edit self, at: Moment, choose: fn(Evening) -> Action) -> Action {
@@ -93,7 +105,11 @@ fn Journal.append(edit self, edit turn: io.Appender, line: Str) -> Bool {
   (start, skipped_before) = (@whole_lines.size, @skipped.size)
   ending = if turn.size > start { "{cut_short_mark}\n" } else { "" }
   turn.add("{ending}{line}\n") catch io.Error { reason: :changed, .. } {}
-  io.sync(@path)
+  io.sync(@path) catch error {
+    @is_at_risk = true
+    turn.add("{disk_failure_mark}\n") catch _ {}  // The sync's failure is the one to report.
+    fail error
+  }
 
   if @catch_up() is :rewritten { fail io.error(@path, :changed) }
   if @skipped[skipped_before..].first_where(skip => skip.line == line) is some(ours) {

@@ -1,5 +1,5 @@
 import system { FakeDisk }
-import ./samples { clock, counts, evening_after }
+import ./samples { clock, counts, evening_after, grams }
 
 with Fs, Disk, FileInfo, FileControl = FakeDisk.new()
 
@@ -94,4 +94,29 @@ test "nothing is confirmed on a full disk, and it works again once there's room"
   Fs.free_bytes = 1 << 20
   journal.enter(:order("1", "Soup"))
   expect counts(open_log().evening) == [3, 6, 4]
+}
+
+// A failed sync can spoil a block of the file for good, along with all that's later written to it.
+test "after a failed sync every screen knows that the log is at risk, and carries on" {
+  var journal = open_log(), other = open_log()
+  Disk.failing_syncs = 1
+  expect journal.enter(:order("1", "Risotto")) fails io.Error { .. }
+  other.enter(:order("2", "Risotto"))
+  journal.enter(:order("3", "Risotto"))
+  for screen in [journal, other, open_log()] { expect screen.is_at_risk }
+  expect journal.evening.tickets.keys() == ["1", "2", "3"]
+  expect journal.skipped.map(skip => skip.reason) == ["the disk failed here"]
+}
+
+test "whichever change the disk fails, what's confirmed survives a power cut, and counts once" {
+  var screens = [open_log(), open_log()], confirmed = 0
+  Disk.failing_changes = [each(0..8)]
+  for turn in 0..4 {
+    screens[turn % 2].enter(:waste("rice", grams(1))) catch _ { continue }
+    if not screens[turn % 2].is_at_risk { confirmed += 1 }
+  }
+
+  Disk.restart(each(0..10))
+  wasted = 2000 - open_log().evening.stock.of("rice").units / 1000
+  expect confirmed <= wasted <= 4
 }

@@ -96,6 +96,15 @@ test "it says so for as long as the log can't be read" {
   expect not screen.words().contains("may be out of date")
 }
 
+test "once the disk has failed, orders are still taken, but with a warning" {
+  var screen = Screen()
+  Disk.failing_syncs = 1
+  screen.press("1")
+  expect screen.words().contains("Couldn't save")
+  screen.press("1")
+  expect screen.words().contains("a power cut may lose this. Order k2: Soup.")
+}
+
 test "an order is listed until it's served" {
   var screen = Screen()
   screen.press("13")
