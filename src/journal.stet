@@ -2,6 +2,7 @@
 //
 // The evening here is only ever what the log's whole lines add up to. Even our own actions take
 // effect by being read back, so every screen agrees, before a restart and after it.
+import file_details
 import io
 import ./evening { Action, Evening }
 import ./log_line { Event }
@@ -10,8 +11,11 @@ import ./menu { Menu }
 // This ends a line that a crash left unfinished, so that "cancel 12" can't be read as "cancel 1".
 const cut_short_mark = " [cut short]"
 
-// This line tells other screens, and this one after a restart, that a sync has failed.
-const disk_failure_mark = "[the disk failed here]"
+// This line tells other screens, and this one after a restart, that a sync has failed. It has a
+// colon, so that no name can be taken for it.
+const disk_failure_mark = "[warning: the disk failed here]"
+const read_write_for_all = 0x1b6
+
 const lock_wait = 2s
 const max_attempts = 5
 
@@ -68,7 +72,7 @@ pub fn Journal.catch_up(edit self) -> Change {
 }
 
 fn Journal.apply_line(edit self, line: Str) {
-  if line == disk_failure_mark {
+  if line.ends_with(disk_failure_mark) {
     @is_at_risk = true
     fail Refused { reason: "the disk failed here" }
   }
@@ -107,7 +111,10 @@ fn Journal.append(edit self, edit turn: io.Appender, line: Str) -> Bool {
   turn.add("{ending}{line}\n") catch io.Error { reason: :changed, .. } {}
   io.sync(@path) catch error {
     @is_at_risk = true
-    turn.add("{disk_failure_mark}\n") catch _ {}  // The sync's failure is the one to report.
+
+    // The turn would refuse this if a till had written meanwhile. If it fails all the same, the
+    // sync's failure is the one to report.
+    file_details.append(@path, "{disk_failure_mark}\n", read_write_for_all) catch _ {}
     fail error
   }
 

@@ -1,5 +1,5 @@
 import system { FakeDisk }
-import ./samples { clock, counts, evening_after, grams }
+import ./samples { clock, counts, evening_after, grams, milliliters }
 
 with Fs, Disk, FileInfo, FileControl = FakeDisk.new()
 
@@ -119,4 +119,76 @@ test "whichever change the disk fails, what's confirmed survives a power cut, an
   Disk.restart(each(0..10))
   wasted = 2000 - open_log().evening.stock.of("rice").units / 1000
   expect confirmed <= wasted <= 4
+}
+
+// The points in a screen's turn at which a till, which takes no lock, can get in.
+type Gap = before_write | after_write
+
+type Till { log: io.File, gap: Gap, writes: List<Text> }
+
+fn Till.get_in(edit self, gap: Gap) {
+  if gap == @gap and not @writes.is_empty() {
+    @log.add(@writes.remove(0)) catch _ { panic("the disk has room") }
+  }
+}
+
+Till is FileControl {
+  fn append(edit self, file: system.OpenFile, data: [u8]) -> FileControl.append {
+    @get_in(:before_write)
+    outcome = FileControl.append(file, data)
+    @get_in(:after_write)
+    outcome
+  }
+
+  forward reopen, check_write_access_in, open_append, set_crash_log, set_crash_file, make_pipe_in
+  forward remove_in, remove_folder_in, rename_new_in, swap_in, link_in, symlink_in, any_link_in
+  forward chmod_in, chown_in, set_times_in, flock, sync_filesystem, send_to_drive, set_attribute
+  forward clone_file
+}
+
+// The till writes one of `writes` each time that the screen comes to the gap.
+fn Journal.order_soup_beside(edit self, take log: io.File, gap: Gap, writes: [Text]) {
+  with FileControl = Till { log, gap, writes } { @enter(:order("1", "Soup")) }
+}
+
+fn till_log() -> io.File { io.open_to_write("log") }
+
+test "an order counts once, wherever a till's whole or unfinished line gets in" {
+  var journal = open_log()
+  written = each("{stamp} order 2 Steak\n", "{stamp} order 2 St")
+  journal.order_soup_beside(till_log(), each(Gap.all), [written])
+  expect io.read_text("log").starts_with(written) or io.read_text("log").ends_with(written)
+  Disk.restart(0)
+  expect open_log().evening.tickets.count((_, ticket) => ticket.dish == "Soup") == 1
+  expect open_log().evening == journal.evening
+  expect journal.skipped.all(skip => skip.reason != "there's already an order 1")
+}
+
+test "an order isn't confirmed if a till has just taken the last portion" {
+  var journal = open_log()
+  journal.enter(:waste("broth", milliliters(1500)))
+  expect journal.order_soup_beside(till_log(), :before_write, [
+    "{stamp} order 2 Soup\n",
+  ]) fails Refused { reason: "not enough broth" }
+  expect open_log().evening.tickets.keys() == ["2"]
+}
+
+test "it gives up, and confirms nothing, if a till spoils every attempt" {
+  var journal = open_log()
+  scraps = List.filled_by(max_attempts, attempt => "scrap {attempt}")
+  expect journal.order_soup_beside(till_log(), :before_write, scraps) fails io.Error {
+    reason: :changed,
+    ..,
+  }
+
+  expect open_log().evening.tickets.is_empty()
+}
+
+test "other screens hear of a failed sync even if a till wrote during it" {
+  var journal = open_log()
+  log = till_log()
+  Disk.failing_syncs = 1
+  written = each("{stamp} order 2 Steak\n", "{stamp} order 2 St")
+  expect journal.order_soup_beside(log, each(Gap.all), [written]) fails io.Error { .. }
+  expect open_log().is_at_risk
 }
