@@ -147,6 +147,9 @@ pub fn App.submit_amount(edit self, form: AmountForm, now: Moment) {
 pub fn App.perform(edit self, action: Action, now: Moment) { @record(now, _ => action) }
 
 fn App.record(edit self, now: Moment, choose: fn(Evening) -> Action) {
+  // **The screen names an action as done only once the log has recorded that very action.**
+  claim before confirmation(done) { Journal.record returned done }
+
   action = @journal.record(now, choose) catch e {
     @refresh(now)
     return @warn(match e {

@@ -88,6 +88,10 @@ fn Journal.apply_line(edit self, line: Str) {
 //
 // After an `io.Error` the line may be in the log all the same, and `catch_up` then finds it.
 pub fn Journal.record(edit self, at: Moment, choose: fn(Evening) -> Action) -> Action {
+  // **It succeeds only once `append` says that the line is in, and then writes no more.**
+  claim if succeeds { last Journal.append returned true }
+  claim before Journal.append(_, _, _) { not Journal.append returned true }
+
   // This fails if the log has gone, where taking a turn would quietly start a new evening.
   _ = @catch_up()
 
@@ -106,6 +110,11 @@ pub fn Journal.record(edit self, at: Moment, choose: fn(Evening) -> Action) -> A
 // Returns false if the line isn't in the log. A till takes no lock, so it can get in the way, and
 // only reading back tells whether it did.
 fn Journal.append(edit self, edit turn: io.Appender, line: Str) -> Bool {
+  // **A line is written once, and the log is synced after it.**
+  claim io.Appender.add.calls.size <= 1
+  claim before io.Appender.add(_, _) { io.sync never called }
+  claim if succeeds { io.sync(old @path) returned _ }
+
   (start, skipped_before) = (@whole_lines.size, @skipped.size)
   ending = if turn.size > start { "{cut_short_mark}\n" } else { "" }
   turn.add("{ending}{line}\n") catch io.Error { reason: :changed, .. } {}
