@@ -5,11 +5,8 @@
 import file_details
 import io
 import ./evening { Action, Evening }
-import ./log_line { Event }
+import ./log_line { Event, cut_short_mark }
 import ./menu { Menu }
-
-// This ends a line that a crash left unfinished, so that "cancel 12" can't be read as "cancel 1".
-const cut_short_mark = " [cut short]"
 
 // This line tells other screens, and this one after a restart, that a sync has failed. It has a
 // colon, so that no name can be taken for it.

@@ -1,4 +1,5 @@
 import system { FakeDisk }
+import ./quantity { Quantity }
 import ./samples { clock, counts, evening_after, grams, milliliters }
 
 with Fs, Disk, FileInfo, FileControl = FakeDisk.new()
@@ -191,4 +192,29 @@ test "other screens hear of a failed sync even if a till wrote during it" {
   written = each("{stamp} order 2 Steak\n", "{stamp} order 2 St")
   expect journal.order_soup_beside(log, each(Gap.all), [written]) fails io.Error { .. }
   expect open_log().is_at_risk
+}
+
+test "any name that the kitchen file accepts can be used through the log" (drawn: Text) {
+  name = each(drawn, "Pie\t no. 2", "Pie{cut_short_mark}", cut_short_mark, disk_failure_mark)
+  kitchen = """
+    closes: 22:00
+    ingredient eggs: have 9, costs 1 per 1
+    batch raw {name}: have 0, makes 2
+      eggs: 1
+    dish {name}: price 5
+      raw {name}: 1
+    """
+  menu = evening_after([], kitchen).menu catch _ { return }
+  (item, dish) = (menu.items.key_at(1), menu.dishes.key_at(0))
+  var journal = Journal.open("log", menu)
+  lost = Quantity { amount: 1, measure: :pieces }
+  actions: List<Action> = [
+    :batch(item),
+    :waste(item, lost),
+    :withdraw(dish),
+    :restore(dish),
+    :order("1", dish),
+  ]
+  for action in actions { journal.enter(action) }
+  expect journal.evening == evening_after(actions, kitchen)
 }

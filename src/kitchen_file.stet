@@ -1,6 +1,7 @@
 // Reads the file in which a chef writes the recipes, the costs and tonight's amounts. Each entry is
 // a heading such as "batch stock: have 9 l, makes 6 l", with its recipe indented below it.
 import time { TimeOfDay }
+import ./log_line { cut_short_mark }
 import ./menu { Menu, Mistake, Money, Price, Recipe }
 import ./quantity { Quantity }
 
@@ -69,6 +70,12 @@ fn add_line(edit recipe: Recipe, menu: Menu, text: Str) {
 
 fn add_entry(edit menu: Menu, kind: Str, written_name: Str, details: Str, recipe: Recipe) {
   name = written_name.trim()
+
+  // The log would skip every line that ended with such a name.
+  if " {name}".ends_with(cut_short_mark) {
+    fail Mistake { message: "a name can't end with{cut_short_mark}" }
+  }
+
   match kind {
     "ingredient" if name != "" => {
       misfit = expected("ingredient butter: have 2 kg, costs 2.40 per 250 g")

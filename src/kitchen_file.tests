@@ -32,6 +32,7 @@ test "a mistake is reported with its line" {
     ("dish A: price 8\n 2 egg", `line 4: expected a line like "butter: 20 g"`),
     ("dish A: price 8\n egg: two", `line 4: "two" isn't an amount like 250 g, 1.5 l or 3`),
     ("dish egg: price 8\n egg: 1", "line 3: there's already something called egg"),
+    ("dish A [cut short]: price 8\n egg: 1", "line 3: a name can't end with [cut short]"),
     ("dish: price 8", "line 3: expected ingredient, batch, part or dish, and then a name"),
     ("part a\n a: 1", "line 4: there's no ingredient, batch or part called a above this"),
     ("part a: makes 2\n egg: 1", `line 3: expected a line like "part pan sauce"`),

@@ -3,6 +3,9 @@ import time
 import ./evening { Action }
 import ./quantity { Quantity }
 
+// This ends a line that a crash left unfinished, so that "cancel 12" can't be read as "cancel 1".
+pub const cut_short_mark = " [cut short]"
+
 pub data Event { at: Moment, action: Action }
 
 pub fn Event.written(self) -> Text {
@@ -29,7 +32,7 @@ pub fn Event.parse(line: Str) -> Event? {
 
 fn first_word(text: Str) -> (Str, Str)? {
   (word, rest) = text.trim().cut(' ')
-  (word, (try rest).trim())
+  (word.trim(), (try rest).trim())
 }
 
 fn parse_action(verb: Str, rest: Str) -> Action? {

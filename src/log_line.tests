@@ -22,8 +22,21 @@ test "a till may write its own time zone, extra spaces and a carriage return" {
     == Event { at: clock("19:02"), action: :order("7", "Soup") }
 }
 
+test "a tab after an order's id is no part of it" {
+  expect Event.parse("2027-01-07T19:02:00Z order 7\t Soup")?.action == :order("7", "Soup")
+}
+
 test "a line that isn't whole is refused" {
   words = each("", "cook", "order 7", "eat 7", "waste rice", "waste rice: -1 g")
   expect Event.parse("2027-01-07T19:02:00Z {words}") is none
   expect Event.parse("19:02 cook 7") is none
+}
+
+// The screen checks an action and then writes it, so the line has to mean that very action.
+test "whatever id a till gives an order, the screen's lines for it name that order" (gap: Text) {
+  line = "2027-01-07T19:02:00Z order 41{each("", "\t", "\r", "\t2")}{gap} Soup"
+  some(Event { at, action: :order(id, _) }) = Event.parse(line) else return
+  for action in [Action.cook(id), :serve(id), :cancel(id)] {
+    expect Event.parse(Event { at, action }.written()) == Event { at, action }
+  }
 }
