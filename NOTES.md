@@ -18,7 +18,7 @@
 ## Other rules
 - A dish's pace is its orders in the last 30 minutes. Early on it goes by the time since the first order, and at least 10 minutes. Canceled orders, refused ones, those dated in the future and withdrawn dishes don't count.
 - The forecast spaces each dish's orders evenly, gives a tie to the dish that's higher on the menu, and supposes that no more batches are made. It looks two hours past closing, and a dish that gets that far just "lasts".
-- Closing is the first time that the local clock shows `closes` after the log's first event. Nothing is suggested after that.
+- Closing is the first time that the local clock shows `closes` after the log's first event. If the clocks go forward over it, it comes when they would have shown it. Nothing is suggested after closing.
 - One withdrawal is suggested at a time, the one that gains most. The dish keeps the portions that no other dish would use ("after 3 more"). Pairs of dishes aren't tried, and diners aren't supposed to switch to another dish.
 - An order can be served without being cooked, and canceled after it's served (by a till, since the screen lists only open orders). Serving counts as cooking having begun.
 - Batches are whole. A batch or waste that needs more than is free is refused, and a recount mends the amount.

@@ -12,14 +12,16 @@ pub data Hours { zone: Zone, closes: TimeOfDay }
 
 pub fn Hours.first_closing_from(self, start: Moment) -> Moment {
   today = @zone.to_local(start).date
-  if @closing_on(today) >= start { return @closing_on(today) }
-  @closing_on(today.plus_days(1) else panic("the clock isn't at the end of the year 9999"))
+  if @closings_on(today).first_where(moment => moment >= start) is some(moment) { return moment }
+  @closings_on(today.plus_days(1) else panic("the clock isn't at the end of the year 9999"))[0]
 }
 
-fn Hours.closing_on(self, date: time.Date) -> Moment {
+// There are two on a night when the clocks go back over the closing time.
+fn Hours.closings_on(self, date: time.Date) -> List<Moment> {
   match @zone.to_moment(LocalTime { date, time: @closes }) {
-    :unique(moment) => moment
-    :ambiguous(one, other) | :skipped(one, other) => max(one, other)
+    :unique(moment) => [moment]
+    :ambiguous(one, other) => [min(one, other), max(one, other)]
+    :skipped(one, other) => [max(one, other)]
   }
 }
 

@@ -16,6 +16,21 @@ test "closing is by the local clock, and may be after midnight" {
   expect closing_at("22:00", "CET-1").first_closing_from(clock("19:00")) == clock("21:00")
 }
 
+fn in_2027(text: Str) -> Moment {
+  time.parse("2027-{text}:00Z") else panic("{text} isn't a time")
+}
+
+test "when the clocks change, closing is still the first time that they reach it" {
+  hours = closing_at("02:30", "CET-1CEST,M3.5.0,M10.5.0/3")
+  (start, closing) = each(
+    ("10-30T18:00", "10-31T00:30"),  // The clocks show 02:30 twice.
+    ("10-31T00:45", "10-31T01:30"),
+    ("10-31T01:45", "11-01T01:30"),
+    ("03-27T18:00", "03-28T01:30"),  // They skip it, so it's read by the old time.
+  )
+  expect hours.first_closing_from(in_2027(start)) == in_2027(closing)
+}
+
 test "an evening that has closed doesn't run on until tomorrow's closing" {
   tonight = evening_after([:order("1", "Soup")])
   outlook = Outlook(tonight, closing_at("19:01"), clock("19:00"), clock("19:02"))
