@@ -80,6 +80,23 @@ test "a log that's edited is read again from the top" {
   expect counts(journal.evening) == [3, 7, 3]
 }
 
+fn empty_log_then(action: Action) -> Action {
+  io.save("log", "") catch _ { panic("the disk has room") }
+  action
+}
+
+test "nothing is confirmed if the log is edited in the middle of a turn" {
+  var journal = open_log()
+  journal.enter(:order("1", "Soup"))
+  now = clock("19:00")
+  expect journal.record(now, _ => empty_log_then(:cook("1"))) fails io.Error {
+    reason: :changed,
+    ..,
+  }
+
+  expect journal.evening.tickets.is_empty()
+}
+
 test "a log that has gone doesn't start the evening again" {
   var journal = open_log()
   journal.enter(:order("1", "Soup"))
@@ -107,6 +124,16 @@ test "after a failed sync every screen knows that the log is at risk, and carrie
   for screen in [journal, other, open_log()] { expect screen.is_at_risk }
   expect journal.evening.tickets.keys() == ["1", "2", "3"]
   expect journal.skipped.map(skip => skip.reason) == ["the disk failed here"]
+}
+
+test "a screen still knows of a failed sync when the lost lines stop reading back" {
+  var journal = open_log()
+  journal.enter(:order("1", "Risotto"))
+  Disk.failing_syncs = 1
+  expect journal.enter(:order("2", "Risotto")) fails io.Error { .. }
+  expect journal.catch_up() == :grown
+  io.save("log", "{stamp} order 1 Risotto\n")
+  expect journal.catch_up() == :rewritten and journal.is_at_risk
 }
 
 test "whichever change the disk fails, what's confirmed survives a power cut, and counts once" {
