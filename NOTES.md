@@ -16,7 +16,7 @@
 7. Whatever the screen has confirmed is still there after a crash, and counts once.
 
 ## Other rules
-- A dish's pace is its orders in the last 30 minutes. Early on it goes by the time since the first order, and at least 10 minutes. Canceled orders, refused ones, those dated in the future and withdrawn dishes don't count.
+- A dish's pace is its orders in the last 30 minutes. Early on it goes by the time since the first order, and at least 10 minutes. Canceled orders, refused ones, those dated in the future and withdrawn dishes don't count, except that a withdrawn dish's order can still be the first.
 - The forecast spaces each dish's orders evenly, gives a tie to the dish that's higher on the menu, and supposes that no more batches are made. It looks two hours past closing, and a dish that gets that far just "lasts".
 - Closing is the first time that the local clock shows `closes` after the log's first event. If the clocks go forward over it, it comes when they would have shown it. Nothing is suggested after closing.
 - One withdrawal is suggested at a time, the one that gains most. The dish keeps the portions that no other dish would use ("after 3 more"). Pairs of dishes aren't tried, and diners aren't supposed to switch to another dish.

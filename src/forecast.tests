@@ -33,6 +33,14 @@ test "canceled orders and withdrawn dishes have no pace" {
   expect Pace.of(tonight, clock("19:05")).orders == [0, 0, 0]
 }
 
+// Otherwise following the advice would change the pace that it was worked out from.
+test "withdrawing the evening's first dish leaves the others' pace alone" {
+  var tonight = risottos_at(["19:00"])
+  tonight.apply(:order("1", "Soup"), clock("19:20"))
+  tonight.apply(:withdraw("Risotto"), clock("19:20"))
+  expect Pace.of(tonight, clock("19:20")) == Pace { span: 20m, orders: [1, 0, 0] }
+}
+
 test "a dish that nobody orders still sells out when another empties the pot" {
   expect predict(evening_after([]), every_ten_minutes([1, 0, 0]), 3h).dishes
     == [runs_out(4, 40m, "broth"), runs_out(0, 40m, "broth"), runs_out(0, 40m, "broth")]
