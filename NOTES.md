@@ -5,6 +5,8 @@
 - **Does a count include batches that could still be made?** No. Stock takes hours, so a dish counts only what's in the pot until someone records a fresh batch. A sub-recipe that's cooked to order is followed down to its ingredients.
 - **When does an order use its ingredients?** When it's taken, so that a portion can't be promised twice.
 - **What is a better earner?** A dish earns its price less the cost of its ingredients. A withdrawal is suggested if the kitchen would earn more by closing time, so the kitchen file has to give that time.
+- **Should a dish that loses money come off at once?** Not for that alone, since the spec asks only about saving an ingredient. It's treated like any other dish, and keeps the portions that no other would use. Nothing is saved for a dish that makes no money.
+- **Should the screen stop if the disk fails?** It carries on with a warning, since the kitchen still needs its counts. What it takes from then on isn't confirmed, in the sense of rule 7.
 
 ## Rules that must always hold
 1. A batch uses its ingredients once, when it's made. Ordering, cooking and serving never use them again.

@@ -91,18 +91,52 @@ Each line is an RFC 3339 time and an action. A till appends whole lines, each in
 
 ## What's proved
 
-- A dish's count can be made from the free stock, and one more can't.
-- An order takes one portion's needs. It's accepted exactly when they're there, the dish exists and isn't withdrawn, and its id is new. Cooking and serving take nothing.
-- A batch takes its recipe's needs once and adds what it makes. It's accepted exactly when they're there, unless the amount would overflow.
-- A cancellation returns what its order took if the order was still waiting, and otherwise nothing. An order never goes back to waiting, so nothing returns twice.
-- Waste and recounts change only their own item, by or to the amount given.
-- A refused action changes no stock and no order.
+**Recipes** (src/menu.stet)
 
-These are about the rules in src/stock.stet and src/evening.stet, and take each recipe's needs as given.
+- Each line of a recipe adds exactly what it calls for, with no rounding. A part adds its share of all that it needs, however deep it goes, and an item that's reached by several paths adds up.
+- A line that names a batch takes from that pot alone, and never from the batch's ingredients.
+- A line is accepted if its name is known, its amount is above 0 and in the right unit, and the totals can be counted exactly.
+- A dish, a batch or a part keeps the needs that its lines added up to, and no later entry changes them.
+
+These begin with lines that have been read. Reading the file, and giving each entry its own lines, is only tested.
+
+**Stock and orders** (src/stock.stet, src/evening.stet and src/promises.stet)
+
+- A dish's count can be made from the free stock, and one more can't. Each order lowers it by exactly one.
+- An order takes one portion's needs. It's accepted exactly when they're there, the dish exists and isn't withdrawn, and its id is new.
+- Cooking is accepted exactly when the order is waiting, and serving when it's waiting or cooking. Neither takes anything.
+- A batch takes its recipe's needs once and adds what it makes. It's accepted exactly when they're there, unless the amount would overflow.
+- Any order can be canceled once, unless what comes back would overflow. That returns what the order took if it was still waiting, and otherwise nothing. Once an order has been cooked, served or canceled, no run of actions makes a cancellation return anything.
+- Waste and recounts change only their own item, by or to the amount given. They're accepted exactly when the item exists, the unit fits it and, for waste, that much is free.
+- Any dish on the menu can be withdrawn or restored. That changes only that dish, and no other action changes what's withdrawn.
+- A refused action changes nothing in the evening.
+
+These are about actions. Turning keys and log lines into actions, and drawing the counts, is only tested.
+
+**The suggestion** (src/advice.stet and src/outlook.stet)
+
+- By the forecast, following it earns exactly the amount that it gives by closing, and that's above 0.
+- By the forecast, the withdrawn dish uses the item that's said to be saved, and a dish that makes money would have run out of that item and now sells more.
+
+The forecast itself, the pace, the closing time and each dish's cost are only tested. So is the rest of the suggestion: that one is made when it should be, that it's the best, that "after 3 more" costs no other dish a portion, and the list of dishes that gain.
+
+**The log** (src/journal.stet and src/app.stet)
+
+- The screen confirms an action only after the journal has recorded it, and the journal does that only once a sync of the log has succeeded, with no write of the line after the sync.
+- Once the journal has found its line in the log, it doesn't write it again.
+
+Finding that line, and what a crash leaves behind, are only tested.
 
 ## What's only tested
 
-- Reading the kitchen file, and working out needs and costs from nested recipes. That includes stopping at a batch, so that a dish never draws on the batch's ingredients.
-- The pace, the sell-out times and the suggestion. The times are compared with a minute-by-minute model, and suggestions are played out as real orders.
-- The log, with kills, power cuts, a full disk, two screens at once and a till that takes no lock.
-- The screen and its keys, up to 100 dishes and 20,000 orders.
+- **Kitchen files.** Recipes are drawn at random, with parts inside parts and batches made from parts and other batches. Their needs, costs and counts are compared with a model that walks every path.
+- **The forecast and the suggestion,** in those same kitchens, with several shared ingredients that run out and dishes that lose money. The evening is played out one order at a time, and every figure in the suggestion has to come true.
+- **The pace and the closing time,** on examples, which include the nights when the clocks change.
+- **The log,** with kills, power cuts, a full disk, failed syncs, two screens at once, and a till that writes in the middle of a screen's turn.
+- **The screen and its keys,** up to 100 dishes and 20,000 orders.
+
+If a sync fails and the disk also refuses the line that says so, only the screen that saw it knows to warn, and only until it's restarted.
+
+## What's checked as it runs
+
+No amount in the forecast may go below 0, and no index or sum may go out of range. Where that isn't proved, the program panics, and doesn't show a wrong number.
