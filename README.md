@@ -102,7 +102,7 @@ These begin with lines that have been read. Reading the file, and giving each en
 
 **Stock and orders** (src/stock.stet, src/evening.stet and src/promises.stet)
 
-- A dish's count can be made from the free stock, and one more can't. Each order lowers it by exactly one.
+- A dish's count can be made from the free stock, and one more can't. Each order of that dish lowers it by exactly one.
 - An order takes one portion's needs. It's accepted exactly when they're there, the dish exists and isn't withdrawn, and its id is new.
 - Cooking is accepted exactly when the order is waiting, and serving when it's waiting or cooking. Neither takes anything.
 - A batch takes its recipe's needs once and adds what it makes. It's accepted exactly when they're there, unless the amount would overflow.
