@@ -83,3 +83,10 @@ test "a drawn kitchen's needs and costs are those of every path through its reci
     expect (F64(dish.cost.units) - drawn.cost_in_cents(entry)).abs() <= 0.500001
   }
 }
+
+// In a recipe, its line would be taken for a comment.
+test "only a dish's name can begin with #" {
+  tin = "ingredient #10 tin: have 2, costs 6 per 1\ndish Eggs: price 8\n #10 tin: 0.25\n egg: 1"
+  expect mistake_in(start + tin) == "line 3: only a dish's name can begin with #"
+  expect parse("{start}dish #1 special: price 8\n egg: 1").menu.dishes.has("#1 special")
+}
