@@ -90,3 +90,16 @@ test "only a dish's name can begin with #" {
   expect mistake_in(start + tin) == "line 3: only a dish's name can begin with #"
   expect parse("{start}dish #1 special: price 8\n egg: 1").menu.dishes.has("#1 special")
 }
+
+test "whatever an entry is called, a recipe that names it uses it, or the file is refused" (
+  rest: Text,
+) {
+  name = "{Char(u8(each(33..127)))}{rest}"
+  entry = each(
+    "ingredient {name}: have 2, costs 1 per 1",
+    "batch {name}: have 2, makes 1\n egg: 1",
+    "part {name}\n egg: 2",
+  )
+  kitchen = parse("{start}{entry}\ndish Pie: price 8\n egg: 1\n {name}: 1") catch _ { return }
+  expect kitchen.menu.opening_stock.limit(kitchen.menu.dishes["Pie"].needs).portions == 2
+}
