@@ -25,7 +25,7 @@
 - An order can be served without being cooked, and canceled after it's served (by a till, since the screen lists only open orders). Serving counts as cooking having begun.
 - Batches are whole. A batch or waste that needs more than is free is refused, and a recount mends the amount.
 - A share of a part that would need more than three decimal places is a mistake in the kitchen file, and isn't rounded. Only a dish's cost is rounded, to the cent.
-- Names are matched exactly, capitals included, and can't contain a colon or end with `[cut short]`.
+- Names are matched exactly, capitals included, and can't contain a colon or end with `[cut short]`. Only a dish's can begin with `#`.
 - Log lines apply in the order that they're written, whatever their times. One that can't be read or is refused is skipped, and raises an alarm until someone presses l.
 - A last line with no line break doesn't count. The screen's next action marks it `[cut short]`, and it's skipped from then on.
 - If the disk fails to save the log, a power cut could lose later lines too. The screen adds the line `[warning: the disk failed here]`, and every screen that reads it goes on taking keys, but warns of that in place of confirming them. To clear it, stop the screens and the till, and save a copy of the log without that line.

@@ -76,6 +76,11 @@ fn add_entry(edit menu: Menu, kind: Str, written_name: Str, details: Str, recipe
     fail Mistake { message: "a name can't end with{cut_short_mark}" }
   }
 
+  // A recipe's line that named it would be a comment.
+  if kind != "dish" and name.starts_with("#") {
+    fail Mistake { message: "only a dish's name can begin with #" }
+  }
+
   match kind {
     "ingredient" if name != "" => {
       misfit = expected("ingredient butter: have 2 kg, costs 2.40 per 250 g")
