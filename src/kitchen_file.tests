@@ -103,3 +103,9 @@ test "whatever an entry is called, a recipe that names it uses it, or the file i
   kitchen = parse("{start}{entry}\ndish Pie: price 8\n egg: 1\n {name}: 1") catch _ { return }
   expect kitchen.menu.opening_stock.limit(kitchen.menu.dishes["Pie"].needs).portions == 2
 }
+
+test "the recipe below a heading that's commented out doesn't join the one above" {
+  omelet = "{start}dish Omelet: price 8\n egg: 3\n"
+  expect mistake_in("{omelet}# dish Flan: price 6\n egg: 2")
+    == "line 6: its heading on line 5 is a comment, so put a # before this too"
+}
