@@ -109,3 +109,32 @@ test "the recipe below a heading that's commented out doesn't join the one above
   expect mistake_in("{omelet}# dish Flan: price 6\n egg: 2")
     == "line 6: its heading on line 5 is a comment, so put a # before this too"
 }
+
+fn dishes_in(lines: [Text]) -> Map<Text, menu.Dish> { parse(lines.join("\n")).menu.dishes }
+
+test "commenting out a heading changes no other dish, or the file is refused" (seed: u64) {
+  var rng = random.new(seed)
+  lines = drawn_kitchen.Kitchen.drawn(edit rng).file().lines().map(line => "{line}")
+  before = dishes_in(lines)
+  for position, line in lines {
+    if line.starts_with(" ") { continue }
+    var edited = copy lines
+    edited[position] = ["#", "# ", "## "][rng.below(3)] + line
+    after = dishes_in(edited) catch _ { continue }
+    for name, dish in after { expect dish == before[name] }
+  }
+}
+
+test "a comment between two lines, or an old heading below the new one, changes nothing" (
+  seed: u64,
+) {
+  var rng = random.new(seed)
+  lines = drawn_kitchen.Kitchen.drawn(edit rng).file().lines().map(line => "{line}")
+  commented = lines.flat_map(line => [line, "# {line}", "# a note", "  # part of it is garnish"])
+  expect dishes_in(commented) == dishes_in(lines)
+}
+
+test "a whole dish can be commented out" {
+  text = "{start}dish A: price 8\n egg: 3\n# dish B: price 6\n#  egg: 2\ndish C: price 5\n egg: 1"
+  expect parse(text).menu.dishes.map((name, dish) => "{name} {dish.cost}") == ["A 0.75", "C 0.25"]
+}
