@@ -73,7 +73,7 @@ Everything is saved in the log as it happens. Start again on the same log to car
       steaks: 1
       pan sauce: 1
 
-Amounts are in g, kg, ml or l, or have no unit, and may have three decimal places. A recipe can use any ingredient, batch or part that's above it. `have` is what's there when the log begins.
+Amounts are in g, kg, ml or l, or have no unit, and may have three decimal places. A recipe can use any ingredient, batch or part that's above it. `have` is what's there when the log begins. A line that begins with `#` is a comment. To leave an entry out, comment out its recipe as well as its heading.
 
 ## The log
 

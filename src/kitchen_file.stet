@@ -44,12 +44,23 @@ pub fn parse(text: Str) -> Kitchen {
 }
 
 fn entries(text: Str) -> List<Entry> {
-  var found = List<Entry>()
+  var found = List<Entry>(), commented_heading: Int? = none
   for index, written in text.trim_prefix("\u{feff}").lines() {
     line = Line { number: index + 1, text: written.trim() }
+
+    // Right below a heading, it's just that heading's old wording.
+    if is_commented_heading(written)
+        and found.last() is some(above)
+        and not above.recipe.is_empty() {
+      commented_heading = line.number
+    }
+
     if line.text.is_empty() or line.text.starts_with("#") { continue }
     if written.starts_with(line.text) {
       found.push(Entry { heading: line, recipe: [] })
+      commented_heading = none
+    } else if commented_heading is some(number) {
+      fail line.mistake("its heading on line {number} is a comment, so put a # before this too")
     } else {
       edit entry = found.last() else fail line.mistake("this is indented, but has no heading")
       entry.recipe.push(line)
@@ -57,6 +68,11 @@ fn entries(text: Str) -> List<Entry> {
   }
 
   found
+}
+
+fn is_commented_heading(written: Str) -> Bool {
+  (kind, _) = written.trim_chars("#").trim_prefix(" ").cut(' ')
+  written.starts_with("#") and kind is "batch" | "part" | "dish"
 }
 
 fn Line.mistake(self, message: Str) -> Mistake { Mistake { message: "line {@number}: {message}" } }
