@@ -138,6 +138,19 @@ test "the selection keeps to its order when a till closes an earlier one" {
   expect screen.words().contains("k2 Risotto cooking")
 }
 
+fn edit_log(old_text: Str, new_text: Str) {
+  io.save("log", io.read_text("log").replace(old_text, new_text))
+}
+
+test "the selection keeps to its order when an earlier one is edited out of the log" {
+  var screen = Screen()
+  screen.press("123{to_orders}{down}")
+  edit_log("2027-01-07T19:00:00.000Z order k1 Soup\n", "")
+  screen.wait(refresh_interval)
+  screen.press("s")
+  expect screen.words().contains("Order k2 is served.")
+}
+
 test "the stock lists batches first, with how many more could be made" {
   screen = Screen()
   expect screen.app.listed_items() == ["broth", "glaze", "bones", "rice", "steaks"]
