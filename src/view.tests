@@ -151,6 +151,52 @@ test "the selection keeps to its order when an earlier one is edited out of the 
   expect screen.words().contains("Order k2 is served.")
 }
 
+// What a till or a person can do to the log. A line that's added last is like a till's.
+type LogEdit = insert(position: u8, words: u8) | remove(position: u8)
+
+const drawn_words: List<Text> = [
+  "order a Steak",
+  "order b Steak",
+  "order c Soup",
+  "order d Soup",
+  "order e Pie",
+  "serve a",
+  "cancel c",
+  "waste steaks: 3",
+  "waste broth: 1 l",
+]
+
+fn LogEdit.make(self) {
+  var lines = io.read_text("log").lines().map(line => "{line}\n")
+  match self {
+    :insert(position, words) => lines.insert(
+      Int(position) % (lines.size + 1),
+      "2027-01-07T19:00:00Z {drawn_words[Int(words) % drawn_words.size]}\n",
+    )
+    :remove(position) => if not lines.is_empty() { _ = lines.remove(Int(position) % lines.size) }
+  }
+
+  io.save("log", lines.join(""))
+}
+
+type LogEdits = List<LogEdit> where it.size <= 12
+
+test "however the log changes, the selected order stays selected while it's open" (
+  edits: LogEdits,
+) {
+  var screen = Screen()
+  screen.press("233{to_orders}{down}")
+  for change in edits {
+    selected = screen.app.selected_order()
+    change.make()
+    screen.wait(refresh_interval)
+    id = selected else continue
+    if screen.app.tonight().tickets.get(id)?.stage is some(:waiting | :cooking) {
+      expect screen.app.selected_order() == id
+    }
+  }
+}
+
 test "the stock lists batches first, with how many more could be made" {
   screen = Screen()
   expect screen.app.listed_items() == ["broth", "glaze", "bones", "rice", "steaks"]
