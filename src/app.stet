@@ -24,8 +24,8 @@ pub data App {
   outlook: Outlook,
   dish_row: Size = 0,
   item_row: Size = 0,
-  // A position among all of the tickets, so that it keeps to its order when others come and go.
-  ticket_position: Size = 0,
+  // This is an id, so that it keeps to its order when others come and go, or the log is edited.
+  chosen_order: Text? = none,
   dialog: Dialog? = none,
   // What became of the last key.
   notice: Notice? = none,
@@ -61,9 +61,12 @@ pub fn App.open_orders(self) -> List<Size> {
   positions
 }
 
-// If the selected order has been closed, this is the row of the next one, or else the last.
+// If the chosen order has been closed, this is the row of the next one, or else the last. If it has
+// been edited out of the log, it's the first.
 pub fn App.order_row(self, open: [Size]) -> Size {
-  open.find_where(position => position >= @ticket_position) else max(open.size - 1, 0)
+  id = @chosen_order else return 0
+  chosen = @tonight().tickets.position(id) else return 0
+  open.find_where(position => position >= chosen) else max(open.size - 1, 0)
 }
 
 pub fn App.selected_order(self) -> Text? {

@@ -197,7 +197,9 @@ fn order_table(edit app: App) {
   selected = app.order_row(open)
   chosen =
     cell_table("orders", order_columns, open.size, selected, row => order_cells(app, open[row]))
-  if open.get(chosen) is some(position) { app.ticket_position = position }
+  if open.get(chosen) is some(position) {
+    app.chosen_order = app.tonight().tickets.key_at(position)
+  }
 }
 
 fn order_cells(app: App, position: Size) -> List<Cell> {
