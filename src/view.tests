@@ -280,6 +280,18 @@ test "a till's order that can't be made raises an alarm until someone looks" {
   expect not screen.words().contains("was skipped")
 }
 
+test "an edit that makes an order be skipped raises the alarm again" {
+  var screen = Screen()
+  till_writes("19:00", "waste steaks: 1")
+  screen.press("33")
+  till_writes("19:00", "order 7 Pie")
+  screen.wait(refresh_interval)
+  screen.press("l{escape}")
+  edit_log("steaks: 1", "steaks: 3")
+  screen.wait(refresh_interval)
+  expect not screen.app.tonight().tickets.has("k2") and screen.words().contains("Press l")
+}
+
 test "i explains a dish's count" {
   var screen = Screen()
   screen.press("{down}{down}i")
