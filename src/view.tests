@@ -292,6 +292,24 @@ test "an edit that makes an order be skipped raises the alarm again" {
   expect not screen.app.tonight().tickets.has("k2") and screen.words().contains("Press l")
 }
 
+test "however the log changes, a skipped line that nobody has seen raises the alarm" (
+  steps: List<(LogEdits, Bool)>,
+) {
+  var screen = Screen(), seen = List<journal.Skipped>()
+  for (edits, looks) in steps.first_items(8) {
+    for change in edits { change.make() }
+    screen.wait(refresh_interval)
+    skipped = screen.app.journal.skipped
+    seen.retain(skip => skipped.has(skip))
+    if seen.size < skipped.size { expect screen.words().contains("Press l") }
+    if looks {
+      seen = copy skipped
+      screen.press("l{escape}")
+      expect not screen.words().contains("Press l")
+    }
+  }
+}
+
 test "i explains a dish's count" {
   var screen = Screen()
   screen.press("{down}{down}i")
