@@ -29,6 +29,6 @@
 - Log lines apply in the order that they're written, whatever their times. One that can't be read or is refused is skipped, and raises an alarm until someone presses l.
 - A last line with no line break doesn't count. The screen's next action marks it `[cut short]`, and it's skipped from then on.
 - If the disk fails to save the log, a power cut could lose later lines too. The screen adds the line `[warning: the disk failed here]`, and every screen that reads it goes on taking keys, but warns of that in place of confirming them. To clear it, stop the screens and the till, and save a copy of the log without that line.
-- There's no undo key. If the log is edited, it's read again from the top.
+- There's no undo key. If the log is edited, it's read again from the top, and its skipped lines raise the alarm afresh.
 - The kitchen file is read only at the start, and the whole log is then applied to it as it now stands.
 - The exit code is 0 after q, 130 after Ctrl-C, 1 if a file or the terminal can't be used, and 2 for a wrong command line.

@@ -1,7 +1,7 @@
 // The state of the screen, and what a cook can do to it. The caller says what time it is.
 import io
 import ./evening { Action, Evening }
-import ./journal { Journal, Skipped }
+import ./journal { Journal }
 import ./outlook { Hours, Outlook }
 import ./quantity { Quantity }
 
@@ -31,7 +31,6 @@ pub data App {
   notice: Notice? = none,
   // Why the log can't be read. While this is set, the counts may be out of date.
   log_problem: Text? = none,
-  last_skip_seen: Skipped? = none,
 }
 
 pub fn App.new(take log: Journal, take hours: Hours, now: Moment) -> App {
@@ -92,13 +91,8 @@ fn App.follow_log(edit self) {
   }
 }
 
-pub fn App.unseen_skip(self) -> Skipped? {
-  latest = try @journal.skipped.last()
-  if @last_skip_seen == latest { none } else { latest }
-}
-
 pub fn App.show_skipped_lines(edit self) {
-  @last_skip_seen = @journal.skipped.last()
+  @journal.mark_skips_seen()
   @dialog = :skipped_lines
 }
 

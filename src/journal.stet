@@ -27,6 +27,8 @@ pub type Journal {
   // The time on the first line that had an effect.
   pub readonly began: Moment? = none,
   pub readonly skipped: List<Skipped> = [],
+  // How many of those someone has looked at. It starts again with them when the log is edited.
+  skips_seen: Size = 0,
   pub readonly line_count: Int = 0,
   // A sync has failed. That can spoil a block of the file without a sign, so a power cut may now
   // lose later lines too, though their own syncs succeed. Mending it would mean cutting or
@@ -79,6 +81,10 @@ fn Journal.apply_line(edit self, line: Str) {
   @evening.apply(event.action, event.at) catch why { fail Refused { reason: why.message() } }
   if @began is none { @began = event.at }
 }
+
+pub fn Journal.unseen_skip(self) -> Skipped? { @skipped[@skips_seen..].last() }
+
+pub fn Journal.mark_skips_seen(edit self) { @skips_seen = @skipped.size }
 
 // Returns once the action has taken effect and, unless `is_at_risk`, is on the disk. `choose` sees
 // the evening while other screens are locked out, so that it can pick an id that's free.

@@ -214,7 +214,7 @@ fn order_cells(app: App, position: Size) -> List<Cell> {
 
 fn status_line(edit app: App) {
   if app.log_problem is some(problem) { ui.label(" {problem}", style: alarm) }
-  if app.unseen_skip() is some(skip) {
+  if app.journal.unseen_skip() is some(skip) {
     ui.label(" Press l: log line {skip.number} was skipped: {skip.reason}.", style: alarm)
   }
 
