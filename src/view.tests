@@ -115,6 +115,13 @@ test "an order is listed until it's served" {
   expect not screen.words().contains("k1 Soup") and screen.words().contains("k2 Steak cooking")
 }
 
+test "a till's long ids can be told apart" {
+  var screen = Screen()
+  for id in ["20270107001", "20270107002"] { till_writes("19:00", "order {id} Soup") }
+  screen.wait(refresh_interval)
+  expect screen.words().contains("20270107001 Soup") and screen.words().contains("20270107002 Soup")
+}
+
 test "x asks first, and says whether stock comes back" {
   var screen = Screen()
   screen.press("11x")
