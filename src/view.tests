@@ -122,6 +122,14 @@ test "a till's long ids can be told apart" {
   expect screen.words().contains("20270107001 Soup") and screen.words().contains("20270107002 Soup")
 }
 
+test "an id of any length shows its start and its end, where a till puts its count" {
+  var screen = Screen()
+  id = "A1234{"-".repeat(each(0..40))}Z6789"
+  till_writes("19:00", "order {id} Risotto")
+  screen.wait(refresh_interval)
+  expect screen.words().contains("│ A1234") and screen.words().contains("Z6789 Risotto waiting")
+}
+
 test "x asks first, and says whether stock comes back" {
   var screen = Screen()
   screen.press("11x")
