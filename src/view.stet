@@ -10,6 +10,8 @@ const refresh_interval = 500ms
 const notice_time = 8s
 const few_portions = 5
 const soon = 30m
+const id_end_size = 5
+const id_width = 2 * id_end_size + 1
 
 const key_help = [
   " Dish: 1-9, o order  p pull/put back  i info   Order: c cook  s serve  x cancel",
@@ -36,7 +38,7 @@ const item_columns = [
 ]
 
 const order_columns = [
-  ui.TableColumn { title: "#", width: :at_most(6) },
+  ui.TableColumn { title: "#", width: :at_most(id_width) },
   ui.TableColumn { title: "Dish" },
   ui.TableColumn { title: "Stage", width: :fixed(7) },
 ]
@@ -206,10 +208,17 @@ fn order_cells(app: App, position: Size) -> List<Cell> {
   tickets = app.tonight().tickets
   ticket = tickets.value_at(position)
   [
-    Cell { text: tickets.key_at(position) },
+    Cell { text: short_id(tickets.key_at(position)) },
     Cell { text: ticket.dish },
     Cell { text: ticket.stage.name, style: if ticket.stage is :cooking { good } else { plain } },
   ]
+}
+
+// A till's ids often differ only at one end, so a long one loses its middle.
+fn short_id(id: Str) -> Text {
+  chars = id.char_list().map(char => "{char}")
+  if chars.size <= id_width { return id }
+  "{chars.first_items(id_end_size).join("")}…{chars.last_items(id_end_size).join("")}"
 }
 
 fn status_line(edit app: App) {
