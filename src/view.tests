@@ -225,6 +225,16 @@ test "w records waste, and its digits aren't orders" {
   expect screen.app.tonight().tickets.is_empty()
 }
 
+test "waste and recounts say what waiting orders hold, and to cancel them first if it's gone" {
+  var screen = Screen()
+  screen.press("3333{to_stock}{down.repeat(4)}{each("w", "r")}")
+  expect screen.words().contains("Waiting orders hold another 4.")
+  expect screen.words().contains("If any of that is gone, cancel them first.")
+  screen.press("{escape}")
+  screen.press("x\rw1\r")
+  expect screen.words().contains("Wasted steaks: 1.") and screen.words().contains("Steak 0 steaks")
+}
+
 test "an amount without its unit can be corrected or abandoned" {
   var screen = Screen()
   screen.press("w2\r")
