@@ -235,6 +235,23 @@ test "waste and recounts say what waiting orders hold, and to cancel them first 
   expect screen.words().contains("Wasted steaks: 1.") and screen.words().contains("Steak 0 steaks")
 }
 
+test "what orders are said to hold is what canceling them all would give back" (keys: List<u8>) {
+  var screen = Screen()
+  for key in keys.first_items(12) { screen.press(["1", "2", "3", "c", "s", "x\r"][Int(key) % 6]) }
+  screen.press("{to_stock}{down.repeat(each(0..5))}r")
+  item = screen.app.selected_item()
+  var canceled = copy screen.app.tonight()
+  for id in canceled.tickets.keys() {
+    canceled.apply(:cancel(id), screen.now) catch _ {}
+  }
+
+  returned = canceled.stock.of(item) - screen.app.tonight().stock.of(item)
+  expect screen.words().contains("hold another") == (returned > 0)
+  if returned > 0 {
+    expect screen.words().contains("another {canceled.menu.quantity(item, returned).written()}.")
+  }
+}
+
 test "an amount without its unit can be corrected or abandoned" {
   var screen = Screen()
   screen.press("w2\r")
