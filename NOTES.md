@@ -24,7 +24,7 @@
 - One withdrawal is suggested at a time, the one that gains most. The dish keeps the portions that no other dish would use ("after 3 more"). Pairs of dishes aren't tried, and diners aren't supposed to switch to another dish.
 - An order can be served without being cooked, and canceled after it's served (by a till, since the screen lists only open orders). Serving counts as cooking having begun.
 - The list of orders shows an id of up to 11 characters, and both ends of a longer one.
-- Batches are whole. A batch or waste that needs more than is free is refused, and a recount mends the amount.
+- Batches are whole. A batch or waste that needs more than is free is refused. The forms for waste and recounts show what waiting orders hold, and say to cancel them first if that's gone.
 - A share of a part that would need more than three decimal places is a mistake in the kitchen file, and isn't rounded. Only a dish's cost is rounded, to the cent.
 - Names are matched exactly, capitals included, and can't contain a colon or end with `[cut short]`. Only a dish's can begin with `#`.
 - Log lines apply in the order that they're written, whatever their times. One that can't be read or is refused is skipped, and raises an alarm until someone presses l.

@@ -50,9 +50,11 @@ Everything is saved in the log as it happens. Start again on the same log to car
 | i | Show what the dish needs, and which dishes share it |
 | c, s, x | Start cooking the order, serve it, or cancel it |
 | w, b | Record waste of the stock item, or a fresh batch of it |
-| r | Recount the item, after a delivery or a slip |
+| r | Recount what's free of the item, after a delivery or a slip |
 | l | List the log lines that were skipped |
 | q | Quit |
+
+Waste and recounts reach only the free stock. If food that a waiting order holds is lost, **cancel the order first**, and then record the loss. The other way round, the cancellation puts the lost food back on sale.
 
 ## The kitchen file
 

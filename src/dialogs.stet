@@ -1,7 +1,7 @@
 // The boxes that open over the screen.
 import extra/term_ui as ui
 import ./app { AmountForm, App }
-import ./evening { Action }
+import ./evening { Action, Evening }
 import ./styles { alarm, caution, muted, plain }
 
 pub fn show(edit app: App, now: Moment) {
@@ -48,18 +48,28 @@ fn batch(edit app: App, item: Str, now: Moment) {
 fn amount(edit app: App, take form: AmountForm, now: Moment) {
   (title, question) = match form.adjustment {
     :waste => ("Waste", "How much was lost?")
-    :recount => ("Recount", "How much is there, apart from what open orders need?")
+    :recount => ("Recount", "How much is there, apart from what waiting orders hold?")
   }
 
   ui.dialog("amount", "{title}: {form.item}", () => {
     free = app.tonight().on_hand(form.item)
     ui.text("{free.written()} free now. {question}")
+    held_warning(app.tonight(), form.item)
     is_submitted = ui.text_input("amount", edit form.typed, "an amount {free.measure.described}")
     if form.mistake is some(mistake) { ui.text(mistake, alarm) }
     app.dialog = :amount(form)
     if is_submitted { app.submit_amount(form, now) }
     escape_key(edit app, "Enter record it   Esc go back")
   })
+}
+
+// Waste and recounts reach only what's free, and a later cancellation would put the rest on sale.
+fn held_warning(tonight: Evening, item: Str) {
+  held = tonight.held(item)
+  if held is some(amount) and amount == 0 { return }
+  how_much =
+    held.map(amount => "another {tonight.menu.quantity(item, amount).written()}") else "more"
+  ui.text("Waiting orders hold {how_much}.\nIf any of that is gone, cancel them first.", caution)
 }
 
 fn dish(edit app: App, name: Str) {

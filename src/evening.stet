@@ -1,6 +1,6 @@
 // One evening's service: the stock, the orders, and the rules by which they change.
 import ./menu { Menu }
-import ./quantity { Measure, Quantity }
+import ./quantity { Amount, Measure, Quantity }
 import ./stock { Limit, Stock, needed }
 
 pub type Stage = waiting | cooking | served | canceled
@@ -17,7 +17,7 @@ pub type Action =
   | restore(dish: Text)
   | batch(item: Text)
   | waste(item: Text, Quantity)
-  // Says how much is really there, after a delivery or a slip.
+  // Says how much is really free, after a delivery or a slip.
   | recount(item: Text, Quantity)
 
 pub type Refusal =
@@ -71,6 +71,19 @@ pub fn Evening.left(self, dish: Str) -> Limit {
 }
 
 pub fn Evening.on_hand(self, item: Str) -> Quantity { @menu.quantity(item, @stock.of(item)) }
+
+// What waiting orders have taken of an item, which is still in the kitchen but isn't free. It's
+// none if that's too much to count.
+pub fn Evening.held(self, item: Str) -> Amount? {
+  var total: Amount = 0
+  for _, ticket in @tickets {
+    if ticket.stage is :waiting and @menu.dishes[ticket.dish].needs.get(item) is some(need) {
+      total = try total.checked_add(need)
+    }
+  }
+
+  total
+}
 
 // How much of an item an action should add to stock, if it's accepted.
 spec fn Evening.effect(self, action: Action, item: Text) -> Int {
