@@ -1,6 +1,11 @@
 # Notes
 
 ## Open questions
+- **What if food that a waiting order holds is lost?** Waste and recounts reach only free stock, so the cook is told to cancel the order first. Canceling afterward puts the lost food back on sale, by rule 2, and rule 4 then fails. Instead, waste and recounts could go by all that's in the kitchen, with a shortfall that cancellations and batches make up first.
+- **Should there be an undo key?** Now the log is edited by hand. Saving it from an editor loses every line that was added since it was opened, and the screen says only that the log was edited.
+- **Should the screen warn of a till that's set up wrongly?** It doesn't. If the till's clock is an hour out, its orders lower the counts but set no pace, so a dish with one portion left "lasts". A first line with an old date closes the evening, and a last line with no line break is left out with no alarm.
+- **Should orders that were turned down count toward the pace?** They don't. So a dish that has been sold out for half an hour "lasts" once it's restocked, until new orders come.
+- **Should two withdrawals be suggested together?** They aren't. If two cheap dishes would each empty the pot before a dear one is next ordered, nothing is suggested, though pulling both would pay.
 - **Where do orders come from?** The spec doesn't say. They can be keyed in at the screen, or a till can append them to the evening's log, which the screen follows.
 - **Does a count include batches that could still be made?** No. Stock takes hours, so a dish counts only what's in the pot until someone records a fresh batch. A sub-recipe that's cooked to order is followed down to its ingredients.
 - **When does an order use its ingredients?** When it's taken, so that a portion can't be promised twice.

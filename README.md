@@ -105,15 +105,15 @@ These begin with lines that have been read. Reading the file, and giving each en
 **Stock and orders** (src/stock.stet, src/evening.stet and src/promises.stet)
 
 - A dish's count can be made from the free stock, and one more can't. Each order of that dish lowers it by exactly one.
-- An order takes one portion's needs. It's accepted exactly when they're there, the dish exists and isn't withdrawn, and its id is new.
+- An order takes one portion's needs. It's accepted exactly when they're free, the dish exists and isn't withdrawn, and its id is new.
 - Cooking is accepted exactly when the order is waiting, and serving when it's waiting or cooking. Neither takes anything.
-- A batch takes its recipe's needs once and adds what it makes. It's accepted exactly when they're there, unless the amount would overflow.
+- A batch takes its recipe's needs once and adds what it makes. It's accepted exactly when they're free, unless the amount would overflow.
 - Any order can be canceled once, unless what comes back would overflow. That returns what the order took if it was still waiting, and otherwise nothing. Once an order has been cooked, served or canceled, no run of actions makes a cancellation return anything.
 - Waste and recounts change only their own item, by or to the amount given. They're accepted exactly when the item exists, the unit fits it and, for waste, that much is free.
 - Any dish on the menu can be withdrawn or restored. That changes only that dish, and no other action changes what's withdrawn.
 - A refused action changes nothing in the evening.
 
-These are about actions. Turning keys and log lines into actions, and drawing the counts, is only tested.
+These are about actions, and about the free stock as it's recorded. Turning keys and log lines into actions, drawing the counts, and adding up what waiting orders hold are only tested.
 
 **The suggestion** (src/advice.stet and src/outlook.stet)
 
@@ -131,14 +131,14 @@ Finding that line, and what a crash leaves behind, are only tested.
 
 ## What's only tested
 
-- **Kitchen files.** Recipes are drawn at random, with parts inside parts and batches made from parts and other batches. Their needs, costs and counts are compared with a model that walks every path.
+- **Kitchen files.** Recipes are drawn at random, with parts inside parts and batches made from parts and other batches. Their needs, costs and counts are compared with a model that walks every path. Odd names and comments either leave the recipes as they're written, or are refused.
 - **The forecast and the suggestion,** in those same kitchens, with several shared ingredients that run out and dishes that lose money. The evening is played out one order at a time, and every figure in the suggestion has to come true.
 - **The pace and the closing time,** on examples, which include the nights when the clocks change.
 - **The log,** with kills, power cuts, a full disk, failed syncs, two screens at once, and a till that writes in the middle of a screen's turn.
-- **The screen and its keys,** up to 100 dishes and 20,000 orders.
+- **The screen and its keys,** up to 100 dishes and 20,000 orders, and the selection and the alarm while the log is edited.
 
 If a sync fails and the disk also refuses the line that says so, only the screen that saw it knows to warn, and only until it's restarted.
 
 ## What's checked as it runs
 
-No amount in the forecast may go below 0, and no index or sum may go out of range. Where that isn't proved, the program panics, and doesn't show a wrong number.
+No amount in the forecast may go below 0, and no index or sum may go out of range. Where that isn't proved, it's checked. If a check fails while the screen is up, the last row says so, and the numbers stay as they were, so they may be out of date.
