@@ -225,6 +225,13 @@ test "w records waste, and its digits aren't orders" {
   expect screen.app.tonight().tickets.is_empty()
 }
 
+test "a steak that's dropped while orders wait for it isn't offered again after a cancellation" {
+  var screen = Screen()
+  screen.press("3333{to_stock}{down.repeat(4)}{each("r0", "w1")}\r")
+  screen.press("x\r")
+  expect screen.words().contains("k1 is canceled") and screen.words().contains("Steak 0 steaks")
+}
+
 test "waste and recounts say what waiting orders hold, and to cancel them first if it's gone" {
   var screen = Screen()
   screen.press("3333{to_stock}{down.repeat(4)}{each("w", "r")}")
