@@ -1,6 +1,6 @@
 import random
 import ./drawn_kitchen { Kitchen, take_from }
-import ./samples { clock, counts, evening_after, grams, milliliters }
+import ./samples { clock, counts, evening_after, grams, milliliters, pieces }
 
 test "an order lowers the count of every dish that shares its broth" {
   expect counts(evening_after([])) == [4, 8, 4]
@@ -187,6 +187,35 @@ test "an evening matches a plain model" (steps: List<Step>) {
 
       expect tonight.left(plate.title).portions == portions
     }
+  }
+}
+
+type Steaks = Int where 0 <= it <= 5
+type SteakStep = order | cook(Number) | serve(Number) | cancel(Number) | drop(Steaks) | see(Steaks)
+
+// This follows the steaks themselves, as someone who watched the fridge would.
+test "what's on sale is the steaks that are really there, less one for each waiting order" (
+  steps: List<SteakStep>,
+) {
+  var tonight = evening_after([:batch("broth"), :recount("glaze", milliliters(4000))])
+  var in_fridge = 4, waiting = Set<Text>()
+  for step in [SteakStep.order, :order] + steps.first_items(30) {
+    action: Action = match step {
+      :order => :order("{tonight.tickets.size}", "Steak")
+      :cook(n) => :cook("{n}")
+      :serve(n) => :serve("{n}")
+      :cancel(n) => :cancel("{n}")
+      :drop(n) => :waste("steaks", pieces(n))
+      :see(n) => :recount("steaks", pieces(n))
+    }
+
+    tonight.apply(action, clock("19:00")) catch _ {}
+    if step is :drop(n) and n <= in_fridge { in_fridge -= n }
+    if step is :see(n) { in_fridge = n }
+    if action is :order(id, _) and in_fridge > waiting.size { _ = waiting.add(id) }
+    if action is :cook(id) | :serve(id) and waiting.has(id) and in_fridge > 0 { in_fridge -= 1 }
+    if action is :cook(id) | :serve(id) | :cancel(id) { _ = waiting.swap_remove(id) }
+    expect tonight.left("Steak").portions == max(in_fridge - waiting.size, 0)
   }
 }
 

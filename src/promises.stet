@@ -3,6 +3,7 @@
 //
 // The program never calls these functions. Each plays out a story, and is proved to return true.
 import ./evening { Action, Evening }
+import ./quantity { Quantity }
 
 fn is_accepted(edit tonight: Evening, action: Action, at: Moment) -> Bool {
   tonight.apply(action, at) catch _ { return false }
@@ -61,4 +62,25 @@ pub fn used_food_stays_used(
   before = tonight.stock.of(item)
   _ = is_accepted(edit tonight, :cancel(id), at)
   tonight.stock.of(item) == before
+}
+
+fn can_bring_more(action: Action, item: Text) -> Bool {
+  action is :batch(named) | :recount(named, _) and named == item
+}
+
+// **No more is ever on sale than a recount found,** whatever is canceled afterward, until more is
+// made or found.
+pub fn recount_is_never_exceeded(
+  take tonight: Evening,
+  item: Text,
+  found: Quantity,
+  later: [Action],
+  at: Moment,
+) -> Bool {
+  require not later.any(action => can_bring_more(action, item))
+  claim result
+
+  if not is_accepted(edit tonight, :recount(item, found), at) { return true }
+  for action in later { _ = is_accepted(edit tonight, action, at) }
+  tonight.stock.of(item) <= found.amount
 }

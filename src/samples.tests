@@ -2,7 +2,7 @@
 import time
 import ./evening { Action, Evening }
 import ./kitchen_file
-import ./quantity { Amount, Quantity }
+import ./quantity { Amount, Quantity, Thousandths }
 
 // Soup earns 5.00, Risotto 19.00 and Steak 20.00.
 pub const small_kitchen = """
@@ -45,3 +45,7 @@ pub fn counts(tonight: Evening) -> List<Int> {
 
 pub fn grams(amount: Amount) -> Quantity { Quantity { amount, measure: :weight } }
 pub fn milliliters(amount: Amount) -> Quantity { Quantity { amount, measure: :volume } }
+
+pub fn pieces(count: Int) -> Quantity {
+  Quantity { amount: Thousandths.units(1000 * count), measure: :pieces }
+}
