@@ -1,7 +1,6 @@
 # Notes
 
 ## Open questions
-- **What if food that a waiting order holds is lost?** Waste and recounts reach only free stock, so the cook is told to cancel the order first. Canceling afterward puts the lost food back on sale, by rule 2, and rule 4 then fails. Instead, waste and recounts could go by all that's in the kitchen, with a shortfall that cancellations and batches make up first.
 - **Should there be an undo key?** Now the log is edited by hand. Saving it from an editor loses every line that was added since it was opened, and the screen says only that the log was edited.
 - **Should the screen warn of a till that's set up wrongly?** It doesn't. If the till's clock is an hour out, its orders lower the counts but set no pace, so a dish with one portion left "lasts". A first line with an old date closes the evening, and a last line with no line break is left out with no alarm.
 - **Should orders that were turned down count toward the pace?** They don't. So a dish that has been sold out for half an hour "lasts" once it's restocked, until new orders come.
@@ -15,12 +14,14 @@
 
 ## Rules that must always hold
 1. A batch uses its ingredients once, when it's made. Ordering, cooking and serving never use them again.
-2. A cancellation gives back exactly what its order took if cooking hadn't begun, and otherwise nothing. Nothing is given back twice.
+2. A cancellation releases exactly what its order held if cooking hadn't begun, and otherwise nothing. Nothing is released twice.
 3. A dish's count is the whole number of portions that its scarcest ingredient allows, however many of its sub-recipes use that ingredient.
 4. We never take an order that we can't make, and never turn one down for a dish that's on the menu and has a portion left.
 5. Whatever is refused changes nothing.
 6. We're told to withdraw a dish only if, at the current pace, that saves an ingredient for other dishes and earns more by closing time.
 7. Whatever the screen has confirmed is still there after a crash, and counts once.
+8. Food that's recorded as lost never goes back on sale, whatever is canceled afterward.
+9. What's free of an item is what's in the kitchen less what waiting orders hold, or 0 if that's negative.
 
 ## Other rules
 - A dish's pace is its orders in the last 30 minutes. Early on it goes by the time since the first order, and at least 10 minutes. Canceled orders, refused ones, those dated in the future and withdrawn dishes don't count, except that a withdrawn dish's order can still be the first.
@@ -29,7 +30,7 @@
 - One withdrawal is suggested at a time, the one that gains most. The dish keeps the portions that no other dish would use ("after 3 more"). Pairs of dishes aren't tried, and diners aren't supposed to switch to another dish.
 - An order can be served without being cooked, and canceled after it's served (by a till, since the screen lists only open orders). Serving counts as cooking having begun.
 - The list of orders shows an id of up to 11 characters, and both ends of a longer one.
-- Batches are whole. A batch or waste that needs more than is free is refused. The forms for waste and recounts show what waiting orders hold, and say to cancel them first if that's gone.
+- Batches are whole. One that needs more than is free is refused.
 - A share of a part that would need more than three decimal places is a mistake in the kitchen file, and isn't rounded. Only a dish's cost is rounded, to the cent.
 - Names are matched exactly, capitals included, and can't contain a colon or end with `[cut short]`. Only a dish's can begin with `#`.
 - Log lines apply in the order that they're written, whatever their times. One that can't be read or is refused is skipped, and raises an alarm until someone presses l.

@@ -50,11 +50,15 @@ Everything is saved in the log as it happens. Start again on the same log to car
 | i | Show what the dish needs, and which dishes share it |
 | c, s, x | Start cooking the order, serve it, or cancel it |
 | w, b | Record waste of the stock item, or a fresh batch of it |
-| r | Recount what's free of the item, after a delivery or a slip |
+| r | Recount all that's in the kitchen of the item, after a delivery or a slip |
 | l | List the log lines that were skipped |
 | q | Quit |
 
-Waste and recounts reach only the free stock. If food that a waiting order holds is lost, **cancel the order first**, and then record the loss. The other way round, the cancellation puts the lost food back on sale.
+## When food is lost
+
+Waste and recounts go by **all that's in the kitchen**, including what waiting orders hold, so subtract nothing. Both forms show those two amounts. An order's food leaves the kitchen when cooking begins, or when it's served uncooked. Waste of more than is there is refused.
+
+If waiting orders need more of an item than is there, it's **short** by the difference, and none is free. Whatever a cancellation releases, a batch makes or a recount finds goes to the shortfall first.
 
 ## The kitchen file
 
@@ -91,6 +95,8 @@ Each line is an RFC 3339 time and an action. A till appends whole lines, each in
     2027-01-07T19:30:00Z withdraw Steak
     2027-01-07T19:45:00Z restore Steak
 
+A recount gives all that's in the kitchen, even in a log from an older version.
+
 ## What's proved
 
 **Recipes** (src/menu.stet)
@@ -102,18 +108,20 @@ Each line is an RFC 3339 time and an action. A till appends whole lines, each in
 
 These begin with lines that have been read. Reading the file, and giving each entry its own lines, is only tested.
 
-**Stock and orders** (src/stock.stet, src/evening.stet and src/promises.stet)
+**Stock and orders** (src/stock.stet, src/larder.stet, src/evening.stet and src/promises.stet)
 
+- What's held of an item is exactly what the waiting orders need. What's free is what's in the kitchen less that, or 0, and the shortfall is the difference the other way.
+- After waste or a recount, no more is on sale than it left in the kitchen, whatever is canceled, until a batch or another recount of that item.
 - A dish's count can be made from the free stock, and one more can't. Each order of that dish lowers it by exactly one.
-- An order takes one portion's needs. It's accepted exactly when they're free, the dish exists and isn't withdrawn, and its id is new.
-- Cooking is accepted exactly when the order is waiting, and serving when it's waiting or cooking. Neither takes anything.
+- An order holds one portion's needs. It's accepted exactly when they're free, the dish exists and isn't withdrawn, and its id is new.
+- Cooking is accepted exactly when the order is waiting, and serving when it's waiting or cooking. Whichever comes first takes the order's needs out of the kitchen, or as much of each as is there.
 - A batch takes its recipe's needs once and adds what it makes. It's accepted exactly when they're free, unless the amount would overflow.
-- Any order can be canceled once, unless what comes back would overflow. That returns what the order took if it was still waiting, and otherwise nothing. Once an order has been cooked, served or canceled, no run of actions makes a cancellation return anything.
-- Waste and recounts change only their own item, by or to the amount given. They're accepted exactly when the item exists, the unit fits it and, for waste, that much is free.
+- Any order can be canceled once. That adds nothing to the kitchen, and releases what the order held if it was still waiting. Once an order has been cooked, served or canceled, no run of actions makes a cancellation free anything.
+- Waste and recounts change only their own item, by or to the amount given. They're accepted exactly when the item exists, the unit fits it and, for waste, that much is in the kitchen.
 - Any dish on the menu can be withdrawn or restored. That changes only that dish, and no other action changes what's withdrawn.
 - A refused action changes nothing in the evening.
 
-These are about actions, and about the free stock as it's recorded. Turning keys and log lines into actions, drawing the counts, and adding up what waiting orders hold are only tested.
+These are about actions, and about the stock as it's recorded. Turning keys and log lines into actions, and drawing the amounts, are only tested.
 
 **The suggestion** (src/advice.stet and src/outlook.stet)
 

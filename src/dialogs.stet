@@ -1,7 +1,7 @@
 // The boxes that open over the screen.
 import extra/term_ui as ui
 import ./app { AmountForm, App }
-import ./evening { Action, Evening }
+import ./evening { Action }
 import ./styles { alarm, caution, muted, plain }
 
 pub fn show(edit app: App, now: Moment) {
@@ -36,7 +36,7 @@ fn batch(edit app: App, item: Str, now: Moment) {
     recipe = menu.items[item].batch else panic("this opens only for a batch")
     ui.text("It makes {menu.quantity(item, recipe.makes).written()}, and uses:")
     for used, need in recipe.needs {
-      have = app.tonight().on_hand(used)
+      have = app.tonight().free(used)
       style = if have.amount < need { alarm } else { plain }
       ui.text("  {used}: {menu.quantity(used, need).written()} of {have.written()}", style)
     }
@@ -48,28 +48,20 @@ fn batch(edit app: App, item: Str, now: Moment) {
 fn amount(edit app: App, take form: AmountForm, now: Moment) {
   (title, question) = match form.adjustment {
     :waste => ("Waste", "How much was lost?")
-    :recount => ("Recount", "How much is there, apart from what waiting orders hold?")
+    :recount => ("Recount", "How much is there in all, with what they hold?")
   }
 
   ui.dialog("amount", "{title}: {form.item}", () => {
-    free = app.tonight().on_hand(form.item)
-    ui.text("{free.written()} free now. {question}")
-    held_warning(app.tonight(), form.item)
-    is_submitted = ui.text_input("amount", edit form.typed, "an amount {free.measure.described}")
+    tonight = app.tonight()
+    there = tonight.there(form.item)
+    held = tonight.menu.quantity(form.item, tonight.larder.held.of(form.item))
+    ui.text("{there.written()} in the kitchen.\nWaiting orders hold {held.written()}.\n{question}")
+    is_submitted = ui.text_input("amount", edit form.typed, "an amount {there.measure.described}")
     if form.mistake is some(mistake) { ui.text(mistake, alarm) }
     app.dialog = :amount(form)
     if is_submitted { app.submit_amount(form, now) }
     escape_key(edit app, "Enter record it   Esc go back")
   })
-}
-
-// Waste and recounts reach only what's free, and a later cancellation would put the rest on sale.
-fn held_warning(tonight: Evening, item: Str) {
-  held = tonight.held(item)
-  if held is some(amount) and amount == 0 { return }
-  how_much =
-    held.map(amount => "another {tonight.menu.quantity(item, amount).written()}") else "more"
-  ui.text("Waiting orders hold {how_much}.\nIf any of that is gone, cancel them first.", caution)
 }
 
 fn dish(edit app: App, name: Str) {
@@ -78,8 +70,8 @@ fn dish(edit app: App, name: Str) {
     recipe = tonight.menu.dishes[name]
     ui.text("Sells for {recipe.price}, and its ingredients cost {recipe.cost}.\n")
     for item, need in recipe.needs {
-      allows = tonight.stock.allows(item, need)
-      amounts = "{tonight.menu.quantity(item, need).written()} of {tonight.on_hand(item).written()}"
+      allows = tonight.larder.free.allows(item, need)
+      amounts = "{tonight.menu.quantity(item, need).written()} of {tonight.free(item).written()}"
       style = if allows == tonight.left(name).portions { caution } else { plain }
       ui.text("{item}: {amounts}, enough for {allows}", style)
 

@@ -1,7 +1,8 @@
 // One evening's service: the stock, the orders, and the rules by which they change.
+import ./larder { Larder }
 import ./menu { Menu }
-import ./quantity { Amount, Measure, Quantity }
-import ./stock { Limit, Stock, needed }
+import ./quantity { Measure, Quantity }
+import ./stock { Limit, needed }
 
 pub type Stage = waiting | cooking | served | canceled
 
@@ -17,7 +18,7 @@ pub type Action =
   | restore(dish: Text)
   | batch(item: Text)
   | waste(item: Text, Quantity)
-  // Says how much is really free, after a delivery or a slip.
+  // Says how much is really in the kitchen, including what waiting orders hold.
   | recount(item: Text, Quantity)
 
 pub type Refusal =
@@ -29,6 +30,7 @@ pub type Refusal =
   | id_taken(Text)
   | withdrawn(dish: Text)
   | already(id: Text, Stage)
+  | more_than_there(item: Text, there: Quantity)
   | stock(stock.Problem)
 
 pub fn Refusal.message(self) -> Text {
@@ -41,6 +43,7 @@ pub fn Refusal.message(self) -> Text {
     :id_taken(id) => "there's already an order {id}"
     :withdrawn(dish) => "{dish} is withdrawn"
     :already(id, stage) => "order {id} is already {stage.name}"
+    :more_than_there(item, there) => "not enough {item}: only {there.written()} in the kitchen"
     :stock(:not_enough(item)) => "not enough {item}"
     :stock(:too_much(item)) => "that's too much {item} to count"
   }
@@ -48,49 +51,52 @@ pub fn Refusal.message(self) -> Text {
 
 pub type Evening {
   pub readonly menu: Frozen<Menu>,
-  // What open orders will use has already been taken out of this.
-  pub readonly stock: Stock,
+  pub readonly larder: Larder,
   pub readonly tickets: Map<Text, Ticket> = Map(),
   pub readonly withdrawn: Set<Text> = Set(),
 }
   claim every _, ticket in @tickets { @menu.dishes.has(ticket.dish) }
 
+  // **What's held is exactly what the waiting orders need.**
+  claim every item: Text {
+    @larder.held.of(item).units == @tickets.values().sum(ticket => holds(@menu, ticket, item))
+  }
+
+spec fn holds(menu: Menu, ticket: Ticket, item: Text) -> Int {
+  claim result >= 0
+
+  if ticket.stage is :waiting { per_portion(menu, ticket.dish, item) } else { 0 }
+}
+
+spec fn per_portion(menu: Menu, dish: Text, item: Text) -> Int {
+  if menu.dishes.get(dish) is some(found) { needed(found.needs, item).units } else { 0 }
+}
+
 pub fn Evening.new(take menu: Frozen<Menu>) -> Evening {
-  claim identical(result.menu, menu) and identical(result.stock, menu.opening_stock)
+  claim identical(result.menu, menu) and identical(result.larder.there, menu.opening_stock)
   claim result.tickets.is_empty() and result.withdrawn.is_empty()
 
-  Evening { stock: menu.opening_stock, menu }
+  Evening { larder: Larder(menu.opening_stock), menu }
 }
 
 pub fn Evening.left(self, dish: Str) -> Limit {
   require @menu.dishes.has(dish)
-  claim @stock.covers(@menu.dishes[dish].needs, result.portions)
-  claim not @stock.covers(@menu.dishes[dish].needs, result.portions + 1)
+  claim @larder.free.covers(@menu.dishes[dish].needs, result.portions)
+  claim not @larder.free.covers(@menu.dishes[dish].needs, result.portions + 1)
 
-  @stock.limit(@menu.dishes[dish].needs)
+  @larder.free.limit(@menu.dishes[dish].needs)
 }
 
-pub fn Evening.on_hand(self, item: Str) -> Quantity { @menu.quantity(item, @stock.of(item)) }
+pub fn Evening.free(self, item: Str) -> Quantity { @menu.quantity(item, @larder.free.of(item)) }
 
-// What waiting orders have taken of an item, which is still in the kitchen but isn't free. It's
-// none if that's too much to count.
-pub fn Evening.held(self, item: Str) -> Amount? {
-  var total: Amount = 0
-  for _, ticket in @tickets {
-    if ticket.stage is :waiting and @menu.dishes[ticket.dish].needs.get(item) is some(need) {
-      total = try total.checked_add(need)
-    }
-  }
+pub fn Evening.there(self, item: Str) -> Quantity { @menu.quantity(item, @larder.there.of(item)) }
 
-  total
-}
-
-// How much of an item an action should add to stock, if it's accepted.
+// How much of an item an action should add to what's in the kitchen, if it's accepted.
 spec fn Evening.effect(self, action: Action, item: Text) -> Int {
+  there = @larder.there.of(item).units
   match action {
-    :order(_, dish) => -@per_portion(dish, item)
-    :cancel(id) => if @tickets.get(id) is some(ticket) and ticket.stage is :waiting {
-      @per_portion(ticket.dish, item)
+    :cook(id) | :serve(id) => if @tickets.get(id) is some(ticket) {
+      -min(holds(@menu, ticket, item), there)
     } else {
       0
     }
@@ -100,17 +106,9 @@ spec fn Evening.effect(self, action: Action, item: Text) -> Int {
       0
     }
     :waste(wasted, lost) => if item == wasted { -lost.amount.units } else { 0 }
-    :recount(counted, found) => if item == counted {
-      found.amount.units - @stock.of(item).units
-    } else {
-      0
-    }
-    :cook(_) | :serve(_) | :withdraw(_) | :restore(_) => 0
+    :recount(counted, found) => if item == counted { found.amount.units - there } else { 0 }
+    :order(_, _) | :cancel(_) | :withdraw(_) | :restore(_) => 0
   }
-}
-
-spec fn Evening.per_portion(self, dish: Text, item: Text) -> Int {
-  if @menu.dishes.get(dish) is some(found) { needed(found.needs, item).units } else { 0 }
 }
 
 spec fn Evening.stage_of(self, id: Text) -> Stage? { @tickets.get(id)?.stage }
@@ -125,10 +123,11 @@ pub fn Evening.apply(edit self, action: Action, at: Moment) {
   claim if fails { identical(self, old self) }
   claim identical(@menu, old @menu)
 
-  // **Stock moves only as the action says.**
+  // **What's in the kitchen moves only as the action says.**
   claim if succeeds {
     every item: Text {
-      @stock.of(item).units == (old @stock).of(item).units + (old self).effect(action, item)
+      @larder.there.of(item).units
+        == (old @larder).there.of(item).units + (old self).effect(action, item)
     }
   }
 
@@ -138,13 +137,13 @@ pub fn Evening.apply(edit self, action: Action, at: Moment) {
       == (@menu.dishes.has(dish)
         and not (old @tickets).has(id)
         and not (old @withdrawn).has(dish)
-        and (old @stock).covers(@menu.dishes[dish].needs, 1))
+        and (old @larder).free.covers(@menu.dishes[dish].needs, 1))
   }
 
-  // **A batch is made exactly when its ingredients are there,** unless it would overflow.
+  // **A batch is made exactly when its ingredients are free,** unless it would overflow.
   claim if action is :batch(item) and @menu.items.get(item)?.batch is some(batch) {
-    if (old @stock).of(item).units + batch.makes.units <= Int.max_value() {
-      succeeds == (old @stock).covers(batch.needs, 1)
+    if (old @larder).there.of(item).units + batch.makes.units <= Int.max_value() {
+      succeeds == (old @larder).free.covers(batch.needs, 1)
     }
   }
 
@@ -156,19 +155,14 @@ pub fn Evening.apply(edit self, action: Action, at: Moment) {
     succeeds == ((old self).stage_of(id) is some(:waiting | :cooking))
   }
 
-  // **Any order can be canceled once,** unless what comes back would overflow.
+  // **Any order can be canceled once.**
   claim if action is :cancel(id) {
-    succeeds
-      == ((old @tickets).get(id) is some(ticket) and match ticket.stage {
-        :waiting => (old @stock).has_room_for(@menu.dishes[ticket.dish].needs)
-        :cooking | :served => true
-        :canceled => false
-      })
+    succeeds == ((old self).stage_of(id) is some(:waiting | :cooking | :served))
   }
 
   // **Waste and recounts are accepted exactly when they fit the item,** and the waste was there.
   claim if action is :waste(item, lost) {
-    succeeds == (@is_measured(item, lost.measure) and lost.amount <= (old @stock).of(item))
+    succeeds == (@is_measured(item, lost.measure) and lost.amount <= (old @larder).there.of(item))
   }
 
   claim if action is :recount(item, found) { succeeds == @is_measured(item, found.measure) }
@@ -224,12 +218,13 @@ pub fn Evening.apply(edit self, action: Action, at: Moment) {
     :batch(item) => @make_batch(item)
     :waste(item, lost) => {
       @check_measure(item, lost)
-      if lost.amount > @stock.of(item) { fail Refusal.stock(:not_enough(item)) }
-      @stock.amounts[item] = @stock.of(item) - lost.amount
+      there = @there(item)
+      if lost.amount > there.amount { fail Refusal.more_than_there(item, there) }
+      @larder.set_there(item, there.amount - lost.amount)
     }
     :recount(item, found) => {
       @check_measure(item, found)
-      @stock.amounts[item] = found.amount
+      @larder.set_there(item, found.amount)
     }
   }
 }
@@ -242,7 +237,7 @@ fn Evening.take_order(edit self, id: Str, dish: Str, at: Moment) {
   @check_dish(dish)
   if @tickets.has(id) { fail Refusal.id_taken(id) }
   if @withdrawn.has(dish) { fail Refusal.withdrawn(dish) }
-  @stock.remove(@menu.dishes[dish].needs) catch problem { fail Refusal.stock(problem) }
+  @larder.hold(@menu.dishes[dish].needs) catch problem { fail Refusal.stock(problem) }
   @tickets[id] = Ticket { dish, ordered_at: at, stage: :waiting }
 }
 
@@ -255,10 +250,25 @@ table can_advance(from: Stage, to: Stage) -> Bool {
 }
 
 fn Evening.advance(edit self, id: Str, to: Stage) {
+  claim succeeds == ((old self).stage_of(id) is some(from) and can_advance(from, to))
+  claim if fails { identical(self, old self) }
+  claim identical(self, Evening { ..old self, larder: @larder, tickets: @tickets })
+  claim every other: Text {
+    other == id or @tickets.get(other) == (old @tickets).get(other)
+  }
+
+  claim if succeeds and (old @tickets).get(id) is some(before) {
+    @tickets.get(id) == some(Ticket { ..before, stage: to }) and every item: Text {
+      used = if to is :canceled { 0 } else { holds(@menu, before, item) }
+      @larder.there.of(item).units == max((old @larder).there.of(item).units - used, 0)
+    }
+  }
+
   edit ticket = @tickets.get(id) else fail Refusal.unknown_order(id)
   if not can_advance(ticket.stage, to) { fail Refusal.already(id, ticket.stage) }
-  if ticket.stage is :waiting and to is :canceled {
-    @stock.add(@menu.dishes[ticket.dish].needs) catch problem { fail Refusal.stock(problem) }
+  if ticket.stage is :waiting {
+    needs = @menu.dishes[ticket.dish].needs
+    if to is :canceled { @larder.release(needs) } else { @larder.use_up(needs) }
   }
 
   ticket.stage = to
@@ -266,11 +276,7 @@ fn Evening.advance(edit self, id: Str, to: Stage) {
 
 fn Evening.make_batch(edit self, item: Str) {
   batch = @menu.items.get(item)?.batch else fail Refusal.not_a_batch(item)
-  var after = @stock
-  after.remove(batch.needs) catch problem { fail Refusal.stock(problem) }
-  after.amounts[item] =
-    after.of(item).checked_add(batch.makes) else fail Refusal.stock(:too_much(item))
-  @stock = after
+  @larder.make(item, batch) catch problem { fail Refusal.stock(problem) }
 }
 
 fn Evening.check_measure(self, item: Str, given: Quantity) {

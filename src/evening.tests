@@ -10,18 +10,20 @@ test "an order lowers the count of every dish that shares its broth" {
 
 test "cooking and serving take nothing more" {
   ordered = evening_after([:order("1", "Steak")])
-  expect evening_after([:order("1", "Steak"), :cook("1"), :serve("1")]).stock == ordered.stock
-  expect ordered.stock.of("bones") == 5000
+  expect evening_after([:order("1", "Steak"), :cook("1"), :serve("1")]).larder.free
+    == ordered.larder.free
+  expect ordered.larder.free.of("bones") == 5000
 }
 
 test "a cancellation before cooking returns everything" {
-  expect evening_after([:order("1", "Steak"), :cancel("1")]).stock == evening_after([]).stock
+  expect evening_after([:order("1", "Steak"), :cancel("1")]).larder.free
+    == evening_after([]).larder.free
 }
 
 test "a cancellation after cooking or serving returns nothing" {
   begun = each(Action.cook("1"), Action.serve("1"))
-  expect evening_after([:order("1", "Steak"), begun, :cancel("1")]).stock
-    == evening_after([:order("1", "Steak")]).stock
+  expect evening_after([:order("1", "Steak"), begun, :cancel("1")]).larder.free
+    == evening_after([:order("1", "Steak")]).larder.free
 }
 
 test "an order never goes back a stage, or through one twice" {
@@ -37,9 +39,9 @@ test "an order can be cooked, served and sent back after its dish has sold out" 
   expect counts(evening_after(sold_out + [:cook("1"), :serve("1"), :cancel("1")])) == [0, 0, 0]
 }
 
-test "a full pot stops only a cancellation that would put something back" {
+test "even a full pot doesn't stop a cancellation, which adds nothing to it" {
   full: List<Action> = [:order("1", "Soup"), :recount("broth", milliliters(9_223_372_036_854_775))]
-  expect evening_after(full + [:cancel("1")]) fails Refusal.stock(:too_much("broth"))
+  expect evening_after(full + [:cancel("1")]).larder.free.of("broth") == 9_223_372_036_854_775
   expect evening_after(full + [:cook("1"), :cancel("1")]) succeeds
 }
 
@@ -69,11 +71,11 @@ test "unknown dishes and orders are refused" {
 
 test "a batch uses its ingredients once, and serving it doesn't use them again" {
   tonight = evening_after([:batch("broth"), :order("1", "Soup"), :cook("1"), :serve("1")])
-  expect tonight.stock.of("bones") == 3000 and tonight.stock.of("broth") == 5500
+  expect tonight.larder.free.of("bones") == 3000 and tonight.larder.free.of("broth") == 5500
 }
 
 test "a batch that's made from another takes from that pot, and not from its ingredients" {
-  after = evening_after([:batch("glaze")]).stock
+  after = evening_after([:batch("glaze")]).larder.free
   expect after.of("glaze") == 800 and after.of("broth") == 1000 and after.of("bones") == 5000
 }
 
@@ -90,7 +92,10 @@ test "a batch needs a recipe, all of its ingredients and room" {
 test "waste lowers the counts, and has to be something that's there" {
   expect counts(evening_after([:waste("broth", milliliters(1))])) == [3, 7, 4]
   expect counts(evening_after([:waste("broth", milliliters(2000))])) == [0, 0, 0]
-  expect evening_after([:waste("rice", grams(2001))]) fails Refusal.stock(:not_enough("rice"))
+  expect evening_after([:waste("rice", grams(2001))]) fails Refusal.more_than_there(
+    "rice",
+    grams(2000),
+  )
   expect evening_after([:waste("broth", grams(1))]) fails Refusal.wrong_measure("broth", :volume)
   expect evening_after([:waste("sauce", grams(1))]) fails Refusal.unknown_item("sauce")
 }
@@ -115,13 +120,17 @@ const model_items = [0, 1, 2, 3, 4]
 
 type Number = Int where 0 <= it < 6
 
+// Of broth, at 50 ml each.
+type Cups = Int where 0 <= it <= 50
+
 type Step =
   | order(Number, Plate)
   | cook(Number)
   | serve(Number)
   | cancel(Number)
   | make(Pot)
-  | spill(u8)
+  | spill(Cups)
+  | recount(Cups)
 
 fn Step.action(self) -> Action {
   match self {
@@ -130,33 +139,54 @@ fn Step.action(self) -> Action {
     :serve(n) => :serve("{n}")
     :cancel(n) => :cancel("{n}")
     :make(pot) => :batch(pot.name)
-    :spill(amount) => :waste("broth", milliliters(quantity.Thousandths.units(1000 * Int(amount))))
+    :spill(cups) => :waste("broth", milliliters(quantity.Thousandths.units(50_000 * cups)))
+    :recount(cups) => :recount("broth", milliliters(quantity.Thousandths.units(50_000 * cups)))
   }
 }
 
 // The model keeps no running totals. It works everything out from the steps that were accepted.
-fn model_amount(history: [Step], item: Size) -> Int {
-  [5000, 2000, 4, 2000, 300][item] + history.sum(step => match step {
-    :order(n, plate) => {
-      had_begun = history.has(:cook(n)) or history.has(:serve(n))
-      if history.has(:cancel(n)) and not had_begun { 0 } else { -plate.takes[item] }
+fn model_there(history: [Step], item: Size) -> Int {
+  var amount = [5000, 2000, 4, 2000, 300][item]
+  for at, step in history {
+    match step {
+      :cook(n) | :serve(n) => for (waiting, plate) in model_waiting(history[..at]) {
+        if waiting == n { amount = max(amount - plate.takes[item], 0) }
+      }
+      :make(pot) => amount += pot.changes[item]
+      :spill(cups) => if item == 3 { amount -= 50 * cups }
+      :recount(cups) => if item == 3 { amount = 50 * cups }
+      :order(_, _) | :cancel(_) => {}
     }
-    :make(pot) => pot.changes[item]
-    :spill(amount) => if item == 3 { -Int(amount) } else { 0 }
-    else => 0
+  }
+
+  amount
+}
+
+fn model_waiting(history: [Step]) -> List<(Number, Plate)> {
+  history.filter_map(step => {
+    :order(n, plate) = step else return none
+    if history.has(:cook(n)) or history.has(:serve(n)) or history.has(:cancel(n)) { return none }
+    (n, plate)
   })
 }
 
+// This is below 0 if the item is short.
+fn model_spare(history: [Step], item: Size) -> Int {
+  model_there(history, item) - model_waiting(history).sum(((_, plate)) => plate.takes[item])
+}
+
 fn model_accepts(history: [Step], step: Step) -> Bool {
-  is_in_turn = match step {
-    :order(n, _) => not was_ordered(history, n)
+  free = List.filled_by(5, item => max(model_spare(history, item), 0))
+  match step {
+    :order(n, plate) =>
+      not was_ordered(history, n) and model_items.all(item => plate.takes[item] <= free[item])
     :cook(n) => is_live(history, n) and not history.has(:serve(n)) and not history.has(step)
     :serve(n) => is_live(history, n) and not history.has(step)
     :cancel(n) => is_live(history, n)
-    else => true
+    :make(pot) => model_items.all(item => free[item] + pot.changes[item] >= 0)
+    :spill(cups) => 50 * cups <= model_there(history, 3)
+    :recount(_) => true
   }
-
-  is_in_turn and model_items.all(item => model_amount(history + [step], item) >= 0)
 }
 
 fn was_ordered(history: [Step], n: Number) -> Bool {
@@ -177,8 +207,14 @@ test "an evening matches a plain model" (steps: List<Step>) {
       expect tonight.apply(step.action(), clock("19:00")) fails _
     }
 
-    amounts = List.filled_by(5, item => model_amount(history, item))
-    expect tonight.stock.amounts.map((_, amount) => amount.units) == amounts.map(n => n * 1000)
+    for item, name in tonight.menu.items.keys() {
+      expect tonight.larder.there.of(name).units == 1000 * model_there(history, item)
+      expect tonight.larder.shortfall(name).units == 1000 * max(-model_spare(history, item), 0)
+    }
+
+    amounts = List.filled_by(5, item => max(model_spare(history, item), 0))
+    expect tonight.larder.free.amounts.map((_, amount) => amount.units)
+      == amounts.map(n => n * 1000)
     for plate in Plate.all {
       var portions = 0
       while model_items.all(item => plate.takes[item] * (portions + 1) <= amounts[item]) {
@@ -226,7 +262,7 @@ test "in a drawn kitchen, stock and counts follow the recipes as they're written
   var tonight = kitchen.opened(), amounts = kitchen.opening_amounts()
   for id in 0..20 {
     for item in kitchen.items() {
-      expect tonight.stock.of(kitchen.name(item)).units == amounts[item]
+      expect tonight.larder.free.of(kitchen.name(item)).units == amounts[item]
     }
 
     for dish in kitchen.all(:dish) {

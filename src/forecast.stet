@@ -60,7 +60,7 @@ pub fn predict(
   claim result.dishes.size == tonight.menu.dishes.size
 
   recipes = List.filled_by(tonight.menu.dishes.size, dish => draws_of(tonight, dish))
-  var shelves = shelves_for(tonight.stock, recipes)
+  var shelves = shelves_for(tonight.larder.free, recipes)
   var outcomes = List.filled(recipes.size, Outcome {})
   for edit shelf in shelves { shelf.note_sell_outs(edit outcomes, 0s) }
 
@@ -100,7 +100,8 @@ fn arrivals_in_one_span(pace: Pace) -> List<Arrival> {
 
 fn draws_of(tonight: Evening, dish: Int) -> List<Draw> {
   tonight.menu.dishes.value_at(dish).needs.map((item, need) => {
-    shelf = tonight.stock.amounts.position(item) else panic("every item has an opening amount")
+    shelf =
+      tonight.larder.free.amounts.position(item) else panic("every item has an opening amount")
     Draw { dish, shelf, need }
   })
 }

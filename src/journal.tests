@@ -145,7 +145,7 @@ test "whichever change the disk fails, what's confirmed survives a power cut, an
   }
 
   Disk.restart(each(0..10))
-  wasted = 2000 - open_log().evening.stock.of("rice").units / 1000
+  wasted = 2000 - open_log().evening.larder.free.of("rice").units / 1000
   expect confirmed <= wasted <= 4
 }
 

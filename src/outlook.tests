@@ -43,22 +43,23 @@ test "a first event with a wild date doesn't put closing far off" {
   expect Outlook(evening_after([]), hours, began, clock("19:00")).closing <= clock("19:00") + 24h
 }
 
-// Takes one span of the service's orders, and then puts the stock back to its opening amounts.
+// Serves one span of the service's orders, and then puts the stock back to its opening amounts.
 fn after_one_span(service: Service, began: Moment) -> Evening {
   opened = service.kitchen.opened()
   items = opened.menu.items.keys()
   var tonight = copy opened
   for item in items {
-    tonight.apply(:recount(item, Quantity { ..opened.on_hand(item), amount: 1_000_000_000 }), began)
+    tonight.apply(:recount(item, Quantity { ..opened.free(item), amount: 1_000_000_000 }), began)
   }
 
   for dish, count in service.orders {
     for nth in 0..count {
       tonight.apply(:order("{dish}-{nth}", service.name(dish)), began + service.span * nth / count)
+      tonight.apply(:serve("{dish}-{nth}"), began)
     }
   }
 
-  for item in items { tonight.apply(:recount(item, opened.on_hand(item)), began) }
+  for item in items { tonight.apply(:recount(item, opened.free(item)), began) }
   tonight
 }
 

@@ -3,7 +3,7 @@
 //
 // The program never calls these functions. Each plays out a story, and is proved to return true.
 import ./evening { Action, Evening }
-import ./quantity { Quantity }
+import ./quantity { Amount, Quantity }
 
 fn is_accepted(edit tonight: Evening, action: Action, at: Moment) -> Bool {
   tonight.apply(action, at) catch _ { return false }
@@ -32,9 +32,9 @@ pub fn slip_costs_nothing(
 ) -> Bool {
   claim result
 
-  before = tonight.stock.of(item)
+  before = tonight.larder.free.of(item)
   if not is_accepted(edit tonight, :order(id, dish), at) { return true }
-  is_accepted(edit tonight, :cancel(id), at) and tonight.stock.of(item) == before
+  is_accepted(edit tonight, :cancel(id), at) and tonight.larder.free.of(item) == before
 }
 
 // **Food that's in the pan, on a table or already given back is never counted again,** whatever
@@ -59,9 +59,9 @@ pub fn used_food_stays_used(
     _ = is_accepted(edit tonight, action, at)
   }
 
-  before = tonight.stock.of(item)
+  before = tonight.larder.free.of(item)
   _ = is_accepted(edit tonight, :cancel(id), at)
-  tonight.stock.of(item) == before
+  tonight.larder.free.of(item) == before
 }
 
 fn can_bring_more(action: Action, item: Text) -> Bool {
@@ -81,6 +81,36 @@ pub fn recount_is_never_exceeded(
   claim result
 
   if not is_accepted(edit tonight, :recount(item, found), at) { return true }
-  for action in later { _ = is_accepted(edit tonight, action, at) }
-  tonight.stock.of(item) <= found.amount
+  for action in later {
+    invariant tonight.larder.there.of(item) <= found.amount
+
+    _ = is_accepted(edit tonight, action, at)
+  }
+
+  tonight.larder.free.of(item) <= found.amount
+}
+
+// **Wasted food never goes back on sale,** whatever is canceled afterward, until more is made or
+// found. This doesn't suppose that the waste was accepted, so it would be false if a real loss
+// could be refused.
+pub fn waste_stays_lost(
+  take tonight: Evening,
+  item: Text,
+  lost: Amount,
+  later: [Action],
+  at: Moment,
+) -> Bool {
+  require tonight.menu.items.has(item) and lost <= tonight.larder.there.of(item)
+  require not later.any(action => can_bring_more(action, item))
+  claim result
+
+  rest = tonight.larder.there.of(item) - lost
+  _ = is_accepted(edit tonight, :waste(item, tonight.menu.quantity(item, lost)), at)
+  for action in later {
+    invariant tonight.larder.there.of(item) <= rest
+
+    _ = is_accepted(edit tonight, action, at)
+  }
+
+  tonight.larder.free.of(item) <= rest
 }

@@ -183,12 +183,13 @@ fn item_table(edit app: App) {
 
 fn item_cells(app: App, name: Str) -> List<Cell> {
   tonight = app.tonight()
-  batches = tonight.menu.items[name].batch.map(batch => tonight.stock.limit(batch.needs).portions)
+  batches =
+    tonight.menu.items[name].batch.map(batch => tonight.larder.free.limit(batch.needs).portions)
   [
     Cell { text: name },
     Cell {
-      text: tonight.on_hand(name).written(),
-      style: if tonight.stock.of(name) == 0 { alarm } else { plain },
+      text: tonight.free(name).written(),
+      style: if tonight.larder.free.of(name) == 0 { alarm } else { plain },
     },
     Cell { text: batches?.with_noun("batch", "batches") else "" },
   ]

@@ -232,14 +232,12 @@ test "a steak that's dropped while orders wait for it isn't offered again after 
   expect screen.words().contains("k1 is canceled") and screen.words().contains("Steak 0 steaks")
 }
 
-test "waste and recounts say what waiting orders hold, and to cancel them first if it's gone" {
+test "waste and recounts show all that's in the kitchen, and what waiting orders hold of it" {
   var screen = Screen()
-  screen.press("3333{to_stock}{down.repeat(4)}{each("w", "r")}")
-  expect screen.words().contains("Waiting orders hold another 4.")
-  expect screen.words().contains("If any of that is gone, cancel them first.")
-  screen.press("{escape}")
-  screen.press("x\rw1\r")
-  expect screen.words().contains("Wasted steaks: 1.") and screen.words().contains("Steak 0 steaks")
+  screen.press("333c{to_stock}{down.repeat(4)}{each("w", "r")}")
+  expect screen.words().contains("3 in the kitchen.")
+  expect screen.words().contains("Waiting orders hold 2.")
+  expect not screen.words().contains("cancel them")
 }
 
 test "what orders are said to hold is what canceling them all would give back" (keys: List<u8>) {
@@ -252,11 +250,8 @@ test "what orders are said to hold is what canceling them all would give back" (
     canceled.apply(:cancel(id), screen.now) catch _ {}
   }
 
-  returned = canceled.stock.of(item) - screen.app.tonight().stock.of(item)
-  expect screen.words().contains("hold another") == (returned > 0)
-  if returned > 0 {
-    expect screen.words().contains("another {canceled.menu.quantity(item, returned).written()}.")
-  }
+  returned = canceled.larder.free.of(item) - screen.app.tonight().larder.free.of(item)
+  expect screen.words().contains("hold {canceled.menu.quantity(item, returned).written()}.")
 }
 
 test "an amount without its unit can be corrected or abandoned" {
