@@ -58,7 +58,7 @@ Everything is saved in the log as it happens. Start again on the same log to car
 
 Waste and recounts go by **all that's in the kitchen**, including what waiting orders hold, so subtract nothing. Both forms show those two amounts. An order's food leaves the kitchen when cooking begins, or when it's served uncooked. Waste of more than is there is refused.
 
-If waiting orders need more of an item than is there, it's **short** by the difference, and none is free. Whatever a cancellation releases, a batch makes or a recount finds goes to the shortfall first.
+If waiting orders need more of an item than is there, it's **short** by the difference, and none is free. The stock panel shows the shortfall. Whatever a cancellation releases, a batch makes or a recount finds goes to the shortfall first.
 
 ## The kitchen file
 

@@ -24,6 +24,10 @@ fn cancel(edit app: App, id: Str, now: Moment) {
         :cooking | :served => "{ticket.dish}\nCooking has begun, so no stock comes back."
         :canceled => "{ticket.dish}\nIt has just been canceled."
       })
+
+      needs = app.tonight().menu.dishes[ticket.dish].needs
+      is_any_short = needs.any((item, _) => app.tonight().larder.shortfall(item) > 0)
+      if ticket.stage is :waiting and is_any_short { ui.text("What's short is made up first.") }
     }
 
     confirm_keys(edit app, :cancel(id), "Enter cancel it   Esc keep it", now)

@@ -185,11 +185,13 @@ fn item_cells(app: App, name: Str) -> List<Cell> {
   tonight = app.tonight()
   batches =
     tonight.menu.items[name].batch.map(batch => tonight.larder.free.limit(batch.needs).portions)
+  free = tonight.free(name)
+  shortfall = tonight.menu.quantity(name, tonight.larder.shortfall(name))
   [
     Cell { text: name },
     Cell {
-      text: tonight.free(name).written(),
-      style: if tonight.larder.free.of(name) == 0 { alarm } else { plain },
+      text: if shortfall.amount > 0 { "short {shortfall.written()}" } else { free.written() },
+      style: if free.amount == 0 { alarm } else { plain },
     },
     Cell { text: batches?.with_noun("batch", "batches") else "" },
   ]

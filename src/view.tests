@@ -232,6 +232,18 @@ test "a steak that's dropped while orders wait for it isn't offered again after 
   expect screen.words().contains("k1 is canceled") and screen.words().contains("Steak 0 steaks")
 }
 
+test "an item that's short says by how much, and a cancellation says that it's made up first" {
+  var screen = Screen()
+  screen.press("11r700 ml\rx")
+  expect screen.words().contains("What's short is made up first.")
+  screen.press(escape)
+  expect screen.words().contains("broth short 300 ml 2 batches")
+  screen.press("x\r")
+  expect screen.words().contains("broth 200 ml 2 batches")
+  screen.press("x")
+  expect not screen.words().contains("short")
+}
+
 test "waste and recounts show all that's in the kitchen, and what waiting orders hold of it" {
   var screen = Screen()
   screen.press("333c{to_stock}{down.repeat(4)}{each("w", "r")}")
