@@ -22,6 +22,7 @@
 7. Whatever the screen has confirmed is still there after a crash, and counts once.
 8. Food that's recorded as lost never goes back on sale, whatever is canceled afterward.
 9. What's free of an item is what's in the kitchen less what waiting orders hold, or 0 if that's negative.
+10. The waiting orders that aren't marked short can all be made together.
 
 ## Other rules
 - A dish's pace is its orders in the last 30 minutes. Early on it goes by the time since the first order, and at least 10 minutes. Canceled orders, refused ones, those dated in the future and withdrawn dishes don't count, except that a withdrawn dish's order can still be the first.
@@ -33,7 +34,7 @@
 - Batches are whole. One that needs more than is free is refused.
 - A share of a part that would need more than three decimal places is a mistake in the kitchen file, and isn't rounded. Only a dish's cost is rounded, to the cent.
 - Names are matched exactly, capitals included, and can't contain a colon or end with `[cut short]`. Only a dish's can begin with `#`.
-- Log lines apply in the order that they're written, whatever their times. One that can't be read or is refused is skipped, and raises an alarm until someone presses l.
+- Log lines apply in the order that they're written, whatever their times, and orders set their food aside in that order too. One that can't be read or is refused is skipped, and raises an alarm until someone presses l.
 - A last line with no line break doesn't count. The screen's next action marks it `[cut short]`, and it's skipped from then on.
 - If the disk fails to save the log, a power cut could lose later lines too. The screen adds the line `[warning: the disk failed here]`, and every screen that reads it goes on taking keys, but warns of that in place of confirming them. To clear it, stop the screens and the till, and save a copy of the log without that line.
 - There's no undo key. If the log is edited, it's read again from the top, and its skipped lines raise the alarm afresh.

@@ -60,6 +60,8 @@ Waste and recounts go by **all that's in the kitchen**, including what waiting o
 
 If waiting orders need more of an item than is there, it's **short** by the difference, and none is free. The stock panel shows the shortfall. Whatever a cancellation releases, a batch makes or a recount finds goes to the shortfall first.
 
+To show which tables to tell, the waiting orders set their food aside in the order they were taken. One that can't be made whole from what remains sets nothing aside, and its stage shows as `short`. The screen says how many there are. A short order is still waiting, and still holds its other ingredients. Cooking or serving it uses what there is.
+
 ## The kitchen file
 
     closes: 22:30
@@ -112,6 +114,7 @@ These begin with lines that have been read. Reading the file, and giving each en
 
 - What's held of an item is exactly what the waiting orders need. What's free is what's in the kitchen less that, or 0, and the shortfall is the difference the other way.
 - After waste or a recount, no more is on sale than it left in the kitchen, whatever is canceled, until a batch or another recount of that item.
+- The waiting orders that aren't marked short can all be made together. An order is marked only if it's waiting, and what the earlier unmarked ones leave isn't enough for it.
 - A dish's count can be made from the free stock, and one more can't. Each order of that dish lowers it by exactly one.
 - An order holds one portion's needs. It's accepted exactly when they're free, the dish exists and isn't withdrawn, and its id is new.
 - Cooking is accepted exactly when the order is waiting, and serving when it's waiting or cooking. Whichever comes first takes the order's needs out of the kitchen, or as much of each as is there.
@@ -121,7 +124,7 @@ These begin with lines that have been read. Reading the file, and giving each en
 - Any dish on the menu can be withdrawn or restored. That changes only that dish, and no other action changes what's withdrawn.
 - A refused action changes nothing in the evening.
 
-These are about actions, and about the stock as it's recorded. Turning keys and log lines into actions, and drawing the amounts, are only tested.
+These are about actions, and about the stock as it's recorded. Turning keys and log lines into actions, and drawing the amounts and the marks, are only tested.
 
 **The suggestion** (src/advice.stet and src/outlook.stet)
 

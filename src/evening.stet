@@ -91,6 +91,47 @@ pub fn Evening.free(self, item: Str) -> Quantity { @menu.quantity(item, @larder.
 
 pub fn Evening.there(self, item: Str) -> Quantity { @menu.quantity(item, @larder.there.of(item)) }
 
+// The positions of the waiting orders that can't be made whole, once those that were taken earlier
+// have set their food aside. A short order sets nothing aside.
+pub fn Evening.short_orders(self) -> Set<Int> {
+  // **The other waiting orders can all be made together.**
+  claim every item: Text {
+    @set_aside(result, @tickets.size, item) <= @larder.there.of(item).units
+  }
+
+  // **An order is short only if it's waiting, and what the earlier ones leave won't make it.**
+  claim every position in result { @is_crowded_out(result, position) }
+
+  var rest = copy @larder.there, short = Set<Int>()
+  for position in 0..@tickets.size {
+    invariant every earlier in short { earlier < position and @is_crowded_out(short, earlier) }
+    invariant every item: Text {
+      rest.of(item).units == @larder.there.of(item).units - @set_aside(short, position, item)
+    }
+
+    ticket = @tickets.value_at(position)
+    if ticket.stage is not :waiting { continue }
+    rest.remove(@menu.dishes[ticket.dish].needs) catch _ { _ = short.add(position) }
+  }
+
+  short
+}
+
+// How much of an item the first `count` orders hold, apart from the short ones.
+spec fn Evening.set_aside(self, short: Set<Int>, count: Int, item: Text) -> Int {
+  range_list(0, count).sum(position => {
+    if short.has(position) or position < 0 or position >= @tickets.size { return 0 }
+    holds(@menu, @tickets.value_at(position), item)
+  })
+}
+
+spec fn Evening.is_crowded_out(self, short: Set<Int>, position: Int) -> Bool {
+  0 <= position < @tickets.size and any item: Text {
+    holds(@menu, @tickets.value_at(position), item) + @set_aside(short, position, item)
+      > @larder.there.of(item).units
+  }
+}
+
 // How much of an item an action should add to what's in the kitchen, if it's accepted.
 spec fn Evening.effect(self, action: Action, item: Text) -> Int {
   there = @larder.there.of(item).units

@@ -104,6 +104,24 @@ test "a recount replaces the amount" {
   expect counts(evening_after([:recount("rice", grams(250))])) == [4, 2, 4]
 }
 
+test "a short order sets nothing aside, but still holds its other ingredients" {
+  tonight = evening_after([
+    :order("1", "Risotto"),
+    :order("2", "Soup"),
+    :recount("rice", grams(0)),
+    :recount("broth", milliliters(600)),
+  ])
+  expect short_ids(tonight) == ["1"]
+  expect tonight.larder.shortfall("broth") == 150 and counts(tonight) == [0, 0, 0]
+}
+
+test "orders set their food aside in the order that they were taken, whatever their times" {
+  var tonight = evening_after([:order("9", "Soup")])
+  tonight.apply(:order("1", "Soup"), clock("18:00"))
+  tonight.apply(:waste("broth", milliliters(1001)), clock("19:00"))
+  expect short_ids(tonight) == ["1"]
+}
+
 // The small kitchen, written out by hand. Amounts are of bones, rice, steaks, broth and glaze.
 table Plate | title: Str | takes: [Int; 5] {
   soup      | "Soup"     | [0, 0, 0, 500, 0]
@@ -175,6 +193,19 @@ fn model_spare(history: [Step], item: Size) -> Int {
   model_there(history, item) - model_waiting(history).sum(((_, plate)) => plate.takes[item])
 }
 
+fn model_short(history: [Step]) -> List<Text> {
+  var rest = List.filled_by(5, item => model_there(history, item)), short = List<Text>()
+  for (n, plate) in model_waiting(history) {
+    if not take_from(edit rest, plate.takes) { short.push("{n}") }
+  }
+
+  short
+}
+
+fn short_ids(tonight: Evening) -> List<Text> {
+  tonight.short_orders().map(position => tonight.tickets.keys()[position])
+}
+
 fn model_accepts(history: [Step], step: Step) -> Bool {
   free = List.filled_by(5, item => max(model_spare(history, item), 0))
   match step {
@@ -207,6 +238,7 @@ test "an evening matches a plain model" (steps: List<Step>) {
       expect tonight.apply(step.action(), clock("19:00")) fails _
     }
 
+    expect short_ids(tonight) == model_short(history)
     for item, name in tonight.menu.items.keys() {
       expect tonight.larder.there.of(name).units == 1000 * model_there(history, item)
       expect tonight.larder.shortfall(name).units == 1000 * max(-model_spare(history, item), 0)

@@ -34,6 +34,8 @@ pub data Outlook {
   until_closing: Forecast,
   with_overtime: Forecast,
   suggestion: Advice?,
+  // These are positions among the evening's tickets.
+  short_orders: Set<Int>,
 }
 
 // `began` is the time of the evening's first event, which a till with a wrong clock may have put in
@@ -50,5 +52,6 @@ pub fn Outlook.new(tonight: Evening, hours: Hours, began: Moment?, now: Moment) 
   until_closing = forecast.predict(tonight, pace, remaining)
   with_overtime = forecast.predict(tonight, pace, remaining + overtime)
   suggestion = advice.best(tonight, pace, remaining)
-  Outlook { at: now, closing, pace, until_closing, with_overtime, suggestion }
+  short_orders = tonight.short_orders()
+  Outlook { at: now, closing, pace, until_closing, with_overtime, suggestion, short_orders }
 }

@@ -213,7 +213,11 @@ fn order_cells(app: App, position: Size) -> List<Cell> {
   [
     Cell { text: short_id(tickets.key_at(position)) },
     Cell { text: ticket.dish },
-    Cell { text: ticket.stage.name, style: if ticket.stage is :cooking { good } else { plain } },
+    if app.outlook.short_orders.has(position) {
+      Cell { text: "short", style: alarm }
+    } else {
+      Cell { text: ticket.stage.name, style: if ticket.stage is :cooking { good } else { plain } }
+    },
   ]
 }
 
@@ -228,6 +232,11 @@ fn status_line(edit app: App) {
   if app.log_problem is some(problem) { ui.label(" {problem}", style: alarm) }
   if app.journal.unseen_skip() is some(skip) {
     ui.label(" Press l: log line {skip.number} was skipped: {skip.reason}.", style: alarm)
+  }
+
+  short = app.outlook.short_orders.size
+  if short > 0 {
+    ui.label(" {short.with_noun("order is", "orders are")} short.", style: alarm)
   }
 
   notice = app.notice else return ui.label("")

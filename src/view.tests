@@ -244,6 +244,17 @@ test "an item that's short says by how much, and a cancellation says that it's m
   expect not screen.words().contains("short")
 }
 
+test "short orders are marked, and are counted even when they're out of view" {
+  var screen = Screen()
+  screen.press("r9 l\r{"2".repeat(20)}r4.75 l\r")
+  expect screen.words().contains("1 order is short.") and not screen.words().contains("k20")
+  screen.press("{to_orders}{down.repeat(19)}")
+  expect screen.words().contains("k19 Risotto waiting")
+  expect screen.words().contains("k20 Risotto short")
+  screen.press("b\r")
+  expect screen.words().contains("k20 Risotto waiting") and not screen.words().contains("short")
+}
+
 test "waste and recounts show all that's in the kitchen, and what waiting orders hold of it" {
   var screen = Screen()
   screen.press("333c{to_stock}{down.repeat(4)}{each("w", "r")}")
