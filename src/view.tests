@@ -2,14 +2,17 @@
 import io
 import system { FakeDisk }
 import zone { Zone }
+import ./evening { Action }
 import ./journal { Journal }
 import ./kitchen_file
+import ./log_line { Event }
 import ./outlook { Hours }
-import ./samples { clock, small_kitchen }
+import ./samples { clock, counts, milliliters, pieces, small_kitchen }
 
 with Fs, Disk, FileInfo, FileControl = FakeDisk.new()
 
 const down = "\x1b[B"
+const home = "\x1b[H"
 const escape = "\x1b"
 const to_stock = "\t"
 const to_orders = "\x1b[Z"  // Shift-Tab
@@ -253,6 +256,131 @@ test "short orders are marked, and are counted even when they're out of view" {
   expect screen.words().contains("k20 Risotto short")
   screen.press("b\r")
   expect screen.words().contains("k20 Risotto waiting") and not screen.words().contains("short")
+}
+
+// The ways in which an action can reach a screen.
+type Route = keys | till | restart
+
+type Shift { screen: Screen, route: Route, kitchen: Text }
+
+fn Shift.new(route: Route, kitchen: Str) -> Shift {
+  Shift { screen: Screen(kitchen, (100, 40)), route, kitchen }
+}
+
+fn Shift.enter(edit self, action: Action) {
+  if @route is :keys { return @screen.press(@screen.keys_for(action)) }
+  io.append_lines("log", "{Event { at: @screen.now, action }.written()}\n")
+  if @route is :till {
+    @screen.wait(refresh_interval)
+  } else {
+    @screen = Screen(@kitchen, (100, 40))
+  }
+}
+
+// These begin and end with the focus on the dishes.
+fn Screen.keys_for(self, action: Action) -> Text {
+  tonight = @app.tonight()
+  open = @app.open_orders().map(position => tonight.tickets.keys()[position])
+  (row, keys) = match action {
+    :order(_, dish) => (tonight.menu.dishes.position(dish), "o")
+    :cook(id) => (open.find(id), "c")
+    :serve(id) => (open.find(id), "s")
+    :cancel(id) => (open.find(id), "x\r")
+    :batch(item) => (@app.listed_items().find(item), "b\r")
+    :waste(item, lost) => (@app.listed_items().find(item), "w{lost.written()}\r")
+    :recount(item, found) => (@app.listed_items().find(item), "r{found.written()}\r")
+    :withdraw(dish) | :restore(dish) => (tonight.menu.dishes.position(dish), "p")
+  }
+
+  panel = match action {
+    :order(_, _) | :withdraw(_) | :restore(_) => 0
+    :batch(_) | :waste(_, _) | :recount(_, _) => 1
+    :cook(_) | :serve(_) | :cancel(_) => 2
+  }
+
+  moves = down.repeat(row else panic("it's on the screen"))
+  "{"\t".repeat(panel)}{home}{moves}{keys}{"\t".repeat(3 - panel)}"
+}
+
+fn Shift.shows(self, text: Str) -> Bool { @screen.words().contains(text) }
+
+fn Shift.short_ids(self) -> List<Text> {
+  @screen.app.tonight().tickets.filter_map((id, ticket) => {
+    if @shows("{id} {ticket.dish} short") { "{id}" } else { none }
+  })
+}
+
+fn four_steaks_waiting(route: Route) -> Shift {
+  var shift = Shift(route, """
+    closes: 22:00
+    ingredient steaks: have 4, costs 9 per 1
+    dish Steak: price 30
+      steaks: 1
+    """)
+  for number in 1..=4 { shift.enter(:order("k{number}", "Steak")) }
+  shift
+}
+
+test "cancellations make up for a wasted steak before any goes on sale" {
+  var shift = four_steaks_waiting(each(Route.all))
+  shift.enter(:waste("steaks", pieces(1)))
+  expect shift.shows("steaks short 1") and shift.shows("Steak 0 steaks")
+  expect shift.short_ids() == ["k4"]
+  shift.enter(:cancel("k1"))
+  expect shift.shows("│ steaks 0") and not shift.shows("short")
+  shift.enter(:order("k5", "Steak"))
+  expect shift.shows("not enough steaks.")
+  shift.enter(:cancel("k2"))
+  expect shift.shows("│ steaks 1") and shift.shows("Steak 1 steaks")
+}
+
+test "a recount gives all that's there, and makes up a shortfall first" {
+  var shift = four_steaks_waiting(each(Route.all))
+  shift.enter(:recount("steaks", pieces(0)))
+  shift.enter(:cancel("k1"))
+  expect shift.shows("steaks short 3") and shift.shows("Steak 0 steaks")
+  expect shift.shows("3 orders are short.")
+  shift.enter(:recount("steaks", pieces(5)))
+  expect shift.shows("│ steaks 2") and not shift.shows("short")
+}
+
+test "a steak in the pan can't be wasted, and serving a short order uses what there is" {
+  var shift = four_steaks_waiting(each(Route.all))
+  shift.enter(:cook("k1"))
+  shift.enter(:waste("steaks", pieces(4)))
+  expect shift.shows("not enough steaks: only 3 in the kitchen.")
+  shift.enter(:waste("steaks", pieces(3)))
+  expect shift.shows("steaks short 3")
+  shift.enter(:serve("k2"))
+  expect shift.shows("steaks short 2")
+  for id in ["k3", "k4"] { shift.enter(:cancel(id)) }
+  expect shift.shows("│ steaks 0") and not shift.shows("short")
+}
+
+test "cooking a short order leaves another short in its place" {
+  var shift = four_steaks_waiting(each(Route.all))
+  shift.enter(:waste("steaks", pieces(1)))
+  shift.enter(:cook("k4"))
+  expect shift.shows("k4 Steak cooking") and shift.shows("steaks short 1")
+  expect shift.short_ids() == ["k3"]
+}
+
+const bistro: Str = embed "../demo/bistro.txt"
+
+test "a later order that still fits isn't short, and a batch makes up the shortfall first" {
+  var shift = Shift(each(Route.all), bistro)
+  for number, dish in ["Onion soup", "Onion soup", "Braised short rib"] {
+    shift.enter(:order("k{number + 1}", dish))
+  }
+
+  shift.enter(:recount("stock", milliliters(600)))
+  expect shift.shows("stock short 300 ml") and shift.short_ids() == ["k2"]
+  expect counts(shift.screen.app.tonight())[..5] == [0, 0, 0, 0, 9]
+  shift.enter(:batch("demi-glace"))
+  expect shift.shows("not enough stock.")
+  shift.enter(:batch("stock"))
+  expect shift.short_ids().is_empty() and not shift.shows("is short")
+  expect shift.shows("│ stock 5.7 l") and shift.shows("Onion soup 16 stock")
 }
 
 test "waste and recounts show all that's in the kitchen, and what waiting orders hold of it" {
