@@ -505,6 +505,34 @@ test "however the log changes, a skipped line that nobody has seen raises the al
   }
 }
 
+test "a till's order that's dated an hour out counts, and warns until someone presses l" {
+  (time, warning) = each(("20:00", "about 1 hour ahead"), ("18:00", "about 1 hour behind"))
+  var screen = Screen()
+  till_writes(time, "order 1 Steak")
+  screen.wait(refresh_interval)
+  expect screen.words().contains("Steak 3 steaks 0/h") and screen.words().contains(warning)
+  screen.press("c")
+  screen.wait(2h)
+  expect screen.words().contains(warning)
+  screen.press("l{escape}")
+  screen.wait(refresh_interval)
+  expect not screen.words().contains("is dated")
+}
+
+test "a till that's four minutes out raises no warning" {
+  var screen = Screen()
+  till_writes(each("19:04", "18:56"), "order 1 Steak")
+  screen.wait(refresh_interval)
+  expect screen.words().contains("Steak 3 steaks") and not screen.words().contains("is dated")
+}
+
+test "at the start, old lines raise no warning, and ones from the future do" {
+  till_writes("18:00", "order 1 Steak")
+  expect not Screen().words().contains("is dated")
+  till_writes("20:00", "order 2 Steak")
+  expect Screen().words().contains("about 1 hour ahead")
+}
+
 test "i explains a dish's count" {
   var screen = Screen()
   screen.press("{down}{down}i")
