@@ -19,11 +19,15 @@ const to_orders = "\x1b[Z"  // Shift-Tab
 
 type Screen { app: App, session: ui.Session, now: Moment, text: Text = "" }
 
-fn Screen.new(kitchen_text: Str = small_kitchen, size: (Int, Int) = (80, 24)) -> Screen {
+fn Screen.new(
+  kitchen_text: Str = small_kitchen,
+  size: (Int, Int) = (80, 24),
+  now: Moment = clock("19:00"),
+) -> Screen {
   kitchen = kitchen_file.parse(kitchen_text)
   hours = Hours { zone: Zone.new_utc(), closes: kitchen.closes }
-  app = App(Journal.open("log", Frozen.of(kitchen.menu)), hours, clock("19:00"))
-  var screen = Screen { app, session: ui.Session.new(size), now: clock("19:00") }
+  app = App(Journal.open("log", Frozen.of(kitchen.menu)), hours, now)
+  var screen = Screen { app, session: ui.Session.new(size), now }
   screen.press("")
   screen
 }
@@ -531,6 +535,56 @@ test "at the start, old lines raise no warning, and ones from the future do" {
   expect not Screen().words().contains("is dated")
   till_writes("20:00", "order 2 Steak")
   expect Screen().words().contains("about 1 hour ahead")
+}
+
+// How far a line's date is from the screen's clock.
+table Skew | by: Duration {
+  exact    | 0s
+  allowed  | 5m
+  over     | 5m + 2s
+  hours    | 3h
+}
+
+type ClockStep =
+  | line(Skew, is_behind: Bool, words: u8, is_read_by_key: Bool)
+  | wait(minutes: u8)
+  | look
+  | edit_log
+  | restart
+
+test "whatever a line says, and however it's read, a wrong date warns until someone looks" (
+  steps: List<ClockStep>,
+) {
+  var screen = Screen(), dates = List<Moment>(), is_due = false
+  screen.press("p")
+  for step in steps.first_items(12) {
+    match step {
+      :line(skew, is_behind, words, is_read_by_key) => {
+        date = if is_behind { screen.now - skew.by } else { screen.now + skew.by }
+        choices = drawn_words + ["gibberish"]
+        io.append_lines("log", "{date} {choices[Int(words) % choices.size]}\n")
+        if is_read_by_key { screen.press("p") } else { screen.wait(refresh_interval) }
+        dates.push(date)
+        if skew.by > 5m { is_due = true }
+      }
+      :wait(minutes) => screen.wait(1m * Int(minutes))
+      :look => {
+        screen.press("l{escape}")
+        is_due = false
+      }
+      :edit_log => {
+        io.save("log", "\n{io.read_text("log")}")
+        screen.wait(refresh_interval)
+        if dates.any(date => date > screen.now + 5m) { is_due = true }
+      }
+      :restart => {
+        screen = Screen(now: screen.now)
+        is_due = dates.any(date => date > screen.now + 5m)
+      }
+    }
+
+    expect screen.words().contains("is dated") == is_due
+  }
 }
 
 test "i explains a dish's count" {
