@@ -35,6 +35,7 @@
 - A share of a part that would need more than three decimal places is a mistake in the kitchen file, and isn't rounded. Only a dish's cost is rounded, to the cent.
 - Names are matched exactly, capitals included, and can't contain a colon or end with `[cut short]`. Only a dish's can begin with `#`.
 - Log lines apply in the order that they're written, whatever their times, and orders set their food aside in that order too. One that can't be read or is refused is skipped, and raises an alarm until someone presses l.
+- The warning about a till's clock gives the last wrong date, even that of a skipped line, and outlasts an edit of the log. If the screen was suspended or couldn't read the log, a line is judged by the times at which it could have been added.
 - A last line with no line break doesn't count. The screen's next action marks it `[cut short]`, and it's skipped from then on.
 - If the disk fails to save the log, a power cut could lose later lines too. The screen adds the line `[warning: the disk failed here]`, and every screen that reads it goes on taking keys, but warns of that in place of confirming them. To clear it, stop the screens and the till, and save a copy of the log without that line.
 - There's no undo key. If the log is edited, it's read again from the top, and its skipped lines raise the alarm afresh.

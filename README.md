@@ -51,7 +51,7 @@ Everything is saved in the log as it happens. Start again on the same log to car
 | c, s, x | Start cooking the order, serve it, or cancel it |
 | w, b | Record waste of the stock item, or a fresh batch of it |
 | r | Recount all that's in the kitchen of the item, after a delivery or a slip |
-| l | List the log lines that were skipped |
+| l | List the log lines that were skipped, and clear the warning about a till's clock |
 | q | Quit |
 
 ## When food is lost
@@ -98,6 +98,8 @@ Each line is an RFC 3339 time and an action. A till appends whole lines, each in
     2027-01-07T19:45:00Z restore Steak
 
 A recount gives all that's in the kitchen, even in a log from an older version.
+
+A till with a wrong clock spoils the pace. So the screen warns, until someone presses l, if a new line is dated **more than five minutes** from its own clock. Lines that are read at the start, or again after an edit, warn only if they're that far ahead.
 
 ## What's proved
 

@@ -74,13 +74,13 @@ pub fn App.selected_order(self) -> Text? {
 }
 
 pub fn App.refresh(edit self, now: Moment) {
-  @follow_log()
+  @follow_log(now)
   @outlook = Outlook(@tonight(), @hours, @journal.began, now)
 }
 
 // Takes in what a till or another screen has added to the log.
-fn App.follow_log(edit self) {
-  change = @journal.catch_up() catch e {
+fn App.follow_log(edit self, now: Moment) {
+  change = @journal.catch_up(now) catch e {
     @log_problem = "Can't read the log, so this may be out of date: {e.unquoted()}"
     return
   }
@@ -92,7 +92,7 @@ fn App.follow_log(edit self) {
 }
 
 pub fn App.show_skipped_lines(edit self) {
-  @journal.mark_skips_seen()
+  @journal.mark_warnings_seen()
   @dialog = :skipped_lines
 }
 

@@ -7,6 +7,7 @@ import io
 import ./evening { Action, Evening }
 import ./log_line { Event, cut_short_mark }
 import ./menu { Menu }
+import ./till_watch { TillWatch }
 
 // This line tells other screens, and this one after a restart, that a sync has failed. It has a
 // colon, so that no name can be taken for it.
@@ -34,31 +35,36 @@ pub type Journal {
   // lose later lines too, though their own syncs succeed. Mending it would mean cutting or
   // replacing the file, which could lose a till's lines.
   pub readonly is_at_risk: Bool = false,
+  pub readonly till: TillWatch = TillWatch(),
   whole_lines: Frozen<List<u8>> = Frozen.of([]),
 }
 
 pub type Change = same | grown | rewritten
 
 // Creates the log if it's missing.
-pub fn Journal.open(path: Path, take menu: Frozen<Menu>) -> Journal {
+pub fn Journal.open(path: Path, take menu: Frozen<Menu>, now: Moment) -> Journal {
   _ = io.open_to_write(path)
   var journal = Journal { path, evening: Evening.new(menu) }
-  _ = journal.catch_up()
+  _ = journal.catch_up(now)
   journal
 }
 
 // Applies the lines that are new. If an old one was edited, it starts again from the top.
-pub fn Journal.catch_up(edit self) -> Change {
+pub fn Journal.catch_up(edit self, now: Moment) -> Change {
   var contents = io.read(@path)
   contents.truncate(if contents.find_last('\n') is some(last) { last + 1 } else { 0 })
-  if contents == @whole_lines.value { return :same }
 
-  has_only_grown = contents.starts_with(@whole_lines.value)
-  if not has_only_grown {
-    self = Journal { path: @path, evening: Evening.new(@evening.menu), is_at_risk: @is_at_risk }
+  is_edited = not contents.starts_with(@whole_lines.value)
+  if is_edited {
+    evening = Evening.new(@evening.menu)
+    self = Journal { path: @path, evening, is_at_risk: @is_at_risk, till: @till }
+    @till.note_edit()
   }
 
-  for line in contents[@whole_lines.size..].utf8_lossy().lines() {
+  added = contents[@whole_lines.size..].utf8_lossy()
+  lines = added.lines()
+  @till.note_read(lines, now)
+  for line in lines {
     @line_count += 1
     if line.is_blank() { continue }
     @apply_line(line) catch refused {
@@ -67,7 +73,7 @@ pub fn Journal.catch_up(edit self) -> Change {
   }
 
   @whole_lines = Frozen.of(contents)
-  if has_only_grown { :grown } else { :rewritten }
+  if is_edited { :rewritten } else if added.is_empty() { :same } else { :grown }
 }
 
 fn Journal.apply_line(edit self, line: Str) {
@@ -84,7 +90,10 @@ fn Journal.apply_line(edit self, line: Str) {
 
 pub fn Journal.unseen_skip(self) -> Skipped? { @skipped[@skips_seen..].last() }
 
-pub fn Journal.mark_skips_seen(edit self) { @skips_seen = @skipped.size }
+pub fn Journal.mark_warnings_seen(edit self) {
+  @skips_seen = @skipped.size
+  @till.mark_clock_error_seen()
+}
 
 // Returns once the action has taken effect and, unless `is_at_risk`, is on the disk. `choose` sees
 // the evening while other screens are locked out, so that it can pick an id that's free.
@@ -93,18 +102,18 @@ pub fn Journal.mark_skips_seen(edit self) { @skips_seen = @skipped.size }
 pub fn Journal.record(edit self, at: Moment, choose: fn(Evening) -> Action) -> Action {
   // **It succeeds only once `append` says that the line is in, and then writes no more.**
   claim if succeeds { last Journal.append returned true }
-  claim before Journal.append(_, _, _) { not Journal.append returned true }
+  claim before Journal.append(_, _, _, _) { not Journal.append returned true }
 
   // This fails if the log has gone, where taking a turn would quietly start a new evening.
-  _ = @catch_up()
+  _ = @catch_up(at)
 
   for _ in 0..max_attempts {
     var turn = io.open_appender(@path, wait: lock_wait, append_only: true)
-    _ = @catch_up()
+    _ = @catch_up(at)
     action = choose(@evening)
     var trial = copy @evening
     trial.apply(action, at) catch why { fail Refused { reason: why.message() } }
-    if @append(edit turn, Event { at, action }.written()) { return action }
+    if @append(edit turn, Event { at, action }.written(), at) { return action }
   }
 
   fail io.error(@path, :changed)
@@ -112,7 +121,7 @@ pub fn Journal.record(edit self, at: Moment, choose: fn(Evening) -> Action) -> A
 
 // Returns false if the line isn't in the log. A till takes no lock, so it can get in the way, and
 // only reading back tells whether it did.
-fn Journal.append(edit self, edit turn: io.Appender, line: Str) -> Bool {
+fn Journal.append(edit self, edit turn: io.Appender, line: Str, now: Moment) -> Bool {
   // **A line is written once, and the log is synced after it.**
   claim io.Appender.add.calls.size <= 1
   claim before io.Appender.add(_, _) { io.sync never called }
@@ -130,7 +139,7 @@ fn Journal.append(edit self, edit turn: io.Appender, line: Str) -> Bool {
     fail error
   }
 
-  if @catch_up() is :rewritten { fail io.error(@path, :changed) }
+  if @catch_up(now) is :rewritten { fail io.error(@path, :changed) }
   if @skipped[skipped_before..].first_where(skip => skip.line == line) is some(ours) {
     fail Refused { reason: ours.reason }
   }

@@ -6,7 +6,7 @@ with Fs, Disk, FileInfo, FileControl = FakeDisk.new()
 
 const stamp = "2027-01-07T19:00:00.000Z"
 
-fn open_log() -> Journal { Journal.open("log", evening_after([]).menu) }
+fn open_log() -> Journal { Journal.open("log", evening_after([]).menu, clock("19:00")) }
 
 fn Journal.enter(edit self, action: Action) { _ = @record(clock("19:00"), _ => action) }
 
@@ -49,10 +49,10 @@ test "an action is checked against what others have written, and isn't logged if
 test "a till's line counts once, when it's whole" {
   var journal = open_log()
   till_writes("{stamp} order 1 So")
-  expect journal.catch_up() == :same
+  expect journal.catch_up(clock("19:00")) == :same
   till_writes("up\n")
-  expect journal.catch_up() == :grown
-  expect journal.catch_up() == :same
+  expect journal.catch_up(clock("19:00")) == :grown
+  expect journal.catch_up(clock("19:00")) == :same
   expect counts(journal.evening) == [3, 6, 4]
 }
 
@@ -76,7 +76,7 @@ test "a log that's edited is read again from the top" {
   var journal = open_log()
   journal.enter(:order("1", "Soup"))
   io.save("log", "{stamp} order 1 Steak\n")
-  expect journal.catch_up() == :rewritten
+  expect journal.catch_up(clock("19:00")) == :rewritten
   expect counts(journal.evening) == [3, 7, 3]
 }
 
@@ -131,9 +131,9 @@ test "a screen still knows of a failed sync when the lost lines stop reading bac
   journal.enter(:order("1", "Risotto"))
   Disk.failing_syncs = 1
   expect journal.enter(:order("2", "Risotto")) fails io.Error { .. }
-  expect journal.catch_up() == :grown
+  expect journal.catch_up(clock("19:00")) == :grown
   io.save("log", "{stamp} order 1 Risotto\n")
-  expect journal.catch_up() == :rewritten and journal.is_at_risk
+  expect journal.catch_up(clock("19:00")) == :rewritten and journal.is_at_risk
 }
 
 test "whichever change the disk fails, what's confirmed survives a power cut, and counts once" {
@@ -233,7 +233,7 @@ test "any name that the kitchen file accepts can be used through the log" (drawn
     """
   menu = evening_after([], kitchen).menu catch _ { return }
   (item, dish) = (menu.items.key_at(1), menu.dishes.key_at(0))
-  var journal = Journal.open("log", menu)
+  var journal = Journal.open("log", menu, clock("19:00"))
   lost = Quantity { amount: 1, measure: :pieces }
   actions: List<Action> = [
     :batch(item),

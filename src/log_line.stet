@@ -30,6 +30,9 @@ pub fn Event.parse(line: Str) -> Event? {
   Event { at: try time.parse(stamp), action: try parse_action(verb, rest) }
 }
 
+// A line that can't be read as an event may still have a date.
+pub fn date_of(line: Str) -> Moment? { time.parse(try line.words().first()) }
+
 fn first_word(text: Str) -> (Str, Str)? {
   (word, rest) = text.trim().cut(' ')
   (word.trim(), (try rest).trim())

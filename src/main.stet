@@ -38,7 +38,8 @@ fn load(kitchen_path: Path, log_path: Path) -> App {
   }
 
   hours = Hours { zone: zone.local(system.time_zone()), closes: kitchen.closes }
-  App(Journal.open(log_path, Frozen.of(kitchen.menu)), hours, Clock.now())
+  now = Clock.now()
+  App(Journal.open(log_path, Frozen.of(kitchen.menu), now), hours, now)
 }
 
 // Takes over the terminal, runs the view until it ends, and then puts the terminal back.

@@ -234,6 +234,10 @@ fn status_line(edit app: App) {
     ui.label(" Press l: log line {skip.number} was skipped: {skip.reason}.", style: alarm)
   }
 
+  if app.journal.till.clock_error is some(error) {
+    ui.label(" Check the till: a line is dated {how_far_out(error)}. l clears this.", style: alarm)
+  }
+
   short = app.outlook.short_orders.size
   if short > 0 {
     ui.label(" {short.with_noun("order is", "orders are")} short.", style: alarm)
@@ -244,4 +248,21 @@ fn status_line(edit app: App) {
 
   // A problem stays until the next action, since nobody may have been looking.
   if not notice.is_problem and ui.after(notice.text, notice_time) { app.notice = none }
+}
+
+fn how_far_out(error: Duration) -> Text {
+  (size, way) = if error > 0s { (error, "ahead") } else { (-error, "behind") }
+  minutes = (size + 30s) / 1m
+  hours = (minutes / 60).with_noun("hour", "hours")
+  amount = if size >= 48h {
+    "{(size + 12h) / 24h} days"
+  } else if minutes < 60 {
+    "{minutes} minutes"
+  } else if minutes % 60 == 0 {
+    hours
+  } else {
+    "{hours} {minutes % 60} min"
+  }
+
+  "about {amount} {way}"
 }

@@ -26,7 +26,7 @@ fn Screen.new(
 ) -> Screen {
   kitchen = kitchen_file.parse(kitchen_text)
   hours = Hours { zone: Zone.new_utc(), closes: kitchen.closes }
-  app = App(Journal.open("log", Frozen.of(kitchen.menu)), hours, now)
+  app = App(Journal.open("log", Frozen.of(kitchen.menu), now), hours, now)
   var screen = Screen { app, session: ui.Session.new(size), now }
   screen.press("")
   screen
@@ -521,6 +521,22 @@ test "a till's order that's dated an hour out counts, and warns until someone pr
   screen.press("l{escape}")
   screen.wait(refresh_interval)
   expect not screen.words().contains("is dated")
+}
+
+test "the warning says how far out the date is, however far that is" {
+  (date, distance) = each(
+    ("2027-01-07T19:05:10Z", "5 minutes ahead"),
+    ("2027-01-07T18:00:20Z", "1 hour behind"),
+    ("2027-01-07T19:00:00-05:30", "5 hours 30 min ahead"),
+    ("2027-01-05T19:01:00Z", "47 hours 59 min behind"),
+    ("2027-01-04T20:00:00Z", "3 days behind"),
+    ("0000-01-01T00:00:00Z", "740354 days behind"),
+    ("9999-12-31T23:59:59Z", "2912071 days ahead"),
+  )
+  var screen = Screen()
+  io.append_lines("log", "{date} order 1 Steak\n")
+  screen.wait(refresh_interval)
+  expect screen.words().contains("is dated about {distance}. l clears this.")
 }
 
 test "a till that's four minutes out raises no warning" {
