@@ -603,6 +603,18 @@ test "whatever a line says, and however it's read, a wrong date warns until some
   }
 }
 
+fn till_adds(text: Str) { io.open_to_write("log").add(text) }
+
+test "an order with no line break warns until it's finished, and then counts once" {
+  var screen = Screen()
+  till_adds("2027-01-07T19:00:00Z order 1 Steak")
+  for _ in 0..12 { screen.wait(refresh_interval) }
+  expect screen.words().contains("no line break") and screen.words().contains("Steak 4 steaks")
+  till_adds("\n")
+  screen.wait(refresh_interval)
+  expect not screen.words().contains("no line break") and screen.words().contains("Steak 3 steaks")
+}
+
 test "i explains a dish's count" {
   var screen = Screen()
   screen.press("{down}{down}i")
