@@ -615,6 +615,44 @@ test "an order with no line break warns until it's finished, and then counts onc
   expect not screen.words().contains("no line break") and screen.words().contains("Steak 3 steaks")
 }
 
+type Ticks = Int where 1 <= it <= 14
+
+type BreakStep =
+  | add_more
+  | finish
+  | finish_and_begin
+  | wait(Ticks)
+  | key
+  | look
+  | edit_log
+  | restart
+
+test "the screen warns exactly while the same last line has lacked its break for five seconds" (
+  steps: List<BreakStep>,
+) {
+  var screen = Screen(), since: Moment? = none
+  screen.press("p")
+  for step in [BreakStep.add_more] + steps.first_items(12) {
+    match step {
+      :add_more => till_adds("order")
+      :finish => till_adds("\n")
+      :finish_and_begin => till_adds("\norder")
+      :wait(ticks) => screen.wait(refresh_interval * ticks)
+      :key => screen.press("p")  // This marks the line as cut short.
+      :look => screen.press("l{escape}")
+      :edit_log => io.save("log", "\n{io.read_text("log")}")
+      :restart => screen = Screen(now: screen.now)
+    }
+
+    if step is :restart and since is not none { since = screen.now }
+    screen.wait(refresh_interval)
+    if step is :finish | :finish_and_begin | :key { since = none }
+    if step is :add_more | :finish_and_begin and since is none { since = screen.now }
+    is_due = since is some(start) and screen.now - start >= 5s
+    expect screen.words().contains("no line break") == is_due
+  }
+}
+
 test "i explains a dish's count" {
   var screen = Screen()
   screen.press("{down}{down}i")
