@@ -2,7 +2,6 @@
 
 ## Open questions
 - **Should there be an undo key?** Now the log is edited by hand. Saving it from an editor loses every line that was added since it was opened, and the screen says only that the log was edited.
-- **Should the screen warn of a till that's set up wrongly?** It doesn't. If the till's clock is an hour out, its orders lower the counts but set no pace, so a dish with one portion left "lasts". A first line with an old date closes the evening, and a last line with no line break is left out with no alarm.
 - **Should orders that were turned down count toward the pace?** They don't. So a dish that has been sold out for half an hour "lasts" once it's restocked, until new orders come.
 - **Should two withdrawals be suggested together?** They aren't. If two cheap dishes would each empty the pot before a dear one is next ordered, nothing is suggested, though pulling both would pay.
 - **Where do orders come from?** The spec doesn't say. They can be keyed in at the screen, or a till can append them to the evening's log, which the screen follows.
@@ -35,8 +34,8 @@
 - A share of a part that would need more than three decimal places is a mistake in the kitchen file, and isn't rounded. Only a dish's cost is rounded, to the cent.
 - Names are matched exactly, capitals included, and can't contain a colon or end with `[cut short]`. Only a dish's can begin with `#`.
 - Log lines apply in the order that they're written, whatever their times, and orders set their food aside in that order too. One that can't be read or is refused is skipped, and raises an alarm until someone presses l.
-- The warning about a till's clock gives the last wrong date, even that of a skipped line, and outlasts an edit of the log. If the screen was suspended or couldn't read the log, a line is judged by the times at which it could have been added.
-- A last line with no line break doesn't count. The screen's next action marks it `[cut short]`, and it's skipped from then on.
+- The warning about a till's clock gives the last wrong date, even that of a skipped line, and outlasts an edit of the log. If the screen was suspended or couldn't read the log, or a line was finished late, it's judged by the times at which it could have been added.
+- A last line with no line break doesn't count. Its five seconds run from when the screen first saw it, and l doesn't clear its warning. The screen's next action marks it `[cut short]`, and it's skipped from then on.
 - If the disk fails to save the log, a power cut could lose later lines too. The screen adds the line `[warning: the disk failed here]`, and every screen that reads it goes on taking keys, but warns of that in place of confirming them. To clear it, stop the screens and the till, and save a copy of the log without that line.
 - There's no undo key. If the log is edited, it's read again from the top, and its skipped lines raise the alarm afresh.
 - The kitchen file is read only at the start, and the whole log is then applied to it as it now stands.

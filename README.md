@@ -99,7 +99,7 @@ Each line is an RFC 3339 time and an action. A till appends whole lines, each in
 
 A recount gives all that's in the kitchen, even in a log from an older version.
 
-A till with a wrong clock spoils the pace. So the screen warns, until someone presses l, if a new line is dated **more than five minutes** from its own clock. Lines that are read at the start, or again after an edit, warn only if they're that far ahead.
+A till with a wrong clock spoils the pace. So the screen warns, until someone presses l, if a new line is dated **more than five minutes** from its own clock. Lines that are read at the start, or again after an edit, warn only if they're that far ahead. It also warns once the last line has lacked its **line break** for five seconds, until that's finished or marked as cut short.
 
 ## What's proved
 

@@ -52,6 +52,7 @@ pub fn Journal.open(path: Path, take menu: Frozen<Menu>, now: Moment) -> Journal
 // Applies the lines that are new. If an old one was edited, it starts again from the top.
 pub fn Journal.catch_up(edit self, now: Moment) -> Change {
   var contents = io.read(@path)
+  ends_mid_line = contents.last() is some(byte) and byte != '\n'
   contents.truncate(if contents.find_last('\n') is some(last) { last + 1 } else { 0 })
 
   is_edited = not contents.starts_with(@whole_lines.value)
@@ -63,7 +64,7 @@ pub fn Journal.catch_up(edit self, now: Moment) -> Change {
 
   added = contents[@whole_lines.size..].utf8_lossy()
   lines = added.lines()
-  @till.note_read(lines, now)
+  @till.note_read(lines, ends_mid_line, now)
   for line in lines {
     @line_count += 1
     if line.is_blank() { continue }

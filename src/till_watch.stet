@@ -2,38 +2,53 @@
 import ./log_line
 
 const max_clock_error = 5m
+pub const time_to_finish_line = 5s
 
-// When a line reached the log. `earliest` is none if it was there at the start, or before an edit.
-data Arrival { earliest: Moment?, latest: Moment }
-
-// How far ahead the date is, or behind if that's negative. It's none if the date is near enough.
-fn Arrival.clock_error(self, date: Moment) -> Duration? {
-  if date - @latest > max_clock_error { return date - @latest }
-  earliest = try @earliest
-  if earliest - date > max_clock_error { date - earliest } else { none }
-}
+// A last line with no line break.
+data Unfinished { added_after: Moment?, first_seen: Moment }
 
 pub type TillWatch {
   // That of the last line with a wrong date, until someone has seen it.
   pub readonly clock_error: Duration? = none,
-  // A new line arrived after this. So the till isn't blamed for a screen that was slow to read it.
+  // A new line was added after this. So the till isn't blamed for a screen that was slow to read
+  // it. It's none at the start and after an edit, when a line may be of any age.
   last_read: Moment? = none,
+  unfinished: Unfinished? = none,
 }
 
 pub fn TillWatch.new() -> TillWatch { TillWatch {} }
 
 // Call this for every read of the log, with the whole lines that were new.
-pub fn TillWatch.note_read(edit self, lines: [Str], now: Moment) {
-  arrival = Arrival { earliest: @last_read.map(last => min(last, now)), latest: now }
+pub fn TillWatch.note_read(edit self, lines: [Str], ends_mid_line: Bool, now: Moment) {
   for line in lines {
+    // Unless this read is from the top, its first line is the one that was unfinished.
+    finished = if @last_read is none { none } else { @unfinished.take() }
+    added_after = if finished is some(begun) { begun.added_after } else { @last_read }
     date = log_line.date_of(line) else continue
-    @clock_error = arrival.clock_error(date) else @clock_error
+    @clock_error = clock_error(date, added_after, now) else @clock_error
+  }
+
+  if not ends_mid_line {
+    @unfinished = none
+  } else if @unfinished is none {
+    @unfinished = Unfinished { added_after: @last_read, first_seen: now }
   }
 
   @last_read = now
+}
+
+// How far ahead the date is, or behind if that's negative. It's none if the date is near enough.
+fn clock_error(date: Moment, added_after: Moment?, now: Moment) -> Duration? {
+  if date - now > max_clock_error { return date - now }
+
+  // The screen's own clock may have been put back.
+  earliest = min(try added_after, now)
+  if earliest - date > max_clock_error { date - earliest } else { none }
 }
 
 // The next read begins again from the top.
 pub fn TillWatch.note_edit(edit self) { @last_read = none }
 
 pub fn TillWatch.mark_clock_error_seen(edit self) { @clock_error = none }
+
+pub fn TillWatch.unfinished_since(self) -> Moment? { @unfinished?.first_seen }

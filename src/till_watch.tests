@@ -11,20 +11,38 @@ test "a line that's read late is judged by when it could have been added" {
     ("20:06", some(6m)),
   )
   var watch = TillWatch()
-  watch.note_read([], clock("19:00"))
-  watch.note_read([dated(time)], clock("20:00"))
+  watch.note_read([], false, clock("19:00"))
+  watch.note_read([dated(time)], false, clock("20:00"))
   expect watch.clock_error == error
 }
 
 test "the last wrong date is the one that's reported" {
   var watch = TillWatch()
-  watch.note_read([dated("21:00"), dated("19:10"), dated("19:00"), "hello"], clock("19:00"))
+  watch.note_read([dated("21:00"), dated("19:10"), dated("19:00"), "hello"], false, clock("19:00"))
   expect watch.clock_error == 10m
 }
 
 test "a line that agrees with the screen's clock is right, even if that was just put back" {
   var watch = TillWatch()
-  watch.note_read([], clock("20:00"))
-  watch.note_read([dated("19:00")], clock("19:00"))
+  watch.note_read([], false, clock("20:00"))
+  watch.note_read([dated("19:00")], false, clock("19:00"))
+  expect watch.clock_error is none
+}
+
+test "a line that's finished late is judged by when it was begun, and the next by its own time" {
+  (late, next, error) =
+    each(("18:00", "19:30", some(-1h)), ("19:00", "19:00", some(-30m)), ("19:00", "19:30", none))
+  var watch = TillWatch()
+  watch.note_read([], false, clock("19:00"))
+  watch.note_read([], true, clock("19:00"))
+  watch.note_read([], true, clock("19:30"))
+  watch.note_read([dated(late), dated(next)], false, clock("19:30"))
+  expect watch.clock_error == error and watch.unfinished_since() is none
+}
+
+test "an old line that was unfinished at the start isn't taken for a wrong clock" {
+  var watch = TillWatch()
+  watch.note_read([], true, clock("19:00"))
+  watch.note_read(["{dated("18:00")}{log_line.cut_short_mark}"], false, clock("19:01"))
   expect watch.clock_error is none
 }

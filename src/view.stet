@@ -5,6 +5,7 @@ import ./advice { Advice }
 import ./app { App }
 import ./dialogs
 import ./styles { alarm, caution, good, muted, plain, strong }
+import ./till_watch { time_to_finish_line }
 
 const refresh_interval = 500ms
 const notice_time = 8s
@@ -55,7 +56,7 @@ pub fn show(edit app: App, now: Moment) {
       ui.panel("Orders", padding: (1, 0), () => order_table(edit app))
     })
 
-    status_line(edit app)
+    status_line(edit app, now)
     for line in key_help { ui.label(line, style: muted) }
   })
 
@@ -228,7 +229,7 @@ fn short_id(id: Str) -> Text {
   "{chars.first_items(id_end_size).join("")}…{chars.last_items(id_end_size).join("")}"
 }
 
-fn status_line(edit app: App) {
+fn status_line(edit app: App, now: Moment) {
   if app.log_problem is some(problem) { ui.label(" {problem}", style: alarm) }
   if app.journal.unseen_skip() is some(skip) {
     ui.label(" Press l: log line {skip.number} was skipped: {skip.reason}.", style: alarm)
@@ -236,6 +237,16 @@ fn status_line(edit app: App) {
 
   if app.journal.till.clock_error is some(error) {
     ui.label(" Check the till: a line is dated {how_far_out(error)}. l clears this.", style: alarm)
+  }
+
+  if app.journal.till.unfinished_since() is some(since) {
+    _ = ui.after("unfinished since {since}", time_to_finish_line)  // This redraws on time.
+    if now - since >= time_to_finish_line {
+      ui.label(
+        " Check the till: the log's last line has no line break, so it doesn't count.",
+        style: alarm,
+      )
+    }
   }
 
   short = app.outlook.short_orders.size
