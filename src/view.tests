@@ -17,7 +17,7 @@ const escape = "\x1b"
 const to_stock = "\t"
 const to_orders = "\x1b[Z"  // Shift-Tab
 
-type Screen { app: App, session: ui.Session, now: Moment, text: Text = "" }
+type Screen { app: App, session: ui.Session, now: Moment, text: Text = "", selected: Text = "" }
 
 fn Screen.new(
   kitchen_text: Str = small_kitchen,
@@ -36,6 +36,11 @@ fn Screen.press(edit self, keys: Str) {
   @session.send_keys(keys)
   frame = @session.render((edit provider) => with ui.View = edit provider { show(edit @app, @now) })
   @text = frame.text()
+
+  // A selected row is reversed in the panel that has the focus, and underlined in the others.
+  marked =
+    frame.runs().flat_map(runs => runs.filter(run => run.style.reverse or run.style.underline))
+  @selected = marked.map(run => run.text).join(" ").words().list().join(" ")
 }
 
 fn Screen.wait(edit self, time: Duration) {
@@ -651,6 +656,34 @@ test "the screen warns exactly while the same last line has lacked its break for
     is_due = since is some(start) and screen.now - start >= 5s
     expect screen.words().contains("no line break") == is_due
   }
+}
+
+// The first dish takes the broth that the second would earn more with.
+fn long_menu(dishes: Int, first_dish: Str = "Soup") -> Text {
+  var kitchen = small_kitchen.replace("Soup", first_dish)
+  for number in 3..dishes {
+    kitchen.add("\ningredient item{number}: have 9, costs 1 per 1")
+    kitchen.add("\ndish Dish{number}: price 5\n  item{number}: 1")
+  }
+
+  kitchen
+}
+
+test "at 80 by 20, under every warning about the till, s serves the order that's shown" {
+  var screen = Screen(long_menu(20), (80, 20))
+  screen.press("214{to_orders}{down}")
+  till_writes("20:00", "recount item3: 0")
+  till_writes("19:00", "order 7 Pie")
+  till_adds("2027-01-07T19:00:00Z order 8 Soup")
+  for _ in 0..12 { screen.wait(refresh_interval) }
+  for text in ["Withdraw Soup", "was skipped", "1 order is short", "is dated", "no line break"] {
+    expect screen.words().contains(text)
+  }
+
+  expect screen.selected.contains("4 Dish3 0") and screen.selected.contains("broth 1.25 l")
+  expect screen.selected.ends_with("k2 Soup waiting")
+  screen.press("s")
+  expect screen.words().contains("Order k2 is served.")
 }
 
 test "i explains a dish's count" {
