@@ -13,6 +13,7 @@ with Fs, Disk, FileInfo, FileControl = FakeDisk.new()
 
 const down = "\x1b[B"
 const home = "\x1b[H"
+const end = "\x1b[F"
 const escape = "\x1b"
 const to_stock = "\t"
 const to_orders = "\x1b[Z"  // Shift-Tab
@@ -684,6 +685,62 @@ test "at 80 by 20, under every warning about the till, s serves the order that's
   expect screen.selected.ends_with("k2 Soup waiting")
   screen.press("s")
   expect screen.words().contains("Order k2 is served.")
+}
+
+type Columns = Int where 80 <= it <= 130
+type Rows = Int where 20 <= it <= 32
+type MenuSize = Int where 4 <= it <= 24
+type NameWords = Int where 0 <= it <= 40
+
+type Crowding =
+  | skipped_line
+  | short_order
+  | wrong_clock
+  | no_line_break
+  | resize(Columns, Rows)
+  | move(key: u8)
+
+fn Screen.crowd(edit self, step: Crowding) {
+  match step {
+    :skipped_line => till_writes("19:00", "order 7 Pie")
+    :short_order => till_writes("19:00", "recount item3: 0")
+    :wrong_clock => till_writes("20:00", "restore Steak")
+    :no_line_break => till_adds("order")
+    :resize(columns, rows) => @session.resize((columns, rows))
+    :move(key) => return @press(["\t", down, home, end][Int(key) % 4])
+  }
+
+  for _ in 0..2 { @wait(time_to_finish_line) }
+}
+
+fn Screen.expect_selections(self) {
+  dish = @app.selected_dish().words().first() else panic("a dish has a name")
+  order = @app.selected_order() else panic("the orders are still open")
+  for name in ["{dish}", @app.selected_item(), order] { expect @selected.words().has(name) }
+}
+
+test "from 80 by 20 up, the selected dish, item and order show, whatever else does" (
+  dishes: MenuSize,
+  name_words: NameWords,
+  steps: List<Crowding>,
+) {
+  set_time_limit(120s)
+  var screen = Screen(long_menu(dishes, "Soup{" of day".repeat(name_words)}"), (80, 20))
+  screen.press("214444")
+  worst: List<Crowding> = [:skipped_line, :short_order, :wrong_clock, :no_line_break]
+  for step in steps.first_items(10) + worst {
+    screen.crowd(step)
+    screen.expect_selections()
+  }
+
+  io.remove("log")
+  screen.wait(refresh_interval)
+  screen.expect_selections()
+
+  // No warning has been pushed out to make room.
+  for text in ["Withdraw Soup", "was skipped", "are short", "is dated", "line break", "of date"] {
+    expect screen.words().contains(text)
+  }
 }
 
 test "i explains a dish's count" {
