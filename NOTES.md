@@ -29,6 +29,7 @@
 - Closing is the first time that the local clock shows `closes` after the log's first event. If the clocks go forward over it, it comes when they would have shown it. Nothing is suggested after closing.
 - One withdrawal is suggested at a time, the one that gains most. The dish keeps the portions that no other dish would use ("after 3 more"). Pairs of dishes aren't tried, and diners aren't supposed to switch to another dish.
 - An order can be served without being cooked, and canceled after it's served (by a till, since the screen lists only open orders). Serving counts as cooking having begun.
+- When rows are scarce, the list of dishes shrinks first. A suggestion takes at most three rows.
 - The list of orders shows an id of up to 11 characters, and both ends of a longer one.
 - Batches are whole. One that needs more than is free is refused.
 - A share of a part that would need more than three decimal places is a mistake in the kitchen file, and isn't rounded. Only a dish's cost is rounded, to the cent.

@@ -54,6 +54,8 @@ Everything is saved in the log as it happens. Start again on the same log to car
 | l | List the log lines that were skipped, and clear the warning about a till's clock |
 | q | Quit |
 
+At 80 columns by 20 lines or more, each panel's selected row shows, whatever the warnings.
+
 ## When food is lost
 
 Waste and recounts go by **all that's in the kitchen**, including what waiting orders hold, so subtract nothing. Both forms show those two amounts. An order's food leaves the kitchen when cooking begins, or when it's served uncooked. Waste of more than is there is refused.

@@ -11,6 +11,9 @@ const refresh_interval = 500ms
 const notice_time = 8s
 const few_portions = 5
 const soon = 30m
+const border_and_titles = 3
+const least_panel_rows = border_and_titles + 1
+const max_suggestion_rows = 3
 const id_end_size = 5
 const id_width = 2 * id_end_size + 1
 
@@ -49,19 +52,26 @@ pub fn show(edit app: App, now: Moment) {
 
   ui.with_size((_, rows) => {
     heading(app)
-    dish_panel(edit app, rows / 2)
-    if app.outlook.suggestion is some(suggested) { suggestion(suggested) }
-    ui.row(() => {
-      ui.panel("Stock", padding: (1, 0), () => item_table(edit app))
-      ui.panel("Orders", padding: (1, 0), () => order_table(edit app))
-    })
-
+    ui.with_size((_, room) => panels(edit app, room, max_dish_rows: rows / 2))
     status_line(edit app, now)
     for line in key_help { ui.label(line, style: muted) }
   })
 
   shortcuts(edit app, now)
   dialogs.show(edit app, now)
+}
+
+// `room` is the rows that the warnings leave. The dishes give way so that every panel can show its
+// selection, since the keys act on those. With all the warnings, 20 rows are just enough for that.
+fn panels(edit app: App, room: Size, max_dish_rows: Size) {
+  suggestion_rows = if app.outlook.suggestion is none { 0 } else { max_suggestion_rows }
+  spare = max(room - suggestion_rows - least_panel_rows, least_panel_rows)
+  dish_panel(edit app, min(max_dish_rows, spare))
+  if app.outlook.suggestion is some(suggested) { suggestion(suggested) }
+  ui.row(() => {
+    ui.panel("Stock", padding: (1, 0), () => item_table(edit app))
+    ui.panel("Orders", padding: (1, 0), () => order_table(edit app))
+  })
 }
 
 fn heading(app: App) {
@@ -114,7 +124,6 @@ fn cell_table(
 
 fn dish_panel(edit app: App, max_rows: Size) {
   count = app.tonight().menu.dishes.size
-  border_and_titles = 3
   ui.panel(
     "Dishes",
     height: :fixed(min(count + border_and_titles, max_rows)),
@@ -170,7 +179,7 @@ fn suggestion(suggested: Advice) {
   when = if suggested.after_portions == 0 { "now" } else { "after {suggested.after_portions} more" }
   gain = (F64(suggested.gain_in_cents) / 100).to_fixed(2)
   dishes = suggested.extra_portions.map(((dish, extra)) => "{extra} {dish}").join(", ")
-  ui.column(padding: (1, 0), () => {
+  ui.column(height: :at_most(max_suggestion_rows), padding: (1, 0), () => {
     ui.text("▶ Withdraw {suggested.dish} {when}, to earn {gain} extra by closing.", caution)
     ui.label("  Saves {suggested.saved_item} for {dishes}.")
   })
