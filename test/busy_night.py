@@ -16,17 +16,22 @@ now = datetime.datetime.now(datetime.timezone.utc)
 
 with open("kitchen.txt", "w") as kitchen:
     print(f"closes: {now + datetime.timedelta(hours=5):%H:%M}", file=kitchen)
+    print("ingredient saffron: have 200, costs 0.01 per 1", file=kitchen)
     for item in range(500):
         print(f"ingredient i{item}: have {12 + item % 20} kg, costs 9 per 1 kg", file=kitchen)
     for dish in range(100):
         print(f"dish Dish {dish}: price {10 + dish * 7 % 30}", file=kitchen)
         for line in range(10):
             print(f"  i{(dish * 5 + line) % 500}: 20 g", file=kitchen)
+    print("  saffron: 1", file=kitchen)
 
 log = open("tonight.log", "a", buffering=1)
 for number in range(EARLIER_ORDERS):
     at = now - datetime.timedelta(hours=3) * (1 - number / EARLIER_ORDERS)
     log.write(f"{at.isoformat()} order {number} Dish {number % 100}\n")
+
+# Only the last dish needs this, and 200 orders of it are waiting.
+log.write(f"{now.isoformat()} recount saffron: 50\n")
 
 keyboard, terminal = pty.openpty()
 fcntl.ioctl(terminal, termios.TIOCSWINSZ, struct.pack("4H", 24, 80, 0, 0))
@@ -64,6 +69,7 @@ except OSError:
 assert program.wait() == 0
 till_thread.join()
 assert b"Withdraw Dish" in screen
+assert b"150 orders are short" in screen
 
 with open("tonight.log") as lines:
     ids = [line.split()[2] for line in lines]

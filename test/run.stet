@@ -44,6 +44,15 @@ fn main() {
   io.append_lines("tonight.log", "{Clock.now()} order 7 Omelet\n")
   terminal.add("1".bytes)
   wait_for(terminal, edit screen, "not enough eggs")
+
+  // Two eggs break, and one of the two waiting omelets can't be made.
+  terminal.add("w2\r".bytes)
+  wait_for(terminal, edit screen, "1 order is short")
+
+  // The till's clock jumps, and it stops ending its lines. No key is pressed to bring these up.
+  io.open_to_write("tonight.log").add("{Clock.now() + 1h} cancel 7\n{Clock.now()} cook k1")
+  wait_for(terminal, edit screen, "about 1 hour ahead")
+  wait_for(terminal, edit screen, "no line break")
   terminal.add("q".bytes)
 
   // Read to the end, since it can't end while the terminal's buffer is full.
