@@ -1,15 +1,7 @@
 # Notes
 
 ## Open questions
-- **Should there be an undo key?** Now the log is edited by hand. Saving it from an editor loses every line that was added since it was opened, and the screen says only that the log was edited.
-- **Should orders that were turned down count toward the pace?** They don't. So a dish that has been sold out for half an hour "lasts" once it's restocked, until new orders come.
-- **Should two withdrawals be suggested together?** They aren't. If two cheap dishes would each empty the pot before a dear one is next ordered, nothing is suggested, though pulling both would pay.
-- **Where do orders come from?** The spec doesn't say. They can be keyed in at the screen, or a till can append them to the evening's log, which the screen follows.
-- **Does a count include batches that could still be made?** No. Stock takes hours, so a dish counts only what's in the pot until someone records a fresh batch. A sub-recipe that's cooked to order is followed down to its ingredients.
-- **When does an order use its ingredients?** When it's taken, so that a portion can't be promised twice.
-- **What is a better earner?** A dish earns its price less the cost of its ingredients. A withdrawal is suggested if the kitchen would earn more by closing time, so the kitchen file has to give that time.
-- **Should a dish that loses money come off at once?** Not for that alone, since the spec asks only about saving an ingredient. It's treated like any other dish, and keeps the portions that no other would use. Nothing is saved for a dish that makes no money.
-- **Should the screen stop if the disk fails?** It carries on with a warning, since the kitchen still needs its counts. What it takes from then on isn't confirmed, in the sense of rule 7.
+None.
 
 ## Rules that must always hold
 1. A batch uses its ingredients once, when it's made. Ordering, cooking and serving never use them again.
@@ -24,10 +16,14 @@
 10. The waiting orders that aren't marked short can all be made together.
 
 ## Other rules
+- A count leaves out batches that could still be made, since stock takes hours. A sub-recipe that's cooked to order is followed down to its ingredients.
+- An order holds its ingredients from when it's taken, so that a portion can't be promised twice.
+- A better earner is judged by its price less the cost of its ingredients, and a withdrawal by what the kitchen earns by closing.
+- A dish isn't withdrawn just for losing money. It's treated like any other, but nothing is saved for it.
 - A dish's pace is its orders in the last 30 minutes. Early on it goes by the time since the first order, and at least 10 minutes. Canceled orders, refused ones, those dated in the future and withdrawn dishes don't count, except that a withdrawn dish's order can still be the first.
 - The forecast spaces each dish's orders evenly, gives a tie to the dish that's higher on the menu, and supposes that no more batches are made. It looks two hours past closing, and a dish that gets that far just "lasts".
 - Closing is the first time that the local clock shows `closes` after the log's first event. If the clocks go forward over it, it comes when they would have shown it. Nothing is suggested after closing.
-- One withdrawal is suggested at a time, the one that gains most. The dish keeps the portions that no other dish would use ("after 3 more"). Pairs of dishes aren't tried, and diners aren't supposed to switch to another dish.
+- One withdrawal is suggested at a time, the one that gains most. The dish keeps the portions that no other dish would use ("after 3 more"). Diners aren't supposed to switch to another dish.
 - An order can be served without being cooked, and canceled after it's served (by a till, since the screen lists only open orders). Serving counts as cooking having begun.
 - When rows are scarce, the list of dishes shrinks first. A suggestion takes at most three rows.
 - The list of orders shows an id of up to 11 characters, and both ends of a longer one.
@@ -37,7 +33,7 @@
 - Log lines apply in the order that they're written, whatever their times, and orders set their food aside in that order too. One that can't be read or is refused is skipped, and raises an alarm until someone presses l.
 - The warning about a till's clock gives the last wrong date, even that of a skipped line, and outlasts an edit of the log. If the screen was suspended or couldn't read the log, or a line was finished late, it's judged by the times at which it could have been added.
 - A last line with no line break doesn't count. Its five seconds run from when the screen first saw it, and l doesn't clear its warning. The screen's next action marks it `[cut short]`, and it's skipped from then on.
-- If the disk fails to save the log, a power cut could lose later lines too. The screen adds the line `[warning: the disk failed here]`, and every screen that reads it goes on taking keys, but warns of that in place of confirming them. To clear it, stop the screens and the till, and save a copy of the log without that line.
-- There's no undo key. If the log is edited, it's read again from the top, and its skipped lines raise the alarm afresh.
+- If the disk fails to save the log, a power cut could lose later lines too. The screen adds the line `[warning: the disk failed here]`, and every screen that reads it goes on taking keys, but warns of that in place of confirming them, so rule 7 doesn't cover them. To clear it, stop the screens and the till, and save a copy of the log without that line.
+- If the log is edited, it's read again from the top, and its skipped lines raise the alarm afresh.
 - The kitchen file is read only at the start, and the whole log is then applied to it as it now stands.
 - The exit code is 0 after q, 130 after Ctrl-C, 1 if a file or the terminal can't be used, and 2 for a wrong command line.

@@ -29,7 +29,7 @@ A kitchen screen. It follows orders through nested recipes, shows how many of ea
  Stock: w waste  b batch  r recount            Tab ↑↓ select  l skipped  q quit
 ```
 
-**Left** is how many could be made if nothing else were ordered. **Will sell** is how many the dish will get by closing, as the others compete with it. **Earns** is its price less its ingredients. **Free** is the stock that no order has claimed.
+**Left** is how many could be made if nothing else were ordered. **Will sell** is how many the dish will get by closing, as the others compete with it. **Earns** is its price less its ingredients. **Free** is what's in the kitchen less what waiting orders hold.
 
 ## Running it
 
@@ -103,6 +103,12 @@ A recount gives all that's in the kitchen, even in a log from an older version.
 
 A till with a wrong clock spoils the pace. So the screen warns, until someone presses l, if a new line is dated **more than five minutes** from its own clock. Lines that are read at the start, or again after an edit, warn only if they're that far ahead. It also warns once the last line has lacked its **line break** for five seconds, until that's finished or marked as cut short.
 
+## Limits
+
+- **There's no undo key,** so stop the screens and the till before you edit the log. Saving it from an editor loses every line that was added since it was opened.
+- **Refused orders set no pace.** A dish that has been sold out for half an hour "lasts" once it's restocked, until new orders come.
+- **Withdrawals are tried one at a time.** If only pulling two dishes together would pay, nothing is suggested.
+
 ## What's proved
 
 **Recipes** (src/menu.stet)
@@ -128,7 +134,7 @@ These begin with lines that have been read. Reading the file, and giving each en
 - Any dish on the menu can be withdrawn or restored. That changes only that dish, and no other action changes what's withdrawn.
 - A refused action changes nothing in the evening.
 
-These are about actions, and about the stock as it's recorded. Turning keys and log lines into actions, and drawing the amounts and the marks, are only tested.
+These are about actions, and about the stock as it's recorded. Turning keys and log lines into actions, keeping orders in the order they were taken, and drawing the amounts and the marks, are only tested.
 
 **The suggestion** (src/advice.stet and src/outlook.stet)
 
@@ -150,7 +156,8 @@ Finding that line, and what a crash leaves behind, are only tested.
 - **The forecast and the suggestion,** in those same kitchens, with several shared ingredients that run out and dishes that lose money. The evening is played out one order at a time, and every figure in the suggestion has to come true.
 - **The pace and the closing time,** on examples, which include the nights when the clocks change.
 - **The log,** with kills, power cuts, a full disk, failed syncs, two screens at once, and a till that writes in the middle of a screen's turn.
-- **The screen and its keys,** up to 100 dishes and 20,000 orders, and the selection and the alarm while the log is edited.
+- **The warnings about a till,** under drawn dates, unfinished lines, keys, edits and restarts.
+- **The screen and its keys,** up to 100 dishes and 20,000 orders, and the selection and the alarm while the log is edited. That each panel's selection shows is tested on drawn screens from 80 by 20 up, with every warning at once.
 
 If a sync fails and the disk also refuses the line that says so, only the screen that saw it knows to warn, and only until it's restarted.
 
