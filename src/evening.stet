@@ -102,6 +102,16 @@ pub fn Evening.short_orders(self) -> Set<Int> {
   // **An order is short only if it's waiting, and what the earlier ones leave won't make it.**
   claim every position in result { @is_crowded_out(result, position) }
 
+  if @larder.held.amounts.all((item, _) => @larder.shortfall(item) == 0) {
+    prove every item: Text {
+      @set_aside(Set(), @tickets.size, item) == @larder.held.of(item).units
+    } by {
+      all_set_aside(self, @tickets.size, item)
+    }
+
+    return Set()
+  }
+
   var rest = copy @larder.there, short = Set<Int>()
   for position in 0..@tickets.size {
     invariant every earlier in short { earlier < position and @is_crowded_out(short, earlier) }
@@ -123,6 +133,14 @@ spec fn Evening.set_aside(self, short: Set<Int>, count: Int, item: Text) -> Int 
     if short.has(position) or position < 0 or position >= @tickets.size { return 0 }
     holds(@menu, @tickets.value_at(position), item)
   })
+}
+
+proof fn all_set_aside(tonight: Evening, count: Int, item: Text) {
+  require 0 <= count <= tonight.tickets.size
+  claim tonight.set_aside(Set(), count, item)
+    == tonight.tickets.values()[..count].sum(ticket => holds(tonight.menu, ticket, item))
+
+  if count > 0 { all_set_aside(tonight, count - 1, item) }
 }
 
 spec fn Evening.is_crowded_out(self, short: Set<Int>, position: Int) -> Bool {
