@@ -121,7 +121,20 @@ pub fn Evening.short_orders(self) -> Set<Int> {
 
     ticket = @tickets.value_at(position)
     if ticket.stage is not :waiting { continue }
-    rest.remove(@menu.dishes[ticket.dish].needs) catch _ { _ = short.add(position) }
+    rest.remove(@menu.dishes[ticket.dish].needs) catch _ {
+      prove @is_crowded_out(short, position)
+      spec before = short
+      _ = short.add(position)
+
+      // Marking this order doesn't change what the earlier ones set aside.
+      prove every count in 0..=position {
+        every item: Text {
+          @set_aside(short, count, item) == @set_aside(before, count, item)
+        }
+      } by {
+        same_marks(self, short, before, count, item)
+      }
+    }
   }
 
   short
@@ -133,6 +146,13 @@ spec fn Evening.set_aside(self, short: Set<Int>, count: Int, item: Text) -> Int 
     if short.has(position) or position < 0 or position >= @tickets.size { return 0 }
     holds(@menu, @tickets.value_at(position), item)
   })
+}
+
+proof fn same_marks(tonight: Evening, one: Set<Int>, other: Set<Int>, count: Int, item: Text) {
+  require count >= 0, every position in 0..count { one.has(position) == other.has(position) }
+  claim tonight.set_aside(one, count, item) == tonight.set_aside(other, count, item)
+
+  if count > 0 { same_marks(tonight, one, other, count - 1, item) }
 }
 
 proof fn all_set_aside(tonight: Evening, count: Int, item: Text) {
