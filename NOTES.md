@@ -14,21 +14,28 @@ None.
 8. Food that's recorded as lost never goes back on sale, whatever is canceled afterward.
 9. What's free of an item is what's in the kitchen less what waiting orders hold, or 0 if that's negative.
 10. The waiting orders that aren't marked short can all be made together.
+11. A pot uses its ingredients once, when it's started, and adds its food at most once. None of that food can be ordered until a cook says that it's ready.
+12. We're told to start a pot only if, by the forecast, starting it when we're told is possible, and earns at least what's said.
 
 ## Other rules
 - A count leaves out batches that could still be made, since stock takes hours. A sub-recipe that's cooked to order is followed down to its ingredients.
 - An order holds its ingredients from when it's taken, so that a portion can't be promised twice.
 - A better earner is judged by its price less the cost of its ingredients, and a withdrawal by what the kitchen earns by closing.
 - A dish isn't withdrawn just for losing money. It's treated like any other, but nothing is saved for it.
-- A dish's pace is its orders in the last 30 minutes. Early on it goes by the time since the first order, and at least 10 minutes. Canceled orders, refused ones, those dated in the future and withdrawn dishes don't count, except that a withdrawn dish's order can still be the first.
-- The forecast spaces each dish's orders evenly, gives a tie to the dish that's higher on the menu, and supposes that no more batches are made. It looks two hours past closing, and a dish that gets that far just "lasts".
+- A dish's pace is its orders in the last 30 minutes in which it could be ordered, which leaves out when it had 0 left or was withdrawn. Early on it goes by as much of that time as there has been since the evening's first order, and at least 10 minutes. Canceled orders, refused ones, those dated in the future and withdrawn dishes don't count, except that a withdrawn dish's order can still be the first.
+- The forecast spaces each dish's orders evenly, gives a tie to the dish that's higher on the menu, and supposes that no more batches are made or pots started. It looks two hours past closing, and a dish that gets that far just "lasts".
+- In the forecast, a pot arrives when it's due, or at once if it's overdue, and fills any shortfall first. A pot arrives, or is started, before an order at the same moment. Orders that come while a dish is out are lost. A dish is shown as coming back only if that's by closing.
 - Closing is the first time that the local clock shows `closes` after the log's first event. If the clocks go forward over it, it comes when they would have shown it. Nothing is suggested after closing.
-- One withdrawal is suggested at a time, the one that gains most. The dish keeps the portions that no other dish would use ("after 3 more"). Diners aren't supposed to switch to another dish.
+- One withdrawal is suggested at a time, the one that gains most. The dish keeps the portions that no other dish would use ("after 3 more"), either before a pot comes or after. Diners aren't supposed to switch to another dish.
+- A pot's gain is how much more the dishes earn by closing if it's started now. It's suggested only if its ingredients are free, and cost less than that. One start is suggested at a time: the earliest, then the greater gain, then the first in the kitchen file. All that say "now" are equally urgent. A start and a withdrawal are each worked out without the other.
+- A start's time is the last whole minute that has it ready when its item would first be too low for one of its dishes, once that item's pots have come. That leaves out withdrawn dishes, and pots that are due after closing. It says "now" if that time has come, if starting then would be impossible or earn less, or if the item is never too low.
 - An order can be served without being cooked, and canceled after it's served (by a till, since the screen lists only open orders). Serving counts as cooking having begun.
-- When rows are scarce, the list of dishes shrinks first. A suggestion takes at most three rows.
+- When rows are scarce, the list of dishes shrinks first. A withdrawal takes at most three rows and a start two, or as few as three between them.
 - The list of orders shows an id of up to 11 characters, and both ends of a longer one.
-- Batches are whole. One that needs more than is free is refused.
-- A share of a part that would need more than three decimal places is a mistake in the kitchen file, and isn't rounded. Only a dish's cost is rounded, to the cent.
+- Batches and pots are whole. One that needs more than is free is refused.
+- Only a batch with a cooking time, of 1 to 1440 whole minutes, can be started. Its pot is due at the line's time plus that. A `batch` line makes it at once all the same, and leaves pots alone.
+- Ready and scrap end the item's pot that was started first by its line's date, due or not. Until it's ready, a pot is no part of counts, waste or recounts. From when it's due until it's ended, the screen says so.
+- A share of a part that would need more than three decimal places is a mistake in the kitchen file, and isn't rounded. Only the cost of a dish or a pot is rounded, to the cent.
 - Names are matched exactly, capitals included, and can't contain a colon or end with `[cut short]`. Only a dish's can begin with `#`.
 - Log lines apply in the order that they're written, whatever their times, and orders set their food aside in that order too. One that can't be read or is refused is skipped, and raises an alarm until someone presses l.
 - The warning about a till's clock gives the last wrong date, even that of a skipped line, and outlasts an edit of the log. If the screen was suspended or couldn't read the log, or a line was finished late, it's judged by the times at which it could have been added.
