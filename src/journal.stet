@@ -15,7 +15,9 @@ const disk_failure_mark = "[warning: the disk failed here]"
 const read_write_for_all = 0x1b6
 
 const lock_wait = 2s
-const max_attempts = 5
+
+// On a long log an attempt takes milliseconds, so a busy till can spoil more than half of them.
+const max_attempts = 100
 
 // A line of the log that had no effect.
 pub data Skipped { number: Int, line: Text, reason: Text }

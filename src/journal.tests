@@ -201,6 +201,13 @@ test "an order isn't confirmed if a till has just taken the last portion" {
   expect open_log().evening.tickets.keys() == ["2"]
 }
 
+test "an order gets in after a busy till has spoiled many attempts in a row" {
+  var journal = open_log()
+  scraps = List.filled_by(30, attempt => "scrap {attempt}")
+  journal.order_soup_beside(till_log(), :before_write, scraps)
+  expect open_log().evening.tickets.keys() == ["1"]
+}
+
 test "it gives up, and confirms nothing, if a till spoils every attempt" {
   var journal = open_log()
   scraps = List.filled_by(max_attempts, attempt => "scrap {attempt}")
