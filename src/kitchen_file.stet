@@ -2,7 +2,7 @@
 // a heading such as "batch stock: have 9 l, makes 6 l", with its recipe indented below it.
 import time { TimeOfDay }
 import ./log_line { cut_short_mark }
-import ./menu { Menu, Mistake, Money, Price, Recipe }
+import ./menu { Menu, Minutes, Mistake, Money, Price, Recipe }
 import ./quantity { Quantity }
 
 pub data Kitchen { menu: Menu, closes: TimeOfDay }
@@ -97,6 +97,10 @@ fn add_entry(edit menu: Menu, kind: Str, written_name: Str, details: Str, recipe
     fail Mistake { message: "only a dish's name can begin with #" }
   }
 
+  if kind is "ingredient" | "part" | "dish" and cut_cooking_time(details).1 is not none {
+    fail Mistake { message: "only a batch has a cooking time" }
+  }
+
   match kind {
     "ingredient" if name != "" => {
       misfit = expected("ingredient butter: have 2 kg, costs 2.40 per 250 g")
@@ -105,9 +109,11 @@ fn add_entry(edit menu: Menu, kind: Str, written_name: Str, details: Str, recipe
       menu.add_ingredient(name, parse_quantity(have), parse_price(price), parse_quantity(pack))
     }
     "batch" if name != "" => {
-      (have, makes) =
+      (have, rest) =
         two_fields(details, "have", "makes") else fail expected("batch stock: have 9 l, makes 6 l")
-      menu.add_batch(name, parse_quantity(have), parse_quantity(makes), recipe)
+      (makes, takes) = cut_cooking_time(rest)
+      minutes = takes.map(written => parse_minutes(written))
+      menu.add_batch(name, parse_quantity(have), parse_quantity(makes), recipe, minutes)
     }
     "part" if name != "" => {
       if not details.is_blank() { fail expected("part pan sauce") }
@@ -126,6 +132,19 @@ fn field(text: Str, label: Str) -> Str? { text.trim().strip_prefix(label) }
 fn two_fields(text: Str, first_label: Str, second_label: Str) -> (Str, Str)? {
   (first, second) = text.cut(',')
   (try field(first, first_label), try field(try second, second_label))
+}
+
+// Splits off a last field such as ", takes 45 min", if there is one.
+fn cut_cooking_time(text: Str) -> (Str, Str?) {
+  (before, some(last)) = text.cut_last(',') else return (text, none)
+  takes = field(last, "takes") else return (text, none)
+  (before, takes)
+}
+
+fn parse_minutes(text: Str) -> Minutes {
+  number = text.trim().strip_suffix("min")?.trim().parse_digits(10)
+  if number is some(whole) and Minutes.of(whole) is some(minutes) { return minutes }
+  fail Mistake { message: "\"{text.trim()}\" isn't a whole time from 1 min to 1440 min" }
 }
 
 fn parse_quantity(text: Str) -> Quantity {

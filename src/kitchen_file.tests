@@ -46,6 +46,30 @@ test "a mistake is reported with its line" {
   expect mistake_in(start + rest) == message
 }
 
+fn with_custard(ending: Str) -> Text {
+  "{start}batch custard: have 0 l, makes 1 l{ending}\n egg: 5\ndish Flan: price 6\n custard: 1 l"
+}
+
+test "a batch may have a cooking time, and its pot then has a cost" {
+  (ending, time) = each((", takes 1 min", 1m), (",takes  45min ", 45m), (", takes 1440 min", 24h))
+  expect parse(with_custard(ending)).menu.items["custard"].batch?.cooking
+    == menu.Cooking { time, cost: 1.25 }
+  expect parse(with_custard("")).menu.items["custard"].batch?.cooking is none
+}
+
+test "a cooking time is from 1 to 1440 whole minutes" {
+  time = each("0 min", "1.5 min", "1441 min", "-5 min", "45", "1 h", "min", "{"9".repeat(30)} min")
+  expect mistake_in(with_custard(", takes {time}"))
+    == "line 3: \"{time}\" isn't a whole time from 1 min to 1440 min"
+}
+
+test "only a batch has a cooking time, and just one" {
+  entry = each("ingredient ham: have 1, costs 2 per 1, takes 5 min", "dish A: price 8, takes 5 min")
+  expect mistake_in(start + entry) == "line 3: only a batch has a cooking time"
+  expect mistake_in(with_custard(", takes 5 min, takes 6 min"))
+    == `line 3: "1 l, takes 5 min" isn't an amount like 250 g, 1.5 l or 3`
+}
+
 test "a file needs a closing time, and begins with a heading" {
   omelet = "{start}dish Omelet: price 8\n egg: 3"
   wanted = `expected a line like "closes: 22:30"`

@@ -11,7 +11,13 @@ import ./stock { Need, Needs, Stock, needed }
 pub type Money = Decimal(2)
 pub type Price = Money where it >= 0
 
-pub data Batch { needs: Needs, makes: Need }
+pub type Minutes = Int where 1 <= it <= 1440
+
+// How long a pot of a batch takes, and what its ingredients cost.
+pub data Cooking { time: Duration, cost: Price }
+
+// Only a batch with `cooking` can be started as a pot.
+pub data Batch { needs: Needs, makes: Need, cooking: Cooking? = none }
 
 // Something that's kept in stock. It's bought if it has no `batch`.
 pub data Item { measure: Measure, cost_per_unit: F64, batch: Batch? = none }
@@ -140,6 +146,11 @@ fn Menu.cost_of(self, needs: Needs) -> F64 {
   needs.map((item, need) => F64(need) * @items[item].cost_per_unit).sum()
 }
 
+fn Menu.rounded_cost(self, name: Str, needs: Needs) -> Price {
+  Money.from_float(@cost_of(needs), :half_even)
+    else fail Mistake { message: "the cost of {name} is too large to count" }
+}
+
 // **An entry never changes another,** so a recipe keeps the needs that it was flattened into.
 spec fn Menu.only_adds(self, earlier: Menu, name: Text) -> Bool {
   not (earlier.items.has(name) or earlier.parts.has(name) or earlier.dishes.has(name))
@@ -166,7 +177,14 @@ pub fn Menu.add_ingredient(edit self, name: Str, have: Quantity, price: Price, p
 }
 
 // What's on hand was made before the evening began, so it takes nothing from the opening stock.
-pub fn Menu.add_batch(edit self, name: Str, have: Quantity, size: Quantity, recipe: Recipe) {
+pub fn Menu.add_batch(
+  edit self,
+  name: Str,
+  have: Quantity,
+  size: Quantity,
+  recipe: Recipe,
+  takes: Minutes? = none,
+) {
   claim if succeeds {
     @only_adds(old self, name) and @opening_stock.of(name) == have.amount
   }
@@ -175,13 +193,16 @@ pub fn Menu.add_batch(edit self, name: Str, have: Quantity, size: Quantity, reci
     @items.get(name)?.batch is some(batch)
       and identical(batch.needs, recipe.needs)
       and batch.makes == size.amount
+      and batch.cooking?.time == takes.map(minutes => 1m * minutes)
   }
 
   @check_unused(name)
   needs = recipe.finished(name)
   makes = positive(name, amount_in(name, size, have.measure))
   cost_per_unit = @cost_of(needs) / F64(makes)
-  @items[name] = Item { measure: have.measure, cost_per_unit, batch: Batch { needs, makes } }
+  cooking = takes.map(minutes => Cooking { time: 1m * minutes, cost: @rounded_cost(name, needs) })
+  batch = Batch { needs, makes, cooking }
+  @items[name] = Item { measure: have.measure, cost_per_unit, batch }
   @opening_stock.amounts[name] = have.amount
 }
 
@@ -203,7 +224,5 @@ pub fn Menu.add_dish(edit self, name: Str, price: Price, recipe: Recipe) {
 
   @check_unused(name)
   needs = recipe.finished(name)
-  cost = Money.from_float(@cost_of(needs), :half_even)
-    else fail Mistake { message: "the cost of {name} is too large to count" }
-  @dishes[name] = Dish { needs, price, cost }
+  @dishes[name] = Dish { needs, price, cost: @rounded_cost(name, needs) }
 }
