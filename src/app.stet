@@ -174,6 +174,9 @@ fn confirmation(action: Action) -> Text {
     :withdraw(dish) => "{dish} is off the menu."
     :restore(dish) => "{dish} is back on the menu."
     :batch(item) => "Made a batch of {item}."
+    :start(item) => "Started a pot of {item}."
+    :ready(item) => "A pot of {item} is ready."
+    :scrap(item) => "Scrapped a pot of {item}."
     :waste(item, lost) => "Wasted {item}: {lost.written()}."
     :recount(item, found) => "Recounted {item}: {found.written()}."
   }

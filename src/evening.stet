@@ -1,8 +1,9 @@
-// One evening's service: the stock, the orders, and the rules by which they change.
+// One evening's service: the stock, the orders, the pots, and the rules by which they change.
 import ./larder { Larder }
-import ./menu { Menu }
+import ./menu { Batch, Menu }
 import ./quantity { Measure, Quantity }
 import ./stock { Limit, needed }
+import ./stove { Stove }
 
 pub type Stage = waiting | cooking | served | canceled
 
@@ -17,6 +18,10 @@ pub type Action =
   | withdraw(dish: Text)
   | restore(dish: Text)
   | batch(item: Text)
+  // These make a batch in two steps, as a pot.
+  | start(item: Text)
+  | ready(item: Text)
+  | scrap(item: Text)
   | waste(item: Text, Quantity)
   // Says how much is really in the kitchen, including what waiting orders hold.
   | recount(item: Text, Quantity)
@@ -26,6 +31,8 @@ pub type Refusal =
   | unknown_order(Text)
   | unknown_item(Text)
   | not_a_batch(item: Text)
+  | no_cooking_time(item: Text)
+  | no_pot(item: Text)
   | wrong_measure(item: Text, Measure)
   | id_taken(Text)
   | withdrawn(dish: Text)
@@ -39,6 +46,8 @@ pub fn Refusal.message(self) -> Text {
     :unknown_order(id) => "there's no order {id}"
     :unknown_item(item) => "there's no ingredient or batch called {item}"
     :not_a_batch(item) => "there's no batch recipe for {item}"
+    :no_cooking_time(item) => "{item} has no cooking time"
+    :no_pot(item) => "no pot of {item} is under way"
     :wrong_measure(item, measure) => "{item} is measured {measure.described}"
     :id_taken(id) => "there's already an order {id}"
     :withdrawn(dish) => "{dish} is withdrawn"
@@ -54,6 +63,7 @@ pub type Evening {
   pub readonly larder: Larder,
   pub readonly tickets: Map<Text, Ticket> = Map(),
   pub readonly withdrawn: Set<Text> = Set(),
+  pub readonly stove: Stove = Stove(),
 }
   claim every _, ticket in @tickets { @menu.dishes.has(ticket.dish) }
 
@@ -74,7 +84,7 @@ spec fn per_portion(menu: Menu, dish: Text, item: Text) -> Int {
 
 pub fn Evening.new(take menu: Frozen<Menu>) -> Evening {
   claim identical(result.menu, menu) and identical(result.larder.there, menu.opening_stock)
-  claim result.tickets.is_empty() and result.withdrawn.is_empty()
+  claim result.tickets.is_empty() and result.withdrawn.is_empty() and result.stove.pots.is_empty()
 
   Evening { larder: Larder(menu.opening_stock), menu }
 }
@@ -184,9 +194,19 @@ spec fn Evening.effect(self, action: Action, item: Text) -> Int {
     } else {
       0
     }
+    :start(made) => if @menu.items.get(made)?.batch is some(batch) {
+      -needed(batch.needs, item).units
+    } else {
+      0
+    }
+    :ready(made) => if item == made and @menu.items.get(made)?.batch is some(batch) {
+      batch.makes.units
+    } else {
+      0
+    }
     :waste(wasted, lost) => if item == wasted { -lost.amount.units } else { 0 }
     :recount(counted, found) => if item == counted { found.amount.units - there } else { 0 }
-    :order(_, _) | :cancel(_) | :withdraw(_) | :restore(_) => 0
+    :order(_, _) | :cancel(_) | :withdraw(_) | :restore(_) | :scrap(_) => 0
   }
 }
 
@@ -227,6 +247,36 @@ pub fn Evening.apply(edit self, action: Action, at: Moment) {
   }
 
   claim if action is :batch(item) and @menu.items.get(item)?.batch is none { fails }
+
+  // **A pot is started exactly when its batch has a cooking time, and its ingredients are free.**
+  claim if action is :start(item) {
+    succeeds
+      == (@menu.items.get(item)?.batch is some(batch)
+        and batch.cooking is not none
+        and (old @larder).free.covers(batch.needs, 1))
+  }
+
+  // **A pot is ended exactly when there is one,** due or not, unless its food would overflow.
+  claim if action is :scrap(item) { succeeds == not (old @stove).due_times(item).is_empty() }
+  claim if action is :ready(item) {
+    succeeds
+      == (not (old @stove).due_times(item).is_empty()
+        and @menu.items.get(item)?.batch is some(batch)
+        and (old @larder).there.of(item).units + batch.makes.units <= Int.max_value())
+  }
+
+  // **A start adds one pot, and a ready or a scrap ends the first.** Nothing else touches them.
+  claim if succeeds {
+    every item: Text {
+      (before, after) = ((old @stove).due_times(item), @stove.due_times(item))
+      match action {
+        :start(named) if named == item => @menu.items.get(item)?.batch?.cooking is some(cooking)
+          and is_permutation(after, before + [at + cooking.time])
+        :ready(named) | :scrap(named) if named == item => before.size > 0 and after == before[1..]
+        else => after == before
+      }
+    }
+  }
 
   // **Cooking and serving are accepted exactly when it's their turn,** whatever is in stock.
   claim if action is :cook(id) { succeeds == ((old self).stage_of(id) is some(:waiting)) }
@@ -295,6 +345,12 @@ pub fn Evening.apply(edit self, action: Action, at: Moment) {
       _ = @withdrawn.swap_remove(dish)
     }
     :batch(item) => @make_batch(item)
+    :start(item) => @start_pot(item, at)
+    :ready(item) => @finish_pot(item)
+    :scrap(item) => {
+      @check_pot(item)
+      @stove.take_off(item)
+    }
     :waste(item, lost) => {
       @check_measure(item, lost)
       there = @there(item)
@@ -353,9 +409,31 @@ fn Evening.advance(edit self, id: Str, to: Stage) {
   ticket.stage = to
 }
 
+fn recipe_for(menu: Menu, item: Str) -> read Batch {
+  menu.items.get(item)?.batch else fail Refusal.not_a_batch(item)
+}
+
 fn Evening.make_batch(edit self, item: Str) {
-  batch = @menu.items.get(item)?.batch else fail Refusal.not_a_batch(item)
+  batch = recipe_for(@menu, item)
   @larder.make(item, batch) catch problem { fail Refusal.stock(problem) }
+}
+
+fn Evening.start_pot(edit self, item: Str, at: Moment) {
+  batch = recipe_for(@menu, item)
+  cooking = batch.cooking else fail Refusal.no_cooking_time(item)
+  @larder.use_free(batch.needs) catch problem { fail Refusal.stock(problem) }
+  @stove.put_on(item, at + cooking.time)
+}
+
+fn Evening.finish_pot(edit self, item: Str) {
+  batch = recipe_for(@menu, item)
+  @check_pot(item)
+  @larder.add(item, batch.makes) catch problem { fail Refusal.stock(problem) }
+  @stove.take_off(item)
+}
+
+fn Evening.check_pot(self, item: Str) {
+  if @stove.due_times(item).is_empty() { fail Refusal.no_pot(item) }
 }
 
 fn Evening.check_measure(self, item: Str, given: Quantity) {

@@ -1,6 +1,6 @@
 import random
 import ./drawn_kitchen { Kitchen, take_from }
-import ./samples { clock, counts, evening_after, grams, milliliters, pieces }
+import ./samples { clock, counts, evening_after, grams, milliliters, pieces, timed_kitchen }
 
 test "an order lowers the count of every dish that shares its broth" {
   expect counts(evening_after([])) == [4, 8, 4]
@@ -89,6 +89,31 @@ test "a batch needs a recipe, all of its ingredients and room" {
   ]) fails Refusal.stock(:too_much("broth"))
 }
 
+test "only a batch with a cooking time can be started, and only a pot can be ended" {
+  expect evening_after([:start("bones")], timed_kitchen) fails Refusal.not_a_batch("bones")
+  expect evening_after([:start("broth")]) fails Refusal.no_cooking_time("broth")
+  end = each(Action.ready("broth"), Action.scrap("broth"))
+  expect evening_after([:start("glaze"), end], timed_kitchen) fails Refusal.no_pot("broth")
+}
+
+test "the pot that's ended is the one that was started first, whichever line came first" {
+  var tonight = evening_after([], timed_kitchen)
+  for time in each(["19:00", "19:10"], ["19:10", "19:00"]) {
+    tonight.apply(:start("broth"), clock(time))
+  }
+
+  expect tonight.stove.due_times("broth") == [clock("19:45"), clock("19:55")]
+  tonight.apply(each(Action.ready("broth"), Action.scrap("broth")), clock("19:20"))
+  expect tonight.stove.due_times("broth") == [clock("19:55")]
+}
+
+test "a pot whose food would be too much to count stays under way" {
+  full = Action.recount("broth", milliliters(9_223_372_036_854_775))
+  var tonight = evening_after([full, :start("broth")], timed_kitchen)
+  expect tonight.apply(:ready("broth"), clock("19:45")) fails Refusal.stock(:too_much("broth"))
+  expect tonight.stove.due_times("broth").size == 1
+}
+
 test "waste lowers the counts, and has to be something that's there" {
   expect counts(evening_after([:waste("broth", milliliters(1))])) == [3, 7, 4]
   expect counts(evening_after([:waste("broth", milliliters(2000))])) == [0, 0, 0]
@@ -147,6 +172,9 @@ type Step =
   | serve(Number)
   | cancel(Number)
   | make(Pot)
+  | start(Pot)
+  | ready(Pot)
+  | scrap(Pot)
   | spill(Cups)
   | recount(Cups)
 
@@ -157,6 +185,9 @@ fn Step.action(self) -> Action {
     :serve(n) => :serve("{n}")
     :cancel(n) => :cancel("{n}")
     :make(pot) => :batch(pot.name)
+    :start(pot) => :start(pot.name)
+    :ready(pot) => :ready(pot.name)
+    :scrap(pot) => :scrap(pot.name)
     :spill(cups) => :waste("broth", milliliters(quantity.Thousandths.units(50_000 * cups)))
     :recount(cups) => :recount("broth", milliliters(quantity.Thousandths.units(50_000 * cups)))
   }
@@ -171,9 +202,11 @@ fn model_there(history: [Step], item: Size) -> Int {
         if waiting == n { amount = max(amount - plate.takes[item], 0) }
       }
       :make(pot) => amount += pot.changes[item]
+      :start(pot) => amount += min(pot.changes[item], 0)
+      :ready(pot) => amount += max(pot.changes[item], 0)
       :spill(cups) => if item == 3 { amount -= 50 * cups }
       :recount(cups) => if item == 3 { amount = 50 * cups }
-      :order(_, _) | :cancel(_) => {}
+      :order(_, _) | :cancel(_) | :scrap(_) => {}
     }
   }
 
@@ -206,6 +239,11 @@ fn short_ids(tonight: Evening) -> List<Text> {
   tonight.short_orders().map(position => tonight.tickets.keys()[position])
 }
 
+fn model_under_way(history: [Step], pot: Pot) -> Int {
+  history.count(step => step == :start(pot))
+    - history.count(step => step == :ready(pot) or step == :scrap(pot))
+}
+
 fn model_accepts(history: [Step], step: Step) -> Bool {
   free = List.filled_by(5, item => max(model_spare(history, item), 0))
   match step {
@@ -214,7 +252,8 @@ fn model_accepts(history: [Step], step: Step) -> Bool {
     :cook(n) => is_live(history, n) and not history.has(:serve(n)) and not history.has(step)
     :serve(n) => is_live(history, n) and not history.has(step)
     :cancel(n) => is_live(history, n)
-    :make(pot) => model_items.all(item => free[item] + pot.changes[item] >= 0)
+    :make(pot) | :start(pot) => model_items.all(item => free[item] + pot.changes[item] >= 0)
+    :ready(pot) | :scrap(pot) => model_under_way(history, pot) > 0
     :spill(cups) => 50 * cups <= model_there(history, 3)
     :recount(_) => true
   }
@@ -229,7 +268,7 @@ fn is_live(history: [Step], n: Number) -> Bool {
 }
 
 test "an evening matches a plain model" (steps: List<Step>) {
-  var tonight = evening_after([]), history = List<Step>()
+  var tonight = evening_after([], timed_kitchen), history = List<Step>()
   for step in steps {
     if model_accepts(history, step) {
       tonight.apply(step.action(), clock("19:00"))
@@ -239,6 +278,10 @@ test "an evening matches a plain model" (steps: List<Step>) {
     }
 
     expect short_ids(tonight) == model_short(history)
+    for pot in Pot.all {
+      expect tonight.stove.due_times(pot.name).size == model_under_way(history, pot)
+    }
+
     for item, name in tonight.menu.items.keys() {
       expect tonight.larder.there.of(name).units == 1000 * model_there(history, item)
       expect tonight.larder.shortfall(name).units == 1000 * max(-model_spare(history, item), 0)

@@ -3,7 +3,7 @@
 // They can hold more than is there, since food can be lost after it was promised.
 import ./menu { Batch }
 import ./quantity { Amount }
-import ./stock { Needs, Stock, needed }
+import ./stock { Need, Needs, Stock, needed }
 
 pub type Larder {
   // All that's in the kitchen, including what's held.
@@ -62,6 +62,25 @@ pub fn Larder.use_up(edit self, needs: Needs) {
   }
 }
 
+// Uses all of the needs, which have to be free, or nothing.
+pub fn Larder.use_free(edit self, needs: Needs) {
+  claim succeeds == (old @free).covers(needs, 1)
+  claim if fails { identical(self, old self) }
+  claim every item: Text { @held.of(item) == (old @held).of(item) }
+  claim if succeeds {
+    every item: Text {
+      @there.of(item) == (old @there).of(item) - needed(needs, item)
+    }
+  }
+
+  @hold(needs)
+  @use_up(needs)
+}
+
+pub fn Larder.add(edit self, item: Str, amount: Need) {
+  @set_there(item, @there.of(item).checked_add(amount) else fail stock.Problem.too_much(item))
+}
+
 // Uses the batch's needs, which have to be free, and adds what it makes.
 pub fn Larder.make(edit self, made: Str, batch: Batch) {
   spec has_room = (old @there).of(made).units + batch.makes.units <= Int.max_value()
@@ -76,8 +95,7 @@ pub fn Larder.make(edit self, made: Str, batch: Batch) {
   }
 
   if @there.of(made).checked_add(batch.makes) is none { fail stock.Problem.too_much(made) }
-  @hold(batch.needs)
-  @use_up(batch.needs)
+  @use_free(batch.needs)
   @set_there(made, @there.of(made) + batch.makes)
 }
 

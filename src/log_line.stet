@@ -17,6 +17,9 @@ pub fn Event.written(self) -> Text {
     :withdraw(dish) => "withdraw {dish}"
     :restore(dish) => "restore {dish}"
     :batch(item) => "batch {item}"
+    :start(item) => "start {item}"
+    :ready(item) => "ready {item}"
+    :scrap(item) => "scrap {item}"
     :waste(item, lost) => "waste {item}: {lost.written()}"
     :recount(item, found) => "recount {item}: {found.written()}"
   }
@@ -50,6 +53,9 @@ fn parse_action(verb: Str, rest: Str) -> Action? {
     "withdraw" => :withdraw(rest)
     "restore" => :restore(rest)
     "batch" => :batch(rest)
+    "start" => :start(rest)
+    "ready" => :ready(rest)
+    "scrap" => :scrap(rest)
     "waste" | "recount" => {
       (item, written) = rest.cut(':')
       amount = try Quantity.parse(try written)

@@ -9,6 +9,9 @@ test "each action has its line" {
     ("withdraw Onion soup", Action.withdraw("Onion soup")),
     ("restore Onion soup", Action.restore("Onion soup")),
     ("batch veal stock", Action.batch("veal stock")),
+    ("start veal stock", Action.start("veal stock")),
+    ("ready veal stock", Action.ready("veal stock")),
+    ("scrap veal stock", Action.scrap("veal stock")),
     ("waste red wine: 1.5 l", Action.waste("red wine", milliliters(1500))),
     ("recount rice: 0 g", Action.recount("rice", grams(0))),
   )

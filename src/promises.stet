@@ -65,7 +65,7 @@ pub fn used_food_stays_used(
 }
 
 fn can_bring_more(action: Action, item: Text) -> Bool {
-  action is :batch(named) | :recount(named, _) and named == item
+  action is :batch(named) | :ready(named) | :recount(named, _) and named == item
 }
 
 // **No more is ever on sale than a recount found,** whatever is canceled afterward, until more is
@@ -113,4 +113,55 @@ pub fn waste_stays_lost(
   }
 
   tonight.larder.free.of(item) <= rest
+}
+
+// **None of a pot's food can be ordered until a cook says that it's ready,** however late it gets.
+pub fn pot_waits_for_the_cook(
+  take tonight: Evening,
+  item: Text,
+  at: Moment,
+  later: [(Action, Moment)],
+) -> Bool {
+  require not later.any(((action, _)) => can_bring_more(action, item))
+  claim result
+
+  before = tonight.larder.there.of(item)
+  _ = is_accepted(edit tonight, :start(item), at)
+  for (action, time) in later {
+    invariant tonight.larder.there.of(item) <= before
+
+    _ = is_accepted(edit tonight, action, time)
+  }
+
+  tonight.larder.free.of(item) <= before
+}
+
+// **No pot adds its food twice, or after it's scrapped.** Whatever happens, each ready and each
+// scrap that's accepted has a start of its own.
+pub fn each_pot_ends_once(take tonight: Evening, item: Text, actions: [(Action, Moment)]) -> Bool {
+  require tonight.stove.due_times(item).is_empty()
+  claim result
+
+  var started = 0, ended = 0
+  for (action, time) in actions {
+    invariant started == ended + tonight.stove.due_times(item).size
+
+    if not is_accepted(edit tonight, action, time) { continue }
+    if action == :start(item) { started += 1 }
+    if action == :ready(item) or action == :scrap(item) { ended += 1 }
+  }
+
+  ended <= started
+}
+
+// **A pot comes to the same as a batch that's made at once,** so it uses its ingredients just once.
+pub fn pot_matches_batch(take tonight: Evening, made: Text, item: Text, at: Moment) -> Bool {
+  require tonight.menu.items.get(made)?.batch?.cooking is not none
+  claim result
+
+  var at_once = copy tonight
+  if not is_accepted(edit at_once, :batch(made), at) { return true }
+  is_accepted(edit tonight, :start(made), at)
+    and is_accepted(edit tonight, :ready(made), at)
+    and tonight.larder.there.of(item) == at_once.larder.there.of(item)
 }

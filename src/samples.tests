@@ -28,6 +28,11 @@ pub const small_kitchen = """
     broth: 40 ml
   """
 
+// The same kitchen, where broth and glaze can be started as pots.
+pub const timed_kitchen: Text = small_kitchen
+  .replace("makes 4 l", "makes 4 l, takes 45 min")
+  .replace("makes 500 ml", "makes 500 ml, takes 20 min")
+
 // A time such as "19:30" on the evening of the tests, in UTC.
 pub fn clock(text: Str) -> Moment {
   time.parse("2027-01-07T{text}:00Z") else panic("{text} isn't a time")

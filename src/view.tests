@@ -297,6 +297,9 @@ fn Screen.keys_for(self, action: Action) -> Text {
     :serve(id) => (open.find(id), "s")
     :cancel(id) => (open.find(id), "x\r")
     :batch(item) => (@app.listed_items().find(item), "b\r")
+    :start(item) => (@app.listed_items().find(item), "bs")
+    :ready(item) => (@app.listed_items().find(item), "br")
+    :scrap(item) => (@app.listed_items().find(item), "bx")
     :waste(item, lost) => (@app.listed_items().find(item), "w{lost.written()}\r")
     :recount(item, found) => (@app.listed_items().find(item), "r{found.written()}\r")
     :withdraw(dish) | :restore(dish) => (tonight.menu.dishes.position(dish), "p")
@@ -304,7 +307,7 @@ fn Screen.keys_for(self, action: Action) -> Text {
 
   panel = match action {
     :order(_, _) | :withdraw(_) | :restore(_) => 0
-    :batch(_) | :waste(_, _) | :recount(_, _) => 1
+    :batch(_) | :start(_) | :ready(_) | :scrap(_) | :waste(_, _) | :recount(_, _) => 1
     :cook(_) | :serve(_) | :cancel(_) => 2
   }
 
