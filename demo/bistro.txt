@@ -15,16 +15,16 @@ ingredient sole:      have 9,      costs 11.00 per 1
 ingredient chocolate: have 1 kg,   costs 16.00 per 1 kg
 ingredient eggs:      have 30,     costs 3.60 per 12
 
-# A batch is made ahead, and has stock of its own.
-batch stock: have 9 l, makes 6 l
+# A batch is made ahead, and has stock of its own. With a time, it's followed as it cooks.
+batch stock: have 9 l, makes 6 l, takes 45 min
   bones: 4 kg
   onions: 500 g
 
-batch demi-glace: have 1.5 l, makes 1 l
+batch demi-glace: have 1.5 l, makes 1 l, takes 30 min
   stock: 3 l
   red wine: 750 ml
 
-batch mousse: have 1.8 kg, makes 1.2 kg
+batch mousse: have 1.8 kg, makes 1.2 kg, takes 60 min
   chocolate: 400 g
   eggs: 12
   butter: 100 g

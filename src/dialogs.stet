@@ -1,7 +1,9 @@
 // The boxes that open over the screen.
 import extra/term_ui as ui
+import extra/tui
 import ./app { AmountForm, App }
 import ./evening { Action }
+import ./menu { Batch }
 import ./styles { alarm, caution, muted, plain }
 
 pub fn show(edit app: App, now: Moment) {
@@ -35,18 +37,41 @@ fn cancel(edit app: App, id: Str, now: Moment) {
 }
 
 fn batch(edit app: App, item: Str, now: Moment) {
-  ui.dialog("batch", "A fresh batch of {item}?", () => {
-    menu = app.tonight().menu
-    recipe = menu.items[item].batch else panic("this opens only for a batch")
-    ui.text("It makes {menu.quantity(item, recipe.makes).written()}, and uses:")
-    for used, need in recipe.needs {
-      have = app.tonight().free(used)
-      style = if have.amount < need { alarm } else { plain }
-      ui.text("  {used}: {menu.quantity(used, need).written()} of {have.written()}", style)
-    }
+  menu = copy app.tonight().menu
+  recipe = menu.items[item].batch else panic("this opens only for a batch")
+  makes = menu.quantity(item, recipe.makes).written()
+  if recipe.cooking is some(cooking) {
+    ui.dialog("pots", "Pots of {item}", width: :fixed(60), () => {
+      ui.text("A pot makes {makes} in {cooking.time / 1m} min, and uses:")
+      ingredients(app, recipe)
+      ui.text(pots_under_way(app, item))
+      action_key(edit app, :char('s'), :start(item), now)
+      action_key(edit app, :char('r'), :ready(item), now)
+      action_key(edit app, :char('x'), :scrap(item), now)
+      escape_key(edit app, "s start one   r it's ready   x scrap it   Esc go back")
+    })
+  } else {
+    ui.dialog("batch", "A fresh batch of {item}?", () => {
+      ui.text("It makes {makes}, and uses:")
+      ingredients(app, recipe)
+      confirm_keys(edit app, :batch(item), "Enter record it   Esc go back", now)
+    })
+  }
+}
 
-    confirm_keys(edit app, :batch(item), "Enter record it   Esc go back", now)
-  })
+fn ingredients(app: App, recipe: Batch) {
+  menu = app.tonight().menu
+  for used, need in recipe.needs {
+    have = app.tonight().free(used)
+    style = if have.amount < need { alarm } else { plain }
+    ui.text("  {used}: {menu.quantity(used, need).written()} of {have.written()}", style)
+  }
+}
+
+fn pots_under_way(app: App, item: Str) -> Text {
+  due_times = app.tonight().stove.due_times(item)
+  first = due_times.first() else return "None is under way."
+  "{due_times.size} under way. The first is due at {app.hours.clock_time(first)}."
 }
 
 fn amount(edit app: App, take form: AmountForm, now: Moment) {
@@ -107,12 +132,15 @@ fn skipped_lines(edit app: App) {
 }
 
 fn confirm_keys(edit app: App, action: Action, help: Str, now: Moment) {
-  if ui.is_pressed(:enter) {
+  action_key(edit app, :enter, action, now)
+  escape_key(edit app, help)
+}
+
+fn action_key(edit app: App, key: tui.Key, action: Action, now: Moment) {
+  if ui.is_pressed(key) {
     app.dialog = none
     app.perform(action, now)
   }
-
-  escape_key(edit app, help)
 }
 
 fn escape_key(edit app: App, help: Str) {

@@ -7,7 +7,7 @@ import ./journal { Journal }
 import ./kitchen_file
 import ./log_line { Event }
 import ./outlook { Hours }
-import ./samples { clock, counts, milliliters, pieces, small_kitchen }
+import ./samples { clock, counts, milliliters, pieces, small_kitchen, timed_kitchen }
 
 with Fs, Disk, FileInfo, FileControl = FakeDisk.new()
 
@@ -380,8 +380,12 @@ test "cooking a short order leaves another short in its place" {
 
 const bistro: Str = embed "../demo/bistro.txt"
 
+fn without_times(kitchen: Str) -> Text {
+  kitchen.lines().map(line => "{line.cut_text(", takes").0}").join("\n")
+}
+
 test "a later order that still fits isn't short, and a batch makes up the shortfall first" {
-  var shift = Shift(each(Route.all), bistro)
+  var shift = Shift(each(Route.all), without_times(bistro))
   for number, dish in ["Onion soup", "Onion soup", "Braised short rib"] {
     shift.enter(:order("k{number + 1}", dish))
   }
@@ -432,6 +436,23 @@ test "b shows the recipe, and records a batch" {
   expect screen.words().contains("bones: 2 kg of 5 kg")
   screen.press("\r")
   expect screen.words().contains("Soup 12 broth") and screen.words().contains("bones 3 kg")
+}
+
+test "for a batch with a time, b offers to start a pot, to finish one or to scrap one" {
+  var screen = Screen(timed_kitchen)
+  screen.press("1b")
+  expect screen.words().contains("A pot makes 4 l in 45 min")
+  expect screen.words().contains("bones: 2 kg of 5 kg") and screen.words().contains("None is under")
+  screen.press("\rsbsb")
+  expect screen.words().contains("2 under way. The first is due at 19:45.")
+  screen.press("r")
+  expect screen.words().contains("A pot of broth is ready.")
+  screen.press("bxb{escape}")
+  expect screen.words().contains("Scrapped a pot of broth.") and screen.app.dialog is none
+
+  // Outside the box, s, r and x have other jobs, which they didn't do.
+  expect io.read_text("log").lines().map(line => "{line.cut(' ').1 else ""}")
+    == ["order k1 Soup", "start broth", "start broth", "ready broth", "scrap broth"]
 }
 
 test "a bought ingredient is recounted, not made" {
