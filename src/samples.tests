@@ -33,6 +33,16 @@ pub const timed_kitchen: Text = small_kitchen
   .replace("makes 4 l", "makes 4 l, takes 45 min")
   .replace("makes 500 ml", "makes 500 ml, takes 20 min")
 
+// A pot costs 12.00, and Soup earns 8.00.
+pub const soup_kitchen = """
+  closes: 22:00
+  ingredient bones: have 8 kg, costs 3.00 per 1 kg
+  batch stock: have 3 l, makes 6 l, takes 45 min
+    bones: 4 kg
+  dish Soup: price 9.00
+    stock: 500 ml
+  """
+
 // A time such as "19:30" on the evening of the tests, in UTC.
 pub fn clock(text: Str) -> Moment {
   time.parse("2027-01-07T{text}:00Z") else panic("{text} isn't a time")

@@ -16,6 +16,12 @@ pub fn Stove.due_times(self, item: Str) -> [Moment] {
   if @pots.get(item) is some(due_times) { due_times } else { [] }
 }
 
+pub fn Stove.is_empty(self) -> Bool { @pots.all((_, due_times) => due_times.is_empty()) }
+
+pub fn Stove.count_due(self, item: Str, now: Moment) -> Int {
+  @due_times(item).count(due => due <= now)
+}
+
 pub fn Stove.put_on(edit self, item: Str, due: Moment) {
   claim is_permutation(@due_times(item), (old self).due_times(item) + [due])
   claim every other: Text {

@@ -41,6 +41,12 @@ const item_columns = [
   ui.TableColumn { title: "Can make", width: :fit, align: :right },
 ]
 
+// These are added while any pot is under way.
+const pot_columns = [
+  ui.TableColumn { title: "Pots", width: :fit, align: :right },
+  ui.TableColumn { title: "Due", width: :fixed(5) },
+]
+
 const order_columns = [
   ui.TableColumn { title: "#", width: :at_most(id_width) },
   ui.TableColumn { title: "Dish" },
@@ -68,9 +74,11 @@ fn panels(edit app: App, room: Size, max_dish_rows: Size) {
   spare = max(room - suggestion_rows - least_panel_rows, least_panel_rows)
   dish_panel(edit app, min(max_dish_rows, spare))
   if app.outlook.suggestion is some(suggested) { suggestion(suggested) }
+  has_pots = not app.tonight().stove.is_empty()
   ui.row(() => {
-    ui.panel("Stock", padding: (1, 0), () => item_table(edit app))
-    ui.panel("Orders", padding: (1, 0), () => order_table(edit app))
+    width: ui.Length = :weighted(if has_pots { 3 } else { 2 })
+    ui.panel("Stock", width, padding: (1, 0), () => item_table(edit app, has_pots))
+    ui.panel("Orders", :weighted(2), padding: (1, 0), () => order_table(edit app))
   })
 }
 
@@ -185,10 +193,12 @@ fn suggestion(suggested: Advice) {
   })
 }
 
-fn item_table(edit app: App) {
+fn item_table(edit app: App, has_pots: Bool) {
   items = app.listed_items()
+  var columns: List<ui.TableColumn> = copy item_columns[..]
+  if has_pots { columns.extend(pot_columns) }
   app.item_row =
-    cell_table("stock", item_columns, items.size, app.item_row, row => item_cells(app, items[row]))
+    cell_table("stock", columns, items.size, app.item_row, row => item_cells(app, items[row]))
 }
 
 fn item_cells(app: App, name: Str) -> List<Cell> {
@@ -197,6 +207,8 @@ fn item_cells(app: App, name: Str) -> List<Cell> {
     tonight.menu.items[name].batch.map(batch => tonight.larder.free.limit(batch.needs).portions)
   free = tonight.free(name)
   shortfall = tonight.menu.quantity(name, tonight.larder.shortfall(name))
+  pots = tonight.stove.due_times(name)
+  pot_style = if tonight.stove.count_due(name, app.outlook.at) > 0 { alarm } else { good }
   [
     Cell { text: name },
     Cell {
@@ -204,6 +216,8 @@ fn item_cells(app: App, name: Str) -> List<Cell> {
       style: if free.amount == 0 { alarm } else { plain },
     },
     Cell { text: batches?.with_noun("batch", "batches") else "" },
+    Cell { text: if pots.is_empty() { "" } else { "{pots.size}" }, style: pot_style },
+    Cell { text: pots.first().map(due => app.hours.clock_time(due)) else "", style: pot_style },
   ]
 }
 
@@ -258,16 +272,31 @@ fn status_line(edit app: App, now: Moment) {
     }
   }
 
-  short = app.outlook.short_orders.size
-  if short > 0 {
-    ui.label(" {short.with_noun("order is", "orders are")} short.", style: alarm)
-  }
+  // These share a row, since 20 rows have none to spare.
+  short_or_due = short_orders_warning(app) + due_pots_warning(app)
+  if not short_or_due.is_empty() { ui.label(short_or_due, style: alarm) }
 
   notice = app.notice else return ui.label("")
   ui.label(" {notice.text}", style: if notice.is_problem { alarm } else { good })
 
   // A problem stays until the next action, since nobody may have been looking.
   if not notice.is_problem and ui.after(notice.text, notice_time) { app.notice = none }
+}
+
+fn short_orders_warning(app: App) -> Text {
+  short = app.outlook.short_orders.size
+  if short == 0 { "" } else { " {short.with_noun("order is", "orders are")} short." }
+}
+
+fn due_pots_warning(app: App) -> Text {
+  (stove, now) = (app.tonight().stove, app.outlook.at)
+  items = stove.pots.keys().filter(item => stove.count_due(item, now) > 0)
+  due = items.sum(item => stove.count_due(item, now))
+  if due == 0 {
+    ""
+  } else {
+    " {due.with_noun("pot is", "pots are")} due: {items.join(", ")}."
+  }
 }
 
 fn how_far_out(error: Duration) -> Text {

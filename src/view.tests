@@ -7,7 +7,7 @@ import ./journal { Journal }
 import ./kitchen_file
 import ./log_line { Event }
 import ./outlook { Hours }
-import ./samples { clock, counts, milliliters, pieces, small_kitchen, timed_kitchen }
+import ./samples { clock, counts, milliliters, pieces, small_kitchen, soup_kitchen, timed_kitchen }
 
 with Fs, Disk, FileInfo, FileControl = FakeDisk.new()
 
@@ -283,9 +283,11 @@ fn Shift.enter(edit self, action: Action) {
   if @route is :till {
     @screen.wait(refresh_interval)
   } else {
-    @screen = Screen(@kitchen, (100, 40))
+    @screen = Screen(@kitchen, (100, 40), @screen.now)
   }
 }
+
+fn Shift.wait_until(edit self, time: Str) { @screen.wait(clock(time) - @screen.now) }
 
 // These begin and end with the focus on the dishes.
 fn Screen.keys_for(self, action: Action) -> Text {
@@ -398,6 +400,79 @@ test "a later order that still fits isn't short, and a batch makes up the shortf
   shift.enter(:batch("stock"))
   expect shift.short_ids().is_empty() and not shift.shows("is short")
   expect shift.shows("│ stock 5.7 l") and shift.shows("Onion soup 16 stock")
+}
+
+test "a pot uses its bones when it's started, and adds its stock only when it's marked ready" {
+  var shift = Shift(each(Route.all), soup_kitchen)
+  shift.enter(:start("stock"))
+  expect shift.shows("│ bones 4 kg") and shift.shows("│ stock 3 l 1 batch 1 19:45")
+  shift.wait_until("19:44")
+  expect shift.shows("Soup 6 stock") and not shift.shows("is due")
+  for time in ["19:45", "19:50"] {
+    shift.wait_until(time)
+    expect shift.shows("Soup 6 stock") and shift.shows("1 pot is due: stock.")
+  }
+
+  shift.enter(:ready("stock"))
+  expect shift.shows("Soup 18 stock") and not shift.shows("due") and not shift.shows("Due")
+  shift.enter(each(Action.ready("stock"), Action.scrap("stock")))
+  expect shift.shows("no pot of stock is under way.")
+  expect shift.shows("│ bones 4 kg") and shift.shows("│ stock 9 l")
+}
+
+test "scrapping gives nothing back, a recount leaves pots out, and one can be ready early" {
+  var shift = Shift(each(Route.all), soup_kitchen)
+  shift.enter(:start("stock"))
+  shift.wait_until("19:10")
+  shift.enter(:start("stock"))
+  shift.enter(:start("stock"))
+  expect shift.shows("not enough bones.") and shift.shows("│ stock 3 l 0 batches 2 19:45")
+  shift.enter(:scrap("stock"))
+  expect shift.shows("│ bones 0 g") and shift.shows("│ stock 3 l 0 batches 1 19:55")
+  shift.enter(:recount("stock", milliliters(1000)))
+  shift.wait_until("19:30")
+  shift.enter(:ready("stock"))
+  expect shift.shows("│ stock 7 l")
+}
+
+test "a pot makes up a shortfall only once it's ready" {
+  var shift = Shift(each(Route.all), soup_kitchen)
+  for number in 1..=6 { shift.enter(:order("k{number}", "Soup")) }
+  shift.enter(:waste("stock", milliliters(1000)))
+  shift.enter(:start("stock"))
+  expect shift.shows("stock short 1 l") and shift.short_ids() == ["k5", "k6"]
+  shift.enter(:order("k7", "Soup"))
+  expect shift.shows("not enough stock.")
+  shift.enter(:ready("stock"))
+  expect shift.shows("│ stock 5 l") and not shift.shows("short")
+}
+
+test "a start of something that has no cooking time is skipped, with the alarm" {
+  (item, reason) =
+    each(("bones", "there's no batch recipe for bones"), ("broth", "broth has no cooking time"))
+  till_writes("19:00", "start {item}")
+  expect Screen().words().contains("Press l: log line 1 was skipped: {reason}.")
+}
+
+test "a batch line makes a timed batch at once, and leaves its pot alone" {
+  for words in ["start stock", "batch stock"] { till_writes("19:00", words) }
+  words = Screen(soup_kitchen).words()
+  expect words.contains("│ bones 0 g") and words.contains("│ stock 9 l 0 batches 1 19:45")
+}
+
+test "the screen says which pots are due when their rows are out of view" {
+  var screen = Screen(bistro, (80, 20))
+  screen.press("{to_stock}bs{down}bs{down}bs{end}")
+  screen.wait(45m)
+  expect screen.words().contains("2 pots are due: stock, demi-glace.")
+  expect not screen.words().contains("│ stock") and not screen.words().contains("│ demi-glace")
+}
+
+// A clock time after the year 9999 shows as that year's last minute.
+test "a pot may be started at any date" {
+  (date, due) = each(("0000-01-01T00:00:00Z", "00:45"), ("9999-12-31T23:59:59Z", "23:59"))
+  io.append_lines("log", "{date} start stock\n")
+  expect Screen(soup_kitchen).words().contains("│ stock 3 l 1 batch 1 {due}")
 }
 
 test "waste and recounts show all that's in the kitchen, and what waiting orders hold of it" {
