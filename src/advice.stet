@@ -1,6 +1,5 @@
 // Chooses a dish to withdraw, by forecasting the rest of the evening without each one in turn.
-import ./evening { Evening }
-import ./forecast { Forecast, Pace, Withdrawal, predict }
+import ./forecast { Forecast, Prospect, Withdrawal }
 import ./menu { Menu }
 
 pub data Advice {
@@ -13,27 +12,27 @@ pub data Advice {
   gain_in_cents: i128,
 }
 
-pub fn best(tonight: Evening, pace: Pace, remaining: Duration) -> Advice? {
+pub fn best(prospect: Prospect) -> Advice? {
   // **Following the advice saves the item that it names, and earns what it says,** by the forecast.
-  claim if result is some(advice) { advice.is_sound(tonight, pace, remaining) }
+  claim if result is some(advice) { advice.is_sound(prospect) }
 
-  unchanged = predict(tonight, pace, remaining)
+  unchanged = prospect.predict()
   if unchanged.dishes.all(outcome => outcome.sell_out is none) { return none }
 
   var options = List<Advice>()
   for dish, outcome in unchanged.dishes {
-    invariant every option in options { option.is_sound(tonight, pace, remaining) }
+    invariant every option in options { option.is_sound(prospect) }
 
     if outcome.sold == 0 { continue }
 
     // Withdrawing it at once could leave food unsold, so it keeps what the others won't use.
-    without = predict(tonight, pace, remaining, Withdrawal { dish, after_portions: 0 })
-    spare = without.leftovers.limit(tonight.menu.dishes.value_at(dish).needs).portions
+    without = prospect.predict(Withdrawal { dish, after_portions: 0 })
+    spare = without.leftovers.limit(prospect.menu.dishes.value_at(dish).needs).portions
     if spare >= outcome.sold { continue }
 
     withdrawal = Withdrawal { dish, after_portions: spare }
-    changed = predict(tonight, pace, remaining, withdrawal)
-    if weigh(tonight.menu, withdrawal, unchanged, changed) is some(option) { options.push(option) }
+    changed = prospect.predict(withdrawal)
+    if weigh(prospect.menu, withdrawal, unchanged, changed) is some(option) { options.push(option) }
   }
 
   options.min_by(option => -option.gain_in_cents)
@@ -79,12 +78,12 @@ fn weigh(menu: Menu, withdrawal: Withdrawal, unchanged: Forecast, changed: Forec
 
 // The rest of this file is the words of the claims above.
 
-pub spec fn Advice.is_sound(self, tonight: Evening, pace: Pace, remaining: Duration) -> Bool {
-  dish = tonight.menu.dishes.position(@dish) else return false
+pub spec fn Advice.is_sound(self, prospect: Prospect) -> Bool {
+  dish = prospect.menu.dishes.position(@dish) else return false
   @pays_off(
-    tonight.menu,
-    predict(tonight, pace, remaining),
-    predict(tonight, pace, remaining, Withdrawal { dish, after_portions: @after_portions }),
+    prospect.menu,
+    prospect.predict(),
+    prospect.predict(Withdrawal { dish, after_portions: @after_portions }),
   )
 }
 

@@ -1,15 +1,16 @@
 import random
 import ./drawn_service { Service }
+import ./evening { Evening }
 import ./quantity { Amount, Thousandths }
-import ./samples { clock, evening_after, grams, milliliters, small_kitchen }
+import ./samples { clock, evening_after, grams, milliliters, pace_of, small_kitchen }
 
 // `orders` are of Soup, Risotto and Steak, in each of the next two hours.
-fn advice_with(broth: Amount, take orders: List<Int>, kitchen: Str = small_kitchen) -> Advice? {
-  best(
-    evening_after([:recount("broth", milliliters(broth))], kitchen),
-    Pace { span: 1h, orders },
-    2h,
-  )
+fn advice_in(tonight: Evening, orders: [Int]) -> Advice? {
+  best(Prospect(tonight, pace_of(1h, orders), 2h))
+}
+
+fn advice_with(broth: Amount, orders: [Int], kitchen: Str = small_kitchen) -> Advice? {
+  advice_in(evening_after([:recount("broth", milliliters(broth))], kitchen), orders)
 }
 
 test "the poor earner gives way" {
@@ -42,11 +43,7 @@ test "there's no advice if all lasts, if nothing competes, or if the rivals earn
 }
 
 test "broth isn't saved for a dish that will run out of something else" {
-  expect best(
-    evening_after([:recount("rice", grams(200))]),
-    Pace { span: 1h, orders: [4, 4, 0] },
-    2h,
-  ) is none
+  expect advice_in(evening_after([:recount("rice", grams(200))]), [4, 4, 0]) is none
 }
 
 // Soup then loses 0.50 a bowl.
@@ -98,7 +95,7 @@ test "following the advice earns what it says, and no less than pulling any dish
   ])
   left_alone = play(tonight, orders)
   var advised = left_alone
-  if best(tonight, Pace { span: 1h, orders: orders.map(n => Int(n)) }, 2h) is some(advice) {
+  if advice_in(tonight, orders.map(n => Int(n))) is some(advice) {
     advised = play(tonight, orders, advice.dish, advice.after_portions)
     expect advised > left_alone and i128(advised - left_alone) == advice.gain_in_cents
     expect advice.saved_item == "broth"
@@ -107,10 +104,7 @@ test "following the advice earns what it says, and no less than pulling any dish
   for dish in ["Soup", "Risotto", "Steak"] { expect play(tonight, orders, dish) <= advised }
 }
 
-fn advice_for(service: Service) -> Advice? {
-  pace = Pace { span: service.span, orders: service.orders }
-  best(service.kitchen.opened(), pace, service.remaining)
-}
+fn advice_for(service: Service) -> Advice? { best(service.prospect()) }
 
 // What withdrawing a dish would gain, if it plainly saves something for a dish that makes money.
 fn clear_gain(service: Service, pulled: Int) -> Int? {

@@ -3,11 +3,12 @@
 import random { Rng }
 import ./advice { Advice }
 import ./drawn_kitchen { Kitchen, take_from }
+import ./forecast { Pace, Prospect, Rate }
 
 pub data Service {
   kitchen: Kitchen,
-  span: Duration,
-  // How often each dish is ordered in a span.
+  // How often each dish is ordered in its span.
+  spans: List<Duration>,
   orders: List<Int>,
   remaining: Duration,
 }
@@ -20,18 +21,27 @@ pub data Played { sold: List<Int>, shortages: List<Shortage?>, amounts: List<Int
 pub fn Service.drawn(edit rng: Rng) -> Service {
   kitchen = Kitchen.drawn(edit rng)
   orders = List.filled_by(kitchen.all(:dish).size, _ => rng.between(0, 7))
-  Service { kitchen, span: 1m * rng.between(10, 30), orders, remaining: 1m * rng.between(0, 180) }
+  usual_span = 1m * rng.between(10, 30)
+  spans = orders.map(_ => if rng.below(3) == 0 { 1s * rng.between(600, 1800) } else { usual_span })
+  Service { kitchen, spans, orders, remaining: 1m * rng.between(0, 180) }
 }
 
 pub fn Service.name(self, dish: Int) -> Text { @kitchen.name(@kitchen.all(:dish)[dish]) }
 
 pub fn Service.needs(self, dish: Int) -> List<Int> { @kitchen.needs(@kitchen.all(:dish)[dish]) }
 
+// This is what the program is given, and the model doesn't use it.
+pub fn Service.prospect(self) -> Prospect {
+  rates = List.filled_by(@orders.size, dish => Rate { orders: @orders[dish], span: @spans[dish] })
+  Prospect(@kitchen.opened(), Pace { dishes: rates }, @remaining)
+}
+
 // `pulled` is a dish, and how many it may still sell.
 pub fn Service.play(self, pulled: (Int, Int)? = none) -> Played {
   var arrivals = List<(Duration, Int)>()
   for dish, count in @orders {
-    for nth in 1..=@remaining * count / @span { arrivals.push((@span * nth / count, dish)) }
+    span = @spans[dish]
+    for nth in 1..=@remaining * count / span { arrivals.push((span * nth / count, dish)) }
   }
 
   needs = List.filled_by(@orders.size, dish => @needs(dish))

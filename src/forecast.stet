@@ -3,6 +3,7 @@
 //
 // Dishes are known here by their positions on the menu.
 import ./evening { Evening }
+import ./menu { Menu }
 import ./quantity { Amount }
 import ./stock { Need, Stock }
 
@@ -11,8 +12,12 @@ const longest_span = 30m
 // Without a lower limit, the evening's first order would look like a rush.
 const shortest_span = 10m
 
-// Each dish is ordered this many times in every `span`.
-pub data Pace { span: Duration, orders: List<Int> } where span > 0s
+// A dish is ordered this many times in every `span`.
+pub data Rate { orders: Int, span: Duration } where span > 0s
+
+pub fn Rate.per_hour(self) -> Int { (1h * @orders + @span / 2) / @span }
+
+pub data Pace { dishes: List<Rate> }
 
 pub fn Pace.of(tonight: Evening, now: Moment) -> Pace {
   var oldest = 0s, orders = List.filled(tonight.menu.dishes.size, 0)
@@ -26,10 +31,9 @@ pub fn Pace.of(tonight: Evening, now: Moment) -> Pace {
     }
   }
 
-  Pace { span: oldest.clamp(shortest_span, longest_span), orders }
+  span = oldest.clamp(shortest_span, longest_span)
+  Pace { dishes: orders.map(count => Rate { orders: count, span }) }
 }
-
-pub fn Pace.per_hour(self, dish: Int) -> Int { (1h * @orders[dish] + @span / 2) / @span }
 
 // The moment at which `item` no longer allows a whole portion, counted from now.
 pub data SellOut { after: Duration, item: Text }
@@ -41,7 +45,7 @@ pub data Forecast { dishes: List<Outcome>, leftovers: Stock }
 // Supposes that a dish comes off the menu once it has sold this many more.
 pub data Withdrawal { dish: Int, after_portions: Int }
 
-data Arrival { offset: Duration, dish: Int }
+data Order { after: Duration, dish: Int }
 
 // A dish's need of an item. The advice forecasts twice for each dish, so the loop goes by
 // positions, which is many times faster than going by names.
@@ -50,35 +54,40 @@ data Draw { dish: Int, shelf: Int, need: Need }
 // `draws` holds those that the amount still covers. The largest is last, and is the next to go.
 data Shelf { item: Text, amount: Amount, draws: List<Draw> }
 
-pub fn predict(
-  tonight: Evening,
-  pace: Pace,
-  horizon: Duration,
-  withdrawal: Withdrawal? = none,
-) -> Forecast {
-  require pace.orders.size == tonight.menu.dishes.size
-  claim result.dishes.size == tonight.menu.dishes.size
+// What's on hand, and what's expected until the horizon. All of the forecasts that weigh a
+// suggestion share one.
+pub type Prospect {
+  pub readonly menu: Frozen<Menu>,
+  recipes: List<List<Draw>>,
+  shelves: List<Shelf>,
+  orders: List<Order>,
+}
+
+pub fn Prospect.new(tonight: Evening, pace: Pace, horizon: Duration) -> Prospect {
+  require pace.dishes.size == tonight.menu.dishes.size
+  claim identical(result.menu, tonight.menu)
 
   recipes = List.filled_by(tonight.menu.dishes.size, dish => draws_of(tonight, dish))
-  var shelves = shelves_for(tonight.larder.free, recipes)
-  var outcomes = List.filled(recipes.size, Outcome {})
+  shelves = shelves_for(tonight.larder.free, recipes)
+  Prospect { menu: tonight.menu, recipes, shelves, orders: orders_until(horizon, pace) }
+}
+
+pub fn Prospect.predict(self, withdrawal: Withdrawal? = none) -> Forecast {
+  claim result.dishes.size == @menu.dishes.size
+
+  var shelves = copy @shelves, outcomes = List.filled(@menu.dishes.size, Outcome {})
   for edit shelf in shelves { shelf.note_sell_outs(edit outcomes, 0s) }
 
-  arrivals = arrivals_in_one_span(pace)
-  for span_index in 0..=horizon / pace.span {
-    for arrival in arrivals {
-      after = pace.span * span_index + arrival.offset
-      if after > horizon { break }
-      edit outcome = outcomes[arrival.dish]
-      if outcome.sell_out is not none { continue }
-      if withdrawal == Withdrawal { dish: arrival.dish, after_portions: outcome.sold } { continue }
+  for order in @orders {
+    edit outcome = outcomes[order.dish]
+    if outcome.sell_out is not none { continue }
+    if withdrawal == Withdrawal { dish: order.dish, after_portions: outcome.sold } { continue }
 
-      outcome.sold += 1
-      for draw in recipes[arrival.dish] {
-        edit shelf = shelves[draw.shelf]
-        shelf.amount -= draw.need
-        shelf.note_sell_outs(edit outcomes, after)
-      }
+    outcome.sold += 1
+    for draw in @recipes[order.dish] {
+      edit shelf = shelves[draw.shelf]
+      shelf.amount -= draw.need
+      shelf.note_sell_outs(edit outcomes, order.after)
     }
   }
 
@@ -87,15 +96,16 @@ pub fn predict(
 }
 
 // Each dish's orders are evenly spaced. In a tie, the dish that's higher on the menu goes first.
-fn arrivals_in_one_span(pace: Pace) -> List<Arrival> {
-  var arrivals = List<Arrival>()
-  for dish, count in pace.orders {
-    for nth in 1..=count {
-      arrivals.push(Arrival { offset: pace.span * nth / count, dish })
+fn orders_until(horizon: Duration, pace: Pace) -> List<Order> {
+  var orders = List<Order>()
+  for dish, rate in pace.dishes {
+    for nth in 1..=horizon * rate.orders / rate.span {
+      orders.push(Order { after: rate.span * nth / rate.orders, dish })
     }
   }
 
-  arrivals.sorted_by(arrival => arrival.offset)
+  orders.sort_by_int(order => order.after.micros())
+  orders
 }
 
 fn draws_of(tonight: Evening, dish: Int) -> List<Draw> {

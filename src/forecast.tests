@@ -1,10 +1,19 @@
 import random
 import ./drawn_service { Service }
 import ./quantity { Thousandths }
-import ./samples { clock, evening_after, grams, milliliters }
+import ./samples { clock, evening_after, grams, milliliters, pace_of }
 
 // Orders of Soup, Risotto and Steak.
-fn every_ten_minutes(take orders: List<Int>) -> Pace { Pace { span: 10m, orders } }
+fn every_ten_minutes(orders: [Int]) -> Pace { pace_of(10m, orders) }
+
+fn predict(
+  tonight: Evening,
+  pace: Pace,
+  horizon: Duration,
+  pulled: Withdrawal? = none,
+) -> Forecast {
+  Prospect(tonight, pace, horizon).predict(pulled)
+}
 
 fn runs_out(sold: Int, after: Duration, item: Str) -> Outcome {
   Outcome { sold, sell_out: SellOut { after, item } }
@@ -18,19 +27,19 @@ fn risottos_at(times: [Str]) -> Evening {
 
 test "the pace is that of the last half hour, in whatever order the tickets came" {
   pace = Pace.of(risottos_at(["19:55", "19:29", "23:00", "19:30", "20:00"]), clock("20:00"))
-  expect pace == Pace { span: 30m, orders: [0, 3, 0] } and pace.per_hour(1) == 6
+  expect pace == pace_of(30m, [0, 3, 0]) and pace.dishes[1].per_hour() == 6
 }
 
 test "early on, the pace goes by the time since the first order, and at least ten minutes" {
   expect Pace.of(risottos_at([]), clock("19:00")) == every_ten_minutes([0, 0, 0])
-  expect Pace.of(risottos_at(["19:00"]), clock("19:00")).per_hour(1) == 6
-  expect Pace.of(risottos_at(["19:00"]), clock("19:21")).per_hour(1) == 3
+  expect Pace.of(risottos_at(["19:00"]), clock("19:00")).dishes[1].per_hour() == 6
+  expect Pace.of(risottos_at(["19:00"]), clock("19:21")).dishes[1].per_hour() == 3
 }
 
 test "canceled orders and withdrawn dishes have no pace" {
   tonight =
     evening_after([:order("1", "Soup"), :order("2", "Steak"), :cancel("1"), :withdraw("Steak")])
-  expect Pace.of(tonight, clock("19:05")).orders == [0, 0, 0]
+  expect Pace.of(tonight, clock("19:05")).dishes.map(rate => rate.orders) == [0, 0, 0]
 }
 
 // Otherwise following the advice would change the pace that it was worked out from.
@@ -38,7 +47,7 @@ test "withdrawing the evening's first dish leaves the others' pace alone" {
   var tonight = risottos_at(["19:00"])
   tonight.apply(:order("1", "Soup"), clock("19:20"))
   tonight.apply(:withdraw("Risotto"), clock("19:20"))
-  expect Pace.of(tonight, clock("19:20")) == Pace { span: 20m, orders: [1, 0, 0] }
+  expect Pace.of(tonight, clock("19:20")) == pace_of(20m, [1, 0, 0])
 }
 
 test "a dish that nobody orders still sells out when another empties the pot" {
@@ -92,7 +101,7 @@ test "it matches a model that goes minute by minute" (
 
   tonight = evening_after([:recount("broth", milliliters(Thousandths.units(Int(broth) * 50_000)))])
   withdrawal = pulled.map(((dish, after_portions)) => Withdrawal { dish, after_portions })
-  found = predict(tonight, Pace { span: 1h, orders: orders.map(n => Int(n)) }, 150m, withdrawal)
+  found = predict(tonight, pace_of(1h, orders.map(n => Int(n))), 150m, withdrawal)
   for dish, outcome in found.dishes {
     expect outcome.sold == sold[dish]
     expect outcome.sell_out?.after == out_at[dish].map(minute => 1m * minute)
@@ -102,11 +111,10 @@ test "it matches a model that goes minute by minute" (
 test "in a drawn kitchen, it matches the orders played out one by one" (seed: u64) {
   var rng = random.new(seed)
   service = Service.drawn(edit rng)
-  (tonight, pace) = (service.kitchen.opened(), Pace { span: service.span, orders: service.orders })
   for pulled in [none, some((rng.below(service.orders.size), rng.below(6)))] {
     played = service.play(pulled)
     withdrawal = pulled.map(((dish, after_portions)) => Withdrawal { dish, after_portions })
-    found = predict(tonight, pace, service.remaining, withdrawal)
+    found = service.prospect().predict(withdrawal)
     expect found.dishes.map(outcome => outcome.sold) == played.sold
     for dish, shortage in played.shortages {
       sell_out = found.dishes[dish].sell_out

@@ -3,7 +3,7 @@ import time { TimeOfDay }
 import zone { LocalTime, Zone }
 import ./advice { Advice }
 import ./evening { Evening }
-import ./forecast { Forecast, Pace }
+import ./forecast { Forecast, Pace, Prospect }
 
 // A sell-out this soon after closing is still shown, since it's a near thing.
 const overtime = 2h
@@ -43,15 +43,16 @@ pub data Outlook {
 pub fn Outlook.new(tonight: Evening, hours: Hours, began: Moment?, now: Moment) -> Outlook {
   // **The suggestion pays off by closing,** at the pace that's shown, and not only in overtime.
   claim if result.suggestion is some(given) {
-    given.is_sound(tonight, result.pace, max(result.closing - now, 0s))
+    given.is_sound(Prospect(tonight, result.pace, max(result.closing - now, 0s)))
   }
 
   closing = hours.first_closing_from(min(began else now, now))
   remaining = max(closing - now, 0s)
   pace = Pace.of(tonight, now)
-  until_closing = forecast.predict(tonight, pace, remaining)
-  with_overtime = forecast.predict(tonight, pace, remaining + overtime)
-  suggestion = advice.best(tonight, pace, remaining)
+  prospect = Prospect(tonight, pace, remaining)
+  until_closing = prospect.predict()
+  with_overtime = Prospect(tonight, pace, remaining + overtime).predict()
+  suggestion = advice.best(prospect)
   short_orders = tonight.short_orders()
   Outlook { at: now, closing, pace, until_closing, with_overtime, suggestion, short_orders }
 }

@@ -44,7 +44,7 @@ test "a first event with a wild date doesn't put closing far off" {
 }
 
 // Serves one span of the service's orders, and then puts the stock back to its opening amounts.
-fn after_one_span(service: Service, began: Moment) -> Evening {
+fn after_one_span(service: Service, span: Duration, began: Moment) -> Evening {
   opened = service.kitchen.opened()
   items = opened.menu.items.keys()
   var tonight = copy opened
@@ -54,7 +54,7 @@ fn after_one_span(service: Service, began: Moment) -> Evening {
 
   for dish, count in service.orders {
     for nth in 0..count {
-      tonight.apply(:order("{dish}-{nth}", service.name(dish)), began + service.span * nth / count)
+      tonight.apply(:order("{dish}-{nth}", service.name(dish)), began + span * nth / count)
       tonight.apply(:serve("{dish}-{nth}"), began)
     }
   }
@@ -67,10 +67,12 @@ test "in a drawn kitchen, the suggestion pays off by closing at the pace of real
   seed: u64,
 ) {
   var rng = random.new(seed)
-  service = Service.drawn(edit rng)
+  drawn = Service.drawn(edit rng)
+  span = drawn.spans[0]
+  service = Service { ..drawn, spans: drawn.spans.map(_ => span) }
   now = clock("22:00") - service.remaining
-  began = now - service.span
-  outlook = Outlook(after_one_span(service, began), closing_at("22:00"), began, now)
+  began = now - span
+  outlook = Outlook(after_one_span(service, span, began), closing_at("22:00"), began, now)
   expect outlook.until_closing.dishes.map(outcome => outcome.sold) == service.play().sold
   if outlook.suggestion is some(given) { service.expect_to_pay_off(given) }
 }

@@ -1,6 +1,7 @@
 // A small kitchen that many tests share. Its three dishes compete for two liters of broth.
 import time
 import ./evening { Action, Evening }
+import ./forecast { Pace, Rate }
 import ./kitchen_file
 import ./quantity { Amount, Quantity, Thousandths }
 
@@ -52,6 +53,11 @@ pub fn evening_after(actions: [Action], kitchen: Str = small_kitchen) -> Evening
   var tonight = Evening.new(Frozen.of(kitchen_file.parse(kitchen).menu))
   for action in actions { tonight.apply(action, clock("19:00")) }
   tonight
+}
+
+// Each dish is ordered this many times in every `span`.
+pub fn pace_of(span: Duration, orders: [Int]) -> Pace {
+  Pace { dishes: orders.map(count => Rate { orders: count, span }) }
 }
 
 pub fn counts(tonight: Evening) -> List<Int> {

@@ -153,7 +153,7 @@ fn dish_cells(app: App, row: Size) -> List<Cell> {
     Cell { text: name, style: Style { dim: is_withdrawn, strike: is_withdrawn } },
     Cell { text: "{left.portions}", style: count_style(left.portions) },
     Cell { text: left.item },
-    Cell { text: "{app.outlook.pace.per_hour(row)}/h" },
+    Cell { text: "{app.outlook.pace.dishes[row].per_hour()}/h" },
     Cell { text: "{app.outlook.until_closing.dishes[row].sold}" },
     if is_withdrawn { Cell { text: "withdrawn", style: muted } } else { sell_out_cell(app, row) },
     Cell { text: tonight.menu.dishes[name].earns().text() },
