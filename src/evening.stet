@@ -1,4 +1,5 @@
 // One evening's service: the stock, the orders, the pots, and the rules by which they change.
+import ./availability { Availability, Offer }
 import ./larder { Larder }
 import ./menu { Batch, Menu }
 import ./quantity { Measure, Quantity }
@@ -64,6 +65,7 @@ pub type Evening {
   pub readonly tickets: Map<Text, Ticket> = Map(),
   pub readonly withdrawn: Set<Text> = Set(),
   pub readonly stove: Stove = Stove(),
+  pub readonly availability: Availability,
 }
   claim every _, ticket in @tickets { @menu.dishes.has(ticket.dish) }
 
@@ -86,7 +88,7 @@ pub fn Evening.new(take menu: Frozen<Menu>) -> Evening {
   claim identical(result.menu, menu) and identical(result.larder.there, menu.opening_stock)
   claim result.tickets.is_empty() and result.withdrawn.is_empty() and result.stove.pots.is_empty()
 
-  Evening { larder: Larder(menu.opening_stock), menu }
+  Evening { larder: Larder(menu.opening_stock), availability: Availability(menu), menu }
 }
 
 pub fn Evening.left(self, dish: Str) -> Limit {
@@ -361,6 +363,31 @@ pub fn Evening.apply(edit self, action: Action, at: Moment) {
       @check_measure(item, found)
       @larder.set_there(item, found.amount)
     }
+  }
+
+  offer = Offer { menu: @menu.value, free: @larder.free, withdrawn: @withdrawn, at }
+  note_pauses(edit @availability, action, @tickets, offer)
+}
+
+// Looks at each dish that an accepted action may have taken off sale, or put back on.
+fn note_pauses(
+  edit availability: Availability,
+  action: Action,
+  tickets: Map<Text, Ticket>,
+  offer: Offer,
+) {
+  match action {
+    :order(id, _) | :cancel(id) => for item, _ in offer.menu.dishes[tickets[id].dish].needs {
+      availability.note_item(item, offer)
+    }
+    :batch(made) | :start(made) => {
+      batch = offer.menu.items[made].batch else panic("only a batch is made or started")
+      for item, _ in batch.needs { availability.note_item(item, offer) }
+      availability.note_item(made, offer)
+    }
+    :ready(item) | :waste(item, _) | :recount(item, _) => availability.note_item(item, offer)
+    :withdraw(dish) | :restore(dish) => availability.note_dish(dish, offer)
+    :cook(_) | :serve(_) | :scrap(_) => {}  // These leave what's free as it was.
   }
 }
 

@@ -2,6 +2,7 @@
 // stops drawing on the ingredients that it shares, so the others then last longer.
 //
 // Dishes are known here by their positions on the menu.
+import ./availability { Stretch }
 import ./evening { Evening }
 import ./menu { Menu }
 import ./quantity { Amount }
@@ -19,20 +20,42 @@ pub fn Rate.per_hour(self) -> Int { (1h * @orders + @span / 2) / @span }
 
 pub data Pace { dishes: List<Rate> }
 
+// Each dish's pace is measured only in the time when it could be ordered.
 pub fn Pace.of(tonight: Evening, now: Moment) -> Pace {
-  var oldest = 0s, orders = List.filled(tonight.menu.dishes.size, 0)
+  menu = tonight.menu
+  var first_order = now, order_times = List.filled_by(menu.dishes.size, _ => List<Moment>())
   for _, ticket in tonight.tickets {
-    age = now - ticket.ordered_at
-    if ticket.stage is :canceled or age < 0s { continue }
-    oldest = max(oldest, age)
-    if age <= longest_span and not tonight.withdrawn.has(ticket.dish) {
-      dish = tonight.menu.dishes.position(ticket.dish) else panic("a ticket's dish is on the menu")
-      orders[dish] += 1
-    }
+    if ticket.stage is :canceled { continue }
+    first_order = min(first_order, ticket.ordered_at)
+    dish = menu.dishes.position(ticket.dish) else panic("a ticket's dish is on the menu")
+    order_times[dish].push(ticket.ordered_at)
   }
 
-  span = oldest.clamp(shortest_span, longest_span)
-  Pace { dishes: orders.map(count => Rate { orders: count, span }) }
+  rates = List.filled_by(menu.dishes.size, dish => {
+    open = tonight.availability.open_stretches(dish, Stretch { from: first_order, until: now })
+    is_withdrawn = tonight.withdrawn.has(menu.dishes.key_at(dish))
+    recent_rate(open, if is_withdrawn { [] } else { order_times[dish][..] })
+  })
+
+  Pace { dishes: rates }
+}
+
+// Goes back through the stretches until they add up to the longest span.
+fn recent_rate(open: [Stretch], order_times: [Moment]) -> Rate {
+  var measured = 0s, since: Moment? = none
+  for stretch in reverse open {
+    since = max(stretch.from, stretch.until - (longest_span - measured))
+    measured += stretch.until - stretch.from
+    if measured > longest_span { break }
+  }
+
+  orders = order_times.count(at => since is some(start) and at >= start and is_in(open, at))
+  Rate { orders, span: measured.clamp(shortest_span, longest_span) }
+}
+
+fn is_in(stretches: [Stretch], at: Moment) -> Bool {
+  next = stretches.partition_point(stretch => stretch.until < at)
+  stretches.get(next) is some(stretch) and stretch.from <= at
 }
 
 // The moment at which `item` no longer allows a whole portion, counted from now.

@@ -1,7 +1,8 @@
 import random
 import ./drawn_service { Service }
+import ./evening { Action }
 import ./quantity { Thousandths }
-import ./samples { clock, evening_after, grams, milliliters, pace_of }
+import ./samples { clock, evening_after, grams, milliliters, pace_of, pieces, timed_kitchen }
 
 // Orders of Soup, Risotto and Steak.
 fn every_ten_minutes(orders: [Int]) -> Pace { pace_of(10m, orders) }
@@ -48,6 +49,122 @@ test "withdrawing the evening's first dish leaves the others' pace alone" {
   tonight.apply(:order("1", "Soup"), clock("19:20"))
   tonight.apply(:withdraw("Risotto"), clock("19:20"))
   expect Pace.of(tonight, clock("19:20")) == pace_of(20m, [1, 0, 0])
+}
+
+fn evening_of(lines: [(Str, Action)]) -> Evening {
+  var tonight = evening_after([])
+  for (time, action) in lines { tonight.apply(action, clock(time)) }
+  tonight
+}
+
+test "the time when a dish was withdrawn is left out of its pace, and of no other's" {
+  tonight = evening_of([
+    ("19:00", :order("1", "Soup")),
+    ("19:10", :order("2", "Soup")),
+    ("19:10", :order("3", "Steak")),
+    ("19:15", :withdraw("Soup")),
+    ("20:00", :restore("Soup")),
+  ])
+  expect Pace.of(tonight, clock("20:05")).dishes[0] == Rate { orders: 2, span: 20m }
+  expect Pace.of(tonight, clock("20:05")).dishes[2] == Rate { orders: 0, span: 30m }
+  expect Pace.of(tonight, clock("20:16")).dishes[0] == Rate { orders: 1, span: 30m }
+}
+
+test "a dish that had none left at opening is measured from when it first had some" {
+  var tonight = evening_after([:order("1", "Soup")], timed_kitchen.replace("have 4,", "have 0,"))
+  tonight.apply(:recount("steaks", pieces(9)), clock("19:45"))
+  tonight.apply(:order("2", "Steak"), clock("19:50"))
+  expect Pace.of(tonight, clock("20:00")).dishes[2] == Rate { orders: 1, span: 15m }
+}
+
+test "a line that's dated far in the future doesn't disturb the pauses of other dishes" {
+  tonight = evening_of([
+    ("19:00", :order("1", "Steak")),
+    ("23:00", :recount("rice", grams(0))),
+    ("19:10", :recount("steaks", pieces(0))),
+  ])
+  expect Pace.of(tonight, clock("20:00")).dishes[2] == Rate { orders: 1, span: 10m }
+}
+
+fn drawn_action(edit rng: random.Rng, tonight: Evening) -> Action {
+  dish: Text = tonight.menu.dishes.key_at(rng.below(3))
+  item: Text = tonight.menu.items.key_at(rng.below(5))
+  pot: Text = ["broth", "glaze"][rng.below(2)]
+  id = "{rng.below(tonight.tickets.size + 1)}"
+  actions: List<Action> = [
+    :cook(id),
+    :serve(id),
+    :cancel(id),
+    :withdraw(dish),
+    :restore(dish),
+    :restore(dish),
+    :batch(pot),
+    :start(pot),
+    :ready(pot),
+    :scrap(pot),
+    :waste(item, tonight.there(item)),
+    :recount(item, tonight.menu.quantity(item, tonight.menu.opening_stock.of(item))),
+  ]
+  actions.get(rng.below(22)) else :order("{tonight.tickets.size}", dish)
+}
+
+fn can_order(tonight: Evening, dish: Str) -> Bool {
+  var trial = copy tonight
+  trial.apply(:order("trial", dish), clock("19:00")) catch _ { return false }
+  true
+}
+
+// `lines` has each line's minute, and whether the dish could be ordered after it.
+fn model_rate(lines: [(Int, Bool)], orders: [Int], first_order: Int, now: Int) -> Rate {
+  var pauses = List<(Int, Int)>(), paused: Int? = none
+  for (minute, is_on_sale) in lines {
+    if not is_on_sale and paused is none { paused = minute }
+    if is_on_sale and paused.take() is some(from) { pauses.push((from, minute)) }
+  }
+
+  if paused is some(from) { pauses.push((from, now)) }
+  var open_minutes = 0, counted = 0
+  for minute in reverse first_order..=now {
+    if minute < now and not pauses.any(((from, until)) => from <= minute < until) {
+      open_minutes += 1
+    }
+
+    if open_minutes <= 30 and not pauses.any(((from, until)) => from < minute < until) {
+      counted += orders.count(ordered => ordered == minute)
+    }
+  }
+
+  Rate { orders: counted, span: 1m * open_minutes.clamp(10, 30) }
+}
+
+test "after any lines, in or out of order, the pace matches a model that tries every order" (
+  seed: u64,
+  is_in_order: Bool,
+) {
+  var rng = random.new(seed), tonight = evening_after([], timed_kitchen), now = 0
+  var lines = List.filled_by(3, _ => List<(Int, Bool)>())
+  for _ in 0..rng.between(0, 50) {
+    now += rng.below(2) * rng.below(9)
+    minute = if is_in_order or rng.below(4) > 0 { now } else { now + rng.between(-60, 60) }
+    tonight.apply(drawn_action(edit rng, tonight), clock("19:00") + 1m * minute) catch _ {
+      continue
+    }
+
+    for dish, name in tonight.menu.dishes.keys() {
+      lines[dish].push((minute, can_order(tonight, name)))
+    }
+  }
+
+  now += rng.below(20)
+  orders = tonight.tickets.values()
+    .filter(ticket => ticket.stage is not :canceled)
+    .map(ticket => (ticket.dish, (ticket.ordered_at - clock("19:00")) / 1m))
+  first_order = min(orders.map(order => order.1).min() else now, now)
+  for dish, name in tonight.menu.dishes.keys() {
+    own = orders.filter(order => order.0 == name and not tonight.withdrawn.has(name))
+    expect Pace.of(tonight, clock("19:00") + 1m * now).dishes[dish]
+      == model_rate(lines[dish], own.map(order => order.1), first_order, now)
+  }
 }
 
 test "a dish that nobody orders still sells out when another empties the pot" {

@@ -552,6 +552,27 @@ test "an order sets a pace, which says when each dish sells out until it fades" 
   expect screen.words().contains("closed 22:00 on 07 Jan")
 }
 
+test "a dish keeps its pace while it's sold out" {
+  for minute in 0..9 {
+    for words in ["order {minute} Fish", "serve {minute}"] { till_writes("19:0{minute}", words) }
+  }
+
+  var screen = Screen(
+    """
+      closes: 22:00
+      ingredient sole: have 9, costs 11 per 1
+      dish Fish: price 30
+        sole: 1
+      """,
+    now: clock("19:50"),
+  )
+  expect screen.words().contains("Fish 0 sole 54/h 0 SOLD OUT")
+  screen.press("r2\r")
+  expect screen.words().contains("Fish 2 sole 54/h 2 19:52 in 2m")
+  screen.wait(10m)
+  expect screen.words().contains("Fish 2 sole 30/h")
+}
+
 test "dishes that are sold out or withdrawn say so" {
   var screen = Screen()
   screen.press("1p3333")
