@@ -17,7 +17,7 @@ pub fn best(prospect: Prospect) -> Advice? {
   claim if result is some(advice) { advice.is_sound(prospect) }
 
   unchanged = prospect.predict()
-  if unchanged.dishes.all(outcome => outcome.sell_out is none) { return none }
+  if unchanged.dishes.all(outcome => outcome.lacked.is_empty()) { return none }
 
   var options = List<Advice>()
   for dish, outcome in unchanged.dishes {
@@ -26,8 +26,7 @@ pub fn best(prospect: Prospect) -> Advice? {
     if outcome.sold == 0 { continue }
 
     // Withdrawing it at once could leave food unsold, so it keeps what the others won't use.
-    without = prospect.predict(Withdrawal { dish, after_portions: 0 })
-    spare = without.leftovers.limit(prospect.menu.dishes.value_at(dish).needs).portions
+    spare = spare_portions(prospect, dish, unchanged)
     if spare >= outcome.sold { continue }
 
     withdrawal = Withdrawal { dish, after_portions: spare }
@@ -36,6 +35,20 @@ pub fn best(prospect: Prospect) -> Advice? {
   }
 
   options.min_by(option => -option.gain_in_cents)
+}
+
+// How many of a dish can be sold from food that no other dish would use.
+fn spare_portions(prospect: Prospect, dish: Int, unchanged: Forecast) -> Int {
+  without = prospect.predict(Withdrawal { dish, after_portions: 0 })
+  var spare = without.leftovers.limit(prospect.menu.dishes.value_at(dish).needs).portions
+
+  // What a pot leaves over at closing is no help before it comes.
+  for position, point in unchanged.low_points {
+    left_by_others = without.low_points[position].allows
+    if point.dish == dish and point.sold > left_by_others { spare = min(spare, left_by_others) }
+  }
+
+  spare
 }
 
 // Returns none unless the withdrawal earns more, and saves an item for a dish that makes money.
@@ -59,9 +72,11 @@ fn weigh(menu: Menu, withdrawal: Withdrawal, unchanged: Forecast, changed: Forec
     extra = changed.dishes[dish].sold - before.sold
     earns = menu.dishes.value_at(dish).earns()
     gain_in_cents += i128(extra) * i128(earns.units)
-    scarce = before.sell_out?.item else continue
-    if extra > 0 and earns > 0 and menu.dishes.value_at(withdrawal.dish).needs.has(scarce) {
-      helped.get_or_insert(scarce, []).push((menu.dishes.key_at(dish), extra))
+    if extra <= 0 or earns <= 0 { continue }
+    for scarce in before.lacked {
+      if menu.dishes.value_at(withdrawal.dish).needs.has(scarce) {
+        helped.get_or_insert(scarce, []).push((menu.dishes.key_at(dish), extra))
+      }
     }
   }
 
@@ -108,7 +123,8 @@ spec fn is_helped(
   dish: Int,
   item: Text,
 ) -> Bool {
-  unchanged.dishes.get(dish)?.sell_out?.item == some(item)
+  unchanged.dishes.get(dish) is some(before)
+    and before.lacked.has(item)
     and extra_sold(unchanged, changed, dish) > 0
     and margin(menu, dish) > 0
 }

@@ -2,11 +2,11 @@ import random
 import ./drawn_service { Service }
 import ./evening { Evening }
 import ./quantity { Amount, Thousandths }
-import ./samples { clock, evening_after, grams, milliliters, pace_of, small_kitchen }
+import ./samples { clock, evening_after, grams, milliliters, pace_of, small_kitchen, timed_kitchen }
 
 // `orders` are of Soup, Risotto and Steak, in each of the next two hours.
 fn advice_in(tonight: Evening, orders: [Int]) -> Advice? {
-  best(Prospect(tonight, pace_of(1h, orders), 2h))
+  best(Prospect(tonight, pace_of(1h, orders), clock("19:00"), 2h))
 }
 
 fn advice_with(broth: Amount, orders: [Int], kitchen: Str = small_kitchen) -> Advice? {
@@ -44,6 +44,24 @@ test "there's no advice if all lasts, if nothing competes, or if the rivals earn
 
 test "broth isn't saved for a dish that will run out of something else" {
   expect advice_in(evening_after([:recount("rice", grams(200))]), [4, 4, 0]) is none
+}
+
+test "a dish keeps only what's spare before a pot comes, however much is left over after it" {
+  // Risotto needs 1 l before the pot comes at 19:45, which leaves enough for one soup.
+  kitchen = timed_kitchen.replace("makes 4 l", "makes 9 l").replace("price 6", "price 2")
+  tonight = evening_after([:start("broth"), :recount("broth", milliliters(1500))], kitchen)
+  expect advice_in(tonight, [4, 6, 0])
+    is some(Advice { dish: "Soup", after_portions: 1, saved_item: "broth", .. })
+}
+
+test "an item is saved for a dish that first runs out of another, and comes back" {
+  kitchen = timed_kitchen.replace("broth: 500 ml", "rice: 100 g")
+  tonight = evening_after(
+    [:start("broth"), :recount("broth", milliliters(0)), :recount("rice", grams(600))],
+    kitchen,
+  )
+  expect advice_in(tonight, [2, 4, 0])
+    is some(Advice { dish: "Soup", after_portions: 0, saved_item: "rice", .. })
 }
 
 // Soup then loses 0.50 a bowl.
@@ -110,9 +128,8 @@ fn advice_for(service: Service) -> Advice? { best(service.prospect()) }
 fn clear_gain(service: Service, pulled: Int) -> Int? {
   (before, after) = (service.play(), service.play((pulled, service.harmless_portions(pulled))))
   for dish, margin in service.margins() {
-    short = before.shortages[dish] else continue
     is_helped = margin > 0 and after.sold[dish] > before.sold[dish]
-    if is_helped and short.items.all(item => service.uses(pulled, item)) {
+    if is_helped and before.lost[dish].any(items => items.all(item => service.uses(pulled, item))) {
       return service.gain(before, after)
     }
   }
@@ -122,7 +139,7 @@ fn clear_gain(service: Service, pulled: Int) -> Int? {
 
 test "in a drawn kitchen, the advice comes true, and no other dish would gain more" (seed: u64) {
   var rng = random.new(seed)
-  service = Service.drawn(edit rng)
+  service = Service.drawn_either_way(edit rng, has_pots: each(false, true))
   advice = advice_for(service)
   if advice is some(given) { service.expect_to_pay_off(given) }
   for dish in 0..service.orders.size {

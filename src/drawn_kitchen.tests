@@ -20,6 +20,8 @@ pub data Entry {
   size: Int,
   // The price of a dish, or of an ingredient's pack.
   cents: Int,
+  // A batch's cooking time.
+  minutes: Int? = none,
 }
 
 pub data Kitchen { entries: List<Entry> }
@@ -118,7 +120,7 @@ pub fn Kitchen.file(self) -> Text {
     (have, size) = (entry.quantity(entry.have), entry.quantity(entry.size))
     details = match entry.kind {
       :ingredient => ": have {have}, costs {decimal(entry.cents, 2)} per {size}"
-      :batch => ": have {have}, makes {size}"
+      :batch => ": have {have}, makes {size}{entry.minutes.map(n => ", takes {n} min") else ""}"
       :part => ""
       :dish => ": price {decimal(entry.cents, 2)}"
     }
@@ -134,10 +136,10 @@ pub fn Kitchen.file(self) -> Text {
 
 pub fn Kitchen.opened(self) -> Evening { evening_after([], @file()) }
 
-// Takes the needs from the amounts, if they're all there.
+// Takes the needs from the amounts, if they're all there. An amount below 0 is a shortfall.
 pub fn take_from(edit amounts: List<Int>, needs: [Int]) -> Bool {
   for item, need in needs {
-    if need > amounts[item] { return false }
+    if need > max(amounts[item], 0) { return false }
   }
 
   for item, need in needs { amounts[item] -= need }

@@ -4,6 +4,8 @@ import random { Rng }
 import ./advice { Advice }
 import ./drawn_kitchen { Kitchen, take_from }
 import ./forecast { Pace, Prospect, Rate }
+import ./quantity { Quantity }
+import ./samples { clock }
 
 pub data Service {
   kitchen: Kitchen,
@@ -11,12 +13,31 @@ pub data Service {
   spans: List<Duration>,
   orders: List<Int>,
   remaining: Duration,
+  // When each pot that's under way is due, and the entry of its batch.
+  pots: List<(Duration, Int)> = [],
+  // The dishes of orders that are waiting. They may hold more than there is.
+  waiting: List<Int> = [],
 }
 
-// When a dish could first no longer be made, and the items that it was then short of.
-pub data Shortage { after: Duration, items: List<Text> }
+// When a dish could first no longer be made, and when it first could again.
+pub data Shortage { after: Duration, back: Duration? = none }
 
-pub data Played { sold: List<Int>, shortages: List<Shortage?>, amounts: List<Int> }
+pub data Played {
+  sold: List<Int>,
+  shortages: List<Shortage?>,
+  // For each order that a dish lost, the items that it had been short of ever since it ran out or a
+  // pot last came.
+  lost: List<List<List<Text>>>,
+  // The time and the dish of each order that was taken.
+  taken: List<(Duration, Int)> = [],
+  amounts: List<Int>,
+}
+
+// At the same moment, these happen in the order that they're listed.
+table Happening | rank: Int {
+  pot           | 0
+  order         | 1
+}
 
 pub fn Service.drawn(edit rng: Rng) -> Service {
   kitchen = Kitchen.drawn(edit rng)
@@ -26,6 +47,26 @@ pub fn Service.drawn(edit rng: Rng) -> Service {
   Service { kitchen, spans, orders, remaining: 1m * rng.between(0, 180) }
 }
 
+// Most of its batches have cooking times, and some have pots under way, which may be overdue.
+pub fn Service.drawn_with_pots(edit rng: Rng) -> Service {
+  var service = Service.drawn(edit rng)
+  while service.kitchen.all(:batch).is_empty() { service = Service.drawn(edit rng) }
+  for batch in service.kitchen.all(:batch) {
+    if rng.below(6) == 0 { continue }
+    minutes = rng.between(1, 60)
+    service.kitchen.entries[batch].minutes = minutes
+    service.kitchen.entries[batch].have /= rng.between(1, 4)
+    for _ in 0..rng.below(3) { service.pots.push((1m * rng.between(-10, minutes), batch)) }
+  }
+
+  service.waiting = List.filled_by(rng.below(7), _ => rng.below(service.orders.size))
+  service
+}
+
+pub fn Service.drawn_either_way(edit rng: Rng, has_pots: Bool) -> Service {
+  if has_pots { Service.drawn_with_pots(edit rng) } else { Service.drawn(edit rng) }
+}
+
 pub fn Service.name(self, dish: Int) -> Text { @kitchen.name(@kitchen.all(:dish)[dish]) }
 
 pub fn Service.needs(self, dish: Int) -> List<Int> { @kitchen.needs(@kitchen.all(:dish)[dish]) }
@@ -33,45 +74,93 @@ pub fn Service.needs(self, dish: Int) -> List<Int> { @kitchen.needs(@kitchen.all
 // This is what the program is given, and the model doesn't use it.
 pub fn Service.prospect(self) -> Prospect {
   rates = List.filled_by(@orders.size, dish => Rate { orders: @orders[dish], span: @spans[dish] })
-  Prospect(@kitchen.opened(), Pace { dishes: rates }, @remaining)
+  (opened, now) = (@kitchen.opened(), clock("19:00"))
+  var tonight = copy opened
+  for item in opened.menu.items.keys() {
+    tonight.apply(:recount(item, Quantity { ..opened.free(item), amount: 1_000_000_000 }), now)
+  }
+
+  for (due, batch) in @pots {
+    minutes = @kitchen.entries[batch].minutes else panic("a pot has a cooking time")
+    tonight.apply(:start(@kitchen.name(batch)), now + due - 1m * minutes)
+  }
+
+  for id, dish in @waiting { tonight.apply(:order("{id}", @name(dish)), now) }
+  for item in opened.menu.items.keys() { tonight.apply(:recount(item, opened.free(item)), now) }
+  Prospect(tonight, Pace { dishes: rates }, now, @remaining)
 }
 
 // `pulled` is a dish, and how many it may still sell.
 pub fn Service.play(self, pulled: (Int, Int)? = none) -> Played {
-  var arrivals = List<(Duration, Int)>()
+  var happenings = @pots.map(((due, batch)) => (max(due, 0s), Happening.pot, batch))
   for dish, count in @orders {
     span = @spans[dish]
-    for nth in 1..=@remaining * count / span { arrivals.push((span * nth / count, dish)) }
+    for nth in 1..=@remaining * count / span { happenings.push((span * nth / count, :order, dish)) }
   }
 
   needs = List.filled_by(@orders.size, dish => @needs(dish))
   var played = Played {
     sold: List.filled(needs.size, 0),
     shortages: List.filled_by(needs.size, _ => none),
+    lost: List.filled_by(needs.size, _ => []),
     amounts: @kitchen.opening_amounts(),
   }
 
-  played.note_shortages(@kitchen, needs, 0s)
-  for (after, dish) in arrivals.sorted() {
-    if pulled is some((which, limit)) and which == dish and played.sold[dish] >= limit { continue }
-    if not take_from(edit played.amounts, needs[dish]) { continue }
-    played.sold[dish] += 1
-    played.note_shortages(@kitchen, needs, after)
+  for dish in @waiting {
+    for item, need in needs[dish] { played.amounts[item] -= need }
+  }
+
+  var causes = List.filled_by(needs.size, _ => List<Text>())
+  played.note_shortages(@kitchen, needs, 0s, edit causes)
+  for (after, kind, which) in happenings.sorted_by(((after, kind, _)) => (after, kind.rank)) {
+    if after > @remaining { break }
+    match kind {
+      :pot => {
+        played.amounts[which] += @kitchen.entries[which].size
+        for edit items in causes { items.clear() }
+      }
+      :order => {
+        if pulled == some((which, played.sold[which])) and causes[which].is_empty() { continue }
+        if not take_from(edit played.amounts, needs[which]) {
+          played.lost[which].push(causes[which])
+          continue
+        }
+
+        played.sold[which] += 1
+        played.taken.push((after, which))
+      }
+    }
+
+    played.note_shortages(@kitchen, needs, after, edit causes)
   }
 
   played
 }
 
-fn Played.note_shortages(edit self, kitchen: Kitchen, needs: [List<Int>], after: Duration) {
+fn Played.note_shortages(
+  edit self,
+  kitchen: Kitchen,
+  needs: [List<Int>],
+  after: Duration,
+  edit causes: List<List<Text>>,
+) {
   for dish in 0..needs.size {
-    if @shortages[dish] is not none { continue }
     var items = List<Text>()
     for item, need in needs[dish] {
-      if need > @amounts[item] { items.push(kitchen.name(item)) }
+      if need > max(@amounts[item], 0) { items.push(kitchen.name(item)) }
     }
 
-    if not items.is_empty() { @shortages[dish] = Shortage { after, items } }
+    if @shortages[dish] is none and not items.is_empty() { @shortages[dish] = Shortage { after } }
+    if edit @shortages[dish] is some(shortage) and shortage.back is none and items.is_empty() {
+      shortage.back = after
+    }
+
+    if causes[dish].is_empty() { causes[dish] = items }
   }
+}
+
+pub fn Played.lacked(self, dish: Int, item: Text) -> Bool {
+  @lost[dish].any(items => items.has(item))
 }
 
 // What each dish earns, in cents. The rounding of a cost is tested with the kitchen file.
@@ -87,10 +176,15 @@ pub fn Service.gain(self, before: Played, after: Played) -> Int {
 
 // How many of a dish can be sold before that costs another dish a portion.
 pub fn Service.harmless_portions(self, dish: Int) -> Int {
-  var wanted = @play((dish, 0)).sold
+  others = @play((dish, 0)).taken
+  var portions = 0
   loop {
-    wanted[dish] += 1
-    if @play((dish, wanted[dish])).sold != wanted { return wanted[dish] - 1 }
+    played = @play((dish, portions + 1))
+    if played.sold[dish] == portions or played.taken.filter(order => order.1 != dish) != others {
+      return portions
+    }
+
+    portions += 1
   }
 }
 
@@ -115,7 +209,7 @@ pub fn Service.expect_to_pay_off(self, advice: Advice) {
     helped = @position(name)
     expect extra > 0 and after.sold[helped] == before.sold[helped] + extra
     expect @margins()[helped] > 0
-    expect before.shortages[helped] is some(short) and short.items.has(advice.saved_item)
+    expect before.lacked(helped, advice.saved_item)
   }
 }
 
@@ -124,10 +218,10 @@ pub fn Service.contested_items(self) -> List<Int> {
   played = @play()
   @kitchen.items().filter(item => {
     var users = 0, runs_out = false
-    for dish, shortage in played.shortages {
+    for dish in 0..@orders.size {
       if played.sold[dish] == 0 or @needs(dish)[item] == 0 { continue }
       users += 1
-      if shortage is some(short) and short.items.has(@kitchen.name(item)) { runs_out = true }
+      if played.lacked(dish, @kitchen.name(item)) { runs_out = true }
     }
 
     runs_out and users >= 2
@@ -139,4 +233,14 @@ test "drawn evenings often have two shared ingredients that run out, and dishes 
   services = List.filled_by(200, _ => Service.drawn(edit rng))
   expect services.count(service => service.contested_items().size >= 2) >= 40
   expect services.count(service => service.margins().any(margin => margin < 0)) >= 40
+}
+
+test "drawn pots often bring a dish back, and meet a shortfall" {
+  var rng = random.new(1)
+  services = List.filled_by(200, _ => Service.drawn_with_pots(edit rng))
+  expect services.count(service => service.play().shortages.any(out => out?.back is not none)) >= 40
+  expect services.count(service => {
+    at_first = Service { ..service, remaining: -1s }.play().amounts
+    service.pots.any(((_, batch)) => at_first[batch] < 0)
+  }) >= 10
 }

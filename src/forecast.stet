@@ -1,5 +1,6 @@
 // Plays the evening forward at its current pace, a whole portion at a time. A dish that sells out
-// stops drawing on the ingredients that it shares, so the others then last longer.
+// stops drawing on the ingredients that it shares, so the others then last longer. A pot can bring
+// it back, but the orders in between are lost.
 //
 // Dishes are known here by their positions on the menu.
 import ./availability { Stretch }
@@ -58,24 +59,40 @@ fn is_in(stretches: [Stretch], at: Moment) -> Bool {
   stretches.get(next) is some(stretch) and stretch.from <= at
 }
 
-// The moment at which `item` no longer allows a whole portion, counted from now.
-pub data SellOut { after: Duration, item: Text }
+// Times are counted from now.
+pub data Outcome {
+  sold: Int = 0,
+  // When it first has no whole portion left, and when a pot first brings it back.
+  sells_out: Duration? = none,
+  comes_back: Duration? = none,
+  // The items for lack of which it loses an order.
+  lacked: List<Text> = [],
+}
 
-pub data Outcome { sold: Int = 0, sell_out: SellOut? = none }
+// Just before a pot comes, how many a dish that uses its item has sold, and how many more that item
+// allows. Forecasts that have the same pots list these in the same order.
+pub data LowPoint { dish: Int, sold: Int, allows: Int }
 
-pub data Forecast { dishes: List<Outcome>, leftovers: Stock }
+pub data Forecast { dishes: List<Outcome>, low_points: List<LowPoint>, leftovers: Stock }
 
 // Supposes that a dish comes off the menu once it has sold this many more.
 pub data Withdrawal { dish: Int, after_portions: Int }
 
 data Order { after: Duration, dish: Int }
+data Pot { after: Duration, shelf: Int, makes: Need }
 
 // A dish's need of an item. The advice forecasts twice for each dish, so the loop goes by
 // positions, which is many times faster than going by names.
 data Draw { dish: Int, shelf: Int, need: Need }
 
-// `draws` holds those that the amount still covers. The largest is last, and is the next to go.
-data Shelf { item: Text, amount: Amount, draws: List<Draw> }
+// `draws` is sorted by need, and the amount is enough for the first `covered` of them.
+data Shelf {
+  item: Text,
+  amount: Amount,
+  shortfall: Amount,
+  draws: List<Draw> = [],
+  covered: Int = 0,
+}
 
 // What's on hand, and what's expected until the horizon. All of the forecasts that weigh a
 // suggestion share one.
@@ -84,38 +101,29 @@ pub type Prospect {
   recipes: List<List<Draw>>,
   shelves: List<Shelf>,
   orders: List<Order>,
+  pots: List<Pot>,
+  horizon: Duration,
 }
 
-pub fn Prospect.new(tonight: Evening, pace: Pace, horizon: Duration) -> Prospect {
+pub fn Prospect.new(tonight: Evening, pace: Pace, now: Moment, horizon: Duration) -> Prospect {
   require pace.dishes.size == tonight.menu.dishes.size
   claim identical(result.menu, tonight.menu)
 
-  recipes = List.filled_by(tonight.menu.dishes.size, dish => draws_of(tonight, dish))
-  shelves = shelves_for(tonight.larder.free, recipes)
-  Prospect { menu: tonight.menu, recipes, shelves, orders: orders_until(horizon, pace) }
+  recipes = List.filled_by(tonight.menu.dishes.size, dish => draws_of(tonight.menu, dish))
+  Prospect {
+    menu: tonight.menu,
+    shelves: shelves_for(tonight, recipes),
+    recipes,
+    orders: orders_until(horizon, pace),
+    pots: pots_under_way(tonight, now),
+    horizon,
+  }
 }
 
 pub fn Prospect.predict(self, withdrawal: Withdrawal? = none) -> Forecast {
   claim result.dishes.size == @menu.dishes.size
 
-  var shelves = copy @shelves, outcomes = List.filled(@menu.dishes.size, Outcome {})
-  for edit shelf in shelves { shelf.note_sell_outs(edit outcomes, 0s) }
-
-  for order in @orders {
-    edit outcome = outcomes[order.dish]
-    if outcome.sell_out is not none { continue }
-    if withdrawal == Withdrawal { dish: order.dish, after_portions: outcome.sold } { continue }
-
-    outcome.sold += 1
-    for draw in @recipes[order.dish] {
-      edit shelf = shelves[draw.shelf]
-      shelf.amount -= draw.need
-      shelf.note_sell_outs(edit outcomes, order.after)
-    }
-  }
-
-  leftovers = Stock { amounts: Map.of(shelves, shelf => (shelf.item, shelf.amount)) }
-  Forecast { dishes: outcomes, leftovers }
+  Run(self, @pots, withdrawal).finish()
 }
 
 // Each dish's orders are evenly spaced. In a tie, the dish that's higher on the menu goes first.
@@ -131,16 +139,32 @@ fn orders_until(horizon: Duration, pace: Pace) -> List<Order> {
   orders
 }
 
-fn draws_of(tonight: Evening, dish: Int) -> List<Draw> {
-  tonight.menu.dishes.value_at(dish).needs.map((item, need) => {
-    shelf =
-      tonight.larder.free.amounts.position(item) else panic("every item has an opening amount")
-    Draw { dish, shelf, need }
+fn pots_under_way(tonight: Evening, now: Moment) -> List<Pot> {
+  tonight.stove.pots.keys().flat_map(item => {
+    batch = tonight.menu.items[item].batch else panic("only a batch is started")
+    shelf = shelf_of(tonight.menu, item)
+    tonight.stove.pots[item].map(due => Pot {
+      after: max(due - now, 0s),
+      shelf,
+      makes: batch.makes,
+    })
   })
 }
 
-fn shelves_for(on_hand: Stock, recipes: [List<Draw>]) -> List<Shelf> {
-  var shelves = on_hand.amounts.map((item, amount) => Shelf { item, amount, draws: [] })
+fn shelf_of(menu: Menu, item: Str) -> Int {
+  menu.items.position(item) else panic("{item} is kept in stock")
+}
+
+fn draws_of(menu: Menu, dish: Int) -> List<Draw> {
+  menu.dishes.value_at(dish).needs
+    .map((item, need) => Draw { dish, shelf: shelf_of(menu, item), need })
+}
+
+fn shelves_for(tonight: Evening, recipes: [List<Draw>]) -> List<Shelf> {
+  var shelves = tonight.menu.items.map((item, _) => {
+    Shelf { item, amount: tonight.larder.free.of(item), shortfall: tonight.larder.shortfall(item) }
+  })
+
   for recipe in recipes {
     for draw in recipe { shelves[draw.shelf].draws.push(draw) }
   }
@@ -149,10 +173,113 @@ fn shelves_for(on_hand: Stock, recipes: [List<Draw>]) -> List<Shelf> {
   shelves
 }
 
-fn Shelf.note_sell_outs(edit self, edit outcomes: List<Outcome>, after: Duration) {
-  while @draws.last() is some(draw) and draw.need > @amount {
-    edit outcome = outcomes[draw.dish]
-    if outcome.sell_out is none { outcome.sell_out = SellOut { after, item: @item } }
-    _ = @draws.pop()
+// The shelf that keeps a dish from selling.
+data Stop { shelf: Int, has_lost_an_order: Bool = false }
+
+data Sales { outcome: Outcome = Outcome {}, stop: Stop? = none }
+
+// One forecast, as it's played out.
+type Run {
+  prospect: read Prospect,
+  withdrawal: Withdrawal?,
+  shelves: List<Shelf>,
+  dishes: List<Sales>,
+  // Those that are still to come. The next is last.
+  pots: List<Pot>,
+  orders_seen: Int = 0,
+  low_points: List<LowPoint> = [],
+}
+
+fn Run.new(prospect: Prospect, pots: [Pot], withdrawal: Withdrawal?) -> Run {
+  var shelves = copy prospect.shelves, dishes = List.filled(prospect.menu.dishes.size, Sales {})
+  for edit shelf in shelves { shelf.note_afresh(edit dishes, 0s) }
+  Run { prospect, withdrawal, shelves, dishes, pots: pots.sorted_by(pot => -pot.after) }
+}
+
+// A pot comes before an order at the same moment, so this stops between the two.
+fn Run.play_until(edit self, end: Duration) {
+  while @pots.last() is some(pot) and pot.after <= end {
+    @take_orders(@prospect.orders.partition_point(order => order.after < pot.after))
+    @receive(pot)
+    _ = @pots.pop()
+  }
+
+  @take_orders(@prospect.orders.partition_point(order => order.after < end))
+}
+
+fn Run.finish(take self) -> Forecast {
+  @play_until(@prospect.horizon)
+  @take_orders(@prospect.orders.size)
+  Forecast {
+    dishes: @dishes.map(sales => sales.outcome),
+    low_points: @low_points,
+    leftovers: Stock { amounts: Map.of(@shelves, shelf => (shelf.item, shelf.amount)) },
+  }
+}
+
+// Takes or loses each order that comes before the one at position `end`.
+fn Run.take_orders(edit self, end: Int) {
+  for order in @prospect.orders[@orders_seen..end] {
+    edit sales = @dishes[order.dish]
+    if edit sales.stop is some(stop) {
+      if not stop.has_lost_an_order {
+        _ = sales.outcome.lacked.push_unique(@shelves[stop.shelf].item)
+      }
+
+      stop.has_lost_an_order = true
+      continue
+    }
+
+    if @withdrawal == Withdrawal { dish: order.dish, after_portions: sales.outcome.sold } {
+      continue
+    }
+
+    sales.outcome.sold += 1
+    for draw in @prospect.recipes[order.dish] {
+      edit shelf = @shelves[draw.shelf]
+      shelf.amount -= draw.need
+      shelf.note_sell_outs(edit @dishes, order.after)
+    }
+  }
+
+  @orders_seen = end
+}
+
+fn Run.receive(edit self, pot: Pot) {
+  edit shelf = @shelves[pot.shelf]
+  for draw in shelf.draws {
+    allows = shelf.amount.units / draw.need.units
+    @low_points.push(LowPoint { dish: draw.dish, sold: @dishes[draw.dish].outcome.sold, allows })
+  }
+
+  // A pot that's too much to count can't be marked ready.
+  made_up = min(pot.makes, shelf.shortfall)
+  shelf.amount = shelf.amount.checked_add(pot.makes - made_up) else return
+  shelf.shortfall -= made_up
+  shelf.note_afresh(edit @dishes, pot.after)
+
+  for draw in @shelves[pot.shelf].draws {
+    edit sales = @dishes[draw.dish]
+    if sales.stop?.shelf != pot.shelf or draw.need > @shelves[pot.shelf].amount { continue }
+    recipe = @prospect.recipes[draw.dish]
+    unmet = recipe.first_where(other => other.need > @shelves[other.shelf].amount)
+    sales.stop = unmet.map(other => Stop { shelf: other.shelf })
+    if sales.stop is none {
+      sales.outcome.comes_back = sales.outcome.comes_back else pot.after
+    }
+  }
+}
+
+fn Shelf.note_afresh(edit self, edit dishes: List<Sales>, after: Duration) {
+  @covered = @draws.size
+  @note_sell_outs(edit dishes, after)
+}
+
+fn Shelf.note_sell_outs(edit self, edit dishes: List<Sales>, after: Duration) {
+  while @draws.get(@covered - 1) is some(draw) and draw.need > @amount {
+    edit sales = dishes[draw.dish]
+    sales.stop = sales.stop else Stop { shelf: draw.shelf }
+    sales.outcome.sells_out = sales.outcome.sells_out else after
+    @covered -= 1
   }
 }

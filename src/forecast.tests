@@ -13,11 +13,12 @@ fn predict(
   horizon: Duration,
   pulled: Withdrawal? = none,
 ) -> Forecast {
-  Prospect(tonight, pace, horizon).predict(pulled)
+  Prospect(tonight, pace, clock("19:00"), horizon).predict(pulled)
 }
 
-fn runs_out(sold: Int, after: Duration, item: Str) -> Outcome {
-  Outcome { sold, sell_out: SellOut { after, item } }
+// `lacked` is empty for a dish that nobody orders, since that loses no orders.
+fn runs_out(sold: Int, after: Duration, take lacked: List<Text>) -> Outcome {
+  Outcome { sold, sells_out: after, lacked }
 }
 
 fn risottos_at(times: [Str]) -> Evening {
@@ -169,12 +170,12 @@ test "after any lines, in or out of order, the pace matches a model that tries e
 
 test "a dish that nobody orders still sells out when another empties the pot" {
   expect predict(evening_after([]), every_ten_minutes([1, 0, 0]), 3h).dishes
-    == [runs_out(4, 40m, "broth"), runs_out(0, 40m, "broth"), runs_out(0, 40m, "broth")]
+    == [runs_out(4, 40m, ["broth"]), runs_out(0, 40m, []), runs_out(0, 40m, [])]
 }
 
 test "dishes that compete sell out sooner, and the one that needs least lasts longest" {
   expect predict(evening_after([]), every_ten_minutes([1, 0, 1]), 3h).dishes
-    == [runs_out(3, 30m, "broth"), runs_out(0, 30m, "broth"), runs_out(4, 40m, "steaks")]
+    == [runs_out(3, 30m, ["broth"]), runs_out(0, 30m, []), runs_out(4, 40m, ["steaks"])]
 }
 
 test "nothing is sold after the horizon, even one that has passed" {
@@ -185,7 +186,41 @@ test "nothing is sold after the horizon, even one that has passed" {
 
 test "a dish that's already sold out says so" {
   tonight = evening_after([:recount("rice", grams(99))])
-  expect predict(tonight, every_ten_minutes([0, 1, 0]), 1h).dishes[1] == runs_out(0, 0s, "rice")
+  expect predict(tonight, every_ten_minutes([0, 1, 0]), 1h).dishes[1] == runs_out(0, 0s, ["rice"])
+}
+
+// A pot of 4 l is started then, and Soup is ordered every 15 minutes from 19:00.
+fn soup_with_pot(started: Str, earlier: [Action] = []) -> Outcome {
+  var tonight = evening_after(earlier, timed_kitchen)
+  tonight.apply(:start("broth"), clock(started))
+  predict(tonight, pace_of(15m, [1, 0, 0]), 2h).dishes[0]
+}
+
+test "a pot brings a dish back before an order at that moment, and those in between are lost" {
+  expect soup_with_pot("19:45")
+    == Outcome { sold: 7, sells_out: 1h, comes_back: 90m, lacked: ["broth"] }
+  expect soup_with_pot("19:46").sold == 6
+  expect soup_with_pot("19:15") == Outcome { sold: 8 }
+}
+
+test "an overdue pot arrives at once, and one that's due after the horizon never does" {
+  expect soup_with_pot("12:00", [:recount("broth", milliliters(0))])
+    == Outcome { sold: 8, sells_out: 0s, comes_back: 0s }
+  expect soup_with_pot("20:16") == runs_out(4, 1h, ["broth"])
+}
+
+test "a pot fills the shortfall first" {
+  short: List<Action> = [
+    :order("1", "Soup"),
+    :order("2", "Soup"),
+    :recount("broth", milliliters(0)),
+  ]
+  expect soup_with_pot("18:00", short).sold == 6
+}
+
+test "a pot that's too much to count adds nothing" {
+  full = Action.recount("broth", milliliters(9_223_372_036_854_775))
+  expect soup_with_pot("18:00", [full]) == Outcome { sold: 8 }
 }
 
 type Few = Int where 0 <= it <= 6
@@ -221,26 +256,27 @@ test "it matches a model that goes minute by minute" (
   found = predict(tonight, pace_of(1h, orders.map(n => Int(n))), 150m, withdrawal)
   for dish, outcome in found.dishes {
     expect outcome.sold == sold[dish]
-    expect outcome.sell_out?.after == out_at[dish].map(minute => 1m * minute)
+    expect outcome.sells_out == out_at[dish].map(minute => 1m * minute)
   }
 }
 
 test "in a drawn kitchen, it matches the orders played out one by one" (seed: u64) {
   var rng = random.new(seed)
-  service = Service.drawn(edit rng)
+  service = Service.drawn_either_way(edit rng, has_pots: each(false, true))
   for pulled in [none, some((rng.below(service.orders.size), rng.below(6)))] {
     played = service.play(pulled)
     withdrawal = pulled.map(((dish, after_portions)) => Withdrawal { dish, after_portions })
     found = service.prospect().predict(withdrawal)
     expect found.dishes.map(outcome => outcome.sold) == played.sold
     for dish, shortage in played.shortages {
-      sell_out = found.dishes[dish].sell_out
-      expect sell_out?.after == shortage?.after
-      if sell_out is some(told) and shortage is some(short) { expect short.items.has(told.item) }
+      outcome = found.dishes[dish]
+      expect outcome.sells_out == shortage?.after and outcome.comes_back == shortage?.back
+      expect outcome.lacked.all(item => played.lacked(dish, item))
+      expect played.lost[dish].all(items => items.any(item => outcome.lacked.has(item)))
     }
 
     for item in service.kitchen.items() {
-      expect found.leftovers.of(service.kitchen.name(item)).units == played.amounts[item]
+      expect found.leftovers.of(service.kitchen.name(item)).units == max(played.amounts[item], 0)
     }
   }
 }

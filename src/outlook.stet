@@ -43,15 +43,15 @@ pub data Outlook {
 pub fn Outlook.new(tonight: Evening, hours: Hours, began: Moment?, now: Moment) -> Outlook {
   // **The suggestion pays off by closing,** at the pace that's shown, and not only in overtime.
   claim if result.suggestion is some(given) {
-    given.is_sound(Prospect(tonight, result.pace, max(result.closing - now, 0s)))
+    given.is_sound(Prospect(tonight, result.pace, now, max(result.closing - now, 0s)))
   }
 
   closing = hours.first_closing_from(min(began else now, now))
   remaining = max(closing - now, 0s)
   pace = Pace.of(tonight, now)
-  prospect = Prospect(tonight, pace, remaining)
+  prospect = Prospect(tonight, pace, now, remaining)
   until_closing = prospect.predict()
-  with_overtime = Prospect(tonight, pace, remaining + overtime).predict()
+  with_overtime = Prospect(tonight, pace, now, remaining + overtime).predict()
   suggestion = advice.best(prospect)
   short_orders = tonight.short_orders()
   Outlook { at: now, closing, pace, until_closing, with_overtime, suggestion, short_orders }

@@ -161,17 +161,14 @@ fn dish_cells(app: App, row: Size) -> List<Cell> {
 }
 
 fn sell_out_cell(app: App, row: Size) -> Cell {
-  sell_out = app.outlook.with_overtime.dishes[row].sell_out
+  after = app.outlook.with_overtime.dishes[row].sells_out
     else return Cell { text: "lasts", style: good }
-  if sell_out.after == 0s { return Cell { text: "SOLD OUT", style: alarm } }
+  if after == 0s { return Cell { text: "SOLD OUT", style: alarm } }
 
-  moment = app.outlook.at + sell_out.after
+  moment = app.outlook.at + after
   time = app.hours.clock_time(moment)
   if moment > app.outlook.closing { return Cell { text: "lasts to {time}", style: good } }
-  Cell {
-    text: "{time} in {rough(sell_out.after)}",
-    style: if sell_out.after <= soon { alarm } else { caution },
-  }
+  Cell { text: "{time} in {rough(after)}", style: if after <= soon { alarm } else { caution } }
 }
 
 fn rough(wait: Duration) -> Text {
