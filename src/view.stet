@@ -24,17 +24,6 @@ const key_help = [
 
 data Cell { text: Text, style: Style = plain }
 
-const dish_columns = [
-  ui.TableColumn { title: "", width: :fixed(1) },
-  ui.TableColumn { title: "Dish", width: :weighted(3) },
-  ui.TableColumn { title: "Left", width: :fit, align: :right },
-  ui.TableColumn { title: "Scarcest", width: :weighted(2) },
-  ui.TableColumn { title: "Pace", width: :fit, align: :right },
-  ui.TableColumn { title: "Will sell", width: :fit, align: :right },
-  ui.TableColumn { title: "Sells out", width: :fixed(14) },
-  ui.TableColumn { title: "Earns", width: :fit, align: :right },
-]
-
 const item_columns = [
   ui.TableColumn { title: "Item" },
   ui.TableColumn { title: "Free", width: :fit, align: :right },
@@ -130,6 +119,20 @@ fn cell_table(
   })
 }
 
+fn dish_columns(app: App) -> List<ui.TableColumn> {
+  is_any_back = app.outlook.until_closing.dishes.any(outcome => outcome.comes_back is not none)
+  [
+    ui.TableColumn { title: "", width: :fixed(1) },
+    ui.TableColumn { title: "Dish", width: :weighted(3) },
+    ui.TableColumn { title: "Left", width: :fit, align: :right },
+    ui.TableColumn { title: "Scarcest", width: :weighted(2) },
+    ui.TableColumn { title: "Pace", width: :fit, align: :right },
+    ui.TableColumn { title: "Will sell", width: :fit, align: :right },
+    ui.TableColumn { title: "Sells out", width: :fixed(if is_any_back { 17 } else { 14 }) },
+    ui.TableColumn { title: "Earns", width: :fit, align: :right },
+  ]
+}
+
 fn dish_panel(edit app: App, max_rows: Size) {
   count = app.tonight().menu.dishes.size
   ui.panel(
@@ -138,7 +141,7 @@ fn dish_panel(edit app: App, max_rows: Size) {
     padding: (1, 0),
     () => {
       app.dish_row =
-        cell_table("dishes", dish_columns, count, app.dish_row, row => dish_cells(app, row))
+        cell_table("dishes", dish_columns(app), count, app.dish_row, row => dish_cells(app, row))
     },
   )
 }
@@ -163,12 +166,17 @@ fn dish_cells(app: App, row: Size) -> List<Cell> {
 fn sell_out_cell(app: App, row: Size) -> Cell {
   after = app.outlook.with_overtime.dishes[row].sells_out
     else return Cell { text: "lasts", style: good }
-  if after == 0s { return Cell { text: "SOLD OUT", style: alarm } }
-
   moment = app.outlook.at + after
   time = app.hours.clock_time(moment)
+  style = if after <= soon { alarm } else { caution }
+  if app.outlook.until_closing.dishes[row].comes_back is some(back) {
+    out = if after == 0s { "OUT" } else { time }
+    return Cell { text: "{out}, back {app.hours.clock_time(app.outlook.at + back)}", style }
+  }
+
+  if after == 0s { return Cell { text: "SOLD OUT", style } }
   if moment > app.outlook.closing { return Cell { text: "lasts to {time}", style: good } }
-  Cell { text: "{time} in {rough(after)}", style: if after <= soon { alarm } else { caution } }
+  Cell { text: "{time} in {rough(after)}", style }
 }
 
 fn rough(wait: Duration) -> Text {

@@ -573,6 +573,32 @@ test "a dish keeps its pace while it's sold out" {
   expect screen.words().contains("Fish 2 sole 30/h")
 }
 
+// It's 20:00, and each dish has been ordered that many times in a full half hour. `stock` is what's
+// left of it, and there are 8 kg of bones.
+fn at_eight(kitchen: Str, orders: [(Str, Int)], stock: Str, size: (Int, Int) = (80, 24)) -> Screen {
+  for words in ["recount stock: 99 l", "recount bones: 99 kg"] { till_writes("19:00", words) }
+  for (dish, count) in orders {
+    for nth in 0..count {
+      for words in ["order {dish}{nth} {dish}", "serve {dish}{nth}"] { till_writes("19:30", words) }
+    }
+  }
+
+  for words in ["recount stock: {stock}", "recount bones: 8 kg"] { till_writes("20:00", words) }
+  Screen(kitchen, size, clock("20:00"))
+}
+
+test "a dish that will be back by closing says when it runs out, and when it's back" {
+  (closes, stock, shown) = each(
+    ("22:00", "3 l", "Soup 6 stock 12/h 18 20:30, back 20:45"),
+    ("22:00", "0 l", "Soup 0 stock 12/h 12 OUT, back 20:45"),
+    ("22:00", "6 l", "Soup 12 stock 12/h 24 22:00 in 2h00"),
+    ("20:44", "3 l", "Soup 6 stock 12/h 6 20:30 in 30m"),
+  )
+  var screen = at_eight(soup_kitchen.replace("22:00", closes), [("Soup", 6)], stock)
+  screen.press("bs")
+  expect screen.words().contains(shown)
+}
+
 test "dishes that are sold out or withdrawn say so" {
   var screen = Screen()
   screen.press("1p3333")
