@@ -111,7 +111,7 @@ spec fn Advice.pays_off(self, menu: Menu, unchanged: Forecast, changed: Forecast
 }
 
 // How many more cents the first `count` dishes earn in the changed forecast.
-spec fn gain(menu: Menu, unchanged: Forecast, changed: Forecast, count: Int) -> Int {
+pub spec fn gain(menu: Menu, unchanged: Forecast, changed: Forecast, count: Int) -> Int {
   range_list(0, count).sum(dish => extra_sold(unchanged, changed, dish) * margin(menu, dish))
 }
 

@@ -3,6 +3,7 @@
 import random { Rng }
 import ./advice { Advice }
 import ./drawn_kitchen { Kitchen, take_from }
+import ./evening { Evening }
 import ./forecast { Pace, Prospect, Rate }
 import ./quantity { Quantity }
 import ./samples { clock }
@@ -31,12 +32,15 @@ pub data Played {
   // The time and the dish of each order that was taken.
   taken: List<(Duration, Int)> = [],
   amounts: List<Int>,
+  // When each entry was first too low for a dish, since its last pot came.
+  too_low: List<Duration?>,
 }
 
 // At the same moment, these happen in the order that they're listed.
 table Happening | rank: Int {
   pot           | 0
-  order         | 1
+  start         | 1
+  order         | 2
 }
 
 pub fn Service.drawn(edit rng: Rng) -> Service {
@@ -74,6 +78,10 @@ pub fn Service.needs(self, dish: Int) -> List<Int> { @kitchen.needs(@kitchen.all
 // This is what the program is given, and the model doesn't use it.
 pub fn Service.prospect(self) -> Prospect {
   rates = List.filled_by(@orders.size, dish => Rate { orders: @orders[dish], span: @spans[dish] })
+  Prospect(@evening(), Pace { dishes: rates }, clock("19:00"), @remaining)
+}
+
+pub fn Service.evening(self) -> Evening {
   (opened, now) = (@kitchen.opened(), clock("19:00"))
   var tonight = copy opened
   for item in opened.menu.items.keys() {
@@ -87,12 +95,40 @@ pub fn Service.prospect(self) -> Prospect {
 
   for id, dish in @waiting { tonight.apply(:order("{id}", @name(dish)), now) }
   for item in opened.menu.items.keys() { tonight.apply(:recount(item, opened.free(item)), now) }
-  Prospect(tonight, Pace { dishes: rates }, now, @remaining)
+  tonight
 }
 
 // `pulled` is a dish, and how many it may still sell.
 pub fn Service.play(self, pulled: (Int, Int)? = none) -> Played {
-  var happenings = @pots.map(((due, batch)) => (max(due, 0s), Happening.pot, batch))
+  @play_with([], pulled) else panic("only a start can be impossible")
+}
+
+// It's none if the pot can't be started then.
+pub fn Service.play_with_pot(self, batch: Int, after: Duration) -> Played? {
+  minutes = try @kitchen.entries[batch].minutes
+  @play_with([(after, :start, batch), (after + 1m * minutes, :pot, batch)], none)
+}
+
+fn Service.amounts_now(self) -> List<Int> {
+  var amounts = @kitchen.opening_amounts()
+  for dish in @waiting {
+    for item, need in @needs(dish) { amounts[item] -= need }
+  }
+
+  amounts
+}
+
+pub fn Service.is_free(self, batch: Int) -> Bool {
+  var amounts = @amounts_now()
+  take_from(edit amounts, @kitchen.needs(batch))
+}
+
+fn Service.play_with(
+  self,
+  take happenings: List<(Duration, Happening, Int)>,
+  pulled: (Int, Int)?,
+) -> Played? {
+  for (due, batch) in @pots { happenings.push((max(due, 0s), :pot, batch)) }
   for dish, count in @orders {
     span = @spans[dish]
     for nth in 1..=@remaining * count / span { happenings.push((span * nth / count, :order, dish)) }
@@ -103,11 +139,8 @@ pub fn Service.play(self, pulled: (Int, Int)? = none) -> Played {
     sold: List.filled(needs.size, 0),
     shortages: List.filled_by(needs.size, _ => none),
     lost: List.filled_by(needs.size, _ => []),
-    amounts: @kitchen.opening_amounts(),
-  }
-
-  for dish in @waiting {
-    for item, need in needs[dish] { played.amounts[item] -= need }
+    amounts: @amounts_now(),
+    too_low: @kitchen.entries.map(_ => none),
   }
 
   var causes = List.filled_by(needs.size, _ => List<Text>())
@@ -117,8 +150,10 @@ pub fn Service.play(self, pulled: (Int, Int)? = none) -> Played {
     match kind {
       :pot => {
         played.amounts[which] += @kitchen.entries[which].size
+        played.too_low[which] = none
         for edit items in causes { items.clear() }
       }
+      :start => if not take_from(edit played.amounts, @kitchen.needs(which)) { return none }
       :order => {
         if pulled == some((which, played.sold[which])) and causes[which].is_empty() { continue }
         if not take_from(edit played.amounts, needs[which]) {
@@ -147,7 +182,9 @@ fn Played.note_shortages(
   for dish in 0..needs.size {
     var items = List<Text>()
     for item, need in needs[dish] {
-      if need > max(@amounts[item], 0) { items.push(kitchen.name(item)) }
+      if need <= max(@amounts[item], 0) { continue }
+      items.push(kitchen.name(item))
+      @too_low[item] = @too_low[item] else after
     }
 
     if @shortages[dish] is none and not items.is_empty() { @shortages[dish] = Shortage { after } }
@@ -239,8 +276,5 @@ test "drawn pots often bring a dish back, and meet a shortfall" {
   var rng = random.new(1)
   services = List.filled_by(200, _ => Service.drawn_with_pots(edit rng))
   expect services.count(service => service.play().shortages.any(out => out?.back is not none)) >= 40
-  expect services.count(service => {
-    at_first = Service { ..service, remaining: -1s }.play().amounts
-    service.pots.any(((_, batch)) => at_first[batch] < 0)
-  }) >= 10
+  expect services.count(service => service.pots.any(pot => service.amounts_now()[pot.1] < 0)) >= 10
 }

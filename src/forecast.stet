@@ -73,7 +73,13 @@ pub data Outcome {
 // allows. Forecasts that have the same pots list these in the same order.
 pub data LowPoint { dish: Int, sold: Int, allows: Int }
 
-pub data Forecast { dishes: List<Outcome>, low_points: List<LowPoint>, leftovers: Stock }
+pub data Forecast {
+  dishes: List<Outcome>,
+  low_points: List<LowPoint>,
+  // When an item is first too low for a dish that's on the menu, once its pots have come.
+  too_low: Map<Text, Duration>,
+  leftovers: Stock,
+}
 
 // Supposes that a dish comes off the menu once it has sold this many more.
 pub data Withdrawal { dish: Int, after_portions: Int }
@@ -83,7 +89,7 @@ data Pot { after: Duration, shelf: Int, makes: Need }
 
 // A dish's need of an item. The advice forecasts twice for each dish, so the loop goes by
 // positions, which is many times faster than going by names.
-data Draw { dish: Int, shelf: Int, need: Need }
+data Draw { dish: Int, shelf: Int, need: Need, is_withdrawn: Bool }
 
 // `draws` is sorted by need, and the amount is enough for the first `covered` of them.
 data Shelf {
@@ -92,12 +98,14 @@ data Shelf {
   shortfall: Amount,
   draws: List<Draw> = [],
   covered: Int = 0,
+  too_low: Duration? = none,
 }
 
 // What's on hand, and what's expected until the horizon. All of the forecasts that weigh a
 // suggestion share one.
 pub type Prospect {
   pub readonly menu: Frozen<Menu>,
+  pub readonly now: Moment,
   recipes: List<List<Draw>>,
   shelves: List<Shelf>,
   orders: List<Order>,
@@ -109,9 +117,10 @@ pub fn Prospect.new(tonight: Evening, pace: Pace, now: Moment, horizon: Duration
   require pace.dishes.size == tonight.menu.dishes.size
   claim identical(result.menu, tonight.menu)
 
-  recipes = List.filled_by(tonight.menu.dishes.size, dish => draws_of(tonight.menu, dish))
+  recipes = List.filled_by(tonight.menu.dishes.size, dish => draws_of(tonight, dish))
   Prospect {
     menu: tonight.menu,
+    now,
     shelves: shelves_for(tonight, recipes),
     recipes,
     orders: orders_until(horizon, pace),
@@ -124,6 +133,28 @@ pub fn Prospect.predict(self, withdrawal: Withdrawal? = none) -> Forecast {
   claim result.dishes.size == @menu.dishes.size
 
   Run(self, @pots, withdrawal).finish()
+}
+
+// Supposes that one more pot of a timed batch is started, ahead of any order at that moment. It's
+// none if the ingredients wouldn't be free then.
+pub fn Prospect.predict_with_pot(self, item: Str, after: Duration) -> Forecast? {
+  batch = try @menu.items.get(item)?.batch
+  pot = Pot {
+    after: after + try batch.cooking?.time,
+    shelf: shelf_of(@menu, item),
+    makes: batch.makes,
+  }
+
+  var run = Run(self, @pots + [pot], none)
+  run.play_until(after)
+  for used, need in batch.needs {
+    edit shelf = run.shelves[shelf_of(@menu, used)]
+    if need > shelf.amount { return none }
+    shelf.amount -= need
+    shelf.note_sell_outs(edit run.dishes, after)
+  }
+
+  run.finish()
 }
 
 // Each dish's orders are evenly spaced. In a tie, the dish that's higher on the menu goes first.
@@ -155,9 +186,11 @@ fn shelf_of(menu: Menu, item: Str) -> Int {
   menu.items.position(item) else panic("{item} is kept in stock")
 }
 
-fn draws_of(menu: Menu, dish: Int) -> List<Draw> {
-  menu.dishes.value_at(dish).needs
-    .map((item, need) => Draw { dish, shelf: shelf_of(menu, item), need })
+fn draws_of(tonight: Evening, dish: Int) -> List<Draw> {
+  is_withdrawn = tonight.withdrawn.has(tonight.menu.dishes.key_at(dish))
+  tonight.menu.dishes.value_at(dish).needs.map((item, need) => {
+    Draw { dish, shelf: shelf_of(tonight.menu, item), need, is_withdrawn }
+  })
 }
 
 fn shelves_for(tonight: Evening, recipes: [List<Draw>]) -> List<Shelf> {
@@ -213,6 +246,7 @@ fn Run.finish(take self) -> Forecast {
   Forecast {
     dishes: @dishes.map(sales => sales.outcome),
     low_points: @low_points,
+    too_low: Map.of_pairs(@shelves.filter_map(shelf => (shelf.item, try shelf.too_low))),
     leftovers: Stock { amounts: Map.of(@shelves, shelf => (shelf.item, shelf.amount)) },
   }
 }
@@ -271,7 +305,7 @@ fn Run.receive(edit self, pot: Pot) {
 }
 
 fn Shelf.note_afresh(edit self, edit dishes: List<Sales>, after: Duration) {
-  @covered = @draws.size
+  (@covered, @too_low) = (@draws.size, none)
   @note_sell_outs(edit dishes, after)
 }
 
@@ -280,6 +314,7 @@ fn Shelf.note_sell_outs(edit self, edit dishes: List<Sales>, after: Duration) {
     edit sales = dishes[draw.dish]
     sales.stop = sales.stop else Stop { shelf: draw.shelf }
     sales.outcome.sells_out = sales.outcome.sells_out else after
+    if not draw.is_withdrawn { @too_low = @too_low else after }
     @covered -= 1
   }
 }

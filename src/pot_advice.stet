@@ -1,0 +1,78 @@
+// Chooses a pot to start, by forecasting the rest of the evening with one more of each in turn.
+import ./advice { gain }
+import ./forecast { Forecast, Prospect }
+import ./menu { Menu }
+import ./stock { Stock }
+
+pub data PotAdvice {
+  item: Text,
+  // How long from now it can wait. If that's above 0, it ends on a whole minute.
+  after: Duration,
+  // What it gains if it's started now.
+  gain_in_cents: i128,
+}
+
+pub fn best(prospect: Prospect, free: Stock) -> PotAdvice? {
+  // **Starting it when we're told is possible, and earns at least what's said,** by the forecast.
+  claim if result is some(advice) { advice.is_sound(prospect, free) }
+
+  unchanged = prospect.predict()
+  var options = List<PotAdvice>()
+  for item in prospect.menu.items.keys() {
+    invariant every option in options { option.is_sound(prospect, free) }
+
+    if weigh(prospect, free, unchanged, item) is some(option) { options.push(option) }
+  }
+
+  options.min_by(option => (option.after, -option.gain_in_cents))
+}
+
+// Returns none unless a pot of the item can be started, and gains more than it costs.
+fn weigh(prospect: Prospect, free: Stock, unchanged: Forecast, item: Text) -> PotAdvice? {
+  proved require identical(unchanged, prospect.predict())
+  claim if result is some(advice) { advice.is_sound(prospect, free) }
+
+  batch = try prospect.menu.items.get(item)?.batch
+  cooking = try batch.cooking
+  if free.limit(batch.needs).portions == 0 { return none }
+
+  at_once = try prospect.predict_with_pot(item, 0s)
+  gain_in_cents = extra_cents(prospect.menu, unchanged, at_once)
+  if gain_in_cents <= i128(cooking.cost.units) { return none }
+
+  start_now = PotAdvice { item, after: 0s, gain_in_cents }
+  too_low = unchanged.too_low.get(item) else return start_now
+  after = (prospect.now + too_low - cooking.time).round_down(1m) - prospect.now
+  if after <= 0s { return start_now }
+
+  later = prospect.predict_with_pot(item, after) else return start_now
+  if extra_cents(prospect.menu, unchanged, later) < gain_in_cents { return start_now }
+  PotAdvice { item, after, gain_in_cents }
+}
+
+fn extra_cents(menu: Menu, unchanged: Forecast, changed: Forecast) -> i128 {
+  claim result == gain(menu, unchanged, changed, menu.dishes.size)
+
+  var cents = i128(0)
+  for dish in 0..menu.dishes.size {
+    invariant cents == gain(menu, unchanged, changed, dish)
+
+    extra = changed.dishes[dish].sold - unchanged.dishes[dish].sold
+    cents += i128(extra) * i128(menu.dishes.value_at(dish).earns().units)
+  }
+
+  cents
+}
+
+pub spec fn PotAdvice.is_sound(self, prospect: Prospect, free: Stock) -> Bool {
+  menu = prospect.menu
+  batch = menu.items.get(@item)?.batch else return false
+  cooking = batch.cooking else return false
+  at_once = prospect.predict_with_pot(@item, 0s) else return false
+  as_told = prospect.predict_with_pot(@item, @after) else return false
+  @after >= 0s
+    and free.covers(batch.needs, 1)
+    and @gain_in_cents > cooking.cost.units
+    and @gain_in_cents == gain(menu, prospect.predict(), at_once, menu.dishes.size)
+    and @gain_in_cents <= gain(menu, prospect.predict(), as_told, menu.dishes.size)
+}
