@@ -4,6 +4,7 @@ import zone { LocalTime, Zone }
 import ./advice { Advice }
 import ./evening { Evening }
 import ./forecast { Forecast, Pace, Prospect }
+import ./pot_advice { PotAdvice }
 
 // A sell-out this soon after closing is still shown, since it's a near thing.
 const overtime = 2h
@@ -33,7 +34,9 @@ pub data Outlook {
   pace: Pace,
   until_closing: Forecast,
   with_overtime: Forecast,
+  // The dish to withdraw and the pot to start. Each is worked out without the other.
   suggestion: Advice?,
+  pot_to_start: PotAdvice?,
   // These are positions among the evening's tickets.
   short_orders: Set<Int>,
 }
@@ -46,6 +49,12 @@ pub fn Outlook.new(tonight: Evening, hours: Hours, began: Moment?, now: Moment) 
     given.is_sound(Prospect(tonight, result.pace, now, max(result.closing - now, 0s)))
   }
 
+  // **So does the pot,** and its ingredients are free.
+  claim if result.pot_to_start is some(given) {
+    prospect = Prospect(tonight, result.pace, now, max(result.closing - now, 0s))
+    given.is_sound(prospect, tonight.larder.free)
+  }
+
   closing = hours.first_closing_from(min(began else now, now))
   remaining = max(closing - now, 0s)
   pace = Pace.of(tonight, now)
@@ -53,6 +62,16 @@ pub fn Outlook.new(tonight: Evening, hours: Hours, began: Moment?, now: Moment) 
   until_closing = prospect.predict()
   with_overtime = Prospect(tonight, pace, now, remaining + overtime).predict()
   suggestion = advice.best(prospect)
+  pot_to_start = pot_advice.best(prospect, tonight.larder.free)
   short_orders = tonight.short_orders()
-  Outlook { at: now, closing, pace, until_closing, with_overtime, suggestion, short_orders }
+  Outlook {
+    at: now,
+    closing,
+    pace,
+    until_closing,
+    with_overtime,
+    suggestion,
+    pot_to_start,
+    short_orders,
+  }
 }

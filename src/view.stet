@@ -4,6 +4,7 @@ import extra/tui { Style }
 import ./advice { Advice }
 import ./app { App }
 import ./dialogs
+import ./pot_advice { PotAdvice }
 import ./styles { alarm, caution, good, muted, plain, strong }
 import ./till_watch { time_to_finish_line }
 
@@ -13,7 +14,9 @@ const few_portions = 5
 const soon = 30m
 const border_and_titles = 3
 const least_panel_rows = border_and_titles + 1
-const max_suggestion_rows = 3
+const max_start_rows = 2
+const max_withdrawal_rows = 3
+const least_suggestion_rows = 3
 const id_end_size = 5
 const id_width = 2 * id_end_size + 1
 
@@ -59,10 +62,17 @@ pub fn show(edit app: App, now: Moment) {
 // `room` is the rows that the warnings leave. The dishes give way so that every panel can show its
 // selection, since the keys act on those. With all the warnings, 20 rows are just enough for that.
 fn panels(edit app: App, room: Size, max_dish_rows: Size) {
-  suggestion_rows = if app.outlook.suggestion is none { 0 } else { max_suggestion_rows }
+  start_rows = if app.outlook.pot_to_start is none { 0 } else { max_start_rows }
+  withdrawal_rows = if app.outlook.suggestion is none { 0 } else { max_withdrawal_rows }
+  suggestion_rows =
+    min(start_rows + withdrawal_rows, max(room - 2 * least_panel_rows, least_suggestion_rows))
   spare = max(room - suggestion_rows - least_panel_rows, least_panel_rows)
   dish_panel(edit app, min(max_dish_rows, spare))
-  if app.outlook.suggestion is some(suggested) { suggestion(suggested) }
+  ui.column(height: :at_most(suggestion_rows), padding: (1, 0), () => {
+    if app.outlook.pot_to_start is some(suggested) { start_suggestion(app, suggested) }
+    if app.outlook.suggestion is some(suggested) { withdrawal_suggestion(suggested) }
+  })
+
   has_pots = not app.tonight().stove.is_empty()
   ui.row(() => {
     width: ui.Length = :weighted(if has_pots { 3 } else { 2 })
@@ -188,11 +198,22 @@ fn count_style(portions: Int) -> Style {
   if portions == 0 { alarm } else if portions <= few_portions { caution } else { strong }
 }
 
-fn suggestion(suggested: Advice) {
+fn money(cents: i128) -> Text { (F64(cents) / 100).to_fixed(2) }
+
+fn start_suggestion(app: App, suggested: PotAdvice) {
+  time = app.hours.clock_time(app.outlook.at + suggested.after)
+  when = if suggested.after == 0s { "now" } else { "by {time}" }
+  gain = money(suggested.gain_in_cents)
+  ui.column(height: :at_most(max_start_rows), () => {
+    ui.text("▶ Start {suggested.item} {when}, to earn {gain} extra by closing.", caution)
+  })
+}
+
+fn withdrawal_suggestion(suggested: Advice) {
   when = if suggested.after_portions == 0 { "now" } else { "after {suggested.after_portions} more" }
-  gain = (F64(suggested.gain_in_cents) / 100).to_fixed(2)
+  gain = money(suggested.gain_in_cents)
   dishes = suggested.extra_portions.map(((dish, extra)) => "{extra} {dish}").join(", ")
-  ui.column(height: :at_most(max_suggestion_rows), padding: (1, 0), () => {
+  ui.column(height: :at_most(max_withdrawal_rows), () => {
     ui.text("▶ Withdraw {suggested.dish} {when}, to earn {gain} extra by closing.", caution)
     ui.label("  Saves {suggested.saved_item} for {dishes}.")
   })

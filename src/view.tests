@@ -617,6 +617,52 @@ test "the screen suggests a withdrawal until it's made" {
   expect not screen.words().contains("Withdraw ")
 }
 
+test "the screen suggests a pot now, and once that's started, the next in its time" {
+  var screen = at_eight(soup_kitchen, [("Soup", 6)], "3 l")
+  expect screen.words().contains("Soup 6 stock 12/h 6 20:30 in 30m")
+  expect screen.words().contains("Start stock now, to earn 96.00 extra by closing.")
+  screen.press("bs")
+  expect screen.words().contains("Soup 6 stock 12/h 18 20:30, back 20:45")
+  expect screen.words().contains("Start stock by 20:55, to earn 32.00 extra by closing.")
+}
+
+test "a pot isn't suggested for one bowl" {
+  var screen = at_eight(soup_kitchen.replace("22:00", "21:45"), [("Soup", 6)], "3 l")
+  expect screen.words().contains("Start stock now")
+  screen.press("bs")
+  expect not screen.words().contains("▶")
+}
+
+test "a pot can wait until it's needed, unless its bones would be gone by then" {
+  (marrows, suggestion) = each((0, "by 20:15, to earn 96.00"), (12, "now, to earn 92.00"))
+  kitchen = "{soup_kitchen}\ndish Marrow: price 4.00\n  bones: 1 kg"
+  screen = at_eight(kitchen, [("Soup", 6), ("Marrow", marrows)], "6 l")
+  expect screen.words().contains("Start stock {suggestion} extra by closing.")
+}
+
+fn soup_and_rib() -> Screen {
+  kitchen = "{soup_kitchen}\ndish Rib: price 29.00\n  stock: 500 ml"
+  at_eight(kitchen, [("Soup", 3), ("Rib", 3)], "3 l")
+}
+
+test "a withdrawal is shown below a start, and each is worked out without the other" {
+  expect soup_and_rib()
+    .words()
+    .contains(
+      "▶ Start stock now, to earn 216.00 extra by closing. ▶ Withdraw Soup now, to earn 60.00 extra"
+    )
+}
+
+test "nothing is suggested when the pots under way will come in time" {
+  var screen = soup_and_rib()
+  for time in ["19:30", "19:35"] { till_writes(time, "start stock") }
+  screen.app.refresh(screen.now)
+  screen.press("")
+  expect screen.words().contains("Soup 6 stock 6/h 12")
+    and screen.words().contains("Rib 6 stock 6/h 12")
+  expect not screen.words().contains("▶")
+}
+
 test "a till's order that can't be made raises an alarm until someone looks" {
   var screen = Screen()
   screen.press("3333")
@@ -806,8 +852,8 @@ test "the screen warns exactly while the same last line has lacked its break for
 }
 
 // The first dish takes the broth that the second would earn more with.
-fn long_menu(dishes: Int, first_dish: Str = "Soup") -> Text {
-  var kitchen = small_kitchen.replace("Soup", first_dish)
+fn long_menu(dishes: Int, first_dish: Str = "Soup", base: Str = small_kitchen) -> Text {
+  var kitchen = base.replace("Soup", first_dish)
   for number in 3..dishes {
     kitchen.add("\ningredient item{number}: have 9, costs 1 per 1")
     kitchen.add("\ndish Dish{number}: price 5\n  item{number}: 1")
@@ -846,6 +892,12 @@ type Crowding =
   | resize(Columns, Rows)
   | move(key: u8)
 
+const worst_crowding: List<Crowding> = [:skipped_line, :short_order, :wrong_clock, :no_line_break]
+
+const every_warning: List<Text> = [
+  "Withdraw Soup", "was skipped", "are short", "is dated", "line break", "of date",
+]
+
 fn Screen.crowd(edit self, step: Crowding) {
   match step {
     :skipped_line => till_writes("19:00", "order 7 Pie")
@@ -862,7 +914,8 @@ fn Screen.crowd(edit self, step: Crowding) {
 fn Screen.expect_selections(self) {
   dish = @app.selected_dish().words().first() else panic("a dish has a name")
   order = @app.selected_order() else panic("the orders are still open")
-  for name in ["{dish}", @app.selected_item(), order] { expect @selected.words().has(name) }
+  item = @app.selected_item().words().first() else panic("an item has a name")
+  for name in ["{dish}", "{item}", order] { expect @selected.words().has(name) }
 }
 
 test "from 80 by 20 up, the selected dish, item and order show, whatever else does" (
@@ -873,8 +926,7 @@ test "from 80 by 20 up, the selected dish, item and order show, whatever else do
   set_time_limit(120s)
   var screen = Screen(long_menu(dishes, "Soup{" of day".repeat(name_words)}"), (80, 20))
   screen.press("214444")
-  worst: List<Crowding> = [:skipped_line, :short_order, :wrong_clock, :no_line_break]
-  for step in steps.first_items(10) + worst {
+  for step in steps.first_items(10) + worst_crowding {
     screen.crowd(step)
     screen.expect_selections()
   }
@@ -884,7 +936,29 @@ test "from 80 by 20 up, the selected dish, item and order show, whatever else do
   screen.expect_selections()
 
   // No warning has been pushed out to make room.
-  for text in ["Withdraw Soup", "was skipped", "are short", "is dated", "line break", "of date"] {
+  for text in every_warning { expect screen.words().contains(text) }
+}
+
+test "from 80 by 20 up, the selections show beside a start, a withdrawal and a pot that's due" (
+  dishes: MenuSize,
+  name_words: NameWords,
+  steps: List<Crowding>,
+) {
+  set_time_limit(120s)
+  broth = "broth{" of day".repeat(each(0, name_words))}"
+  kitchen = long_menu(dishes, "Soup{" of day".repeat(name_words)}", timed_kitchen)
+  for words in ["start glaze", "recount {broth}: 2 l"] { till_writes("18:00", words) }
+  var screen = Screen(kitchen.replace("broth", broth), (80, 20))
+  screen.press("214444")
+  for step in steps.first_items(10) + worst_crowding {
+    screen.crowd(step)
+    screen.expect_selections()
+  }
+
+  io.remove("log")
+  screen.wait(refresh_interval)
+  screen.expect_selections()
+  for text in every_warning + ["Start broth", "1 pot is due: glaze."] {
     expect screen.words().contains(text)
   }
 }
@@ -904,7 +978,8 @@ test "after any keys, on a screen of any size, a restart finds the same evening"
 ) {
   set_time_limit(120s)
   keys = "1,2,3,o,p,i,c,s,x,w,b,r,l,0.5 l,\r,\t,{down},{escape}".split(',').map(key => "{key}")
-  var screen = Screen(size: (Int(columns), Int(rows) / 4))
+  kitchen = each(small_kitchen, timed_kitchen)
+  var screen = Screen(kitchen, (Int(columns), Int(rows) / 4))
   for choice in choices { screen.press(keys[Int(choice) % keys.size]) }
-  expect Screen().app.tonight() == screen.app.tonight()
+  expect Screen(kitchen).app.tonight() == screen.app.tonight()
 }
