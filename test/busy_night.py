@@ -1,6 +1,6 @@
 #!/usr/bin/env python3
-"""Runs the built program, $PROGRAM, on 100 dishes and 20,000 orders, and keys in more orders while
-a till appends its own without taking any lock."""
+"""Runs the built program, $PROGRAM, on 100 dishes, 50 pots and 20,000 orders, and keys in more
+orders while a till appends its own without taking any lock."""
 import datetime
 import fcntl
 import os
@@ -12,13 +12,20 @@ import threading
 import time
 
 EARLIER_ORDERS, KEYED_ORDERS = 20_000, 30
+TIMED_ITEMS = range(0, 500, 10)
 now = datetime.datetime.now(datetime.timezone.utc)
 
 with open("kitchen.txt", "w") as kitchen:
     print(f"closes: {now + datetime.timedelta(hours=5):%H:%M}", file=kitchen)
     print("ingredient saffron: have 200, costs 0.01 per 1", file=kitchen)
+    print("ingredient bones: have 500 kg, costs 9 per 1 kg", file=kitchen)
     for item in range(500):
-        print(f"ingredient i{item}: have {12 + item % 20} kg, costs 9 per 1 kg", file=kitchen)
+        have = f"have {12 + item % 20} kg"
+        if item in TIMED_ITEMS:
+            print(f"batch i{item}: {have}, makes 400 g, takes {10 + item // 5} min", file=kitchen)
+            print("  bones: 1 kg", file=kitchen)
+        else:
+            print(f"ingredient i{item}: {have}, costs 9 per 1 kg", file=kitchen)
     for dish in range(100):
         print(f"dish Dish {dish}: price {10 + dish * 7 % 30}", file=kitchen)
         for line in range(10):
@@ -29,6 +36,10 @@ log = open("tonight.log", "a", buffering=1)
 for number in range(EARLIER_ORDERS):
     at = now - datetime.timedelta(hours=3) * (1 - number / EARLIER_ORDERS)
     log.write(f"{at.isoformat()} order {number} Dish {number % 100}\n")
+
+# The pots that take half an hour or less are due.
+for item in TIMED_ITEMS:
+    log.write(f"{(now - datetime.timedelta(minutes=30)).isoformat()} start i{item}\n")
 
 # Only the last dish needs this, and 200 orders of it are waiting.
 log.write(f"{now.isoformat()} recount saffron: 50\n")
@@ -69,10 +80,11 @@ except OSError:
 assert program.wait() == 0
 till_thread.join()
 assert b"Withdraw Dish" in screen
-assert b"150 orders are short" in screen
+assert b"Start i" in screen
+assert b"150 orders are short. 11 pots are due" in screen
 
 with open("tonight.log") as lines:
-    ids = [line.split()[2] for line in lines]
+    ids = [line.split()[2] for line in lines if line.split()[1] == "order"]
 assert len(ids) == len(set(ids)), "an order was logged twice"
 assert [id for id in ids if id.startswith("t")] == till_orders, "a till's order was lost"
 keyed = sum(id.startswith("k") for id in ids)

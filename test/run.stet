@@ -9,6 +9,9 @@ import extra/tui
 const kitchen = """
   closes: 22:00
   ingredient eggs: have 7, costs 3 per 12
+  ingredient bones: have 4 kg, costs 3 per 1 kg
+  batch stock: have 0 l, makes 6 l, takes 45 min
+    bones: 4 kg
   dish Omelet: price 8
     eggs: 3
   """
@@ -45,8 +48,14 @@ fn main() {
   terminal.add("1".bytes)
   wait_for(terminal, edit screen, "not enough eggs")
 
+  // A pot is started, and is ready early.
+  terminal.add("bs".bytes)
+  wait_for(terminal, edit screen, "Started a pot of stock")
+  terminal.add("br".bytes)
+  wait_for(terminal, edit screen, "A pot of stock is ready")
+
   // Two eggs break, and one of the two waiting omelets can't be made.
-  terminal.add("w2\r".bytes)
+  terminal.add("\t\x1b[Bw2\r".bytes)
   wait_for(terminal, edit screen, "1 order is short")
 
   // The till's clock jumps, and it stops ending its lines. No key is pressed to bring these up.
