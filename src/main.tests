@@ -1,7 +1,7 @@
 // These tests run the real main on a simulated machine.
 import extra/tui
 import server/scenarios { CommandResult, HostProcess, becomes_true, run_command, start_command }
-import ./samples { small_kitchen }
+import ./samples { small_kitchen, timed_kitchen }
 
 fn in_kitchen(scene: fn()) {
   scenarios.run(main, autostart: false, files: [("kitchen", small_kitchen)], scene)
@@ -48,6 +48,21 @@ test "two screens at once can't sell the same portion" with scenarios {
 
     lines = (scenarios.read_file("log") else "").lines().map(line => "{line.cut(' ').1 else ""}")
     expect lines == List.filled_by(4, index => "order k{index + 1} Steak")
+  })
+}
+
+test "two screens at once can't both add the same pot" with scenarios {
+  in_kitchen(() => {
+    scenarios.write_file("kitchen", timed_kitchen)
+    screens = [start_screen(), start_screen()]
+    screens[0].type_text("bs")
+    expect comes_to_show(screens[0], "Started a pot")
+    for screen in screens { screen.type_text("brq") }
+    for screen in screens { expect screen.wait_for_exit(5s) == 0 }
+
+    lines = (scenarios.read_file("log") else "").lines().map(line => "{line.cut(' ').1 else ""}")
+    expect lines == ["start broth", "ready broth"]
+    expect comes_to_show(start_screen(), "Soup 12 broth")
   })
 }
 

@@ -646,11 +646,9 @@ fn soup_and_rib() -> Screen {
 }
 
 test "a withdrawal is shown below a start, and each is worked out without the other" {
-  expect soup_and_rib()
-    .words()
-    .contains(
-      "▶ Start stock now, to earn 216.00 extra by closing. ▶ Withdraw Soup now, to earn 60.00 extra"
-    )
+  lines = soup_and_rib().text.lines().map(line => "{line.trim()}")
+  expect lines[6] == "▶ Start stock now, to earn 216.00 extra by closing."
+  expect lines[7] == "▶ Withdraw Soup now, to earn 60.00 extra by closing."
 }
 
 test "nothing is suggested when the pots under way will come in time" {
