@@ -1,35 +1,36 @@
 # Portions Left Tonight
 
-A kitchen screen. It follows orders through nested recipes, shows how many of each dish are left and when the current pace will sell them out, and suggests which dish to withdraw to save a scarce ingredient for better earners.
+A kitchen screen. It follows orders through nested recipes, shows how many of each dish are left and when the current pace will sell them out, and suggests when to put a pot on, and which dish to withdraw to save a scarce ingredient for better earners.
 
 ```
  Portions left tonight                                      19:11  closes 22:30
 ╭ Dishes ──────────────────────────────────────────────────────────────────────╮
-│   Dish               Left Scarcest      Pace Will sell Sells out      Earns  │
-│ 1 Onion soup           19 stock         18/h        10 19:44 in 33m    7.03  │
-│ 2 Mushroom risotto     22 stock         12/h         6 19:44 in 33m   17.58  │
-│ 3 Braised short rib    22 ribs          12/h         6 19:44 in 33m   21.09  │
-│ 4 Steak frites         28 steaks        12/h         7 19:46 in 35m   21.27  │
-│ 5 Sole meunière         7 sole          12/h         7 19:46 in 35m   18.52  │
-│ 6 Chocolate mousse     14 mousse         6/h        14 21:31 in 2h20   7.40  │
+│   Dish             Left Scarcest     Pace Will sell Sells out         Earns  │
+│ 1 Onion soup         19 stock        18/h        18 19:44, back 19:56  7.03  │
+│ 2 Mushroom risotto   22 stock        12/h        12 19:44, back 19:56 17.58  │
+│ 3 Braised short r…   22 ribs         12/h        11 19:44, back 19:56 21.09  │
+│ 4 Steak frites       28 steaks       12/h        15 19:46, back 19:56 21.27  │
+│ 5 Sole meunière       7 sole         12/h         7 19:46 in 35m      18.52  │
+│ 6 Chocolate mousse   14 mousse        6/h        14 21:31 in 2h20      7.40  │
 ╰──────────────────────────────────────────────────────────────────────────────╯
- ▶ Withdraw Onion soup now, to earn 310.43 extra by closing.
-   Saves stock for 6 Mushroom risotto, 7 Braised short rib, 6 Steak frites.
-╭ Stock ───────────────────────────────╮╭ Orders ──────────────────────────────╮
-│ Item                 Free  Can make  ││ #  Dish                     Stage    │
-│ stock              6.85 l 2 batches┃ ││ 1  Onion soup               cooking┃ │
-│ demi-glace         1.38 l 2 batches┃ ││ 2  Steak frites             waiting┃ │
-│ mousse            1.68 kg 2 batches  ││ 3  Mushroom risotto         waiting┃ │
-│ bones                8 kg            ││ 4  Sole meunière            waiting  │
-│ onions             8.4 kg            ││ 5  Onion soup               waiting  │
-│ butter            1.83 kg            ││ 6  Chocolate mousse         waiting  │
-╰──────────────────────────────────────╯╰──────────────────────────────────────╯
- Order 1 is cooking.
+ ▶ Start stock by 19:36, to earn 341.52 extra by closing.
+ ▶ Withdraw Onion soup now, to earn 507.84 extra by closing.
+   Saves stock for 12 Mushroom risotto, 11 Braised short rib, 9 Steak frites.
+╭ Stock ───────────────────────────────────────╮╭ Orders ──────────────────────╮
+│ Item              Free  Can make Pots Due    ││ #  Dish             Stage    │
+│ stock           6.85 l   1 batch    1 19:56┃ ││ 1  Onion soup       waiting┃ │
+│ demi-glace      1.38 l 2 batches           ┃ ││ 2  Steak frites     waiting┃ │
+│ mousse         1.68 kg 2 batches             ││ 3  Mushroom risotto waiting┃ │
+│ bones             4 kg                       ││ 4  Sole meunière    waiting  │
+│ onions          7.9 kg                       ││ 5  Onion soup       waiting  │
+│ butter         1.83 kg                       ││ 6  Chocolate mousse waiting  │
+╰──────────────────────────────────────────────╯╰──────────────────────────────╯
+ Started a pot of stock.
  Dish: 1-9, o order  p pull/put back  i info   Order: c cook  s serve  x cancel
  Stock: w waste  b batch  r recount            Tab ↑↓ select  l skipped  q quit
 ```
 
-**Left** is how many could be made if nothing else were ordered. **Will sell** is how many the dish will get by closing, as the others compete with it. **Earns** is its price less its ingredients. **Free** is what's in the kitchen less what waiting orders hold.
+**Left** is how many could be made if nothing else were ordered. **Will sell** is how many the dish will get by closing, as the others compete with it and pots come. **Earns** is its price less its ingredients. **Free** is what's in the kitchen less what waiting orders hold. **Pots** is how many are under way, and **Due** is when the first is.
 
 ## Running it
 
@@ -50,17 +51,32 @@ Everything is saved in the log as it happens. Start again on the same log to car
 | i | Show what the dish needs, and which dishes share it |
 | c, s, x | Start cooking the order, serve it, or cancel it |
 | w, b | Record waste of the stock item, or a fresh batch of it |
+| b, and then s, r or x | For a batch with a cooking time: start a pot, say that it's ready, or scrap it |
 | r | Recount all that's in the kitchen of the item, after a delivery or a slip |
 | l | List the log lines that were skipped, and clear the warning about a till's clock |
 | q | Quit |
 
 At 80 columns by 20 lines or more, each panel's selected row shows, whatever the warnings.
 
+## Pots
+
+Starting a pot uses its ingredients, which must be free, and adds nothing. It's due after its cooking time, and from then the screen says so until someone ends it. **Only ready adds its food.** Until then it's no part of counts, waste or recounts. Scrap gives it up, and nothing comes back. Both end that item's pot that was started first, due or not.
+
+The forecast has each pot arrive when it's due, or at once if it's overdue. A dish that will be back by closing shows when it first runs out and when it's back, as in `20:30, back 20:45`, or `OUT, back 20:45` if it has none left now.
+
+The screen suggests one more pot if starting it now would earn more by closing than its ingredients cost. Its time is the last whole minute that has it ready when the item would first be too low for a dish on the menu, once the pots under way have come. It says `now` if that time has come, or if starting then would be impossible or earn less. A withdrawal shows below it, and each is worked out without the other, so their gains don't add up.
+
+## The pace
+
+A dish's pace is its orders in the last 30 minutes **in which it could be ordered**, and early on in at least 10. So it keeps its pace while it's sold out. A withdrawn dish has none.
+
+**If lines are dated out of order,** each goes by its own date. A dish counts as off sale from the date of the line that took it off to the date of the one that put it back, or until now. If that runs backward, nothing is left out, and overlaps count once. An order that's dated inside such a time, or in the future, doesn't count.
+
 ## When food is lost
 
 Waste and recounts go by **all that's in the kitchen**, including what waiting orders hold, so subtract nothing. Both forms show those two amounts. An order's food leaves the kitchen when cooking begins, or when it's served uncooked. Waste of more than is there is refused.
 
-If waiting orders need more of an item than is there, it's **short** by the difference, and none is free. The stock panel shows the shortfall. Whatever a cancellation releases, a batch makes or a recount finds goes to the shortfall first.
+If waiting orders need more of an item than is there, it's **short** by the difference, and none is free. The stock panel shows the shortfall. Whatever a cancellation releases, a batch or a pot makes or a recount finds goes to the shortfall first.
 
 To show which tables to tell, the waiting orders set their food aside in the order they were taken. One that can't be made whole from what remains sets nothing aside, and its stage shows as `short`. The screen says how many there are. A short order is still waiting, and still holds its other ingredients. Cooking or serving it uses what there is.
 
@@ -72,7 +88,7 @@ To show which tables to tell, the waiting orders set their food aside in the ord
     ingredient steaks: have 30, costs 9.50 per 1
 
     # A batch is made ahead, and has stock of its own.
-    batch stock: have 9 l, makes 6 l
+    batch stock: have 9 l, makes 6 l, takes 45 min
       bones: 4 kg
 
     # A part is cooked to order. Its recipe is for one serving.
@@ -83,7 +99,7 @@ To show which tables to tell, the waiting orders set their food aside in the ord
       steaks: 1
       pan sauce: 1
 
-Amounts are in g, kg, ml or l, or have no unit, and may have three decimal places. A recipe can use any ingredient, batch or part that's above it. `have` is what's there when the log begins. A line that begins with `#` is a comment. To leave an entry out, comment out its recipe as well as its heading.
+Amounts are in g, kg, ml or l, or have no unit, and may have three decimal places. A recipe can use any ingredient, batch or part that's above it. `have` is what's there when the log begins. A batch's `takes` is from 1 to 1440 whole minutes, and may be left out, but then it can't be started as a pot. A line that begins with `#` is a comment. To leave an entry out, comment out its recipe as well as its heading.
 
 ## The log
 
@@ -96,18 +112,22 @@ Each line is an RFC 3339 time and an action. A till appends whole lines, each in
     2027-01-07T19:20:00Z waste stock: 500 ml
     2027-01-07T19:21:00Z batch stock
     2027-01-07T19:22:00Z recount steaks: 12
+    2027-01-07T19:23:00Z start stock
+    2027-01-07T19:24:00Z scrap stock
+    2027-01-07T19:25:00Z ready mousse
     2027-01-07T19:30:00Z withdraw Steak
     2027-01-07T19:45:00Z restore Steak
 
-A recount gives all that's in the kitchen, even in a log from an older version.
+A recount gives all that's in the kitchen, even in a log from an older version. A `batch` line makes a whole batch at once, even one with a cooking time, and leaves pots alone.
 
 A till with a wrong clock spoils the pace. So the screen warns, until someone presses l, if a new line is dated **more than five minutes** from its own clock. Lines that are read at the start, or again after an edit, warn only if they're that far ahead. It also warns once the last line has lacked its **line break** for five seconds, until that's finished or marked as cut short.
 
 ## Limits
 
 - **There's no undo key,** so stop the screens and the till before you edit the log. Saving it from an editor loses every line that was added since it was opened.
-- **Refused orders set no pace.** A dish that has been sold out for half an hour "lasts" once it's restocked, until new orders come.
+- **Refused orders set no pace.** A sold-out dish keeps the pace that it had, and one that has had none left all evening has no pace, so no pot is suggested for it.
 - **Withdrawals are tried one at a time.** If only pulling two dishes together would pay, nothing is suggested.
+- **So are pots.** If a dish needs a pot of each of two items, or a pot that's made from another that isn't ready, neither is suggested for it.
 
 ## What's proved
 
@@ -120,15 +140,18 @@ A till with a wrong clock spoils the pace. So the screen warns, until someone pr
 
 These begin with lines that have been read. Reading the file, and giving each entry its own lines, is only tested.
 
-**Stock and orders** (src/stock.stet, src/larder.stet, src/evening.stet and src/promises.stet)
+**Stock and orders** (src/stock.stet, src/larder.stet, src/stove.stet, src/evening.stet and src/promises.stet)
 
 - What's held of an item is exactly what the waiting orders need. What's free is what's in the kitchen less that, or 0, and the shortfall is the difference the other way.
-- After waste or a recount, no more is on sale than it left in the kitchen, whatever is canceled, until a batch or another recount of that item.
+- After waste or a recount, no more is on sale than it left in the kitchen, whatever is canceled, until a batch, a ready pot or another recount of that item.
 - The waiting orders that aren't marked short can all be made together. An order is marked only if it's waiting, and what the earlier unmarked ones leave isn't enough for it.
 - A dish's count can be made from the free stock, and one more can't. Each order of that dish lowers it by exactly one.
 - An order holds one portion's needs. It's accepted exactly when they're free, the dish exists and isn't withdrawn, and its id is new.
 - Cooking is accepted exactly when the order is waiting, and serving when it's waiting or cooking. Whichever comes first takes the order's needs out of the kitchen, or as much of each as is there.
 - A batch takes its recipe's needs once and adds what it makes. It's accepted exactly when they're free, unless the amount would overflow.
+- A start takes its recipe's needs once, adds no food, and adds one pot that's due after its cooking time. It's accepted exactly when the batch has a time and the needs are free.
+- Ready adds what the batch makes and uses nothing, and scrap changes no amount. Each ends the item's pot that's due first, and is accepted exactly when there is one, unless the amount would overflow. No other action touches a pot, so none is ended twice.
+- After a start, no more of the item is on sale than was in the kitchen before it, until a ready, a batch or a recount of that item.
 - Any order can be canceled once. That adds nothing to the kitchen, and releases what the order held if it was still waiting. Once an order has been cooked, served or canceled, no run of actions makes a cancellation free anything.
 - Waste and recounts change only their own item, by or to the amount given. They're accepted exactly when the item exists, the unit fits it and, for waste, that much is in the kitchen.
 - Any dish on the menu can be withdrawn or restored. That changes only that dish, and no other action changes what's withdrawn.
@@ -136,12 +159,13 @@ These begin with lines that have been read. Reading the file, and giving each en
 
 These are about actions, and about the stock as it's recorded. Turning keys and log lines into actions, keeping orders in the order they were taken, and drawing the amounts and the marks, are only tested.
 
-**The suggestion** (src/advice.stet and src/outlook.stet)
+**The suggestions** (src/advice.stet, src/pot_advice.stet and src/outlook.stet)
 
-- By the forecast, following it earns exactly the amount that it gives by closing, and that's above 0.
-- By the forecast, the withdrawn dish uses the item that's said to be saved, and a dish that makes money would have run out of that item and now sells more.
+- By the forecast, following a withdrawal earns exactly the amount that it gives by closing, and that's above 0.
+- By the forecast, the withdrawn dish uses the item that's said to be saved, and a dish that makes money would have lost an order for lack of that item and now sells more.
+- A pot is suggested only if its ingredients are free now. By the forecast, starting it now earns exactly the amount that it gives, which is above the pot's cost, and starting it at the time that it gives is possible and earns at least that.
 
-The forecast itself, the pace, the closing time and each dish's cost are only tested. So is the rest of the suggestion: that one is made when it should be, that it's the best, that "after 3 more" costs no other dish a portion, and the list of dishes that gain.
+The forecast itself, including whether it finds a later start possible, is only tested, and so are the pace, the closing time and the cost of a dish or a pot. So is the rest of each suggestion: that one is made when it should be, that it's the best, that a start's time is the last one that will do, that "after 3 more" costs no other dish a portion, and the list of dishes that gain.
 
 **The log** (src/journal.stet and src/app.stet)
 
@@ -153,11 +177,12 @@ Finding that line, and what a crash leaves behind, are only tested.
 ## What's only tested
 
 - **Kitchen files.** Recipes are drawn at random, with parts inside parts and batches made from parts and other batches. Their needs, costs and counts are compared with a model that walks every path. Odd names and comments either leave the recipes as they're written, or are refused.
-- **The forecast and the suggestion,** in those same kitchens, with several shared ingredients that run out and dishes that lose money. The evening is played out one order at a time, and every figure in the suggestion has to come true.
-- **The pace and the closing time,** on examples, which include the nights when the clocks change.
+- **The forecast and the suggestions,** in those same kitchens, with several shared ingredients that run out, dishes that lose money, pots under way and shortfalls. The evening is played out one order at a time, and every figure in a suggestion has to come true.
+- **The pace,** under drawn lines in and out of order, against a model that tries to order each dish after each line.
+- **The closing time,** on examples, which include the nights when the clocks change.
 - **The log,** with kills, power cuts, a full disk, failed syncs, two screens at once, and a till that writes in the middle of a screen's turn.
 - **The warnings about a till,** under drawn dates, unfinished lines, keys, edits and restarts.
-- **The screen and its keys,** up to 100 dishes and 20,000 orders, and the selection and the alarm while the log is edited. That each panel's selection shows is tested on drawn screens from 80 by 20 up, with every warning at once.
+- **The screen and its keys,** up to 100 dishes, 50 pots and 20,000 orders, and the selection and the alarm while the log is edited. That each panel's selection shows is tested on drawn screens from 80 by 20 up, with every warning and both suggestions at once.
 
 If a sync fails and the disk also refuses the line that says so, only the screen that saw it knows to warn, and only until it's restarted.
 
