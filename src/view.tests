@@ -973,10 +973,11 @@ test "after any keys, on a screen of any size, a restart finds the same evening"
   choices: List<u8>,
   columns: u8,
   rows: u8,
+  has_times: Bool,
 ) {
   set_time_limit(120s)
   keys = "1,2,3,o,p,i,c,s,x,w,b,r,l,0.5 l,\r,\t,{down},{escape}".split(',').map(key => "{key}")
-  kitchen = each(small_kitchen, timed_kitchen)
+  kitchen = if has_times { timed_kitchen } else { small_kitchen }
   var screen = Screen(kitchen, (Int(columns), Int(rows) / 4))
   for choice in choices { screen.press(keys[Int(choice) % keys.size]) }
   expect Screen(kitchen).app.tonight() == screen.app.tonight()
