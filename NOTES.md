@@ -1,7 +1,7 @@
 # Notes
 
 ## Open questions
-None.
+- May a short order be changed to a dish that would be short too? The ticket counts what an order holds toward its new dish, but a short order holds food that has been lost. Rules 4 and 8 outrank that, so such a change is refused for now.
 
 ## Rules that must always hold
 1. A batch uses its ingredients once, when it's made. Ordering, cooking and serving never use them again.
@@ -16,10 +16,15 @@ None.
 10. The waiting orders that aren't marked short can all be made together.
 11. A pot uses its ingredients once, when it's started, and adds its food at most once. None of that food can be ordered until a cook says that it's ready.
 12. We're told to start a pot only if, by the forecast, starting it when we're told is possible, and earns at least what's said.
+13. After a change, the order holds exactly one portion of its new dish, and what's in the kitchen is as it was.
+14. Once an order has been cooked, served or canceled, its dish never changes.
 
 ## Other rules
 - A count leaves out batches that could still be made, since stock takes hours. A sub-recipe that's cooked to order is followed down to its ingredients.
 - An order holds its ingredients from when it's taken, so that a portion can't be promised twice.
+- A waiting order can be changed to another dish that isn't withdrawn, if what it holds and what's free are enough. If the order is marked short, the new dish must also fit in what the unmarked orders leave in the kitchen. What a change releases goes to any shortfall first.
+- A changed order keeps its id, its time and its place. For the pace it's an order for the new dish at that time, so it doesn't count if that dish was off sale then.
+- The box that e opens keeps to the order and the new dish that were selected then. The change is judged when Enter is pressed.
 - A better earner is judged by its price less the cost of its ingredients, and a withdrawal by what the kitchen earns by closing.
 - A dish isn't withdrawn just for losing money. It's treated like any other, but nothing is saved for it.
 - A dish's pace is its orders in the last 30 minutes in which it could be ordered, which leaves out when it had 0 left or was withdrawn. Early on it goes by as much of that time as there has been since the evening's first order, and at least 10 minutes. Canceled orders, refused ones, those dated in the future and withdrawn dishes don't count, except that a withdrawn dish's order can still be the first.
