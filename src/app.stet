@@ -168,6 +168,7 @@ fn App.warn(edit self, text: Str) { @notice = Notice { text, is_problem: true } 
 fn confirmation(action: Action) -> Text {
   match action {
     :order(id, dish) => "Order {id}: {dish}."
+    :change(id, dish) => "Order {id} is changed to {dish}."
     :cook(id) => "Order {id} is cooking."
     :serve(id) => "Order {id} is served."
     :cancel(id) => "Order {id} is canceled."

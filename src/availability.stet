@@ -53,6 +53,11 @@ pub fn Availability.note_item(edit self, item: Str, offer: Offer) {
   }
 }
 
+// Call this when a portion of a dish has been held or released.
+pub fn Availability.note_needs_of(edit self, dish: Str, offer: Offer) {
+  for item, _ in offer.menu.dishes[dish].needs { @note_item(item, offer) }
+}
+
 // Call this when a dish is withdrawn or restored.
 pub fn Availability.note_dish(edit self, name: Str, offer: Offer) {
   dish = offer.menu.dishes.position(name) else panic("only a known dish is withdrawn or restored")

@@ -13,6 +13,8 @@ pub data Ticket { dish: Text, ordered_at: Moment, stage: Stage }
 
 pub type Action =
   | order(id: Text, dish: Text)
+  // Makes a waiting order one for another dish.
+  | change(id: Text, dish: Text)
   | cook(id: Text)
   | serve(id: Text)
   | cancel(id: Text)
@@ -38,6 +40,7 @@ pub type Refusal =
   | id_taken(Text)
   | withdrawn(dish: Text)
   | already(id: Text, Stage)
+  | same_dish(id: Text, dish: Text)
   | more_than_there(item: Text, there: Quantity)
   | stock(stock.Problem)
 
@@ -53,6 +56,7 @@ pub fn Refusal.message(self) -> Text {
     :id_taken(id) => "there's already an order {id}"
     :withdrawn(dish) => "{dish} is withdrawn"
     :already(id, stage) => "order {id} is already {stage.name}"
+    :same_dish(id, dish) => "order {id} is already for {dish}"
     :more_than_there(item, there) => "not enough {item}: only {there.written()} in the kitchen"
     :stock(:not_enough(item)) => "not enough {item}"
     :stock(:too_much(item)) => "that's too much {item} to count"
@@ -208,7 +212,7 @@ spec fn Evening.effect(self, action: Action, item: Text) -> Int {
     }
     :waste(wasted, lost) => if item == wasted { -lost.amount.units } else { 0 }
     :recount(counted, found) => if item == counted { found.amount.units - there } else { 0 }
-    :order(_, _) | :cancel(_) | :withdraw(_) | :restore(_) | :scrap(_) => 0
+    :order(_, _) | :change(_, _) | :cancel(_) | :withdraw(_) | :restore(_) | :scrap(_) => 0
   }
 }
 
@@ -216,6 +220,17 @@ spec fn Evening.stage_of(self, id: Text) -> Stage? { @tickets.get(id)?.stage }
 
 spec fn Evening.is_measured(self, item: Text, measure: Measure) -> Bool {
   @menu.items.get(item)?.measure == some(measure)
+}
+
+spec fn Evening.can_change(self, id: Text, dish: Text) -> Bool {
+  @tickets.get(id) is some(ticket)
+    and ticket.stage is :waiting
+    and @menu.dishes.has(dish)
+    and not @withdrawn.has(dish)
+    and dish != ticket.dish
+    and every item: Text {
+      per_portion(@menu, dish, item) <= holds(@menu, ticket, item) + @larder.free.of(item).units
+    }
 }
 
 // This is the only way in which an evening changes.
@@ -240,6 +255,9 @@ pub fn Evening.apply(edit self, action: Action, at: Moment) {
         and not (old @withdrawn).has(dish)
         and (old @larder).free.covers(@menu.dishes[dish].needs, 1))
   }
+
+  // **An order is changed exactly when it's waiting, and there's enough for another dish.**
+  claim if action is :change(id, dish) { succeeds == (old self).can_change(id, dish) }
 
   // **A batch is made exactly when its ingredients are free,** unless it would overflow.
   claim if action is :batch(item) and @menu.items.get(item)?.batch is some(batch) {
@@ -298,16 +316,18 @@ pub fn Evening.apply(edit self, action: Action, at: Moment) {
 
   claim if action is :recount(item, found) { succeeds == @is_measured(item, found.measure) }
 
-  // **Nothing comes back twice, or after cooking has begun.** A ticket keeps its dish, and never
-  // goes back to waiting.
+  // **Nothing comes back twice, or after cooking has begun.** A ticket never goes back to
+  // waiting, and keeps its dish unless it's changed while it waits.
   claim every id, ticket in old @tickets {
-    @tickets.get(id)?.dish == some(ticket.dish)
+    is_changed = ticket.stage is :waiting and action is :change(named, _) and named == id
+    (is_changed or @tickets.get(id)?.dish == some(ticket.dish))
       and (ticket.stage is :waiting or @stage_of(id) != some(:waiting))
   }
 
   claim if succeeds {
     match action {
       :order(id, dish) => @tickets.get(id) == some(Ticket { dish, ordered_at: at, stage: :waiting })
+      :change(id, dish) => @tickets.get(id) == some(Ticket { ..(old @tickets)[id], dish })
       :cook(id) => @stage_of(id) == some(:cooking)
       :serve(id) => @stage_of(id) == some(:served)
       :cancel(id) => @stage_of(id) == some(:canceled)
@@ -317,7 +337,8 @@ pub fn Evening.apply(edit self, action: Action, at: Moment) {
 
   // **A ticket changes only by an action that names it.**
   claim every id: Text {
-    (action is :order(named, _) | :cook(named) | :serve(named) | :cancel(named) and named == id)
+    (action is :order(named, _) | :change(named, _) | :cook(named) | :serve(named) | :cancel(named)
+        and named == id)
       or @tickets.get(id) == (old @tickets).get(id)
   }
 
@@ -333,8 +354,10 @@ pub fn Evening.apply(edit self, action: Action, at: Moment) {
     }
   }
 
+  var former_dish: Text? = none
   match action {
     :order(id, dish) => @take_order(id, dish, at)
+    :change(id, dish) => former_dish = @change_order(id, dish)
     :cook(id) => @advance(id, :cooking)
     :serve(id) => @advance(id, :served)
     :cancel(id) => @advance(id, :canceled)
@@ -367,6 +390,7 @@ pub fn Evening.apply(edit self, action: Action, at: Moment) {
 
   offer = Offer { menu: @menu.value, free: @larder.free, withdrawn: @withdrawn, at }
   note_pauses(edit @availability, action, @tickets, offer)
+  if former_dish is some(dish) { @availability.note_needs_of(dish, offer) }
 }
 
 // Looks at each dish that an accepted action may have taken off sale, or put back on.
@@ -377,9 +401,8 @@ fn note_pauses(
   offer: Offer,
 ) {
   match action {
-    :order(id, _) | :cancel(id) => for item, _ in offer.menu.dishes[tickets[id].dish].needs {
-      availability.note_item(item, offer)
-    }
+    :order(_, dish) | :change(_, dish) => availability.note_needs_of(dish, offer)
+    :cancel(id) => availability.note_needs_of(tickets[id].dish, offer)
     :batch(made) | :start(made) => {
       batch = offer.menu.items[made].batch else panic("only a batch is made or started")
       for item, _ in batch.needs { availability.note_item(item, offer) }
@@ -401,6 +424,22 @@ fn Evening.take_order(edit self, id: Str, dish: Str, at: Moment) {
   if @withdrawn.has(dish) { fail Refusal.withdrawn(dish) }
   @larder.hold(@menu.dishes[dish].needs) catch problem { fail Refusal.stock(problem) }
   @tickets[id] = Ticket { dish, ordered_at: at, stage: :waiting }
+}
+
+// Returns the dish that the order had.
+fn Evening.change_order(edit self, id: Str, dish: Str) -> Text {
+  ticket = @tickets.get(id) else fail Refusal.unknown_order(id)
+  if ticket.stage is not :waiting { fail Refusal.already(id, ticket.stage) }
+  @check_dish(dish)
+  if @withdrawn.has(dish) { fail Refusal.withdrawn(dish) }
+  if dish == ticket.dish { fail Refusal.same_dish(id, dish) }
+
+  needs = @menu.dishes[dish].needs
+  @larder.exchange(@menu.dishes[ticket.dish].needs, needs) catch problem {
+    fail Refusal.stock(problem)
+  }
+
+  replace(edit @tickets[id].dish, dish)
 }
 
 // A cold dish is served without being cooked, and a served one can still be sent back.

@@ -69,6 +69,30 @@ test "unknown dishes and orders are refused" {
   expect evening_after([:cancel("1")]) fails Refusal.unknown_order("1")
 }
 
+test "a changed order keeps its id, its time and its place, and holds only its new dish" {
+  var tonight = evening_after([:order("1", "Steak"), :order("2", "Soup")])
+  tonight.apply(:change("1", "Risotto"), clock("19:20"))
+  as_if = evening_after([:order("1", "Risotto"), :order("2", "Soup")])
+  expect tonight.tickets == as_if.tickets and tonight.tickets.keys() == ["1", "2"]
+  expect tonight.larder.free == as_if.larder.free and tonight.larder.there == as_if.larder.there
+}
+
+test "a change that's refused says why" {
+  (earlier, id, dish, reason) = each(
+    (Action.restore("Soup"), "9", "Steak", "there's no order 9"),
+    (Action.cook("1"), "1", "Steak", "order 1 is already cooking"),
+    (Action.serve("1"), "1", "Steak", "order 1 is already served"),
+    (Action.cancel("1"), "1", "Steak", "order 1 is already canceled"),
+    (Action.restore("Soup"), "1", "broth", "there's no dish called broth"),
+    (Action.withdraw("Steak"), "1", "Steak", "Steak is withdrawn"),
+    (Action.change("1", "Steak"), "1", "Steak", "order 1 is already for Steak"),
+    (Action.recount("rice", grams(99)), "1", "Risotto", "not enough rice"),
+  )
+  var tonight = evening_after([:order("1", "Soup"), earlier]), said = ""
+  tonight.apply(:change(id, dish), clock("19:00")) catch why { said = why.message() }
+  expect said == reason
+}
+
 test "a batch uses its ingredients once, and serving it doesn't use them again" {
   tonight = evening_after([:batch("broth"), :order("1", "Soup"), :cook("1"), :serve("1")])
   expect tonight.larder.free.of("bones") == 3000 and tonight.larder.free.of("broth") == 5500
@@ -168,6 +192,7 @@ type Cups = Int where 0 <= it <= 50
 
 type Step =
   | order(Number, Plate)
+  | change(Number, Plate)
   | cook(Number)
   | serve(Number)
   | cancel(Number)
@@ -181,6 +206,7 @@ type Step =
 fn Step.action(self) -> Action {
   match self {
     :order(n, plate) => :order("{n}", plate.title)
+    :change(n, plate) => :change("{n}", plate.title)
     :cook(n) => :cook("{n}")
     :serve(n) => :serve("{n}")
     :cancel(n) => :cancel("{n}")
@@ -206,7 +232,7 @@ fn model_there(history: [Step], item: Size) -> Int {
       :ready(pot) => amount += max(pot.changes[item], 0)
       :spill(cups) => if item == 3 { amount -= 50 * cups }
       :recount(cups) => if item == 3 { amount = 50 * cups }
-      :order(_, _) | :cancel(_) | :scrap(_) => {}
+      :order(_, _) | :change(_, _) | :cancel(_) | :scrap(_) => {}
     }
   }
 
@@ -217,7 +243,12 @@ fn model_waiting(history: [Step]) -> List<(Number, Plate)> {
   history.filter_map(step => {
     :order(n, plate) = step else return none
     if history.has(:cook(n)) or history.has(:serve(n)) or history.has(:cancel(n)) { return none }
-    (n, plate)
+    var latest = plate
+    for later in history {
+      if later is :change(changed, to) and changed == n { latest = to }
+    }
+
+    (n, latest)
   })
 }
 
@@ -249,6 +280,7 @@ fn model_accepts(history: [Step], step: Step) -> Bool {
   match step {
     :order(n, plate) =>
       not was_ordered(history, n) and model_items.all(item => plate.takes[item] <= free[item])
+    :change(n, plate) => model_can_change(history, n, plate, free)
     :cook(n) => is_live(history, n) and not history.has(:serve(n)) and not history.has(step)
     :serve(n) => is_live(history, n) and not history.has(step)
     :cancel(n) => is_live(history, n)
@@ -257,6 +289,11 @@ fn model_accepts(history: [Step], step: Step) -> Bool {
     :spill(cups) => 50 * cups <= model_there(history, 3)
     :recount(_) => true
   }
+}
+
+fn model_can_change(history: [Step], n: Number, to: Plate, free: [Int]) -> Bool {
+  (_, from) = model_waiting(history).first_where(order => order.0 == n) else return false
+  from != to and model_items.all(item => to.takes[item] <= from.takes[item] + free[item])
 }
 
 fn was_ordered(history: [Step], n: Number) -> Bool {

@@ -87,6 +87,27 @@ test "a line that's dated far in the future doesn't disturb the pauses of other 
   expect Pace.of(tonight, clock("20:00")).dishes[2] == Rate { orders: 1, span: 10m }
 }
 
+test "a change puts the dish that it leaves back on sale, and can take its new one off" {
+  tonight = evening_of([
+    ("19:00", :recount("steaks", pieces(1))),
+    ("19:00", :recount("rice", grams(100))),
+    ("19:00", :order("1", "Steak")),
+    ("19:12", :change("1", "Risotto")),
+  ])
+  expect Pace.of(tonight, clock("19:30")).dishes[1..]
+    == [Rate { orders: 1, span: 12m }, Rate { orders: 0, span: 18m }]
+}
+
+test "a changed order sets no pace if its new dish was off sale at the order's own time" {
+  tonight = evening_of([
+    ("19:00", :withdraw("Steak")),
+    ("19:05", :order("1", "Soup")),
+    ("19:10", :restore("Steak")),
+    ("19:15", :change("1", "Steak")),
+  ])
+  expect Pace.of(tonight, clock("19:20")).dishes.map(rate => rate.orders) == [0, 0, 0]
+}
+
 fn drawn_action(edit rng: random.Rng, tonight: Evening) -> Action {
   dish: Text = tonight.menu.dishes.key_at(rng.below(3))
   item: Text = tonight.menu.items.key_at(rng.below(5))
@@ -96,6 +117,8 @@ fn drawn_action(edit rng: random.Rng, tonight: Evening) -> Action {
     :cook(id),
     :serve(id),
     :cancel(id),
+    :change(id, dish),
+    :change(id, dish),
     :withdraw(dish),
     :restore(dish),
     :restore(dish),
@@ -106,7 +129,7 @@ fn drawn_action(edit rng: random.Rng, tonight: Evening) -> Action {
     :waste(item, tonight.there(item)),
     :recount(item, tonight.menu.quantity(item, tonight.menu.opening_stock.of(item))),
   ]
-  actions.get(rng.below(22)) else :order("{tonight.tickets.size}", dish)
+  actions.get(rng.below(25)) else :order("{tonight.tickets.size}", dish)
 }
 
 fn can_order(tonight: Evening, dish: Str) -> Bool {

@@ -237,6 +237,8 @@ test "any name that the kitchen file accepts can be used through the log" (drawn
       eggs: 1
     dish {name}: price 5
       raw {name}: 1
+    dish plain {name}: price 5
+      eggs: 1
     """
   menu = evening_after([], kitchen).menu catch _ { return }
   (item, dish) = (menu.items.key_at(1), menu.dishes.key_at(0))
@@ -248,6 +250,8 @@ test "any name that the kitchen file accepts can be used through the log" (drawn
     :withdraw(dish),
     :restore(dish),
     :order("1", dish),
+    :change("1", menu.dishes.key_at(1)),
+    :change("1", dish),
   ]
   for action in actions { journal.enter(action) }
   expect journal.evening == evening_after(actions, kitchen)

@@ -49,6 +49,30 @@ pub fn Larder.release(edit self, needs: Needs) {
   for item, need in needs { @set(item, @there.of(item), @held.of(item) - need) }
 }
 
+// Holds `wanted` in place of `given_up`, which counts toward it along with what's free.
+pub fn Larder.exchange(edit self, given_up: Needs, wanted: Needs) {
+  proved require @held.covers(given_up, 1)
+  claim succeeds == every item, need in wanted {
+    need.units <= needed(given_up, item).units + (old @free).of(item).units
+  }
+
+  claim if fails { identical(self, old self) }
+  claim every item: Text { @there.of(item) == (old @there).of(item) }
+  claim if succeeds {
+    every item: Text {
+      @held.of(item) == (old @held).of(item) - needed(given_up, item) + needed(wanted, item)
+    }
+  }
+
+  for item, need in wanted {
+    extra = excess(need, given_up.get(item) else 0)
+    if extra > @free.of(item) { fail stock.Problem.not_enough(item) }
+  }
+
+  @release(given_up)
+  for item, need in wanted { @set(item, @there.of(item), @held.of(item) + need) }
+}
+
 // Cooks with needs that were held. Of an item that's short, it uses what there is.
 pub fn Larder.use_up(edit self, needs: Needs) {
   proved require @held.covers(needs, 1)

@@ -11,6 +11,7 @@ pub data Event { at: Moment, action: Action }
 pub fn Event.written(self) -> Text {
   words = match @action {
     :order(id, dish) => "order {id} {dish}"
+    :change(id, dish) => "change {id} {dish}"
     :cook(id) => "cook {id}"
     :serve(id) => "serve {id}"
     :cancel(id) => "cancel {id}"
@@ -43,9 +44,9 @@ fn first_word(text: Str) -> (Str, Str)? {
 
 fn parse_action(verb: Str, rest: Str) -> Action? {
   match verb {
-    "order" => {
+    "order" | "change" => {
       (id, dish) = try first_word(rest)
-      :order(id, dish)
+      if verb == "order" { :order(id, dish) } else { :change(id, dish) }
     }
     "cook" => :cook(rest)
     "serve" => :serve(rest)

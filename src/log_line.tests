@@ -3,6 +3,7 @@ import ./samples { clock, grams, milliliters }
 test "each action has its line" {
   (words, action) = each(
     ("order 41 Onion soup", Action.order("41", "Onion soup")),
+    ("change 41 Onion soup", Action.change("41", "Onion soup")),
     ("cook 41", Action.cook("41")),
     ("serve 41", Action.serve("41")),
     ("cancel k2", Action.cancel("k2")),
@@ -30,7 +31,7 @@ test "a tab after an order's id is no part of it" {
 }
 
 test "a line that isn't whole is refused" {
-  words = each("", "cook", "order 7", "eat 7", "waste rice", "waste rice: -1 g")
+  words = each("", "cook", "order 7", "change 7", "eat 7", "waste rice", "waste rice: -1 g")
   expect Event.parse("2027-01-07T19:02:00Z {words}") is none
   expect Event.parse("19:02 cook 7") is none
 }
@@ -39,7 +40,7 @@ test "a line that isn't whole is refused" {
 test "whatever id a till gives an order, the screen's lines for it name that order" (gap: Text) {
   line = "2027-01-07T19:02:00Z order 41{each("", "\t", "\r", "\t2")}{gap} Soup"
   some(Event { at, action: :order(id, _) }) = Event.parse(line) else return
-  for action in [Action.cook(id), :serve(id), :cancel(id)] {
+  for action in [Action.cook(id), :serve(id), :cancel(id), :change(id, "Steak")] {
     expect Event.parse(Event { at, action }.written()) == Event { at, action }
   }
 }

@@ -295,6 +295,7 @@ fn Screen.keys_for(self, action: Action) -> Text {
   open = @app.open_orders().map(position => tonight.tickets.keys()[position])
   (row, keys) = match action {
     :order(_, dish) => (tonight.menu.dishes.position(dish), "o")
+    :change(_, _) => panic("only a till changes an order")
     :cook(id) => (open.find(id), "c")
     :serve(id) => (open.find(id), "s")
     :cancel(id) => (open.find(id), "x\r")
@@ -310,7 +311,7 @@ fn Screen.keys_for(self, action: Action) -> Text {
   panel = match action {
     :order(_, _) | :withdraw(_) | :restore(_) => 0
     :batch(_) | :start(_) | :ready(_) | :scrap(_) | :waste(_, _) | :recount(_, _) => 1
-    :cook(_) | :serve(_) | :cancel(_) => 2
+    :change(_, _) | :cook(_) | :serve(_) | :cancel(_) => 2
   }
 
   moves = down.repeat(row else panic("it's on the screen"))
