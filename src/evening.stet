@@ -2,8 +2,8 @@
 import ./availability { Availability, Offer }
 import ./larder { Larder }
 import ./menu { Batch, Menu }
-import ./quantity { Measure, Quantity }
-import ./stock { Limit, needed }
+import ./quantity { Amount, Measure, Quantity }
+import ./stock { Limit, Needs, needed }
 import ./stove { Stove }
 
 pub type Stage = waiting | cooking | served | canceled
@@ -233,6 +233,14 @@ spec fn Evening.can_change(self, id: Text, dish: Text) -> Bool {
     }
 }
 
+// The dish can be made along with all of the waiting orders that aren't short.
+spec fn Evening.fits_beside(self, short: Set<Int>, dish: Text) -> Bool {
+  every item: Text {
+    per_portion(@menu, dish, item) + @set_aside(short, @tickets.size, item)
+      <= @larder.there.of(item).units
+  }
+}
+
 // This is the only way in which an evening changes.
 pub fn Evening.apply(edit self, action: Action, at: Moment) {
   // **A refusal changes nothing.**
@@ -256,8 +264,14 @@ pub fn Evening.apply(edit self, action: Action, at: Moment) {
         and (old @larder).free.covers(@menu.dishes[dish].needs, 1))
   }
 
-  // **An order is changed exactly when it's waiting, and there's enough for another dish.**
-  claim if action is :change(id, dish) { succeeds == (old self).can_change(id, dish) }
+  // **An order is changed exactly when it's waiting, and there's enough for another dish.** Food
+  // that a short order holds counts only if it's really there.
+  claim if action is :change(id, dish) {
+    short = (old self).short_orders()
+    is_short = (old @tickets).position(id) is some(position) and short.has(position)
+    succeeds
+      == ((old self).can_change(id, dish) and (not is_short or (old self).fits_beside(short, dish)))
+  }
 
   // **A batch is made exactly when its ingredients are free,** unless it would overflow.
   claim if action is :batch(item) and @menu.items.get(item)?.batch is some(batch) {
@@ -435,11 +449,36 @@ fn Evening.change_order(edit self, id: Str, dish: Str) -> Text {
   if dish == ticket.dish { fail Refusal.same_dish(id, dish) }
 
   needs = @menu.dishes[dish].needs
+  @check_not_lost(@tickets.position(id) else panic("the order was just found"), needs)
   @larder.exchange(@menu.dishes[ticket.dish].needs, needs) catch problem {
     fail Refusal.stock(problem)
   }
 
   replace(edit @tickets[id].dish, dish)
+}
+
+// A short order holds food that isn't there, so its new needs have to fit in what the orders that
+// aren't short leave.
+fn Evening.check_not_lost(self, position: Int, needs: Needs) {
+  if needs.all((item, _) => @larder.shortfall(item) == 0) { return }
+  short = @short_orders()
+  if not short.has(position) { return }
+  for item, need in needs {
+    if need > @left_over(short, item) { fail Refusal.stock(:not_enough(item)) }
+  }
+}
+
+// What's in the kitchen of an item, once the waiting orders that aren't short have set theirs
+// aside.
+fn Evening.left_over(self, short: Set<Int>, item: Str) -> Amount {
+  var rest = @larder.there.of(item)
+  for position in 0..@tickets.size {
+    ticket = @tickets.value_at(position)
+    if ticket.stage is not :waiting or short.has(position) { continue }
+    if @menu.dishes[ticket.dish].needs.get(item) is some(need) { rest -= need }
+  }
+
+  rest
 }
 
 // A cold dish is served without being cooked, and a served one can still be sent back.

@@ -171,6 +171,40 @@ test "orders set their food aside in the order that they were taken, whatever th
   expect short_ids(tonight) == ["1"]
 }
 
+// Orders 1 and 2 are Soup, and hold 1 l of broth between them.
+fn two_soups_with(broth: quantity.Amount, later: [Action]) -> Evening {
+  earlier: List<Action> = [:order("1", "Soup"), :order("2", "Soup")]
+  evening_after(earlier + [:recount("broth", milliliters(broth))] + later)
+}
+
+test "broth that was lost doesn't count toward a short order's new dish, and what's left does" {
+  change = Action.change("2", "Risotto")
+  expect two_soups_with(each(0, 749), [change]) fails Refusal.stock(:not_enough("broth"))
+  expect short_ids(two_soups_with(750, [change])).is_empty()
+}
+
+test "an order that isn't short keeps its broth for a change, and the rest goes to the shortfall" {
+  tonight = two_soups_with(500, [:change("1", "Risotto")])
+  expect short_ids(tonight) == ["2"]
+  expect tonight.larder.shortfall("broth") == 250 and counts(tonight) == [0, 0, 0]
+}
+
+test "a short order can be changed to a dish that doesn't need what was lost" {
+  lost: List<Action> = [:order("1", "Steak"), :recount("steaks", pieces(0))]
+  tonight = evening_after(lost + [:change("1", "Soup")])
+  expect short_ids(tonight).is_empty() and counts(tonight) == [3, 6, 0]
+}
+
+test "a short order's change can't take the broth that a later order has set aside" {
+  lost: List<Action> = [
+    :order("1", "Risotto"),
+    :order("2", "Soup"),
+    :recount("rice", grams(0)),
+    :recount("broth", milliliters(599)),
+  ]
+  expect evening_after(lost + [:change("1", "Steak")]) fails Refusal.stock(:not_enough("broth"))
+}
+
 // The small kitchen, written out by hand. Amounts are of bones, rice, steaks, broth and glaze.
 table Plate | title: Str | takes: [Int; 5] {
   soup      | "Soup"     | [0, 0, 0, 500, 0]
@@ -293,7 +327,12 @@ fn model_accepts(history: [Step], step: Step) -> Bool {
 
 fn model_can_change(history: [Step], n: Number, to: Plate, free: [Int]) -> Bool {
   (_, from) = model_waiting(history).first_where(order => order.0 == n) else return false
-  from != to and model_items.all(item => to.takes[item] <= from.takes[item] + free[item])
+  short = model_short(history)
+  others = model_waiting(history).filter(order => order.0 != n and not short.has("{order.0}"))
+  from != to and model_items.all(item => {
+    together = to.takes[item] + others.sum(order => order.1.takes[item])
+    to.takes[item] <= from.takes[item] + free[item] and together <= model_there(history, item)
+  })
 }
 
 fn was_ordered(history: [Step], n: Number) -> Bool {
@@ -304,12 +343,13 @@ fn is_live(history: [Step], n: Number) -> Bool {
   was_ordered(history, n) and not history.has(:cancel(n))
 }
 
-test "an evening matches a plain model" (steps: List<Step>) {
+fn expect_to_match_model(steps: [Step]) {
   var tonight = evening_after([], timed_kitchen), history = List<Step>()
   for step in steps {
     if model_accepts(history, step) {
       tonight.apply(step.action(), clock("19:00"))
       history.push(step)
+      if step is :change(n, _) { expect not short_ids(tonight).has("{n}") }
     } else {
       expect tonight.apply(step.action(), clock("19:00")) fails _
     }
@@ -336,6 +376,23 @@ test "an evening matches a plain model" (steps: List<Step>) {
       expect tonight.left(plate.title).portions == portions
     }
   }
+}
+
+test "an evening matches a plain model" (steps: List<Step>) { expect_to_match_model(steps) }
+
+test "changes match the model when broth has been lost under waiting orders" (seed: u64) {
+  var rng = random.new(seed), steps = List<Step>()
+  for n in 0..6 { steps.push(:order(n, Plate.all[rng.below(3)])) }
+  for _ in 0..3 {
+    steps.push(:recount(rng.below(35)))
+    for _ in 0..4 { steps.push(:change(rng.below(6), Plate.all[rng.below(3)])) }
+  }
+
+  for n in 0..6 {
+    steps.push(if rng.below(2) == 0 { :serve(n) } else { :cancel(n) })
+  }
+
+  expect_to_match_model(steps)
 }
 
 type Steaks = Int where 0 <= it <= 5
