@@ -12,6 +12,7 @@ pub type Adjustment = waste | recount
 pub data AmountForm { adjustment: Adjustment, item: Text, typed: Text = "", mistake: Text? = none }
 
 pub type Dialog =
+  | change(id: Text, dish: Text)
   | cancel(id: Text)
   | batch(item: Text)
   | amount(AmountForm)

@@ -9,12 +9,24 @@ import ./styles { alarm, caution, muted, plain }
 pub fn show(edit app: App, now: Moment) {
   dialog = app.dialog else return
   match dialog {
+    :change(id, new_dish) => change(edit app, id, new_dish, now)
     :cancel(id) => cancel(edit app, id, now)
     :batch(item) => batch(edit app, item, now)
     :amount(form) => amount(edit app, form, now)
     :dish(name) => dish(edit app, name)
     :skipped_lines => skipped_lines(edit app)
   }
+}
+
+fn change(edit app: App, id: Str, new_dish: Str, now: Moment) {
+  ui.dialog("change", "Change this order?", () => {
+    ui.text("Order: {id}")
+
+    // The order can be changed, or edited out of the log, while this is open.
+    if app.tonight().tickets.get(id) is some(ticket) { ui.text("From:  {ticket.dish}") }
+    ui.text("To:    {new_dish}")
+    confirm_keys(edit app, :change(id, new_dish), "Enter change it   Esc go back", now)
+  })
 }
 
 fn cancel(edit app: App, id: Str, now: Moment) {

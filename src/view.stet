@@ -21,8 +21,8 @@ const id_end_size = 5
 const id_width = 2 * id_end_size + 1
 
 const key_help = [
-  " Dish: 1-9, o order  p pull/put back  i info   Order: c cook  s serve  x cancel",
-  " Stock: w waste  b batch  r recount            Tab ↑↓ select  l skipped  q quit",
+  " Dish: 1-9, o order  p pull/put back  i info  Stock: w waste  b batch  r recount",
+  " Order: c cook  s serve  e change  x cancel   Tab ↑↓ select  l skipped  q quit",
 ]
 
 data Cell { text: Text, style: Style = plain }
@@ -111,6 +111,7 @@ fn shortcuts(edit app: App, now: Moment) {
   if app.selected_order() is some(id) {
     if ui.is_pressed(:char('c')) { app.perform(:cook(id), now) }
     if ui.is_pressed(:char('s')) { app.perform(:serve(id), now) }
+    if ui.is_pressed(:char('e')) { app.dialog = :change(id, app.selected_dish()) }
     if ui.is_pressed(:char('x')) { app.dialog = :cancel(id) }
   }
 }

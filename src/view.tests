@@ -157,6 +157,50 @@ test "x asks first, and says whether stock comes back" {
   expect screen.words().contains("Soup 3 broth") and screen.words().contains("k2 is canceled")
 }
 
+test "e shows the order and both dishes, and changes nothing until Enter" {
+  var screen = Screen()
+  screen.press("1{down}")
+  log = io.read_text("log")
+  screen.press("e")
+  for text in ["Order: k1 ", "From: Soup", "To: Risotto"] { expect screen.words().contains(text) }
+  screen.press(escape)
+  expect screen.app.dialog is none and screen.words().contains("k1 Soup waiting")
+  expect io.read_text("log") == log
+  screen.press("e\r")
+  expect screen.words().contains("Order k1 is changed to Risotto.")
+  expect io.read_text("log") == "{log}2027-01-07T19:00:00.000Z change k1 Risotto\n"
+}
+
+test "with no open order, e logs nothing" {
+  var screen = Screen()
+  screen.press(each("", "1s"))
+  log = io.read_text("log")
+  screen.press("{down}e")
+  expect screen.app.dialog is none
+  screen.press("\r")
+  expect io.read_text("log") == log
+}
+
+test "a change keeps to its order, whatever a till does while the box is open" {
+  (words, outcome) = each(
+    ("cook k1", "Refused: order k1 is already cooking."),
+    ("cancel k1", "Refused: order k1 is already canceled."),
+    ("change k1 Risotto", "Refused: order k1 is already for Risotto."),
+    ("change k1 Steak", "Order k1 is changed to Risotto."),
+  )
+  var screen = Screen()
+  screen.press("11{down}e")
+  till_writes("19:00", words)
+  screen.wait(refresh_interval)
+  screen.press("\r")
+  expect screen.words().contains(outcome) and screen.words().contains("k2 Soup waiting")
+}
+
+test "the help has e, and fits its two rows at 80 columns" {
+  rows = Screen(size: (80, 20)).text.lines().map(line => "{line.trim_end()}")
+  expect rows[18] == key_help[0] and rows[19] == key_help[1] and rows[19].contains("e change")
+}
+
 test "the selection keeps to its order when a till closes an earlier one" {
   var screen = Screen()
   screen.press("123{to_orders}{down}")
@@ -177,6 +221,15 @@ test "the selection keeps to its order when an earlier one is edited out of the 
   screen.wait(refresh_interval)
   screen.press("s")
   expect screen.words().contains("Order k2 is served.")
+}
+
+test "a change is refused if its order is edited out of the log while the box is open" {
+  var screen = Screen()
+  screen.press("11{down}e")
+  edit_log("2027-01-07T19:00:00.000Z order k1 Soup\n", "")
+  screen.wait(refresh_interval)
+  screen.press("\r")
+  expect screen.words().contains("Refused: there's no order k1.")
 }
 
 // What a till or a person can do to the log. A line that's added last is like a till's.
@@ -295,7 +348,7 @@ fn Screen.keys_for(self, action: Action) -> Text {
   open = @app.open_orders().map(position => tonight.tickets.keys()[position])
   (row, keys) = match action {
     :order(_, dish) => (tonight.menu.dishes.position(dish), "o")
-    :change(_, _) => panic("only a till changes an order")
+    :change(id, _) => (open.find(id), "e\r")
     :cook(id) => (open.find(id), "c")
     :serve(id) => (open.find(id), "s")
     :cancel(id) => (open.find(id), "x\r")
@@ -314,9 +367,11 @@ fn Screen.keys_for(self, action: Action) -> Text {
     :change(_, _) | :cook(_) | :serve(_) | :cancel(_) => 2
   }
 
-  moves = down.repeat(row else panic("it's on the screen"))
-  "{"\t".repeat(panel)}{home}{moves}{keys}{"\t".repeat(3 - panel)}"
+  to_dish = if action is :change(_, dish) { to_row(tonight.menu.dishes.position(dish)) } else { "" }
+  "{to_dish}{"\t".repeat(panel)}{to_row(row)}{keys}{"\t".repeat(3 - panel)}"
 }
+
+fn to_row(row: Int?) -> Text { home + down.repeat(row else panic("it's on the screen")) }
 
 fn Shift.shows(self, text: Str) -> Bool { @screen.words().contains(text) }
 
@@ -977,7 +1032,7 @@ test "after any keys, on a screen of any size, a restart finds the same evening"
   has_times: Bool,
 ) {
   set_time_limit(120s)
-  keys = "1,2,3,o,p,i,c,s,x,w,b,r,l,0.5 l,\r,\t,{down},{escape}".split(',').map(key => "{key}")
+  keys = "1,2,3,o,p,i,c,s,e,x,w,b,r,l,0.5 l,\r,\t,{down},{escape}".split(',').map(key => "{key}")
   kitchen = if has_times { timed_kitchen } else { small_kitchen }
   var screen = Screen(kitchen, (Int(columns), Int(rows) / 4))
   for choice in choices { screen.press(keys[Int(choice) % keys.size]) }
