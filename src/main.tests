@@ -66,6 +66,25 @@ test "two screens at once can't both add the same pot" with scenarios {
   })
 }
 
+test "two screens at once can't both change an order to the last steak" with scenarios {
+  in_kitchen(() => {
+    scenarios.write_file("kitchen", small_kitchen.replace("have 4,", "have 1,"))
+    screens = [start_screen(), start_screen()]
+    screens[0].type_text("11")
+    for screen in screens { expect comes_to_show(screen, "k2 Soup waiting") }
+
+    // End selects Steak, and on the second screen the second order too.
+    screens[0].type_text("\x1b[Fe")
+    screens[1].type_text("\x1b[F\t\t\x1b[Fe")
+    for number, screen in screens { expect comes_to_show(screen, "Order: k{number + 1}") }
+    for screen in screens { screen.type_text("\rq") }
+    for screen in screens { expect screen.wait_for_exit(5s) == 0 }
+
+    expect (scenarios.read_file("log") else "").count(" change ") == 1
+    expect comes_to_show(start_screen(), "Steak 0 steaks")
+  })
+}
+
 test "Ctrl-C isn't a success" with scenarios {
   in_kitchen(() => {
     screen = start_screen()

@@ -503,6 +503,108 @@ test "a pot makes up a shortfall only once it's ready" {
   expect shift.shows("│ stock 5 l") and not shift.shows("short")
 }
 
+const change_kitchen = """
+  closes: 22:00
+  ingredient stock: have 2 l, costs 2.00 per 1 l
+  ingredient ribs: have 2, costs 7.00 per 1
+  ingredient sole: have 1, costs 11.00 per 1
+  dish Soup: price 9.00
+    stock: 500 ml
+  dish Rib: price 29.00
+    ribs: 1
+    stock: 250 ml
+  dish Risotto: price 21.00
+    stock: 750 ml
+  dish Sole: price 30.00
+    sole: 1
+  """
+
+fn orders_to_change(route: Route, dishes: [Str]) -> Shift {
+  var shift = Shift(route, change_kitchen)
+  for number, dish in dishes { shift.enter(:order("k{number + 1}", dish)) }
+  shift
+}
+
+fn Shift.shows_free(self, rows: [Str]) -> Bool { rows.all(row => @shows("│ {row} │")) }
+
+fn Shift.in_kitchen(self) -> Text {
+  tonight = @screen.app.tonight()
+  tonight.menu.items.map((item, _) => "{item} {tonight.there(item).written()}").join(", ")
+}
+
+test "a changed order keeps its place, and canceling it releases its new dish" {
+  var shift = orders_to_change(each(Route.all), ["Soup", "Soup"])
+  shift.enter(:change("k1", "Rib"))
+  words = shift.screen.words()
+  expect words.cut_text("k1 Rib waiting").1 is some(below) and below.contains("k2 Soup waiting")
+  expect shift.shows_free(["stock 1.25 l", "ribs 1"])
+  expect shift.in_kitchen() == "stock 2 l, ribs 2, sole 1"
+  shift.enter(:cancel("k1"))
+  expect shift.shows_free(["stock 1.5 l", "ribs 2"])
+}
+
+test "what an order holds counts toward a dish that has 0 left" {
+  var shift = orders_to_change(each(Route.all), ["Soup", "Soup", "Soup", "Soup"])
+  expect counts(shift.screen.app.tonight()) == [0, 0, 0, 1]
+  shift.enter(:change("k1", "Risotto"))
+  expect shift.shows("not enough stock.") and shift.shows("k1 Soup waiting")
+  shift.enter(:change("k2", "Rib"))
+  expect shift.shows_free(["stock 250 ml"])
+  shift.enter(:change("k1", "Risotto"))
+  expect shift.shows("k1 Risotto waiting") and shift.shows_free(["stock 0 ml"])
+}
+
+test "what one change releases is there for the next" {
+  var shift = orders_to_change(each(Route.all), ["Sole", "Soup"])
+  shift.enter(:change("k2", "Sole"))
+  expect shift.shows("not enough sole.")
+  shift.enter(:change("k1", "Rib"))
+  shift.enter(:change("k2", "Sole"))
+  expect shift.shows_free(["stock 1.75 l", "ribs 1", "sole 0"])
+}
+
+test "a changed order is cooked as its new dish, and then can't be changed" {
+  var shift = orders_to_change(each(Route.all), ["Soup"])
+  shift.enter(:change("k1", "Rib"))
+  shift.enter(:cook("k1"))
+  expect shift.in_kitchen() == "stock 1.75 l, ribs 1, sole 1"
+  shift.enter(:change("k1", "Soup"))
+  expect shift.shows("order k1 is already cooking.") and shift.shows("k1 Rib cooking")
+  shift.enter(:cancel("k1"))
+  expect shift.in_kitchen() == "stock 1.75 l, ribs 1, sole 1"
+}
+
+test "a till can change an order away from a withdrawn dish, and its other changes are skipped" {
+  var screen = Screen(change_kitchen)
+  for words in ["order 1 Soup", "withdraw Soup", "withdraw Rib"] { till_writes("19:00", words) }
+  lines: List<(Text, Text?)> = [
+    ("change 1 Rib", "Rib is withdrawn"),
+    ("change 1 Pie", "there's no dish called Pie"),
+    ("change 9 Sole", "there's no order 9"),
+    ("change 1", "it can't be read"),
+    ("change 1 Risotto", none),
+    ("change 1 Risotto", "order 1 is already for Risotto"),
+  ]
+  for (words, refusal) in lines {
+    till_writes("19:00", words)
+    screen.wait(refresh_interval)
+    expect screen.words().contains("Press l") == (refusal is not none)
+    if refusal is some(reason) { expect screen.words().contains("was skipped: {reason}.") }
+    screen.press("l{escape}")
+  }
+
+  expect screen.words().contains("│ stock 1.25 l") and screen.words().contains("1 Risotto waiting")
+}
+
+test "a changed order sets its new dish's pace, by the order's own time" {
+  till_writes("19:00", "order 1 Soup")
+  till_writes("19:10", "order 2 Soup")
+  till_writes("19:20", "change 2 Rib")
+  (time, pace) = each(("19:20", "3/h"), ("19:45", "0/h"))
+  words = Screen(change_kitchen, now: clock(time)).words()
+  expect words.contains("Soup 2 stock {pace}") and words.contains("Rib 1 ribs {pace}")
+}
+
 test "a start of something that has no cooking time is skipped, with the alarm" {
   (item, reason) =
     each(("bones", "there's no batch recipe for bones"), ("broth", "broth has no cooking time"))

@@ -14,6 +14,8 @@ const kitchen = """
     bones: 4 kg
   dish Omelet: price 8
     eggs: 3
+  dish Broth: price 6
+    stock: 300 ml
   """
 
 // Plays the program's output on `screen`, which is a terminal emulator, until that shows `text`.
@@ -57,6 +59,12 @@ fn main() {
   // Two eggs break, and one of the two waiting omelets can't be made.
   terminal.add("\t\x1b[Bw2\r".bytes)
   wait_for(terminal, edit screen, "1 order is short")
+
+  // The second table has broth instead.
+  terminal.add("\t\x1b[B\t\x1b[Be".bytes)
+  wait_for(terminal, edit screen, "Change this order?")
+  terminal.add("\r".bytes)
+  wait_for(terminal, edit screen, "Order 7 is changed to Broth")
 
   // The till's clock jumps, and it stops ending its lines. No key is pressed to bring these up.
   io.open_to_write("tonight.log").add("{Clock.now() + 1h} cancel 7\n{Clock.now()} cook k1")
