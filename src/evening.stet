@@ -158,6 +158,10 @@ pub fn Evening.short_orders(self) -> Set<Int> {
 
 // How much of an item the first `count` orders hold, apart from the short ones.
 spec fn Evening.set_aside(self, short: Set<Int>, count: Int, item: Text) -> Int {
+  claim every position in 0..min(count, @tickets.size) {
+    short.has(position) or holds(@menu, @tickets.value_at(position), item) <= result
+  }
+
   range_list(0, count).sum(position => {
     if short.has(position) or position < 0 or position >= @tickets.size { return 0 }
     holds(@menu, @tickets.value_at(position), item)
@@ -177,6 +181,24 @@ proof fn all_set_aside(tonight: Evening, count: Int, item: Text) {
     == tonight.tickets.values()[..count].sum(ticket => holds(tonight.menu, ticket, item))
 
   if count > 0 { all_set_aside(tonight, count - 1, item) }
+}
+
+proof fn short_order_sets_nothing_aside(
+  tonight: Evening,
+  short: Set<Int>,
+  position: Int,
+  count: Int,
+  item: Text,
+) {
+  require 0 <= count <= tonight.tickets.size, 0 <= position < tonight.tickets.size
+
+  spec own = holds(tonight.menu, tonight.tickets.value_at(position), item)
+  spec left_out = if position < count and short.has(position) { own } else { 0 }
+  claim tonight.set_aside(short, count, item) + left_out <= tonight.set_aside(Set(), count, item)
+
+  if count > 0 {
+    short_order_sets_nothing_aside(tonight, short, position, count - 1, item)
+  }
 }
 
 spec fn Evening.is_crowded_out(self, short: Set<Int>, position: Int) -> Bool {
@@ -222,22 +244,42 @@ spec fn Evening.is_measured(self, item: Text, measure: Measure) -> Bool {
   @menu.items.get(item)?.measure == some(measure)
 }
 
-spec fn Evening.can_change(self, id: Text, dish: Text) -> Bool {
+spec fn Evening.can_change(self, id: Text, dish: Text, short: Set<Int>) -> Bool {
   @tickets.get(id) is some(ticket)
     and ticket.stage is :waiting
     and @menu.dishes.has(dish)
     and not @withdrawn.has(dish)
     and dish != ticket.dish
-    and every item: Text {
-      per_portion(@menu, dish, item) <= holds(@menu, ticket, item) + @larder.free.of(item).units
-    }
+    and @holds_enough(ticket, @menu.dishes[dish].needs)
+    and @tickets.position(id) is some(position)
+    and (not short.has(position) or @fits_beside(short, @menu.dishes[dish].needs))
 }
 
-// The dish can be made along with all of the waiting orders that aren't short.
-spec fn Evening.fits_beside(self, short: Set<Int>, dish: Text) -> Bool {
+// What the order holds and what's free add up to the needs.
+spec fn Evening.holds_enough(self, ticket: Ticket, needs: Needs) -> Bool {
+  every item, need in needs {
+    need.units <= holds(@menu, ticket, item) + @larder.free.of(item).units
+  }
+}
+
+// The needs can be met along with those of all the waiting orders that aren't short.
+spec fn Evening.fits_beside(self, short: Set<Int>, needs: Needs) -> Bool {
+  every item, need in needs {
+    need.units + @set_aside(short, @tickets.size, item) <= @larder.there.of(item).units
+  }
+}
+
+spec fn Evening.holds_instead(self, before: Evening, id: Text, dish: Text) -> Bool {
+  before.tickets.get(id) is some(ticket) and every item: Text {
+    @larder.held.of(item).units - before.larder.held.of(item).units
+      == per_portion(@menu, dish, item) - per_portion(@menu, ticket.dish, item)
+  }
+}
+
+spec fn Evening.has_real_food(self, before: Evening, dish: Text) -> Bool {
   every item: Text {
-    per_portion(@menu, dish, item) + @set_aside(short, @tickets.size, item)
-      <= @larder.there.of(item).units
+    per_portion(@menu, dish, item) <= @larder.there.of(item).units
+      and @larder.shortfall(item) <= before.larder.shortfall(item)
   }
 }
 
@@ -267,11 +309,16 @@ pub fn Evening.apply(edit self, action: Action, at: Moment) {
   // **An order is changed exactly when it's waiting, and there's enough for another dish.** Food
   // that a short order holds counts only if it's really there.
   claim if action is :change(id, dish) {
-    short = (old self).short_orders()
-    is_short = (old @tickets).position(id) is some(position) and short.has(position)
-    succeeds
-      == ((old self).can_change(id, dish) and (not is_short or (old self).fits_beside(short, dish)))
+    if (old self).short_orders() returns short {
+      succeeds == (old self).can_change(id, dish, short)
+    }
   }
+
+  // **A changed order holds one portion of its new dish,** and none of its old one.
+  claim if succeeds and action is :change(id, dish) { @holds_instead(old self, id, dish) }
+
+  // **A change never promises food that isn't in the kitchen, or adds to a shortfall.**
+  claim if succeeds and action is :change(_, dish) { @has_real_food(old self, dish) }
 
   // **A batch is made exactly when its ingredients are free,** unless it would overflow.
   claim if action is :batch(item) and @menu.items.get(item)?.batch is some(batch) {
@@ -442,6 +489,26 @@ fn Evening.take_order(edit self, id: Str, dish: Str, at: Moment) {
 
 // Returns the dish that the order had.
 fn Evening.change_order(edit self, id: Str, dish: Str) -> Text {
+  claim if (old self).short_orders() returns short {
+    succeeds == (old self).can_change(id, dish, short)
+  }
+
+  claim if succeeds { (old self).stage_of(id) is some(:waiting) }
+  claim if succeeds {
+    @holds_instead(old self, id, dish) and @has_real_food(old self, dish)
+  }
+
+  claim if fails { identical(self, old self) }
+  claim identical(self, Evening { ..old self, larder: @larder, tickets: @tickets })
+  claim every item: Text { @larder.there.of(item) == (old @larder).there.of(item) }
+  claim every other: Text {
+    other == id or @tickets.get(other) == (old @tickets).get(other)
+  }
+
+  claim if succeeds {
+    @tickets.get(id) == some(Ticket { ..(old @tickets)[id], dish })
+  }
+
   ticket = @tickets.get(id) else fail Refusal.unknown_order(id)
   if ticket.stage is not :waiting { fail Refusal.already(id, ticket.stage) }
   @check_dish(dish)
@@ -449,7 +516,8 @@ fn Evening.change_order(edit self, id: Str, dish: Str) -> Text {
   if dish == ticket.dish { fail Refusal.same_dish(id, dish) }
 
   needs = @menu.dishes[dish].needs
-  @check_not_lost(@tickets.position(id) else panic("the order was just found"), needs)
+  position = @tickets.position(id) else panic("the order was just found")
+  @check_not_lost(position, needs)
   @larder.exchange(@menu.dishes[ticket.dish].needs, needs) catch problem {
     fail Refusal.stock(problem)
   }
@@ -460,7 +528,25 @@ fn Evening.change_order(edit self, id: Str, dish: Str) -> Text {
 // A short order holds food that isn't there, so its new needs have to fit in what the orders that
 // aren't short leave.
 fn Evening.check_not_lost(self, position: Int, needs: Needs) {
-  if needs.all((item, _) => @larder.shortfall(item) == 0) { return }
+  proved require 0 <= position < @tickets.size
+  spec has_enough = @holds_enough(@tickets.value_at(position), needs)
+  claim if succeeds and has_enough { @larder.there.covers(needs, 1) }
+  claim if @short_orders() returns short {
+    if has_enough {
+      succeeds == (not short.has(position) or @fits_beside(short, needs))
+    }
+  }
+
+  if needs.all((item, _) => @larder.shortfall(item) == 0) {
+    prove every short: Set<Int> {
+      if short.has(position) and has_enough { @fits_beside(short, needs) }
+    } by {
+      fits_without_shortfall(self, short, position, needs)
+    }
+
+    return
+  }
+
   short = @short_orders()
   if not short.has(position) { return }
   for item, need in needs {
@@ -468,11 +554,36 @@ fn Evening.check_not_lost(self, position: Int, needs: Needs) {
   }
 }
 
+proof fn fits_without_shortfall(tonight: Evening, short: Set<Int>, position: Int, needs: Needs) {
+  require 0 <= position < tonight.tickets.size
+  require every item, _ in needs {
+    tonight.larder.held.of(item) <= tonight.larder.there.of(item)
+  }
+
+  spec ticket = tonight.tickets.value_at(position)
+  claim if short.has(position) and tonight.holds_enough(ticket, needs) {
+    tonight.fits_beside(short, needs)
+  }
+
+  if not short.has(position) { return }
+  prove every item, _ in needs {
+    tonight.set_aside(short, tonight.tickets.size, item) + holds(tonight.menu, ticket, item)
+      <= tonight.larder.held.of(item).units
+  } by {
+    short_order_sets_nothing_aside(tonight, short, position, tonight.tickets.size, item)
+    all_set_aside(tonight, tonight.tickets.size, item)
+  }
+}
+
 // What's in the kitchen of an item, once the waiting orders that aren't short have set theirs
 // aside.
 fn Evening.left_over(self, short: Set<Int>, item: Str) -> Amount {
+  claim result.units == @larder.there.of(item).units - @set_aside(short, @tickets.size, item)
+
   var rest = @larder.there.of(item)
   for position in 0..@tickets.size {
+    invariant rest.units == @larder.there.of(item).units - @set_aside(short, position, item)
+
     ticket = @tickets.value_at(position)
     if ticket.stage is not :waiting or short.has(position) { continue }
     if @menu.dishes[ticket.dish].needs.get(item) is some(need) { rest -= need }

@@ -64,6 +64,31 @@ pub fn used_food_stays_used(
   tonight.larder.free.of(item) == before
 }
 
+// **Once an order has been cooked, served or canceled, its dish never changes.**
+pub fn dish_is_settled(
+  take tonight: Evening,
+  id: Text,
+  step: Action,
+  later: [Action],
+  at: Moment,
+) -> Bool {
+  require tonight.tickets.has(id)
+  require step == :cook(id) or step == :serve(id) or step == :cancel(id)
+  claim result
+
+  dish = copy tonight.tickets[id].dish
+  _ = is_accepted(edit tonight, step, at)
+  for action in later {
+    invariant tonight.tickets.get(id) is some(ticket)
+      and ticket.stage is not :waiting
+      and ticket.dish == dish
+
+    _ = is_accepted(edit tonight, action, at)
+  }
+
+  tonight.tickets[id].dish == dish
+}
+
 fn can_bring_more(action: Action, item: Text) -> Bool {
   action is :batch(named) | :ready(named) | :recount(named, _) and named == item
 }
