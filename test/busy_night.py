@@ -11,7 +11,7 @@ import termios
 import threading
 import time
 
-EARLIER_ORDERS, KEYED_ORDERS = 20_000, 30
+EARLIER_ORDERS, CHANGES, KEYED_ORDERS = 20_000, 2000, 30
 TIMED_ITEMS = range(0, 500, 10)
 now = datetime.datetime.now(datetime.timezone.utc)
 
@@ -43,6 +43,11 @@ for item in TIMED_ITEMS:
 
 # Only the last dish needs this, and 200 orders of it are waiting.
 log.write(f"{now.isoformat()} recount saffron: 50\n")
+
+# The last tables all change to the next dish. The 20 that leave the last dish are no longer short,
+# and the 20 that want it are refused.
+for number in range(EARLIER_ORDERS - CHANGES, EARLIER_ORDERS):
+    log.write(f"{now.isoformat()} change {number} Dish {(number + 1) % 100}\n")
 
 keyboard, terminal = pty.openpty()
 fcntl.ioctl(terminal, termios.TIOCSWINSZ, struct.pack("4H", 24, 80, 0, 0))
@@ -81,7 +86,8 @@ assert program.wait() == 0
 till_thread.join()
 assert b"Withdraw Dish" in screen
 assert b"Start i" in screen
-assert b"150 orders are short. 11 pots are due" in screen
+assert b"was skipped: not enough saffron" in screen
+assert b"130 orders are short. 11 pots are due" in screen
 
 with open("tonight.log") as lines:
     ids = [line.split()[2] for line in lines if line.split()[1] == "order"]
