@@ -26,8 +26,8 @@ A kitchen screen. It follows orders through nested recipes, shows how many of ea
 │ butter         1.83 kg                       ││ 6  Chocolate mousse waiting  │
 ╰──────────────────────────────────────────────╯╰──────────────────────────────╯
  Started a pot of stock.
- Dish: 1-9, o order  p pull/put back  i info   Order: c cook  s serve  x cancel
- Stock: w waste  b batch  r recount            Tab ↑↓ select  l skipped  q quit
+ Dish: 1-9, o order  p pull/put back  i info  Stock: w waste  b batch  r recount
+ Order: c cook  s serve  e change  x cancel   Tab ↑↓ select  l skipped  q quit
 ```
 
 **Left** is how many could be made if nothing else were ordered. **Will sell** is how many the dish will get by closing, as the others compete with it and pots come. **Earns** is its price less its ingredients. **Free** is what's in the kitchen less what waiting orders hold. **Pots** is how many are under way, and **Due** is when the first is.
@@ -50,6 +50,7 @@ Everything is saved in the log as it happens. Start again on the same log to car
 | p | Pull the dish from the menu, or put it back |
 | i | Show what the dish needs, and which dishes share it |
 | c, s, x | Start cooking the order, serve it, or cancel it |
+| e | Change the selected order to the selected dish. Enter makes the change, and Esc goes back |
 | w, b | Record waste of the stock item, or a fresh batch of it |
 | b, and then s, r or x | For a batch with a cooking time: start a pot, say that it's ready, or scrap it |
 | r | Recount all that's in the kitchen of the item, after a delivery or a slip |
@@ -57,6 +58,12 @@ Everything is saved in the log as it happens. Start again on the same log to car
 | q | Quit |
 
 At 80 columns by 20 lines or more, each panel's selected row shows, whatever the warnings.
+
+## Changing an order
+
+A waiting order can be changed to any other dish that isn't withdrawn. It keeps its id, its time and its place in the list. **What it holds counts toward the new dish,** along with what's free, so the last soup can become a rib although Rib shows 0 left. Whatever the new dish doesn't need is released.
+
+Food that has been lost doesn't count. So an order that's marked `short` can be changed only to a dish that can be made along with all the waiting orders that aren't marked.
 
 ## Pots
 
@@ -68,7 +75,7 @@ The screen suggests one more pot if starting it now would earn more by closing t
 
 ## The pace
 
-A dish's pace is its orders in the last 30 minutes **in which it could be ordered**, and early on in at least 10. So it keeps its pace while it's sold out. A withdrawn dish has none.
+A dish's pace is its orders in the last 30 minutes **in which it could be ordered**, and early on in at least 10. So it keeps its pace while it's sold out. A withdrawn dish has none. A changed order counts for its new dish at the order's own time, unless that dish was off sale then.
 
 **If lines are dated out of order,** each goes by its own date. A dish counts as off sale from the date of the line that took it off to the date of the one that put it back, or until now. If that runs backward, nothing is left out, and overlaps count once. An order that's dated inside such a time, or in the future, doesn't count.
 
@@ -76,7 +83,7 @@ A dish's pace is its orders in the last 30 minutes **in which it could be ordere
 
 Waste and recounts go by **all that's in the kitchen**, including what waiting orders hold, so subtract nothing. Both forms show those two amounts. An order's food leaves the kitchen when cooking begins, or when it's served uncooked. Waste of more than is there is refused.
 
-If waiting orders need more of an item than is there, it's **short** by the difference, and none is free. The stock panel shows the shortfall. Whatever a cancellation releases, a batch or a pot makes or a recount finds goes to the shortfall first.
+If waiting orders need more of an item than is there, it's **short** by the difference, and none is free. The stock panel shows the shortfall. Whatever a cancellation or a change releases, a batch or a pot makes or a recount finds goes to the shortfall first.
 
 To show which tables to tell, the waiting orders set their food aside in the order they were taken. One that can't be made whole from what remains sets nothing aside, and its stage shows as `short`. The screen says how many there are. A short order is still waiting, and still holds its other ingredients. Cooking or serving it uses what there is.
 
@@ -106,6 +113,7 @@ Amounts are in g, kg, ml or l, or have no unit, and may have three decimal place
 Each line is an RFC 3339 time and an action. A till appends whole lines, each in one write, and they show within a second. An order is one portion, and its id is any word that's new that evening.
 
     2027-01-07T19:02:11Z order 41 Steak
+    2027-01-07T19:02:40Z change 41 Onion soup
     2027-01-07T19:03:00Z cook 41
     2027-01-07T19:15:00Z serve 41
     2027-01-07T19:16:00Z cancel 41
@@ -147,6 +155,9 @@ These begin with lines that have been read. Reading the file, and giving each en
 - The waiting orders that aren't marked short can all be made together. An order is marked only if it's waiting, and what the earlier unmarked ones leave isn't enough for it.
 - A dish's count can be made from the free stock, and one more can't. Each order of that dish lowers it by exactly one.
 - An order holds one portion's needs. It's accepted exactly when they're free, the dish exists and isn't withdrawn, and its id is new.
+- After a change, the order holds exactly one portion of its new dish, keeps its time and is still waiting, and what's in the kitchen is as it was. All that the new dish needs is in the kitchen, and no shortfall has grown.
+- A change is accepted exactly when the order is waiting, the dish is another that exists and isn't withdrawn, and what the order holds and what's free are enough. For a short order, the dish must also fit in what the unmarked orders leave.
+- Once an order has been cooked, served or canceled, no run of actions changes its dish.
 - Cooking is accepted exactly when the order is waiting, and serving when it's waiting or cooking. Whichever comes first takes the order's needs out of the kitchen, or as much of each as is there.
 - A batch takes its recipe's needs once and adds what it makes. It's accepted exactly when they're free, unless the amount would overflow.
 - A start takes its recipe's needs once, adds no food, and adds one pot that's due after its cooking time. It's accepted exactly when the batch has a time and the needs are free.
@@ -179,6 +190,7 @@ Finding that line, and what a crash leaves behind, are only tested.
 - **Kitchen files.** Recipes are drawn at random, with parts inside parts and batches made from parts and other batches. Their needs, costs and counts are compared with a model that walks every path. Odd names and comments either leave the recipes as they're written, or are refused.
 - **The forecast and the suggestions,** in those same kitchens, with several shared ingredients that run out, dishes that lose money, pots under way and shortfalls. The evening is played out one order at a time, and every figure in a suggestion has to come true.
 - **The pace,** under drawn lines in and out of order, against a model that tries to order each dish after each line.
+- **That an order isn't marked short just after it's changed,** under drawn losses and changes.
 - **The closing time,** on examples, which include the nights when the clocks change.
 - **The log,** with kills, power cuts, a full disk, failed syncs, two screens at once, and a till that writes in the middle of a screen's turn.
 - **The warnings about a till,** under drawn dates, unfinished lines, keys, edits and restarts.
