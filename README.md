@@ -155,35 +155,39 @@ These begin with lines that have been read. Reading the file, and giving each en
 - The waiting orders that aren't marked short can all be made together. An order is marked only if it's waiting, and what the earlier unmarked ones leave isn't enough for it.
 - A dish's count can be made from the free stock, and one more can't. Each order of that dish lowers it by exactly one.
 - An order holds one portion's needs. It's accepted exactly when they're free, the dish exists and isn't withdrawn, and its id is new.
-- After a change, the order holds exactly one portion of its new dish, keeps its time and is still waiting, and what's in the kitchen is as it was. All that the new dish needs is in the kitchen, and no shortfall has grown.
+- After a change, the order holds exactly one portion of its new dish, keeps its time and is still waiting, and what's in the kitchen is as it was. All that the new dish needs is in the kitchen, and no shortfall has grown. During a shortfall, a different order may still become short.
 - A change is accepted exactly when the order is waiting, the dish is another that exists and isn't withdrawn, and what the order holds and what's free are enough. For a short order, the dish must also fit in what the unmarked orders leave.
 - Once an order has been cooked, served or canceled, no run of actions changes its dish.
 - Cooking is accepted exactly when the order is waiting, and serving when it's waiting or cooking. Whichever comes first takes the order's needs out of the kitchen, or as much of each as is there.
 - A batch takes its recipe's needs once and adds what it makes. It's accepted exactly when they're free, unless the amount would overflow.
 - A start takes its recipe's needs once, adds no food, and adds one pot that's due after its cooking time. It's accepted exactly when the batch has a time and the needs are free.
 - Ready adds what the batch makes and uses nothing, and scrap changes no amount. Each ends the item's pot that's due first, and is accepted exactly when there is one, unless the amount would overflow. No other action touches a pot, so none is ended twice.
-- After a start, no more of the item is on sale than was in the kitchen before it, until a ready, a batch or a recount of that item.
+- None of a pot's food is on sale until it's marked ready, however late it gets.
 - Any order can be canceled once. That adds nothing to the kitchen, and releases what the order held if it was still waiting. Once an order has been cooked, served or canceled, no run of actions makes a cancellation free anything.
 - Waste and recounts change only their own item, by or to the amount given. They're accepted exactly when the item exists, the unit fits it and, for waste, that much is in the kitchen.
 - Any dish on the menu can be withdrawn or restored. That changes only that dish, and no other action changes what's withdrawn.
-- A refused action changes nothing in the evening.
+- A refused action changes no stock, order, pot or dish.
 
-These are about actions, and about the stock as it's recorded. Turning keys and log lines into actions, keeping orders in the order they were taken, and drawing the amounts and the marks, are only tested.
+These are about actions, and about the stock as it's recorded. Turning keys and log lines into actions, keeping each order in its place in the list, and drawing the amounts and the marks, are only tested.
+
+They also suppose that **neither file is edited** during the evening. After an edit of the log, or a restart with a changed kitchen file, every line is judged afresh. So food that was used can be back on sale, and an order that was refused can be taken.
 
 **The suggestions** (src/advice.stet, src/pot_advice.stet and src/outlook.stet)
 
-- By the forecast, following a withdrawal earns exactly the amount that it gives by closing, and that's above 0.
+- By the forecast, following a withdrawal earns exactly as much extra by closing as it says, and that's above 0.
 - By the forecast, the withdrawn dish uses the item that's said to be saved, and a dish that makes money would have lost an order for lack of that item and now sells more.
-- A pot is suggested only if its ingredients are free now. By the forecast, starting it now earns exactly the amount that it gives, which is above the pot's cost, and starting it at the time that it gives is possible and earns at least that.
+- A pot is suggested only if its ingredients are free now. By the forecast, starting it now earns exactly as much extra as it says, which is more than the pot costs. Starting it at the suggested time is possible, and earns at least as much.
 
-The forecast itself, including whether it finds a later start possible, is only tested, and so are the pace, the closing time and the cost of a dish or a pot. So is the rest of each suggestion: that one is made when it should be, that it's the best, that a start's time is the last one that will do, that "after 3 more" costs no other dish a portion, and the list of dishes that gain.
+These amounts count only the portions that sell. The cost of whatever is left in a pot at closing isn't taken off.
+
+The forecast itself, including whether it finds a later start possible, is only tested, and so are the pace, the closing time and the cost of a dish or a pot. So is the rest of each suggestion: that one is made when it should be, that it's the best, that a start's time is the last one that will do, that "after 3 more" costs no other dish a portion, the list of dishes that gain, and how it's all shown.
 
 **The log** (src/journal.stet and src/app.stet)
 
-- The screen confirms an action only after the journal has recorded it, and the journal does that only once a sync of the log has succeeded, with no write of the line after the sync.
-- Once the journal has found its line in the log, it doesn't write it again.
+- The screen confirms an action only after it has done writing, and the disk has then reported the log saved.
+- Once the screen has found an action's line in the log, it doesn't write it again.
 
-Finding that line, and what a crash leaves behind, are only tested.
+That the right line is written, that it's found, and that it's still there after a crash, are only tested.
 
 ## What's only tested
 
