@@ -61,3 +61,55 @@ Each of these follows README.md or NOTES.md, but could hurt.
 3. **Should a pot that's started the day before set the closing time?** A pot may take 24 hours. If its `start` is the log's first line, and is dated before yesterday's closing, tonight counts as closed. The heading says so, but nothing is suggested, Will sell is 0, and a soup that will run out in 20 minutes says `lasts to` that time.
 4. **Should a change be able to make another table short?** Orders 1 to 3 are Soup, Risotto and Soup, and stock is recounted to 1 l, so 2 is short. Change 1 to Rib, which needs less. Now 2 is fine and 3 is short, perhaps after table 2 has been told. The warning says "1 order is short" throughout.
 5. **Which changes should a short order be allowed?** This adds to the open question in NOTES.md. With a short Risotto and a Soup on 600 ml of stock, the Risotto can't become a Rib, though that would cut the shortfall. And with a short Sole and a short Soup on 400 ml, the Sole can't become a Rib, though it could be made, since the Soup holds stock that it can't use.
+
+## 2027-01-08, a second review, at 4072250
+
+Four more bugs, and the last is slight. The examples use demo/bistro.txt at 80 by 24, with three hours until closing, unless they say otherwise.
+
+### What I tried
+
+I looked where the first review didn't. Everything ran through the built program, on a terminal.
+
+- **3,000 drawn kitchens with pots,** against a separate model. Whether a start is suggested, which, by when and for how much all agreed, and so did when a dish is back. "After 3 more" never cost another dish a portion, and the portions in "Saves…" were right.
+- **A failing disk:** writes that stop partway, syncs that fail or take three seconds, a restart afterward, and a log that ends in part of a line or in zeros.
+- **Files:** a log that's replaced just before a key, a pipe, a device, a folder, a hard link, a dangling link, and swapped arguments.
+- **The terminal:** function and Alt keys, its own replies, the wheel, resizing, no color, signals inside a form, and five ways to give the time zone.
+- **Odd text:** typed amounts, closing times, forms of RFC 3339, and ids with wide characters.
+- **Size:** 200,000 skipped lines open in 0.2 s. With 100 dishes and 50 timed batches, a key takes 0.1 s at 600 orders an hour with 12 hours to go. It takes up to 18 s at 40,000 an hour with 23 hours to go, which no kitchen would see.
+
+I didn't try a real power cut, only logs that one could leave.
+
+### Bugs
+
+**1. If a key is pressed just after the log is replaced, eaten food goes back on sale with no warning.**
+
+- Input: order and serve nine of Sole meunière, so that it's sold out. Empty the log, or move an empty file over it. Press 5 before the screen next refreshes, which it does twice a second.
+- Right answer: "The log was edited, and has been read again from the top", as it says when no key is pressed. That's the only warning that the evening's orders have gone.
+- What it did: it said only "Order k1: Sole meunière.", and showed 8 left, with no sole in the kitchen. Moving a file over the log warned in 10 tries of 10 with no key, and in none of 10 with a key straight after.
+
+**2. Part of a line that the screen left behind swallows the till's next order.**
+
+- Input: let the screen's write stop partway, as on a full disk. I limited its file size to 15 bytes more than the log had, pressed 1, and lifted the limit. Six seconds later, append a whole line for `order 2 Sole meunière`, in one write. Starting on a log that ends in `2027-01-08T06:2`, or in zeros, does the same.
+- Right answer: order 2 is waiting, and Sole has 8 left. README.md says that a till's whole lines "show within a second", and this till did nothing wrong.
+- What it did: it first said "Check the till", for its own line. Then order 2 never showed, and Sole kept 9 left. There was an alarm, that line 2 "can't be read". A later `serve 2` is skipped too, so the sole that was served stays on sale.
+
+**3. The cook is told to start a pot that won't be ready until after closing.**
+
+- Input: closing is 33 minutes away. One Onion soup was ordered 40 minutes ago, and six each of Onion soup and Braised short rib 10 minutes ago. All are served. Recount stock to 1 l, and onions to 600 g.
+- Right answer: only "Withdraw Onion soup now, to earn 70.30 extra by closing". Stock takes 45 minutes, so none of the pot can be sold. The formula in NOTES.md does allow the start, but its ticket gave that formula "so that we don't make a pot for one bowl", and this is a pot for none.
+- What it did: above that withdrawal, it said "Start stock now, to earn 70.30 extra by closing". Doing so spends 14.60 of bones and onions, and gains only by leaving too few onions for a soup. In 15 of the drawn kitchens, it suggested a pot of something that no dish's own recipe uses.
+
+**4. Short ids with wide characters can't be told apart.**
+
+- Input: a till's orders `テーブル12-1`, `テーブル12-2` and `テーブル12-3`, each of Onion soup.
+- Right answer: each id, or at least both its ends. They have 8 characters, and NOTES.md says that the list "shows an id of up to 11 characters, and both ends of a longer one".
+- What it did: all three rows showed `テーブル12…`.
+
+### For the owner to decide
+
+Each of these follows README.md or NOTES.md, but could hurt.
+
+1. **Should the two suggestions be shown as a choice?** Following both can lose money. Soup earns 8.50 and Rib 28.50, and each needs 500 ml of stock and sells 6 an hour. There are 3 l, a pot makes 12 l in 20 minutes, and closing is just over two hours away. The screen says to start stock, for 333.00, and to withdraw Soup, for 60.00. Doing both earns 102.00 less than the pot alone, and nothing then says to put Soup back.
+2. **Should a pot's ingredients be counted twice?** Its gain already has them taken off, and must then exceed their cost again. A pot of bisque costs 90.00, and makes ten bowls at 17.00. With Bisque sold out at 20 an hour and three hours to go, nothing is suggested, though the whole pot would sell and clear 80.00.
+3. **Should s serve an order without asking?** There's no undo, and it's easy to press by mistake. With bones selected in place of stock, b and then s serves the selected order, and the warning about b is replaced at once. And if a till cancels the selected order half a second before s, the next table's order is served.
+4. **Should a dish that needs two pots get a suggestion?** README.md gives this limit, but the demo's two best earners both need stock and demi-glace. With none of either, only Steak frites selling, at 12 an hour, and four hours to go, nothing is suggested. There are 23 steaks, and bones for two pots.
