@@ -809,6 +809,79 @@ test "a withdrawal is shown below a start, and each is worked out without the ot
   expect lines[7] == "▶ Withdraw Soup now, to earn 60.00 extra by closing."
 }
 
+// It's 20:00, and each dish has been ordered that many times in a full half hour. What's free is
+// what the kitchen file says that there is.
+fn after_half_hour(kitchen: Str, orders: [(Str, Int)]) -> Screen {
+  opened = samples.evening_after([], kitchen)
+  for item in opened.menu.items.keys() {
+    till_writes("19:00", "recount {item}: {opened.menu.quantity(item, 99_000).written()}")
+  }
+
+  for number, (dish, count) in orders {
+    for nth in 0..count {
+      id = "{number}-{nth}"
+      for words in ["order {id} {dish}", "serve {id}"] { till_writes("19:30", words) }
+    }
+  }
+
+  for item in opened.menu.items.keys() {
+    till_writes("20:00", "recount {item}: {opened.free(item).written()}")
+  }
+
+  Screen(kitchen, now: clock("20:00"))
+}
+
+fn Screen.suggestions(self) -> List<Text> {
+  @text.lines().filter_map(line => line.trim().strip_prefix("▶ ").map(words => "{words}"))
+}
+
+const rib_kitchen = """
+  closes: 22:00
+  ingredient bones: have 4 kg, costs 3.00 per 1 kg
+  batch stock: have 6 l, makes 6 l, takes 45 min
+    bones: 4 kg
+  dish Soup: price 9.00
+    stock: 500 ml
+  dish Rib: price 29.00
+    stock: 500 ml
+  """
+
+test "a dish stays on while a pot would do, and that pot then feeds both dishes" {
+  var screen = after_half_hour(rib_kitchen, [("Soup", 3), ("Rib", 3)])
+  expect screen.suggestions() == ["Start stock by 20:15, to earn 216.00 extra by closing."]
+  screen.press("bs")
+  for dish in ["Soup", "Rib"] { expect screen.words().contains("{dish} 12 stock 6/h 12") }
+  expect screen.suggestions().is_empty()
+}
+
+test "the dish is withdrawn after all if there's nothing to make the pot from" {
+  var screen = after_half_hour(rib_kitchen, [("Soup", 3), ("Rib", 3)])
+  screen.press("{to_stock}{down}r0 g\r")
+  expect screen.suggestions() == ["Withdraw Soup now, to earn 120.00 extra by closing."]
+}
+
+fn with_mousse(bones: Str) -> Screen {
+  kitchen = """
+    {rib_kitchen.replace("have 4 kg", "have {bones}")}
+    ingredient eggs: have 12, costs 0.25 per 1
+    batch mousse: have 0 g, makes 1.2 kg, takes 30 min
+      eggs: 12
+    dish Mousse: price 8.25
+      mousse: 100 g
+    """
+  after_half_hour(kitchen, [("Soup", 3), ("Rib", 3), ("Mousse", 3)])
+}
+
+test "a pot keeps a dish on even when a more urgent one is shown" {
+  expect with_mousse("4 kg").suggestions() == ["Start mousse now, to earn 80.00 extra by closing."]
+}
+
+test "a pot that the dish doesn't need is shown above its withdrawal" {
+  lines = with_mousse("0 g").text.lines().map(line => "{line.trim()}")
+  expect lines[7] == "▶ Start mousse now, to earn 80.00 extra by closing."
+  expect lines[8] == "▶ Withdraw Soup now, to earn 120.00 extra by closing."
+}
+
 test "nothing is suggested when the pots under way will come in time" {
   var screen = soup_and_rib()
   for time in ["19:30", "19:35"] { till_writes(time, "start stock") }
