@@ -124,26 +124,13 @@ test "following the advice earns what it says, and no less than pulling any dish
 
 fn advice_for(service: Service) -> Advice? { best(service.prospect()) }
 
-// What withdrawing a dish would gain, if it plainly saves something for a dish that makes money.
-fn clear_gain(service: Service, pulled: Int) -> Int? {
-  (before, after) = (service.play(), service.play((pulled, service.harmless_portions(pulled))))
-  for dish, margin in service.margins() {
-    is_helped = margin > 0 and after.sold[dish] > before.sold[dish]
-    if is_helped and before.lost[dish].any(items => items.all(item => service.uses(pulled, item))) {
-      return service.gain(before, after)
-    }
-  }
-
-  none
-}
-
 test "in a drawn kitchen, the advice comes true, and no other dish would gain more" (seed: u64) {
   var rng = random.new(seed)
   service = Service.drawn_either_way(edit rng, has_pots: each(false, true))
   advice = advice_for(service)
   if advice is some(given) { service.expect_to_pay_off(given) }
   for dish in 0..service.orders.size {
-    if clear_gain(service, dish) is some(gain) {
+    if service.clear_gain(dish) is some(gain) {
       expect i128(gain) <= (advice?.gain_in_cents else 0)
     }
   }

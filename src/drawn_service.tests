@@ -211,6 +211,17 @@ pub fn Service.gain(self, before: Played, after: Played) -> Int {
   cents
 }
 
+// What a pot of the batch gains if it's started now. It's none unless that's worth doing.
+pub fn Service.worthwhile_gain(self, batch: Int) -> Int? {
+  if not @is_free(batch) { return none }
+
+  gain_now = @gain(@play(), try @play_with_pot(batch, 0s))
+  item = @kitchen.name(batch)
+  cost = @kitchen.opened().menu.items[item].batch?.cooking?.cost else panic("it has a time")
+  expect (F64(cost.units) - @kitchen.cost_in_cents(batch)).abs() <= 0.500001
+  if gain_now > cost.units { gain_now } else { none }
+}
+
 // How many of a dish can be sold before that costs another dish a portion.
 pub fn Service.harmless_portions(self, dish: Int) -> Int {
   others = @play((dish, 0)).taken
@@ -227,6 +238,19 @@ pub fn Service.harmless_portions(self, dish: Int) -> Int {
 
 pub fn Service.uses(self, dish: Int, item: Str) -> Bool {
   @kitchen.items().any(entry => @kitchen.name(entry) == item and @needs(dish)[entry] > 0)
+}
+
+// What withdrawing a dish would gain, if it plainly saves something for a dish that makes money.
+pub fn Service.clear_gain(self, pulled: Int) -> Int? {
+  (before, after) = (@play(), @play((pulled, @harmless_portions(pulled))))
+  for dish, margin in @margins() {
+    is_helped = margin > 0 and after.sold[dish] > before.sold[dish]
+    if is_helped and before.lost[dish].any(items => items.all(item => @uses(pulled, item))) {
+      return @gain(before, after)
+    }
+  }
+
+  none
 }
 
 fn Service.position(self, name: Str) -> Int {

@@ -55,6 +55,14 @@ pub fn Outlook.new(tonight: Evening, hours: Hours, began: Moment?, now: Moment) 
     given.is_sound(prospect, tonight.larder.free)
   }
 
+  // **No dish is withdrawn while a pot that it needs is worth starting,** shown or not.
+  claim if result.suggestion is some(given) {
+    prospect = Prospect(tonight, result.pace, now, max(result.closing - now, 0s))
+    every item, _ in tonight.menu.dishes[given.dish].needs {
+      not pot_advice.is_worth_starting(prospect, tonight.larder.free, item)
+    }
+  }
+
   closing = hours.first_closing_from(min(began else now, now))
   remaining = max(closing - now, 0s)
   pace = Pace.of(tonight, now)

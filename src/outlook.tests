@@ -63,16 +63,41 @@ fn after_one_span(service: Service, span: Duration, began: Moment) -> Evening {
   tonight
 }
 
+// Its dishes share a span, and nothing is waiting or under way.
+fn plain_service(edit rng: random.Rng, has_times: Bool) -> Service {
+  drawn = Service.drawn_either_way(edit rng, has_pots: has_times)
+  Service { ..drawn, spans: drawn.spans.map(_ => drawn.spans[0]), pots: [], waiting: [] }
+}
+
+fn outlook_for(service: Service) -> Outlook {
+  (span, now) = (service.spans[0], clock("22:00") - service.remaining)
+  began = now - span
+  Outlook(after_one_span(service, span, began), closing_at("22:00"), began, now)
+}
+
 test "in a drawn kitchen, the suggestion pays off by closing at the pace of real orders" (
   seed: u64,
 ) {
   var rng = random.new(seed)
-  drawn = Service.drawn(edit rng)
-  span = drawn.spans[0]
-  service = Service { ..drawn, spans: drawn.spans.map(_ => span) }
-  now = clock("22:00") - service.remaining
-  began = now - span
-  outlook = Outlook(after_one_span(service, span, began), closing_at("22:00"), began, now)
+  service = plain_service(edit rng, has_times: false)
+  outlook = outlook_for(service)
   expect outlook.until_closing.dishes.map(outcome => outcome.sold) == service.play().sold
   if outlook.suggestion is some(given) { service.expect_to_pay_off(given) }
+}
+
+test "in a drawn kitchen, a withdrawal is the best of the dishes that no pot would help" (
+  seed: u64,
+) {
+  var rng = random.new(seed)
+  service = plain_service(edit rng, has_times: true)
+  pots = service.kitchen.all(:batch).filter(batch => service.worthwhile_gain(batch) is not none)
+  suggestion = outlook_for(service).suggestion
+  if suggestion is some(given) { service.expect_to_pay_off(given) }
+  for dish in 0..service.orders.size {
+    if pots.any(batch => service.needs(dish)[batch] > 0) {
+      expect suggestion?.dish != service.name(dish)
+    } else if service.clear_gain(dish) is some(gain) {
+      expect i128(gain) <= (suggestion?.gain_in_cents else 0)
+    }
+  }
 }

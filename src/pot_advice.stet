@@ -64,6 +64,15 @@ fn extra_cents(menu: Menu, unchanged: Forecast, changed: Forecast) -> i128 {
   cents
 }
 
+pub spec fn is_worth_starting(prospect: Prospect, free: Stock, item: Text) -> Bool {
+  menu = prospect.menu
+  batch = menu.items.get(item)?.batch else return false
+  cooking = batch.cooking else return false
+  at_once = prospect.predict_with_pot(item, 0s) else return false
+  free.covers(batch.needs, 1)
+    and gain(menu, prospect.predict(), at_once, menu.dishes.size) > cooking.cost.units
+}
+
 pub spec fn PotAdvice.is_sound(self, prospect: Prospect, free: Stock) -> Bool {
   menu = prospect.menu
   batch = menu.items.get(@item)?.batch else return false

@@ -75,15 +75,8 @@ fn advice_for(service: Service) -> PotAdvice? {
 // Follows the ticket's words, for one batch. Drawn evenings are forecast from a whole minute.
 fn model_advice(service: Service, batch: Int) -> PotAdvice? {
   minutes = try service.kitchen.entries[batch].minutes
-  if not service.is_free(batch) { return none }
-
-  unchanged = service.play()
-  gain_now = service.gain(unchanged, try service.play_with_pot(batch, 0s))
-  item = service.kitchen.name(batch)
-  cost = service.kitchen.opened().menu.items[item].batch?.cooking?.cost else panic("it has a time")
-  expect (F64(cost.units) - service.kitchen.cost_in_cents(batch)).abs() <= 0.500001
-  if gain_now <= cost.units { return none }
-
+  gain_now = try service.worthwhile_gain(batch)
+  (item, unchanged) = (service.kitchen.name(batch), service.play())
   var after = 0s
   while unchanged.too_low[batch] is some(low) and after + 1m * (1 + minutes) <= low { after += 1m }
   is_as_good = service.play_with_pot(batch, after) is some(later)
