@@ -12,9 +12,11 @@ pub data Advice {
   gain_in_cents: i128,
 }
 
-pub fn best(prospect: Prospect) -> Advice? {
+// A dish is left on if it needs one of `items_to_start`, since a pot is the better answer.
+pub fn best(prospect: Prospect, items_to_start: [Text]) -> Advice? {
   // **Following the advice saves the item that it names, and earns what it says,** by the forecast.
   claim if result is some(advice) { advice.is_sound(prospect) }
+  claim if result is some(advice) { advice.needs_none_of(prospect.menu, items_to_start) }
 
   unchanged = prospect.predict()
   if unchanged.dishes.all(outcome => outcome.lacked.is_empty()) { return none }
@@ -22,8 +24,10 @@ pub fn best(prospect: Prospect) -> Advice? {
   var options = List<Advice>()
   for dish, outcome in unchanged.dishes {
     invariant every option in options { option.is_sound(prospect) }
+    invariant every option in options { option.needs_none_of(prospect.menu, items_to_start) }
 
-    if outcome.sold == 0 { continue }
+    needs = prospect.menu.dishes.value_at(dish).needs
+    if outcome.sold == 0 or items_to_start.any(item => needs.has(item)) { continue }
 
     // Withdrawing it at once could leave food unsold, so it keeps what the others won't use.
     spare = spare_portions(prospect, dish, unchanged)
@@ -100,6 +104,11 @@ pub spec fn Advice.is_sound(self, prospect: Prospect) -> Bool {
     prospect.predict(),
     prospect.predict(Withdrawal { dish, after_portions: @after_portions }),
   )
+}
+
+spec fn Advice.needs_none_of(self, menu: Menu, items: [Text]) -> Bool {
+  menu.dishes.get(@dish) is some(withdrawn)
+    and every item in items { not withdrawn.needs.has(item) }
 }
 
 spec fn Advice.pays_off(self, menu: Menu, unchanged: Forecast, changed: Forecast) -> Bool {

@@ -6,7 +6,7 @@ import ./samples { clock, evening_after, grams, milliliters, pace_of, small_kitc
 
 // `orders` are of Soup, Risotto and Steak, in each of the next two hours.
 fn advice_in(tonight: Evening, orders: [Int]) -> Advice? {
-  best(Prospect(tonight, pace_of(1h, orders), clock("19:00"), 2h))
+  best(Prospect(tonight, pace_of(1h, orders), clock("19:00"), 2h), [])
 }
 
 fn advice_with(broth: Amount, orders: [Int], kitchen: Str = small_kitchen) -> Advice? {
@@ -122,7 +122,7 @@ test "following the advice earns what it says, and no less than pulling any dish
   for dish in ["Soup", "Risotto", "Steak"] { expect play(tonight, orders, dish) <= advised }
 }
 
-fn advice_for(service: Service) -> Advice? { best(service.prospect()) }
+fn advice_for(service: Service) -> Advice? { best(service.prospect(), []) }
 
 test "in a drawn kitchen, the advice comes true, and no other dish would gain more" (seed: u64) {
   var rng = random.new(seed)

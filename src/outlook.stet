@@ -34,7 +34,7 @@ pub data Outlook {
   pace: Pace,
   until_closing: Forecast,
   with_overtime: Forecast,
-  // The dish to withdraw and the pot to start. Each is worked out without the other.
+  // The dish to withdraw and the pot to start. Each one's gain is worked out without the other.
   suggestion: Advice?,
   pot_to_start: PotAdvice?,
   // These are positions among the evening's tickets.
@@ -69,8 +69,9 @@ pub fn Outlook.new(tonight: Evening, hours: Hours, began: Moment?, now: Moment) 
   prospect = Prospect(tonight, pace, now, remaining)
   until_closing = prospect.predict()
   with_overtime = Prospect(tonight, pace, now, remaining + overtime).predict()
-  suggestion = advice.best(prospect)
-  pot_to_start = pot_advice.best(prospect, tonight.larder.free)
+  pots = pot_advice.worth_starting(prospect, tonight.larder.free)
+  suggestion = advice.best(prospect, pots.map(pot => pot.item))
+  pot_to_start = pot_advice.most_urgent(pots)
   short_orders = tonight.short_orders()
   Outlook {
     at: now,

@@ -12,25 +12,41 @@ pub data PotAdvice {
   gain_in_cents: i128,
 }
 
-pub fn best(prospect: Prospect, free: Stock) -> PotAdvice? {
-  // **Starting it when we're told is possible, and earns at least what's said,** by the forecast.
-  claim if result is some(advice) { advice.is_sound(prospect, free) }
+// Every pot that could be suggested, in the order of the kitchen file.
+pub fn worth_starting(prospect: Prospect, free: Stock) -> List<PotAdvice> {
+  // **Starting one when we're told is possible, and earns at least what's said,** by the forecast.
+  claim every option in result { option.is_sound(prospect, free) }
+
+  // **None is left out.**
+  claim every item: Text {
+    if is_worth_starting(prospect, free, item) { result.any(option => option.item == item) }
+  }
 
   unchanged = prospect.predict()
   var options = List<PotAdvice>()
-  for item in prospect.menu.items.keys() {
+  for item, _ in prospect.menu.items {
     invariant every option in options { option.is_sound(prospect, free) }
+    invariant every done: Text {
+      if not _rest.has(done) and is_worth_starting(prospect, free, done) {
+        options.any(option => option.item == done)
+      }
+    }
 
     if weigh(prospect, free, unchanged, item) is some(option) { options.push(option) }
   }
 
+  options
+}
+
+pub fn most_urgent(options: [PotAdvice]) -> PotAdvice? {
   options.min_by(option => (option.after, -option.gain_in_cents))
 }
 
 // Returns none unless a pot of the item can be started, and gains more than it costs.
 fn weigh(prospect: Prospect, free: Stock, unchanged: Forecast, item: Text) -> PotAdvice? {
   proved require identical(unchanged, prospect.predict())
-  claim if result is some(advice) { advice.is_sound(prospect, free) }
+  claim if result is some(advice) { advice.item == item and advice.is_sound(prospect, free) }
+  claim if is_worth_starting(prospect, free, item) { result is not none }
 
   batch = try prospect.menu.items.get(item)?.batch
   cooking = try batch.cooking

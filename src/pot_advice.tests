@@ -6,7 +6,8 @@ import ./samples { clock, evening_after, grams, pace_of, soup_kitchen }
 // The `earlier` actions are at 19:00, and closing is at 22:00.
 fn advice_at(now: Moment, kitchen: Str, per_hour: [Int], earlier: [Action] = []) -> PotAdvice? {
   tonight = evening_after(earlier, kitchen)
-  best(Prospect(tonight, pace_of(1h, per_hour), now, clock("22:00") - now), tonight.larder.free)
+  prospect = Prospect(tonight, pace_of(1h, per_hour), now, clock("22:00") - now)
+  most_urgent(worth_starting(prospect, tonight.larder.free))
 }
 
 fn with_six_liters(dish: Str = "") -> Text {
@@ -69,7 +70,7 @@ test "the most urgent start comes first, then the greater gain, then the first i
 }
 
 fn advice_for(service: Service) -> PotAdvice? {
-  best(service.prospect(), service.evening().larder.free)
+  most_urgent(worth_starting(service.prospect(), service.evening().larder.free))
 }
 
 // Follows the ticket's words, for one batch. Drawn evenings are forecast from a whole minute.

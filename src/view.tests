@@ -803,10 +803,8 @@ fn soup_and_rib() -> Screen {
   at_eight(kitchen, [("Soup", 3), ("Rib", 3)], "3 l")
 }
 
-test "a withdrawal is shown below a start, and each is worked out without the other" {
-  lines = soup_and_rib().text.lines().map(line => "{line.trim()}")
-  expect lines[6] == "▶ Start stock now, to earn 216.00 extra by closing."
-  expect lines[7] == "▶ Withdraw Soup now, to earn 60.00 extra by closing."
+test "a dish stays on for a pot that will come too late to keep it from running out" {
+  expect soup_and_rib().suggestions() == ["Start stock now, to earn 216.00 extra by closing."]
 }
 
 // It's 20:00, and each dish has been ordered that many times in a full half hour. What's free is
@@ -858,6 +856,25 @@ test "the dish is withdrawn after all if there's nothing to make the pot from" {
   var screen = after_half_hour(rib_kitchen, [("Soup", 3), ("Rib", 3)])
   screen.press("{to_stock}{down}r0 g\r")
   expect screen.suggestions() == ["Withdraw Soup now, to earn 120.00 extra by closing."]
+}
+
+test "a dish stays on for a pot that it needs through a part, but not through another batch" {
+  (kind, is_withdrawn) = each(("part base", false), ("batch base: have 99, makes 1", true))
+  kitchen = """
+    {rib_kitchen.cut_text("dish Soup").0}
+    ingredient leeks: have 4, costs 0.50 per 1
+    {kind}
+      stock: 10 ml
+    dish Soup: price 9.00
+      base: 1
+      leeks: 1
+    dish Tart: price 20.00
+      leeks: 1
+    dish Rib: price 29.00
+      stock: 1 l
+    """
+  words = after_half_hour(kitchen, [("Soup", 3), ("Tart", 3), ("Rib", 3)]).words()
+  expect words.contains("Start stock") and words.contains("Withdraw Soup") == is_withdrawn
 }
 
 fn with_mousse(bones: Str) -> Screen {
@@ -1174,9 +1191,20 @@ test "from 80 by 20 up, the selections show beside a start, a withdrawal and a p
   steps: List<Crowding>,
 ) {
   set_time_limit(120s)
-  broth = "broth{" of day".repeat(each(0, name_words))}"
-  kitchen = long_menu(dishes, "Soup{" of day".repeat(name_words)}", timed_kitchen)
+  ending = " of day".repeat(each(0, name_words))
+  (broth, aspic) = ("broth{ending}", "aspic{ending}")
+
+  // A pot of broth would keep Soup on, so the one to start is of something else.
+  base = timed_kitchen.replace(", takes 45 min", "")
+  kitchen = """
+    {long_menu(dishes, "Soup{" of day".repeat(name_words)}", base)}
+    batch {aspic}: have 2, makes 9, takes 45 min
+      bones: 1 kg
+    dish Terrine: price 12
+      {aspic}: 1
+    """
   for words in ["start glaze", "recount {broth}: 2 l"] { till_writes("18:00", words) }
+  for words in ["order 1 Terrine", "serve 1"] { till_writes("19:00", words) }
   var screen = Screen(kitchen.replace("broth", broth), (80, 20))
   screen.press("214444")
   for step in steps.first_items(10) + worst_crowding {
@@ -1187,7 +1215,7 @@ test "from 80 by 20 up, the selections show beside a start, a withdrawal and a p
   io.remove("log")
   screen.wait(refresh_interval)
   screen.expect_selections()
-  for text in every_warning + ["Start broth", "1 pot is due: glaze."] {
+  for text in every_warning + ["Start aspic", "1 pot is due: glaze."] {
     expect screen.words().contains(text)
   }
 }
