@@ -134,6 +134,49 @@ test "the recipe below a heading that's commented out doesn't join the one above
     == "line 6: its heading on line 5 is a comment, so put a # before this too"
 }
 
+const comment_marks: List<Text> = ["# ", "#  ", " # ", "#\t", "# # ", "# 86 ", "# off tonight: "]
+
+fn line_number(text: Str, beginning: Str) -> Int {
+  1 + (text.lines().find_where(line => line.starts_with(beginning)) else panic("it has that line"))
+}
+
+fn heading_is_a_comment(number: Int) -> Text {
+  "line {number + 1}: its heading on line {number} is a comment, so put a # before this too"
+}
+
+test "a heading is known for one, however it's commented out" {
+  heading = each("dish Braised short rib", "batch mousse", "part pan sauce")
+  edited = bistro.replace("\n{heading}", "\n{each(comment_marks)}{heading}")
+  expect mistake_in(edited) == heading_is_a_comment(line_number(bistro, heading))
+}
+
+test "with its recipe commented out too, the other dishes are as they were" {
+  (mark, heading) = (each(comment_marks), line_number(bistro, "dish Braised short rib"))
+  var lines = bistro.lines().map(line => "{line}")
+  for position in heading - 1..heading + 4 { lines[position] = mark + lines[position] }
+  expect dishes_in(lines) == parse(bistro).menu.dishes.filter((name, _) => not name.contains("rib"))
+}
+
+test "an ordinary note between two lines of a recipe changes nothing" {
+  note = each(
+    "use the good stock",
+    "part of it is garnish",
+    "this dish needs care: price is no object",
+    "make a batch early: have it ready by 6",
+    "the hard part is the sauce",
+    "keep apart from the radish salad: price 2",
+    "ribs: 2",
+  )
+  noted = bistro.replace("  ribs: 1\n", "  ribs: 1\n{each(" ", "  ", "\t")}# {note}\n")
+  expect parse(noted).menu.dishes == parse(bistro).menu.dishes
+}
+
+test "a note needn't be indented" {
+  note = each("use the good stock", "this dish is the best part of the menu")
+  noted = bistro.replace("  ribs: 1\n", "  ribs: 1\n# {note}\n")
+  expect parse(noted).menu.dishes == parse(bistro).menu.dishes
+}
+
 fn dishes_in(lines: [Text]) -> Map<Text, menu.Dish> { parse(lines.join("\n")).menu.dishes }
 
 test "commenting out a heading changes no other dish, or the file is refused" (seed: u64) {
