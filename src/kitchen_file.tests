@@ -192,6 +192,27 @@ test "commenting out a heading changes no other dish, or the file is refused" (s
   }
 }
 
+test "whatever comes before it, a commented heading that leaves its recipe is refused" (
+  seed: u64,
+  words: Text,
+) {
+  var rng = random.new(seed)
+  lines = drawn_kitchen.Kitchen.drawn(edit rng).file().lines().map(line => "{line}")
+  pieces: List<Text> = [" ", "\t", "#", "86 ", "off: ", "part of ", "{words.replace("\n", "")} "]
+  for position in 2..lines.size - 1 {
+    if lines[position].starts_with(" ") or not lines[position + 1].starts_with(" ") { continue }
+    var edited = copy lines
+    between = List.filled_by(rng.below(4), _ => pieces[rng.below(pieces.size)]).join("")
+    edited[position] = "{["", " ", "  ", "\t"][rng.below(4)]}#{between}{lines[position]}"
+    mistake = mistake_in(edited.join("\n"))
+    if lines[position - 1].starts_with(" ") {
+      expect mistake == heading_is_a_comment(position + 1)
+    } else {
+      expect mistake.ends_with("only a batch, a part or a dish has indented lines below it")
+    }
+  }
+}
+
 test "a comment between two lines, or an old heading below the new one, changes nothing" (
   seed: u64,
 ) {
