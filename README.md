@@ -108,7 +108,11 @@ To show which tables to tell, the waiting orders set their food aside in the ord
       steaks: 1
       pan sauce: 1
 
-Amounts are in g, kg, ml or l, or have no unit, and may have three decimal places. A recipe can use any ingredient, batch or part that's above it. `have` is what's there when the log begins. A batch's `takes` is from 1 to 1440 whole minutes, and may be left out, but then it can't be started as a pot. A line that begins with `#` is a comment. To leave an entry out, comment out its recipe as well as its heading.
+Amounts are in g, kg, ml or l, or have no unit, and may have three decimal places. A recipe can use any ingredient, batch or part that's above it. `have` is what's there when the log begins. A batch's `takes` is from 1 to 1440 whole minutes, and may be left out, but then it can't be started as a pot. A line that begins with `#` is a comment.
+
+To leave an entry out, **comment out its recipe as well as its heading.** Otherwise that recipe would join the one above, so the file is refused. A comment counts as a heading if it reads as one from any word on: `dish NAME: price 9`, `batch NAME: have …, makes …` or `part NAME`. So does any that begins `# dish`, `# batch` or `# part` at the margin.
+
+Any words could be a part's name, so `part` counts unless `of` or `is` comes next. The limit is that a note between two lines of a recipe, such as `# keep this part warm`, is refused until it's reworded or moved above the heading, and that a part whose name begins with one of those two words can be missed. A comment right below a heading is taken for its old wording.
 
 ## The log
 
@@ -194,7 +198,7 @@ That the right line is written, that it's found, and that it's still there after
 
 ## What's only tested
 
-- **Kitchen files.** Recipes are drawn at random, with parts inside parts and batches made from parts and other batches. Their needs, costs and counts are compared with a model that walks every path. Odd names and comments either leave the recipes as they're written, or are refused.
+- **Kitchen files.** Recipes are drawn at random, with parts inside parts and batches made from parts and other batches. Their needs, costs and counts are compared with a model that walks every path. Odd names either leave the recipes as they're written, or are refused, and a heading that's commented out without its recipe is refused, whatever is drawn to come before it.
 - **The forecast and the suggestions,** in those same kitchens, with several shared ingredients that run out, dishes that lose money, pots under way and shortfalls. The evening is played out one order at a time, and every figure in a suggestion has to come true.
 - **The pace,** under drawn lines in and out of order, against a model that tries to order each dish after each line.
 - **That an order isn't marked short just after it's changed,** under drawn losses and changes.

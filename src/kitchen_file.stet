@@ -1,6 +1,7 @@
 // Reads the file in which a chef writes the recipes, the costs and tonight's amounts. Each entry is
 // a heading such as "batch stock: have 9 l, makes 6 l", with its recipe indented below it.
 import time { TimeOfDay }
+import unicode
 import ./log_line { cut_short_mark }
 import ./menu { Menu, Minutes, Mistake, Money, Price, Recipe }
 import ./quantity { Quantity }
@@ -71,8 +72,33 @@ fn entries(text: Str) -> List<Entry> {
 }
 
 fn is_commented_heading(written: Str) -> Bool {
+  if not written.trim().starts_with("#") { return false }
+
+  // With this beginning, even a heading that's only half written counts.
   (kind, _) = written.trim_chars("#").trim_prefix(" ").cut(' ')
-  written.starts_with("#") and kind is "batch" | "part" | "dish"
+  if written.starts_with("#") and kind is "batch" | "part" | "dish" { return true }
+
+  var is_in_word = false
+  for (at, char) in unicode.char_indices(written) {
+    if not is_in_word and reads_as_heading(written[at..]) { return true }
+    is_in_word = unicode.is_letter(char)
+  }
+
+  false
+}
+
+fn reads_as_heading(text: Str) -> Bool {
+  (title, rest) = text.cut(':')
+  (kind, some(name)) = title.trim_end().cut(' ') else return false
+  details = rest else ""
+  match kind {
+    "dish" => field(details, "price") is some(price) and price.bytes.any(byte => byte.is_digit())
+    "batch" => two_fields(details, "have", "makes") is not none
+    // Any words could be a part's name. Taking a note for one only refuses the file, so that's the
+    // safer mistake.
+    "part" => details.is_blank() and name.words().first() is not some("of" | "is")
+    else => false
+  }
 }
 
 fn Line.mistake(self, message: Str) -> Mistake { Mistake { message: "line {@number}: {message}" } }

@@ -165,10 +165,17 @@ test "an ordinary note between two lines of a recipe changes nothing" {
     "make a batch early: have it ready by 6",
     "the hard part is the sauce",
     "keep apart from the radish salad: price 2",
+    "salé au départ seulement",
     "ribs: 2",
   )
   noted = bistro.replace("  ribs: 1\n", "  ribs: 1\n{each(" ", "  ", "\t")}# {note}\n")
   expect parse(noted).menu.dishes == parse(bistro).menu.dishes
+}
+
+test "a note that could be a part's heading, or begins like any heading, is taken for one" {
+  note = each("  # keep this part warm", "# part of it is garnish", "# dish Flan")
+  noted = bistro.replace("  ribs: 1\n", "  ribs: 1\n{note}\n")
+  expect mistake_in(noted) == heading_is_a_comment(line_number(noted, note))
 }
 
 test "a note needn't be indented" {
