@@ -953,6 +953,39 @@ test "however the log changes, a skipped line that nobody has seen raises the al
   }
 }
 
+const edit_warning = "The log was edited"
+
+fn empty_log(is_replaced: Bool) {
+  if is_replaced { io.save("log", "") } else { io.open_to_write("log").resize(0) }
+}
+
+test "the warning that the log was edited outlasts every key but l" {
+  var screen = Screen(bistro)
+  screen.press("5s".repeat(9))
+  expect screen.words().contains("Sole meunière 0 sole")
+  is_replaced = each(false, true)
+  empty_log(is_replaced)
+  screen.press("5")
+  for text in ["Order k1: Sole meunière.", "Sole meunière 8 sole", edit_warning, "l clears this"] {
+    expect screen.words().contains(text)
+  }
+
+  for keys in ["1", "p1"] {
+    screen.press(keys)
+    expect screen.words().contains(edit_warning)
+  }
+
+  screen.wait(1m)
+  expect screen.words().contains("Refused") and screen.words().contains(edit_warning)
+  screen.press("l{escape}")
+  till_writes("19:01", "order 7 Steak frites")
+  screen.wait(refresh_interval)
+  expect not screen.words().contains(edit_warning)
+  empty_log(is_replaced)
+  screen.wait(refresh_interval)
+  expect screen.words().contains(edit_warning)
+}
+
 test "a till's order that's dated an hour out counts, and warns until someone presses l" {
   (time, warning) = each(("20:00", "about 1 hour ahead"), ("18:00", "about 1 hour behind"))
   var screen = Screen()
