@@ -986,6 +986,36 @@ test "the warning that the log was edited outlasts every key but l" {
   expect screen.words().contains(edit_warning)
 }
 
+type EditStep = change(LogEdit) | empty(is_replaced: Bool) | key(u8) | refresh | look
+
+test "whatever reads an edited log, the screen warns from then until someone presses l" (
+  steps: List<EditStep>,
+) {
+  var screen = Screen(), is_due = false
+  screen.press("12")
+  var last_read = io.read_text("log")
+  for step in steps.first_items(16) {
+    log = io.read_text("log")
+    match step {
+      :change(change) => change.make()
+      :empty(is_replaced) => empty_log(is_replaced)
+      :key(key) => screen.press(["1", "3", "p", "w9 l\r", "r2 l\r"][Int(key) % 5])
+      :refresh => screen.wait(1m)
+      :look => {
+        screen.press("l{escape}")
+        is_due = false
+      }
+    }
+
+    if step is :key(_) | :refresh {
+      if not log.starts_with(last_read) { is_due = true }
+      last_read = io.read_text("log")
+    }
+
+    expect screen.words().contains(edit_warning) == is_due
+  }
+}
+
 test "a till's order that's dated an hour out counts, and warns until someone presses l" {
   (time, warning) = each(("20:00", "about 1 hour ahead"), ("18:00", "about 1 hour behind"))
   var screen = Screen()
@@ -1168,13 +1198,26 @@ type Crowding =
   | short_order
   | wrong_clock
   | no_line_break
+  | edited_log
   | resize(Columns, Rows)
   | move(key: u8)
 
-const worst_crowding: List<Crowding> = [:skipped_line, :short_order, :wrong_clock, :no_line_break]
+const worst_crowding: List<Crowding> = [
+  :edited_log,
+  :skipped_line,
+  :short_order,
+  :wrong_clock,
+  :no_line_break,
+]
 
 const every_warning: List<Text> = [
-  "Withdraw Soup", "was skipped", "are short", "is dated", "line break", "of date",
+  "Withdraw Soup",
+  "was skipped",
+  "are short",
+  "is dated",
+  "line break",
+  "of date",
+  "{edit_warning}. l clears this.",
 ]
 
 fn Screen.crowd(edit self, step: Crowding) {
@@ -1183,6 +1226,7 @@ fn Screen.crowd(edit self, step: Crowding) {
     :short_order => till_writes("19:00", "recount item3: 0")
     :wrong_clock => till_writes("20:00", "restore Steak")
     :no_line_break => till_adds("order")
+    :edited_log => io.save("log", "\n{io.read_text("log")}")
     :resize(columns, rows) => @session.resize((columns, rows))
     :move(key) => return @press(["\t", down, home, end][Int(key) % 4])
   }
