@@ -19,6 +19,7 @@
 13. After a change, the order holds exactly one portion of its new dish, and what's in the kitchen is as it was.
 14. Once an order has been cooked, served or canceled, its dish never changes.
 15. We're never told to withdraw a dish while a pot that it needs is worth starting.
+16. Once the screen has found the log edited, it says so until someone presses l.
 
 ## Other rules
 - A count leaves out batches that could still be made, since stock takes hours. A sub-recipe that's cooked to order is followed down to its ingredients.
@@ -38,7 +39,7 @@
 - A start's time is the last whole minute that has it ready when its item would first be too low for one of its dishes, once that item's pots have come. That leaves out withdrawn dishes, and pots that are due after closing. It says "now" if that time has come, if starting then would be impossible or earn less, or if the item is never too low.
 - An order can be served without being cooked, and canceled after it's served (by a till, since the screen lists only open orders). Serving counts as cooking having begun.
 - When rows are scarce, the list of dishes shrinks first. A withdrawal takes at most three rows and a start two, or as few as three between them.
-- While any pot is under way, the stock panel is wider and has two more columns. The warning that pots are due shares a row with the count of short orders.
+- While any pot is under way, the stock panel is wider and has two more columns. The warning that pots are due shares a row with the count of short orders, and the one about an edit with a shorter form of the one about a missing line break.
 - The list of orders shows an id of up to 11 characters, and both ends of a longer one.
 - Batches and pots are whole. One that needs more than is free is refused.
 - Only a batch with a cooking time, of 1 to 1440 whole minutes, can be started. Its pot is due at the line's time plus that. A `batch` line makes it at once all the same, and leaves pots alone.
@@ -49,6 +50,6 @@
 - The warning about a till's clock gives the last wrong date, even that of a skipped line, and outlasts an edit of the log. If the screen was suspended or couldn't read the log, or a line was finished late, it's judged by the times at which it could have been added.
 - A last line with no line break doesn't count. Its five seconds run from when the screen first saw it, and l doesn't clear its warning. The screen's next action marks it `[cut short]`, and it's skipped from then on.
 - If the disk fails to save the log, a power cut could lose later lines too. The screen adds the line `[warning: the disk failed here]`, and every screen that reads it goes on taking keys, but warns of that in place of confirming them, so rule 7 doesn't cover them. To clear it, stop the screens and the till, and save a copy of the log without that line.
-- If the log is edited, it's read again from the top, and its skipped lines raise the alarm afresh.
+- The log counts as edited when a whole line that the screen has read has changed or gone. It's then read again from the top, and its skipped lines raise the alarm afresh. Each screen has its own warning of the edit, which a restart loses.
 - The kitchen file is read only at the start, and the whole log is then applied to it as it now stands.
 - The exit code is 0 after q, 130 after Ctrl-C, 1 if a file or the terminal can't be used, and 2 for a wrong command line.

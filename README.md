@@ -54,7 +54,7 @@ Everything is saved in the log as it happens. Start again on the same log to car
 | w, b | Record waste of the stock item, or a fresh batch of it |
 | b, and then s, r or x | For a batch with a cooking time: start a pot, say that it's ready, or scrap it |
 | r | Recount all that's in the kitchen of the item, after a delivery or a slip |
-| l | List the log lines that were skipped, and clear the warning about a till's clock |
+| l | List the log lines that were skipped, and clear the warnings about a till's clock and an edited log |
 | q | Quit |
 
 At 80 columns by 20 lines or more, each panel's selected row shows, whatever the warnings.
@@ -136,6 +136,8 @@ A recount gives all that's in the kitchen, even in a log from an older version. 
 
 A till with a wrong clock spoils the pace. So the screen warns, until someone presses l, if a new line is dated **more than five minutes** from its own clock. Lines that are read at the start, or again after an edit, warn only if they're that far ahead. It also warns once the last line has lacked its **line break** for five seconds, until that's finished or marked as cut short.
 
+If a running screen finds the log **edited, emptied or replaced** with other lines, it reads it again from the top, so food that was used can be back on sale. It warns of that until someone presses l, and keys work meanwhile. Lines that are only added never raise that warning.
+
 ## Limits
 
 - **There's no undo key,** so stop the screens and the till before you edit the log. Saving it from an editor loses every line that was added since it was opened.
@@ -193,8 +195,9 @@ The forecast itself, including whether it finds a later start possible, is only 
 
 - The screen confirms an action only after it has done writing, and the disk has then reported the log saved.
 - Once the screen has found an action's line in the log, it doesn't write it again.
+- If a line that the screen has read is gone or changed when it next reads the log, the warning of an edit is set, whether a key or a refresh did the reading. It stays set until the warnings are marked as seen.
 
-That the right line is written, that it's found, and that it's still there after a crash, are only tested.
+That the right line is written, that it's found, and that it's still there after a crash, are only tested. So is that the warning of an edit is drawn, and that only l marks it as seen.
 
 ## What's only tested
 

@@ -81,15 +81,12 @@ pub fn App.refresh(edit self, now: Moment) {
 
 // Takes in what a till or another screen has added to the log.
 fn App.follow_log(edit self, now: Moment) {
-  change = @journal.catch_up(now) catch e {
+  _ = @journal.catch_up(now) catch e {
     @log_problem = "Can't read the log, so this may be out of date: {e.unquoted()}"
     return
   }
 
   @log_problem = none
-  if change is :rewritten {
-    @warn("The log was edited, and has been read again from the top.")
-  }
 }
 
 pub fn App.show_skipped_lines(edit self) {

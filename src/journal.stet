@@ -38,8 +38,15 @@ pub type Journal {
   // replacing the file, which could lose a till's lines.
   pub readonly is_at_risk: Bool = false,
   pub readonly till: TillWatch = TillWatch(),
+  // The log was found edited, and nobody has looked since.
+  pub readonly has_unseen_edit: Bool = false,
   whole_lines: Frozen<List<u8>> = Frozen.of([]),
 }
+  // **No line that has been read changes or goes without a warning, and only looking clears that.**
+  claim every method except [mark_warnings_seen] {
+    @has_unseen_edit
+      or (not old @has_unseen_edit and @whole_lines.value.starts_with((old @whole_lines).value))
+  }
 
 pub type Change = same | grown | rewritten
 
@@ -53,6 +60,13 @@ pub fn Journal.open(path: Path, take menu: Frozen<Menu>, now: Moment) -> Journal
 
 // Applies the lines that are new. If an old one was edited, it starts again from the top.
 pub fn Journal.catch_up(edit self, now: Moment) -> Change {
+  // **An edit is never read past.**
+  claim if succeeds {
+    any io.read(_, _) returned found {
+      found.starts_with((old @whole_lines).value) or @has_unseen_edit
+    }
+  }
+
   var contents = io.read(@path)
   ends_mid_line = contents.last() is some(byte) and byte != '\n'
   contents.truncate(if contents.find_last('\n') is some(last) { last + 1 } else { 0 })
@@ -61,6 +75,7 @@ pub fn Journal.catch_up(edit self, now: Moment) -> Change {
   if is_edited {
     evening = Evening.new(@evening.menu)
     self = Journal { path: @path, evening, is_at_risk: @is_at_risk, till: @till }
+    @has_unseen_edit = true
     @till.note_edit()
   }
 
@@ -95,6 +110,7 @@ pub fn Journal.unseen_skip(self) -> Skipped? { @skipped[@skips_seen..].last() }
 
 pub fn Journal.mark_warnings_seen(edit self) {
   @skips_seen = @skipped.size
+  @has_unseen_edit = false
   @till.mark_clock_error_seen()
 }
 

@@ -289,25 +289,32 @@ fn status_line(edit app: App, now: Moment) {
     ui.label(" Check the till: a line is dated {how_far_out(error)}. l clears this.", style: alarm)
   }
 
-  if app.journal.till.unfinished_since() is some(since) {
-    _ = ui.after("unfinished since {since}", time_to_finish_line)  // This redraws on time.
-    if now - since >= time_to_finish_line {
-      ui.label(
-        " Check the till: the log's last line has no line break, so it doesn't count.",
-        style: alarm,
-      )
-    }
-  }
-
-  // These share a row, since 20 rows have none to spare.
+  // Each pair shares a row, since 20 rows have none to spare.
+  unfinished_or_edited = line_break_warning(app, now) + edit_warning(app)
   short_or_due = short_orders_warning(app) + due_pots_warning(app)
-  if not short_or_due.is_empty() { ui.label(short_or_due, style: alarm) }
+  for row in [unfinished_or_edited, short_or_due] {
+    if not row.is_empty() { ui.label(row, style: alarm) }
+  }
 
   notice = app.notice else return ui.label("")
   ui.label(" {notice.text}", style: if notice.is_problem { alarm } else { good })
 
   // A problem stays until the next action, since nobody may have been looking.
   if not notice.is_problem and ui.after(notice.text, notice_time) { app.notice = none }
+}
+
+fn line_break_warning(app: App, now: Moment) -> Text {
+  since = app.journal.till.unfinished_since() else return ""
+  _ = ui.after("unfinished since {since}", time_to_finish_line)  // This redraws on time.
+  if now - since < time_to_finish_line { return "" }
+
+  // This leaves room for the other warning in its row.
+  if app.journal.has_unseen_edit { return " Check the till: no line break ends the log." }
+  " Check the till: the log's last line has no line break, so it doesn't count."
+}
+
+fn edit_warning(app: App) -> Text {
+  if app.journal.has_unseen_edit { " The log was edited. l clears this." } else { "" }
 }
 
 fn short_orders_warning(app: App) -> Text {

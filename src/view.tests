@@ -953,7 +953,7 @@ test "however the log changes, a skipped line that nobody has seen raises the al
   }
 }
 
-const edit_warning = "The log was edited"
+const log_edited = "The log was edited"
 
 fn empty_log(is_replaced: Bool) {
   if is_replaced { io.save("log", "") } else { io.open_to_write("log").resize(0) }
@@ -966,24 +966,24 @@ test "the warning that the log was edited outlasts every key but l" {
   is_replaced = each(false, true)
   empty_log(is_replaced)
   screen.press("5")
-  for text in ["Order k1: Sole meunière.", "Sole meunière 8 sole", edit_warning, "l clears this"] {
+  for text in ["Order k1: Sole meunière.", "Sole meunière 8 sole", log_edited, "l clears this"] {
     expect screen.words().contains(text)
   }
 
   for keys in ["1", "p1"] {
     screen.press(keys)
-    expect screen.words().contains(edit_warning)
+    expect screen.words().contains(log_edited)
   }
 
   screen.wait(1m)
-  expect screen.words().contains("Refused") and screen.words().contains(edit_warning)
+  expect screen.words().contains("Refused") and screen.words().contains(log_edited)
   screen.press("l{escape}")
   till_writes("19:01", "order 7 Steak frites")
   screen.wait(refresh_interval)
-  expect not screen.words().contains(edit_warning)
+  expect not screen.words().contains(log_edited)
   empty_log(is_replaced)
   screen.wait(refresh_interval)
-  expect screen.words().contains(edit_warning)
+  expect screen.words().contains(log_edited)
 }
 
 type EditStep = change(LogEdit) | empty(is_replaced: Bool) | key(u8) | refresh | look
@@ -1012,7 +1012,7 @@ test "whatever reads an edited log, the screen warns from then until someone pre
       last_read = io.read_text("log")
     }
 
-    expect screen.words().contains(edit_warning) == is_due
+    expect screen.words().contains(log_edited) == is_due
   }
 }
 
@@ -1217,7 +1217,7 @@ const every_warning: List<Text> = [
   "is dated",
   "line break",
   "of date",
-  "{edit_warning}. l clears this.",
+  "{log_edited}. l clears this.",
 ]
 
 fn Screen.crowd(edit self, step: Crowding) {
