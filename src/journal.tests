@@ -53,7 +53,7 @@ test "a till's line counts once, when it's whole" {
   till_writes("up\n")
   expect journal.catch_up(clock("19:00")) == :grown
   expect journal.catch_up(clock("19:00")) == :same
-  expect counts(journal.evening) == [3, 6, 4]
+  expect counts(journal.evening) == [3, 6, 4] and journal.skipped.is_empty()
 }
 
 test "a line that was cut short is never taken for a shorter one" {

@@ -1122,6 +1122,61 @@ test "an order with no line break warns until it's finished, and then counts onc
   expect not screen.words().contains("no line break") and screen.words().contains("Steak 3 steaks")
 }
 
+fn Screen.expect_soup_and_sole(self) {
+  expect @app.tonight().tickets.keys() == ["1", "2"]
+  for text in ["1 Onion soup waiting", "2 Sole meunière waiting", "Sole meunière 8 sole"] {
+    expect @words().contains(text)
+  }
+
+  expect @words().contains("Press l: log line 2 was skipped: it was cut short.")
+  expect not @words().contains("line break") and not @words().contains(log_edited)
+}
+
+const sole_order = "2027-01-07T19:00:00Z order 2 Sole meunière"
+
+test "a till's order counts after part of a line, on every screen and after a restart" {
+  till_writes("19:00", "order 1 Onion soup")
+  var screens = [Screen(bistro, (100, 30)), Screen(bistro, (100, 30))]
+  till_adds(each("2027-01-08T06:2", "\x00".repeat(30), "2027-01-07T19:00:00Z order 7 Onion soup"))
+  for _ in 0..2 { screens[0].wait(time_to_finish_line) }
+  till_adds("{sole_order}\n")
+  for edit screen in screens { screen.wait(refresh_interval) }
+  for screen in screens { screen.expect_soup_and_sole() }
+  Screen(bistro, (100, 30)).expect_soup_and_sole()
+  till_writes("19:00", "serve 2")
+  screens[0].wait(refresh_interval)
+  expect screens[0].app.tonight().tickets["2"].stage is :served
+}
+
+test "what the screen's own failed write leaves isn't blamed on the till, and swallows nothing" {
+  till_writes("19:00", "order 1 Onion soup")
+  var screen = Screen(bistro, (100, 30))
+  Fs.free_bytes = each(15, "2027-01-07T19:00:00.000Z order k2 Onion soup".size)
+  screen.press("1")
+  expect screen.words().contains("Couldn't save")
+  Fs.free_bytes = 1 << 20
+  screen.wait(time_to_finish_line)
+  expect screen.words().contains("Check disk and till: the last log line has no line break")
+  till_adds("{sole_order}\n")
+  screen.wait(refresh_interval)
+  screen.expect_soup_and_sole()
+  Screen(bistro, (100, 30)).expect_soup_and_sole()
+}
+
+test "a line with no break of its own doesn't count after part of another" {
+  till_adds("2027-01-08T06:2{sole_order}")
+  var screen = Screen(bistro)
+  screen.press("1")
+  expect screen.app.tonight().tickets.keys() == ["k1"] and screen.words().contains("cut short")
+}
+
+test "an order's id may be a time" {
+  till_writes("19:00", "order 2027-01-07T19:02:11Z Onion soup")
+  screen = Screen(bistro)
+  expect screen.app.tonight().tickets.keys() == ["2027-01-07T19:02:11Z"]
+  expect not screen.words().contains("was skipped")
+}
+
 type Ticks = Int where 1 <= it <= 14
 
 type BreakStep =
