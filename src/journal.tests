@@ -1,3 +1,4 @@
+import random
 import system { FakeDisk }
 import ./quantity { Quantity }
 import ./samples { clock, counts, evening_after, grams, milliliters }
@@ -62,6 +63,80 @@ test "a line that was cut short is never taken for a shorter one" {
   journal.enter(:cook("12"))
   expect open_log().evening.tickets.map((_, ticket) => ticket.stage) == [:waiting, :cooking]
   expect journal.skipped.map(skip => skip.reason) == ["it was cut short"]
+}
+
+// Some of these are refused, and some have names and ids that look like the start of a line.
+const awkward_kitchen = """
+  {samples.timed_kitchen}
+  dish serve à deux: price 9
+    rice: 1 kg
+  """
+
+fn drawn_line(edit rng: random.Rng) -> Text {
+  time = [stamp, "2027-01-07T20:02:11+01:00", "2027-01-07t19:05:00z"][rng.below(3)]
+  id = ["1", "12", "k2", stamp][rng.below(4)]
+  dish = ["Soup", "Steak", "serve à deux"][rng.below(3)]
+  choices: List<Text> = [
+    "order {id} {dish}",
+    "order {id} {dish}",
+    "change {id} {dish}",
+    "cook {id}",
+    "serve {id}",
+    "cancel {id}",
+    "withdraw {dish}",
+    "restore {dish}",
+    "batch broth",
+    "start glaze",
+    "ready glaze",
+    "scrap glaze",
+    "waste rice: 10 g",
+    "recount steaks: 12",
+    "order 9 Pie",
+  ]
+  "{time} {choices[rng.below(choices.size)]}{["", "\r"][rng.below(2)]}"
+}
+
+// What a write that stopped can leave. It may end inside a character, or lack only its line break.
+fn drawn_part(edit rng: random.Rng) -> List<u8> {
+  line = drawn_line(edit rng)
+  match rng.below(5) {
+    0 => List.filled(rng.between(1, 40), u8(0))
+    1 => copy line.bytes
+    else => copy line.bytes[..rng.between(1, line.size)]
+  }
+}
+
+fn Journal.refusals(self) -> List<Skipped> {
+  @skipped.filter(skip => skip.reason != "it was cut short")
+}
+
+test "whatever parts of lines come between them, whole lines are judged as if there were none" (
+  seed: u64,
+) {
+  var rng = random.new(seed), broken_lines = List<Int>()
+  (menu, now) = (evening_after([], awkward_kitchen).menu, clock("19:00"))
+  var running = Journal.open("log", menu, now), clean = Journal.open("clean", menu, now)
+  for number in 1..=rng.between(1, 20) {
+    parts = rng.below(3)
+    if parts > 0 { broken_lines.push(number) }
+    for _ in 0..parts {
+      till_log().add(drawn_part(edit rng))
+      if rng.below(2) == 0 { _ = running.catch_up(now) }
+    }
+
+    line = drawn_line(edit rng)
+    till_writes("{line}\n")
+    io.open_to_write("clean").add("{line}\n")
+  }
+
+  _ = running.catch_up(now)
+  _ = clean.catch_up(now)
+  expect clean.skipped == clean.refusals()
+  for journal in [running, Journal.open("log", menu, now)] {
+    expect journal.evening == clean.evening and journal.refusals() == clean.skipped
+    parts = journal.skipped.filter(skip => not clean.skipped.has(skip))
+    expect parts.map(skip => skip.number) == broken_lines
+  }
 }
 
 test "lines that can't be applied are listed, and the rest go on" {
@@ -190,6 +265,18 @@ test "an order counts once, wherever a till's whole or unfinished line gets in" 
   expect open_log().evening.tickets.count((_, ticket) => ticket.dish == "Soup") == 1
   expect open_log().evening == journal.evening
   expect journal.skipped.all(skip => skip.reason != "there's already an order 1")
+}
+
+// Nothing would refuse a second line for this, as it would for an order.
+test "waste counts once, whatever part of a line gets in just before it" (seed: u64) {
+  var rng = random.new(seed), journal = open_log()
+  own_line = "{stamp} waste rice: 1 g"
+  part = each(drawn_part(edit rng).utf8_lossy(), own_line)
+  with FileControl = Till { log: till_log(), gap: :before_write, writes: [part] } {
+    journal.enter(:waste("rice", grams(1)))
+  }
+
+  for screen in [journal, open_log()] { expect screen.evening.larder.free.of("rice") == 1999 }
 }
 
 test "an order isn't confirmed if a till has just taken the last portion" {
