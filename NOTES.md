@@ -49,6 +49,7 @@
 - Log lines apply in the order that they're written, whatever their times, and orders set their food aside in that order too. One that can't be read or is refused is skipped, and raises an alarm until someone presses l.
 - The warning about a till's clock gives the last wrong date, even that of a skipped line, and outlasts an edit of the log. If the screen was suspended or couldn't read the log, or a line was finished late, it's judged by the times at which it could have been added.
 - A last line with no line break doesn't count. Its five seconds run from when the screen first saw it, and l doesn't clear its warning. The screen's next action marks it `[cut short]`, and it's skipped from then on.
+- Part of a line and the whole line that's joined to it share a line number, and l lists the part as cut short. If no action can be read after the part, they're skipped as one. A line that begins with `#` is never split.
 - If the disk fails to save the log, a power cut could lose later lines too. The screen adds the line `[warning: the disk failed here]`, and every screen that reads it goes on taking keys, but warns of that in place of confirming them, so rule 7 doesn't cover them. To clear it, stop the screens and the till, and save a copy of the log without that line.
 - The log counts as edited when a whole line that the screen has read has changed or gone. It's then read again from the top, and its skipped lines raise the alarm afresh. Each screen has its own warning of the edit, which a restart loses.
 - The kitchen file is read only at the start, and the whole log is then applied to it as it now stands.

@@ -134,7 +134,9 @@ Each line is an RFC 3339 time and an action. A till appends whole lines, each in
 
 A recount gives all that's in the kitchen, even in a log from an older version. A `batch` line makes a whole batch at once, even one with a cooking time, and leaves pots alone.
 
-A till with a wrong clock spoils the pace. So the screen warns, until someone presses l, if a new line is dated **more than five minutes** from its own clock. Lines that are read at the start, or again after an edit, warn only if they're that far ahead. It also warns once the last line has lacked its **line break** for five seconds, until that's finished or marked as cut short.
+A write that stops partway, the till's or the screen's, leaves **part of a line.** A whole line that's added after it is judged like any other. The part is skipped, with the alarm, and never counts, even if it lacked only its line break. The whole line is taken to begin at the first time in the line from which the rest is an action on a known dish, a known item or a one-word id. So a line that makes sense as it stands is never split. The limit is that a part and a line that make sense together count as one, as `order ` and a line `cook 5` would if a dish were called `cook 5`. And any other text before a line is taken for a part, so to turn a line off, delete it or begin it with `#`.
+
+A till with a wrong clock spoils the pace. So the screen warns, until someone presses l, if a new line is dated **more than five minutes** from its own clock. Lines that are read at the start, or again after an edit, warn only if they're that far ahead. It also warns once the last line has lacked its **line break** for five seconds, until that's finished, followed by a whole line or marked as cut short. A full disk can cause that too.
 
 If a running screen finds the log **edited, emptied or replaced** with other lines, it reads it again from the top, so food that was used can be back on sale. It warns of that until someone presses l, and keys work meanwhile. Lines that are only added never raise that warning.
 
@@ -206,7 +208,7 @@ That the right line is written, that it's found, and that it's still there after
 - **The pace,** under drawn lines in and out of order, against a model that tries to order each dish after each line.
 - **That an order isn't marked short just after it's changed,** under drawn losses and changes.
 - **The closing time,** on examples, which include the nights when the clocks change.
-- **The log,** with kills, power cuts, a full disk, failed syncs, two screens at once, and a till that writes in the middle of a screen's turn.
+- **The log,** with kills, power cuts, a full disk, failed syncs, two screens at once, and a till that writes in the middle of a screen's turn. A log with drawn parts of lines in it has to come to the same as one without them.
 - **The warnings about a till,** under drawn dates, unfinished lines, keys, edits and restarts.
 - **The screen and its keys,** up to 100 dishes, 50 pots and 20,000 orders, and the selection and the alarm while the log is edited. That each panel's selection shows is tested on drawn screens from 80 by 20 up, with every warning and both suggestions at once.
 

@@ -80,18 +80,25 @@ pub fn Journal.catch_up(edit self, now: Moment) -> Change {
   }
 
   added = contents[@whole_lines.size..].utf8_lossy()
-  lines = added.lines()
-  @till.note_read(lines, ends_mid_line, now)
-  for line in lines {
+  lines = @lines_in(added)
+  @till.note_read(lines.flat_map(writes => writes), ends_mid_line, now)
+  for writes in lines {
     @line_count += 1
-    if line.is_blank() { continue }
-    @apply_line(line) catch refused {
-      @skipped.push(Skipped { number: @line_count, line, reason: refused.reason })
+    for line in writes {
+      if line.is_blank() { continue }
+      @apply_line(line) catch refused {
+        @skipped.push(Skipped { number: @line_count, line, reason: refused.reason })
+      }
     }
   }
 
   @whole_lines = Frozen.of(contents)
   if is_edited { :rewritten } else if added.is_empty() { :same } else { :grown }
+}
+
+// Each line is given as what was written to it: a whole line, perhaps after part of another.
+fn Journal.lines_in(self, text: Str) -> List<List<Text>> {
+  text.lines().map(line => log_line.separate(line, @evening.menu))
 }
 
 fn Journal.apply_line(edit self, line: Str) {
@@ -163,5 +170,5 @@ fn Journal.append(edit self, edit turn: io.Appender, line: Str, now: Moment) -> 
     fail Refused { reason: ours.reason }
   }
 
-  @whole_lines.value[start..].split('\n').has(line.bytes)
+  @lines_in(@whole_lines.value[start..].utf8_lossy()).any(writes => writes.has(line))
 }

@@ -65,6 +65,20 @@ test "a line that was cut short is never taken for a shorter one" {
   expect journal.skipped.map(skip => skip.reason) == ["it was cut short"]
 }
 
+test "spaces before a line are no part of another, and a # before one turns it off" {
+  till_writes("  {stamp} order 1 Soup\n# {stamp} order 2 Soup\n")
+  journal = open_log()
+  expect journal.evening.tickets.keys() == ["1"]
+  expect journal.skipped.map(skip => "{skip.number}: {skip.reason}") == ["2: it can't be read"]
+}
+
+test "a line that follows part of another has its own date checked" {
+  var journal = open_log()
+  till_writes("{each("2027-01-07T19", "{stamp} order 7 Soup")}{clock("18:00")} order 2 Soup\n")
+  _ = journal.catch_up(clock("19:00"))
+  expect journal.till.clock_error == -1h and journal.began == clock("18:00")
+}
+
 // Some of these are refused, and some have names and ids that look like the start of a line.
 const awkward_kitchen = """
   {samples.timed_kitchen}
@@ -288,17 +302,25 @@ test "an order isn't confirmed if a till has just taken the last portion" {
   expect open_log().evening.tickets.keys() == ["2"]
 }
 
+// A till that writes once the turn has begun makes it refuse our line.
+fn order_soup_after_scrap(scraps: Int) -> Action {
+  log = io.read_text("log") catch _ { panic("the log is there") }
+  if log.count("scrap") < scraps {
+    till_writes("scrap") catch _ { panic("the disk has room") }
+  }
+
+  :order("1", "Soup")
+}
+
 test "an order gets in after a busy till has spoiled many attempts in a row" {
   var journal = open_log()
-  scraps = List.filled_by(30, attempt => "scrap {attempt}")
-  journal.order_soup_beside(till_log(), :before_write, scraps)
-  expect open_log().evening.tickets.keys() == ["1"]
+  _ = journal.record(clock("19:00"), _ => order_soup_after_scrap(30))
+  expect open_log().evening.tickets.keys() == ["1"] and io.read_text("log").count("scrap") == 30
 }
 
 test "it gives up, and confirms nothing, if a till spoils every attempt" {
   var journal = open_log()
-  scraps = List.filled_by(max_attempts, attempt => "scrap {attempt}")
-  expect journal.order_soup_beside(till_log(), :before_write, scraps) fails io.Error {
+  expect journal.record(clock("19:00"), _ => order_soup_after_scrap(max_attempts)) fails io.Error {
     reason: :changed,
     ..,
   }

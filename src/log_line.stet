@@ -1,6 +1,7 @@
 // One line of the evening's log, such as "2027-01-07T19:02:11Z order 41 Onion soup".
 import time
 import ./evening { Action }
+import ./menu { Menu }
 import ./quantity { Quantity }
 
 // This ends a line that a crash left unfinished, so that "cancel 12" can't be read as "cancel 1".
@@ -36,6 +37,42 @@ pub fn Event.parse(line: Str) -> Event? {
 
 // A line that can't be read as an event may still have a date.
 pub fn date_of(line: Str) -> Moment? { time.parse(try line.words().first()) }
+
+// A write that stopped partway leaves part of a line, and the next one is joined to it. This gives
+// them as two, with the part marked as cut short. Any other line is left as it is.
+pub fn separate(line: Str, menu: Menu) -> List<Text> {
+  start = last_write_start(line, menu)
+  part = line[..start]
+
+  // No write begins with a #, so someone has put it there to turn the line off.
+  if part.is_blank() or part.trim().starts_with("#") { return [line] }
+  ["{part}{cut_short_mark}", line[start..]]
+}
+
+// An id may be a time too, so the first time from which the rest makes sense wins. Failing that,
+// it's the last from which the rest can be read, so that it's refused for its own reason.
+fn last_write_start(line: Str, menu: Menu) -> Size {
+  var start: Size = 0
+  for at, byte in line.bytes {
+    may_be_year = byte.is_digit() and line.get(at + 4) == '-'
+    if may_be_year and Event.parse(line[at..]) is some(event) {
+      if makes_sense(event.action, menu) { return at }
+      start = at
+    }
+  }
+
+  start
+}
+
+// This holds for every action that an evening could accept.
+fn makes_sense(action: Action, menu: Menu) -> Bool {
+  match action {
+    :order(_, dish) | :change(_, dish) | :withdraw(dish) | :restore(dish) => menu.dishes.has(dish)
+    :cook(id) | :serve(id) | :cancel(id) => not id.contains(" ")
+    :batch(item) | :start(item) | :ready(item) | :scrap(item) => menu.items.has(item)
+    :waste(item, _) | :recount(item, _) => menu.items.has(item)
+  }
+}
 
 fn first_word(text: Str) -> (Str, Str)? {
   (word, rest) = text.trim().cut(' ')

@@ -19,7 +19,7 @@ pub type TillWatch {
 pub fn TillWatch.new() -> TillWatch { TillWatch {} }
 
 // Call this for every read of the log, with the whole lines that were new.
-pub fn TillWatch.note_read(edit self, lines: [Str], ends_mid_line: Bool, now: Moment) {
+pub fn TillWatch.note_read(edit self, lines: [Text], ends_mid_line: Bool, now: Moment) {
   for line in lines {
     // Unless this read is from the top, its first line is the one that was unfinished.
     finished = if @last_read is none { none } else { @unfinished.take() }

@@ -309,8 +309,8 @@ fn line_break_warning(app: App, now: Moment) -> Text {
   if now - since < time_to_finish_line { return "" }
 
   // This leaves room for the other warning in its row.
-  if app.journal.has_unseen_edit { return " Check the till: no line break ends the log." }
-  " Check the till: the log's last line has no line break, so it doesn't count."
+  if app.journal.has_unseen_edit { return " Check disk and till: no line break at end." }
+  " Check disk and till: the last log line has no line break, so it doesn't count."
 }
 
 fn edit_warning(app: App) -> Text {
