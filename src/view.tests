@@ -899,6 +899,30 @@ test "a pot that the dish doesn't need is shown above its withdrawal" {
   expect lines[8] == "▶ Withdraw Soup now, to earn 120.00 extra by closing."
 }
 
+test "a pot that would come after closing isn't started just to use up the onions" {
+  kitchen = bistro
+    .replace("22:30", "20:33")
+    .replace("have 9 l", "have 1 l")
+    .replace("have 9 kg", "have 600 g")
+  screen = after_half_hour(kitchen, [("Onion soup", 6), ("Braised short rib", 6)])
+  expect screen.suggestions() == ["Withdraw Onion soup now, to earn 70.30 extra by closing."]
+}
+
+test "a pot that no dish uses isn't started just to keep its stock from a poor earner" {
+  kitchen = """
+    closes: 22:00
+    ingredient stock: have 1 l, costs 2.00 per 1 l
+    batch glace: have 0 l, makes 100 ml, takes 20 min
+      stock: 100 ml
+    dish Soup: price 9.00
+      stock: 500 ml
+    dish Steak: price 30.00
+      stock: 50 ml
+    """
+  screen = after_half_hour(kitchen, [("Soup", 6), ("Steak", 2)])
+  expect screen.suggestions() == ["Withdraw Soup after 1 more, to earn 231.20 extra by closing."]
+}
+
 test "nothing is suggested when the pots under way will come in time" {
   var screen = soup_and_rib()
   for time in ["19:30", "19:35"] { till_writes(time, "start stock") }
