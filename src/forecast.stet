@@ -7,7 +7,7 @@ import ./availability { Stretch }
 import ./evening { Evening }
 import ./menu { Menu }
 import ./quantity { Amount }
-import ./stock { Need, Stock }
+import ./stock { Need, Needs, Stock }
 
 const longest_span = 30m
 
@@ -145,9 +145,18 @@ pub fn Prospect.predict_with_pot(self, item: Str, after: Duration) -> Forecast? 
     makes: batch.makes,
   }
 
-  var run = Run(self, @pots + [pot], none)
+  @predict_with_start(batch.needs, after, @pots + [pot])
+}
+
+// Supposes that a pot is started now and scrapped at once, so it only uses its ingredients.
+pub fn Prospect.predict_with_scrapped_pot(self, item: Str) -> Forecast? {
+  @predict_with_start(try @menu.items.get(item)?.batch?.needs, 0s, @pots)
+}
+
+fn Prospect.predict_with_start(self, needs: Needs, after: Duration, pots: [Pot]) -> Forecast? {
+  var run = Run(self, pots, none)
   run.play_until(after)
-  for used, need in batch.needs {
+  for used, need in needs {
     edit shelf = run.shelves[shelf_of(@menu, used)]
     if need > shelf.amount { return none }
     shelf.amount -= need

@@ -49,7 +49,7 @@ pub fn Outlook.new(tonight: Evening, hours: Hours, began: Moment?, now: Moment) 
     given.is_sound(Prospect(tonight, result.pace, now, max(result.closing - now, 0s)))
   }
 
-  // **So does the pot,** and its ingredients are free.
+  // **So does the pot.** Its ingredients are free, and its own food earns more than they cost.
   claim if result.pot_to_start is some(given) {
     prospect = Prospect(tonight, result.pace, now, max(result.closing - now, 0s))
     given.is_sound(prospect, tonight.larder.free)

@@ -80,24 +80,24 @@ fn extra_cents(menu: Menu, unchanged: Forecast, changed: Forecast) -> i128 {
   cents
 }
 
+// The ingredients are free, and they cost less than both the pot's gain and its own food's.
 pub spec fn is_worth_starting(prospect: Prospect, free: Stock, item: Text) -> Bool {
   menu = prospect.menu
   batch = menu.items.get(item)?.batch else return false
   cooking = batch.cooking else return false
+  if not free.covers(batch.needs, 1) { return false }
   at_once = prospect.predict_with_pot(item, 0s) else return false
-  free.covers(batch.needs, 1)
-    and gain(menu, prospect.predict(), at_once, menu.dishes.size) > cooking.cost.units
+  scrapped = prospect.predict_with_scrapped_pot(item) else return false
+  gain(menu, prospect.predict(), at_once, menu.dishes.size) > cooking.cost.units
+    and gain(menu, scrapped, at_once, menu.dishes.size) > cooking.cost.units
 }
 
 pub spec fn PotAdvice.is_sound(self, prospect: Prospect, free: Stock) -> Bool {
   menu = prospect.menu
-  batch = menu.items.get(@item)?.batch else return false
-  cooking = batch.cooking else return false
   at_once = prospect.predict_with_pot(@item, 0s) else return false
   as_told = prospect.predict_with_pot(@item, @after) else return false
   @after >= 0s
-    and free.covers(batch.needs, 1)
-    and @gain_in_cents > cooking.cost.units
+    and is_worth_starting(prospect, free, @item)
     and @gain_in_cents == gain(menu, prospect.predict(), at_once, menu.dishes.size)
     and @gain_in_cents <= gain(menu, prospect.predict(), as_told, menu.dishes.size)
 }

@@ -102,6 +102,20 @@ test "in a drawn kitchen, the start can be made, earns what it says, and is the 
     and i128(service.gain(service.play(), played)) >= given.gain_in_cents
 }
 
+test "in a drawn kitchen, a pot is suggested only if some of its food would be eaten" (seed: u64) {
+  var rng = random.new(seed)
+  for _ in 0..10 {
+    service = Service.drawn_with_pots(edit rng)
+    items = worth_starting(service.prospect(), service.evening().larder.free).map(pot => pot.item)
+    for batch in service.kitchen.all(:batch) {
+      if not items.has(service.kitchen.name(batch)) { continue }
+      played = service.play_with_pot(batch, 0s) else panic("it can be started")
+      due = 1m * (service.kitchen.entries[batch].minutes else panic("it has a time"))
+      expect played.taken.any(((after, dish)) => after >= due and service.needs(dish)[batch] > 0)
+    }
+  }
+}
+
 test "drawn evenings often call for a pot, both at once and later" {
   var rng = random.new(1)
   given =
