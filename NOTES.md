@@ -20,6 +20,7 @@
 14. Once an order has been cooked, served or canceled, its dish never changes.
 15. We're never told to withdraw a dish while a pot that it needs is worth starting.
 16. Once the screen has found the log edited, it says so until someone presses l.
+17. We're told to start a pot only if, by the forecast, its own food earns more than its ingredients cost.
 
 ## Other rules
 - A count leaves out batches that could still be made, since stock takes hours. A sub-recipe that's cooked to order is followed down to its ingredients.
@@ -35,7 +36,7 @@
 - Closing is the first time that the local clock shows `closes` after the log's first event. If the clocks go forward over it, it comes when they would have shown it. Nothing is suggested after closing.
 - One withdrawal is suggested at a time, the one that gains most. That leaves out any dish that needs, directly or through its parts, an item whose pot could be suggested, shown or not. The dish keeps the portions that no other dish would use ("after 3 more"), either before a pot comes or after. Diners aren't supposed to switch to another dish.
 - A pot that would be too much to count can't be marked ready, and adds nothing in the forecast.
-- A pot's gain is how much more the dishes earn by closing if it's started now. It's suggested only if its ingredients are free, and cost less than that. One start is suggested at a time: the earliest, then the greater gain, then the first in the kitchen file. All that say "now" are equally urgent. The gains of a start and a withdrawal are each worked out without the other.
+- A pot's gain is how much more the dishes earn by closing if it's started now. It's suggested only if its ingredients are free, and cost less than both that and what its own food earns. The latter is measured against scrapping that same pot at once, with any others left under way. One start is suggested at a time: the earliest, then the greater gain, then the first in the kitchen file. All that say "now" are equally urgent. The gains of a start and a withdrawal are each worked out without the other.
 - A start's time is the last whole minute that has it ready when its item would first be too low for one of its dishes, once that item's pots have come. That leaves out withdrawn dishes, and pots that are due after closing. It says "now" if that time has come, if starting then would be impossible or earn less, or if the item is never too low.
 - An order can be served without being cooked, and canceled after it's served (by a till, since the screen lists only open orders). Serving counts as cooking having begun.
 - When rows are scarce, the list of dishes shrinks first. A withdrawal takes at most three rows and a start two, or as few as three between them.

@@ -71,7 +71,7 @@ Starting a pot uses its ingredients, which must be free, and adds nothing. It's 
 
 The forecast has each pot arrive when it's due, or at once if it's overdue. A dish that will be back by closing shows when it first runs out and when it's back, as in `20:30, back 20:45`, or `OUT, back 20:45` if it has none left now.
 
-The screen suggests one more pot if starting it now would earn more by closing than its ingredients cost. Its time is the last whole minute that has it ready when the item would first be too low for a dish on the menu, once the pots under way have come. It says `now` if that time has come, or if starting then would be impossible or earn less.
+The screen suggests one more pot if starting it now would earn more by closing than its ingredients cost. **Its own food must pay for it too:** starting it now has to beat starting it and scrapping it at once, again by more than that cost. Its time is the last whole minute that has it ready when the item would first be too low for a dish on the menu, once the pots under way have come. It says `now` if that time has come, or if starting then would be impossible or earn less.
 
 **A dish stays on while a pot would do.** No withdrawal is suggested for a dish that needs an item, directly or through its parts, while a pot of that item is worth starting, even if a more urgent pot is the one that's shown. The best withdrawal of another dish shows below the start. Each gain is worked out without the other, so they don't add up.
 
@@ -186,7 +186,7 @@ They also suppose that **neither file is edited** during the evening. After an e
 
 - By the forecast, following a withdrawal earns exactly as much extra by closing as it says, and that's above 0.
 - By the forecast, the withdrawn dish uses the item that's said to be saved, and a dish that makes money would have lost an order for lack of that item and now sells more.
-- A pot is suggested only if its ingredients are free now. By the forecast, starting it now earns exactly as much extra as it says, which is more than the pot costs. Starting it at the suggested time is possible, and earns at least as much.
+- A pot is suggested only if its ingredients are free now. By the forecast, starting it now earns exactly as much extra as it says, which is more than the pot costs. It also beats starting it and scrapping it at once, by more than that cost. Starting it at the suggested time is possible, and earns at least as much.
 - No withdrawal is suggested for a dish that needs an item whose pot is worth starting, by the forecast, whether or not that pot is shown.
 
 These amounts count only the portions that sell. The cost of whatever is left in a pot at closing isn't taken off.

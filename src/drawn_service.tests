@@ -215,11 +215,13 @@ pub fn Service.gain(self, before: Played, after: Played) -> Int {
 pub fn Service.worthwhile_gain(self, batch: Int) -> Int? {
   if not @is_free(batch) { return none }
 
-  gain_now = @gain(@play(), try @play_with_pot(batch, 0s))
+  started = try @play_with_pot(batch, 0s)
+  scrapped = try @play_with([(0s, :start, batch)], none)
+  gain_now = @gain(@play(), started)
   item = @kitchen.name(batch)
   cost = @kitchen.opened().menu.items[item].batch?.cooking?.cost else panic("it has a time")
   expect (F64(cost.units) - @kitchen.cost_in_cents(batch)).abs() <= 0.500001
-  if gain_now > cost.units { gain_now } else { none }
+  if gain_now > cost.units and @gain(scrapped, started) > cost.units { gain_now } else { none }
 }
 
 // How many of a dish can be sold before that costs another dish a portion.

@@ -42,7 +42,7 @@ pub fn most_urgent(options: [PotAdvice]) -> PotAdvice? {
   options.min_by(option => (option.after, -option.gain_in_cents))
 }
 
-// Returns none unless a pot of the item can be started, and gains more than it costs.
+// Returns none unless a pot of the item is worth starting.
 fn weigh(prospect: Prospect, free: Stock, unchanged: Forecast, item: Text) -> PotAdvice? {
   proved require identical(unchanged, prospect.predict())
   claim if result is some(advice) { advice.item == item and advice.is_sound(prospect, free) }
@@ -55,6 +55,10 @@ fn weigh(prospect: Prospect, free: Stock, unchanged: Forecast, item: Text) -> Po
   at_once = try prospect.predict_with_pot(item, 0s)
   gain_in_cents = extra_cents(prospect.menu, unchanged, at_once)
   if gain_in_cents <= i128(cooking.cost.units) { return none }
+
+  // Just using up a poor earner's ingredients can be a gain, but that's no reason to cook.
+  scrapped = try prospect.predict_with_scrapped_pot(item)
+  if extra_cents(prospect.menu, scrapped, at_once) <= i128(cooking.cost.units) { return none }
 
   start_now = PotAdvice { item, after: 0s, gain_in_cents }
   too_low = unchanged.too_low.get(item) else return start_now

@@ -27,6 +27,27 @@ test "a pot that gains no more than it costs isn't suggested" {
     is some(PotAdvice { gain_in_cents: 1206, .. })
 }
 
+test "a pot whose own food earns no more than it costs isn't suggested, whatever else it gains" {
+  // Using up the bones saves the toast for Rarebit. Two bowls sell, and each earns 1.00 under its
+  // price, against the pot's 12.00.
+  (price, gain) = each(("7.00", none), ("7.01", some(i128(3102))))
+  kitchen = """
+    closes: 22:00
+    ingredient bones: have 4 kg, costs 3.00 per 1 kg
+    ingredient toast: have 1, costs 1.00 per 1
+    batch stock: have 0 l, makes 6 l, takes 45 min
+      bones: 4 kg
+    dish Soup: price {price}
+      stock: 500 ml
+    dish Marrow: price 5.00
+      bones: 1 kg
+      toast: 1
+    dish Rarebit: price 21.00
+      toast: 1
+    """
+  expect advice_at(clock("20:00"), kitchen, [1, 1, 1])?.gain_in_cents == gain
+}
+
 test "nothing is suggested without a cooking time, or for a pot that would come after closing" {
   expect advice_at(clock("20:00"), soup_kitchen.replace(", takes 45 min", ""), [12]) is none
   expect advice_at(clock("21:16"), soup_kitchen, [60]) is none
@@ -92,6 +113,7 @@ test "in a drawn kitchen, the start can be made, earns what it says, and is the 
   service = Service.drawn_with_pots(edit rng)
   advice = advice_for(service)
   options = service.kitchen.all(:batch).filter_map(batch => model_advice(service, batch))
+  expect worth_starting(service.prospect(), service.evening().larder.free) == options
   expect advice == options.sorted_by(option => (option.after, -option.gain_in_cents)).first()
 
   given = advice else return
