@@ -1,9 +1,11 @@
 # Notes
 
 ## Open questions
-- May a short order be changed to a dish that would be short too? The ticket counts what an order holds toward its new dish, but a short order holds food that has been lost. Rules 4 and 8 outrank that, so such a change is refused for now.
+None. The faults and questions that the owner has left as they are come under Limits in README.md.
 
 ## Rules that must always hold
+Those about food and orders go by the kitchen file and the log as they now stand. An edit of either can rewrite the evening so far.
+
 1. A batch uses its ingredients once, when it's made. Ordering, cooking and serving never use them again.
 2. A cancellation releases exactly what its order held if cooking hadn't begun, and otherwise nothing. Nothing is released twice.
 3. A dish's count is the whole number of portions that its scarcest ingredient allows, however many of its sub-recipes use that ingredient.
@@ -25,14 +27,14 @@
 ## Other rules
 - A count leaves out batches that could still be made, since stock takes hours. A sub-recipe that's cooked to order is followed down to its ingredients.
 - An order holds its ingredients from when it's taken, so that a portion can't be promised twice.
-- A waiting order can be changed to another dish that isn't withdrawn, if what it holds and what's free are enough. If the order is marked short, the new dish must also fit in what the unmarked orders leave in the kitchen. What a change releases goes to any shortfall first.
+- A waiting order can be changed to another dish that isn't withdrawn, if what it holds and what's free are enough. If the order is marked short, the new dish must also fit in what the unmarked orders leave in the kitchen, so it can't become a dish that would be short too. What a change releases goes to any shortfall first, and a different order may then be the short one.
 - A changed order keeps its id, its time and its place. For the pace it's an order for the new dish at that time, so it doesn't count if that dish was off sale then.
 - The box that e opens keeps to the order and the new dish that were selected then. The change is judged when Enter is pressed.
 - A better earner is judged by its price less the cost of its ingredients, and a withdrawal by what the kitchen earns by closing.
 - A dish isn't withdrawn just for losing money. It's treated like any other, but nothing is saved for it.
 - A dish's pace is its orders in the last 30 minutes in which it could be ordered, which leaves out when it had 0 left or was withdrawn. Early on it goes by as much of that time as there has been since the evening's first order, and at least 10 minutes. Canceled orders, refused ones, those dated in the future and withdrawn dishes don't count, except that a withdrawn dish's order can still be the first.
 - The forecast spaces each dish's orders evenly, gives a tie to the dish that's higher on the menu, and supposes that no more batches are made or pots started. It looks two hours past closing, and a dish that gets that far just "lasts".
-- In the forecast, a pot arrives when it's due, or at once if it's overdue, and fills any shortfall first. A pot arrives, or is started, before an order at the same moment. Orders that come while a dish is out are lost. A dish is shown as coming back only if that's by closing.
+- In the forecast, a pot arrives when it's due, or at once if it's overdue, and fills any shortfall first. A pot arrives, or is started, before an order at the same moment. Orders that come while a dish is out are lost. Before closing, a dish is shown as coming back only if that's by closing. After it, an overdue pot still shows its dish as coming back.
 - Closing is the first time that the local clock shows `closes` after the log's first event. If the clocks go forward over it, it comes when they would have shown it. Nothing is suggested after closing.
 - One withdrawal is suggested at a time, the one that gains most. That leaves out any dish that needs, directly or through its parts, an item whose pot could be suggested, shown or not. The dish keeps the portions that no other dish would use ("after 3 more"), either before a pot comes or after. Diners aren't supposed to switch to another dish.
 - A pot that would be too much to count can't be marked ready, and adds nothing in the forecast.
@@ -41,7 +43,7 @@
 - An order can be served without being cooked, and canceled after it's served (by a till, since the screen lists only open orders). Serving counts as cooking having begun.
 - When rows are scarce, the list of dishes shrinks first. A withdrawal takes at most three rows and a start two, or as few as three between them.
 - While any pot is under way, the stock panel is wider and has two more columns. The warning that pots are due shares a row with the count of short orders, and the one about an edit with a shorter form of the one about a missing line break.
-- The list of orders shows an id of up to 11 characters, and both ends of a longer one.
+- The list of orders shows an id of up to 11 characters, and both ends of a longer one. It has 11 columns for that, so an id with wide characters may lose its end.
 - Batches and pots are whole. One that needs more than is free is refused.
 - Only a batch with a cooking time, of 1 to 1440 whole minutes, can be started. Its pot is due at the line's time plus that. A `batch` line makes it at once all the same, and leaves pots alone.
 - Ready and scrap end the item's pot that was started first by its line's date, due or not. Until it's ready, a pot is no part of counts, waste or recounts. From when it's due until it's ended, the screen says so.

@@ -145,7 +145,16 @@ If a running screen finds the log **edited, emptied or replaced** with other lin
 - **There's no undo key,** so stop the screens and the till before you edit the log. Saving it from an editor loses every line that was added since it was opened.
 - **Refused orders set no pace.** A sold-out dish keeps the pace that it had, and one that has had none left all evening has no pace, so no pot is suggested for it.
 - **Withdrawals are tried one at a time.** If only pulling two dishes together would pay, nothing is suggested.
-- **So are pots.** If a dish needs a pot of each of two items, or a pot that's made from another that isn't ready, neither is suggested for it.
+- **So are pots.** If a dish needs a pot of each of two items, or a pot that's made from another that isn't ready, neither is suggested for it. In the demo, that's Steak frites with no stock and no demi-glace.
+- **A pot's ingredients are counted twice.** Its gain has them taken off, and must then exceed their cost. So a costly pot may not be suggested, though it would all sell at a profit.
+- **Editing the kitchen file rewrites the evening so far,** at the next start and with no warning. Eaten food can be back on sale, and a refused order can be taken.
+- **The log's first event sets the closing time.** If that's a pot that was started before yesterday's closing, tonight counts as closed, and nothing is suggested.
+- **After closing,** a dish with an overdue pot is still shown as coming back.
+- **A changed order sets no pace** if its new dish was off sale when the table first ordered.
+- **A change can make another table short,** even if it needs less, and the count of short orders may not show it.
+- **A short order can't become a dish that would be short too,** even to cut the shortfall. Nor can it use food that another short order holds.
+- **s serves at once,** without asking. If a till has just closed the selected order, it serves the next one.
+- **Ids with wide characters** may lose their ends in the list of orders, and so look alike.
 
 ## What's proved
 
