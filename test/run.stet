@@ -70,6 +70,16 @@ fn main() {
   io.open_to_write("tonight.log").add("{Clock.now() + 1h} cancel 7\n{Clock.now()} cook k1")
   wait_for(terminal, edit screen, "about 1 hour ahead")
   wait_for(terminal, edit screen, "no line break")
+
+  // A whole line after that part counts.
+  io.open_to_write("tonight.log").add("{Clock.now()} order 8 Broth\n")
+  wait_for(terminal, edit screen, "8  Broth")
+
+  // The log is emptied, and a key is pressed at once.
+  io.save("tonight.log", "")
+  terminal.add("2".bytes)
+  wait_for(terminal, edit screen, "not enough stock")
+  wait_for(terminal, edit screen, "The log was edited")
   terminal.add("q".bytes)
 
   // Read to the end, since it can't end while the terminal's buffer is full.
