@@ -14,16 +14,13 @@ A kitchen screen. It follows orders through nested recipes, shows how many of ea
 │ 6 Chocolate mousse   14 mousse        6/h        14 21:31 in 2h20      7.40  │
 ╰──────────────────────────────────────────────────────────────────────────────╯
  ▶ Start stock by 19:36, to earn 341.52 extra by closing.
- ▶ Withdraw Onion soup now, to earn 507.84 extra by closing.
-   Saves stock for 12 Mushroom risotto, 11 Braised short rib, 9 Steak frites.
 ╭ Stock ───────────────────────────────────────╮╭ Orders ──────────────────────╮
 │ Item              Free  Can make Pots Due    ││ #  Dish             Stage    │
 │ stock           6.85 l   1 batch    1 19:56┃ ││ 1  Onion soup       waiting┃ │
-│ demi-glace      1.38 l 2 batches           ┃ ││ 2  Steak frites     waiting┃ │
-│ mousse         1.68 kg 2 batches             ││ 3  Mushroom risotto waiting┃ │
+│ demi-glace      1.38 l 2 batches             ││ 2  Steak frites     waiting┃ │
+│ mousse         1.68 kg 2 batches             ││ 3  Mushroom risotto waiting  │
 │ bones             4 kg                       ││ 4  Sole meunière    waiting  │
 │ onions          7.9 kg                       ││ 5  Onion soup       waiting  │
-│ butter         1.83 kg                       ││ 6  Chocolate mousse waiting  │
 ╰──────────────────────────────────────────────╯╰──────────────────────────────╯
  Started a pot of stock.
  Dish: 1-9, o order  p pull/put back  i info  Stock: w waste  b batch  r recount
@@ -218,7 +215,7 @@ That the right line is written, that it's found, and that it's still there after
 - **That an order isn't marked short just after it's changed,** under drawn losses and changes.
 - **The closing time,** on examples, which include the nights when the clocks change.
 - **The log,** with kills, power cuts, a full disk, failed syncs, two screens at once, and a till that writes in the middle of a screen's turn. A log with drawn parts of lines in it has to come to the same as one without them.
-- **The warnings about a till,** under drawn dates, unfinished lines, keys, edits and restarts.
+- **The warnings about a till and an edited log,** under drawn dates, unfinished lines, keys, edits and restarts.
 - **The screen and its keys,** up to 100 dishes, 50 pots and 20,000 orders, and the selection and the alarm while the log is edited. That each panel's selection shows is tested on drawn screens from 80 by 20 up, with every warning and both suggestions at once.
 
 If a sync fails and the disk also refuses the line that says so, only the screen that saw it knows to warn, and only until it's restarted.
