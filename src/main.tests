@@ -116,3 +116,11 @@ test "it says why it can't start" with scenarios {
     expect run_command("kitchen").exit_code == 2
   })
 }
+
+test "it doesn't start in a time zone that it doesn't know" with scenarios {
+  in_kitchen(() => {
+    outcome = run_command("TZ=Nowhere/Land kitchen log")
+    expect outcome.exit_code == 1
+    expect outcome.stderr.starts_with("portions:") and outcome.stderr.contains("Nowhere/Land")
+  })
+}

@@ -1397,3 +1397,107 @@ test "after any keys, on a screen of any size, a restart finds the same evening"
   for choice in choices { screen.press(keys[Int(choice) % keys.size]) }
   expect Screen(kitchen).app.tonight() == screen.app.tonight()
 }
+
+test "each key says what it has done" {
+  var screen = Screen(bistro.replace(", takes 45 min", ""))
+  steps: List<(Text, Text)> = [
+    ("1c", "Order k1 is cooking."),
+    ("p", "Onion soup is off the menu."),
+    ("p", "Onion soup is back on the menu."),
+    ("w0.5 l\r", "Wasted stock: 500 ml."),
+    ("r2000 ml\r", "Recounted stock: 2 l."),
+    ("b\r", "Made a batch of stock."),
+  ]
+  for (keys, notice) in steps {
+    screen.press(keys)
+    expect screen.words().contains(notice)
+  }
+
+  for text in ["│ stock 8 l", "│ bones 4 kg", "Onion soup 22 stock"] {
+    expect screen.words().contains(text)
+  }
+}
+
+test "an order that a till cancels while x is asking is canceled only once" {
+  var screen = Screen(bistro)
+  screen.press("1x")
+  till_writes("19:00", "cancel k1")
+  screen.wait(refresh_interval)
+  expect screen.words().contains("It has just been canceled.")
+  screen.press("\r")
+  expect screen.words().contains("Refused: order k1 is already canceled.")
+  expect io.read_text("log").lines().map(line => "{line.cut(' ').1 else ""}")
+    == ["order k1 Onion soup", "cancel k1"]
+  expect screen.words().contains("│ stock 9 l")
+}
+
+fn four_soups_waiting(size: (Int, Int) = (80, 24)) -> Screen {
+  for id in 1..=4 { till_writes("19:00", "order {id} Onion soup") }
+  Screen(bistro, size)
+}
+
+test "when the last order is selected and a till serves it, the one before it is selected" {
+  var screen = four_soups_waiting()
+  screen.press("{to_orders}{end}")
+  till_writes("19:00", "serve 4")
+  screen.wait(refresh_interval)
+  screen.press("c")
+  expect screen.words().contains("Order 3 is cooking.")
+}
+
+test "when the selected order is edited out of the log, the first is selected" {
+  var screen = four_soups_waiting()
+  screen.press("{to_orders}{down}{down}")
+  edit_log("2027-01-07T19:00:00Z order 3 Onion soup\n", "")
+  screen.wait(refresh_interval)
+  screen.press("c")
+  expect screen.words().contains("Order 1 is cooking.")
+}
+
+fn Screen.rows(self) -> List<Text> { @text.lines().map(line => "{line.trim()}") }
+
+test "a missing line break shares its row with an edit, and has all of it once l is pressed" {
+  var screen = four_soups_waiting((80, 20))
+  io.save("log", "2027")
+  for _ in 0..12 { screen.wait(refresh_interval) }
+  expect screen.rows()
+    .has("Check disk and till: no line break at end. The log was edited. l clears this.")
+  screen.press("l")
+  expect screen.words().contains("There are none.")
+  screen.press(escape)
+  expect screen.rows()
+    .has("Check disk and till: the last log line has no line break, so it doesn't count.")
+  expect not screen.words().contains("edit")
+}
+
+test "l lists each skipped line with its reason, and a part before the line that's joined to it" {
+  for words in ["ready bones", "scrap bones", "cook 4 1"] { till_writes("19:00", words) }
+  till_adds("2027-01-08T06:22027-01-07T19:00:00Z order 9 Pie\n")
+  var screen = Screen(bistro)
+  expect screen.words().contains("log line 4 was skipped: there's no dish called Pie.")
+  screen.press("l")
+  listed = screen.rows().filter_map(row => "Line {(try row.cut_text("Line ").1).cut_text("  ").0}")
+  expect listed == [
+    "Line 1: there's no batch recipe for bones",
+    "Line 2: no pot of bones is under way",
+    "Line 3: there's no order 4 1",
+    "Line 4: it was cut short",
+    "Line 4: there's no dish called Pie",
+  ]
+  expect screen.words().contains("2027-01-08T06:2 [cut short]")
+}
+
+test "only the first nine dishes have a digit, and o orders the tenth" {
+  var kitchen = "closes: 22:00\ningredient eggs: have 30, costs 1.00 per 1\n"
+  for number in 1..=10 { kitchen.add("dish D{number}: price 0.50\n  eggs: 1\n") }
+  var screen = Screen(kitchen, (80, 30))
+  for row in 0..10 {
+    digit = if row < 9 { "{row + 1} " } else { "" }
+    expect screen.words().contains("│ {digit}D{row + 1} 30 eggs 0/h 0 lasts -0.50 │")
+  }
+
+  screen.press("0")
+  expect io.read_text("log") == ""
+  screen.press("{end}o")
+  expect screen.words().contains("Order k1: D10.")
+}
