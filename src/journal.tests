@@ -1,5 +1,6 @@
 import random
 import system { FakeDisk }
+import ./log_writers { till_adds }
 import ./quantity { Quantity }
 import ./samples { clock, counts, evening_after, grams, milliliters }
 
@@ -10,11 +11,6 @@ const stamp = "2027-01-07T19:00:00.000Z"
 fn open_log() -> Journal { Journal.open("log", evening_after([]).menu, clock("19:00")) }
 
 fn Journal.enter(edit self, action: Action) { _ = @record(clock("19:00"), _ => action) }
-
-fn till_writes(text: Str) {
-  file = io.open_to_write("log")
-  file.add(text)
-}
 
 test "what's recorded survives a power cut" {
   var journal = open_log()
@@ -42,23 +38,23 @@ test "a power cut in the middle keeps all that was confirmed, and at most one mo
 
 test "an action is checked against what others have written, and isn't logged if it's refused" {
   var journal = open_log()
-  till_writes("{stamp} withdraw Soup\n")
+  till_adds("{stamp} withdraw Soup\n")
   expect journal.enter(:order("1", "Soup")) fails Refused { reason: "Soup is withdrawn" }
   expect io.read_text("log") == "{stamp} withdraw Soup\n"
 }
 
 test "a till's line counts once, when it's whole" {
   var journal = open_log()
-  till_writes("{stamp} order 1 So")
+  till_adds("{stamp} order 1 So")
   expect journal.catch_up(clock("19:00")) == :same
-  till_writes("up\n")
+  till_adds("up\n")
   expect journal.catch_up(clock("19:00")) == :grown
   expect journal.catch_up(clock("19:00")) == :same
   expect counts(journal.evening) == [3, 6, 4] and journal.skipped.is_empty()
 }
 
 test "a line that was cut short is never taken for a shorter one" {
-  till_writes("{stamp} order 1 Soup\n{stamp} order 12 Soup\n{stamp} cancel 1")
+  till_adds("{stamp} order 1 Soup\n{stamp} order 12 Soup\n{stamp} cancel 1")
   var journal = open_log()
   journal.enter(:cook("12"))
   expect open_log().evening.tickets.map((_, ticket) => ticket.stage) == [:waiting, :cooking]
@@ -66,7 +62,7 @@ test "a line that was cut short is never taken for a shorter one" {
 }
 
 test "spaces before a line are no part of another, and a # before one turns it off" {
-  till_writes("  {stamp} order 1 Soup\n# {stamp} order 2 Soup\n")
+  till_adds("  {stamp} order 1 Soup\n# {stamp} order 2 Soup\n")
   journal = open_log()
   expect journal.evening.tickets.keys() == ["1"]
   expect journal.skipped.map(skip => "{skip.number}: {skip.reason}") == ["2: it can't be read"]
@@ -74,7 +70,7 @@ test "spaces before a line are no part of another, and a # before one turns it o
 
 test "a line that follows part of another has its own date checked" {
   var journal = open_log()
-  till_writes("{each("2027-01-07T19", "{stamp} order 7 Soup")}{clock("18:00")} order 2 Soup\n")
+  till_adds("{each("2027-01-07T19", "{stamp} order 7 Soup")}{clock("18:00")} order 2 Soup\n")
   _ = journal.catch_up(clock("19:00"))
   expect journal.till.clock_error == -1h and journal.began == clock("18:00")
 }
@@ -139,7 +135,7 @@ test "whatever parts of lines come between them, whole lines are judged as if th
     }
 
     line = drawn_line(edit rng)
-    till_writes("{line}\n")
+    till_adds("{line}\n")
     io.open_to_write("clean").add("{line}\n")
   }
 
@@ -154,7 +150,7 @@ test "whatever parts of lines come between them, whole lines are judged as if th
 }
 
 test "lines that can't be applied are listed, and the rest go on" {
-  till_writes("hello\n\n{stamp} order 1 Pie\n{stamp} order 2 Soup\n{stamp} order 2 Soup\n")
+  till_adds("hello\n\n{stamp} order 1 Pie\n{stamp} order 2 Soup\n{stamp} order 2 Soup\n")
   journal = open_log()
   expect counts(journal.evening) == [3, 6, 4]
   expect journal.skipped.map(skip => "{skip.number}: {skip.reason}")
@@ -302,11 +298,12 @@ test "an order isn't confirmed if a till has just taken the last portion" {
   expect open_log().evening.tickets.keys() == ["2"]
 }
 
-// A till that writes once the turn has begun makes it refuse our line.
-fn order_soup_after_scrap(scraps: Int) -> Action {
+// A till that writes once the turn has begun makes it refuse our line. This one adds stray text in
+// each of the first `spoiled` attempts.
+fn order_soup_after_stray_text(spoiled: Int) -> Action {
   log = io.read_text("log") catch _ { panic("the log is there") }
-  if log.count("scrap") < scraps {
-    till_writes("scrap") catch _ { panic("the disk has room") }
+  if log.count("stray") < spoiled {
+    till_adds("stray") catch _ { panic("the disk has room") }
   }
 
   :order("1", "Soup")
@@ -314,16 +311,16 @@ fn order_soup_after_scrap(scraps: Int) -> Action {
 
 test "an order gets in after a busy till has spoiled many attempts in a row" {
   var journal = open_log()
-  _ = journal.record(clock("19:00"), _ => order_soup_after_scrap(30))
-  expect open_log().evening.tickets.keys() == ["1"] and io.read_text("log").count("scrap") == 30
+  _ = journal.record(clock("19:00"), _ => order_soup_after_stray_text(30))
+  expect open_log().evening.tickets.keys() == ["1"] and io.read_text("log").count("stray") == 30
 }
 
 test "it gives up, and confirms nothing, if a till spoils every attempt" {
   var journal = open_log()
-  expect journal.record(clock("19:00"), _ => order_soup_after_scrap(max_attempts)) fails io.Error {
-    reason: :changed,
-    ..,
-  }
+  expect journal.record(
+    clock("19:00"),
+    _ => order_soup_after_stray_text(max_attempts),
+  ) fails io.Error { reason: :changed, .. }
 
   expect open_log().evening.tickets.is_empty()
 }

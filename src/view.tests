@@ -6,6 +6,9 @@ import ./evening { Action }
 import ./journal { Journal }
 import ./kitchen_file
 import ./log_line { Event }
+import ./log_writers {
+  LogEdit, LogEdits, drawn_words, edit_log, empty_log, logged_words, till_adds, till_logs,
+}
 import ./outlook { Hours }
 import ./samples { clock, counts, milliliters, pieces, small_kitchen, soup_kitchen, timed_kitchen }
 
@@ -53,8 +56,6 @@ fn Screen.wait(edit self, time: Duration) {
 // Any run of spaces counts as one.
 fn Screen.words(self) -> Text { @text.words().list().join(" ") }
 
-fn till_writes(time: Str, words: Str) { io.append_lines("log", "2027-01-07T{time}:00Z {words}\n") }
-
 test "each dish has its count, its scarcest ingredient and what it earns" {
   expect Screen().words().contains("1 Soup 4 broth 0/h 0 lasts 5.00")
   expect Screen().words().contains("3 Steak 4 steaks 0/h 0 lasts 20.00")
@@ -91,7 +92,7 @@ test "p pulls a dish from the menu, and puts it back" {
 
 test "a till's orders appear by themselves, and keyed ones avoid its ids" {
   var screen = Screen()
-  till_writes("19:00", "order k2 Soup")
+  till_logs("19:00", "order k2 Soup")
   screen.wait(refresh_interval)
   expect screen.words().contains("Soup 3 broth")
   screen.press("1")
@@ -130,7 +131,7 @@ test "an order is listed until it's served" {
 
 test "a till's long ids can be told apart" {
   var screen = Screen()
-  for id in ["20270107001", "20270107002"] { till_writes("19:00", "order {id} Soup") }
+  for id in ["20270107001", "20270107002"] { till_logs("19:00", "order {id} Soup") }
   screen.wait(refresh_interval)
   expect screen.words().contains("20270107001 Soup") and screen.words().contains("20270107002 Soup")
 }
@@ -138,7 +139,7 @@ test "a till's long ids can be told apart" {
 test "an id of any length shows its start and its end, where a till puts its count" {
   var screen = Screen()
   id = "A1234{"-".repeat(each(0..40))}Z6789"
-  till_writes("19:00", "order {id} Risotto")
+  till_logs("19:00", "order {id} Risotto")
   screen.wait(refresh_interval)
   expect screen.words().contains("│ A1234") and screen.words().contains("Z6789 Risotto waiting")
 }
@@ -190,7 +191,7 @@ test "a change keeps to its order, whatever a till does while the box is open" {
   )
   var screen = Screen()
   screen.press("11{down}e")
-  till_writes("19:00", words)
+  till_logs("19:00", words)
   screen.wait(refresh_interval)
   screen.press("\r")
   expect screen.words().contains(outcome) and screen.words().contains("k2 Soup waiting")
@@ -204,14 +205,10 @@ test "the help has e, and fits its two rows at 80 columns" {
 test "the selection keeps to its order when a till closes an earlier one" {
   var screen = Screen()
   screen.press("123{to_orders}{down}")
-  till_writes("19:00", "cancel k1")
+  till_logs("19:00", "cancel k1")
   screen.wait(refresh_interval)
   screen.press("c")
   expect screen.words().contains("k2 Risotto cooking")
-}
-
-fn edit_log(old_text: Str, new_text: Str) {
-  io.save("log", io.read_text("log").replace(old_text, new_text))
 }
 
 test "the selection keeps to its order when an earlier one is edited out of the log" {
@@ -231,36 +228,6 @@ test "a change is refused if its order is edited out of the log while the box is
   screen.press("\r")
   expect screen.words().contains("Refused: there's no order k1.")
 }
-
-// What a till or a person can do to the log. A line that's added last is like a till's.
-type LogEdit = insert(position: u8, words: u8) | remove(position: u8)
-
-const drawn_words: List<Text> = [
-  "order a Steak",
-  "order b Steak",
-  "order c Soup",
-  "order d Soup",
-  "order e Pie",
-  "serve a",
-  "cancel c",
-  "waste steaks: 3",
-  "waste broth: 1 l",
-]
-
-fn LogEdit.make(self) {
-  var lines = io.read_text("log").lines().map(line => "{line}\n")
-  match self {
-    :insert(position, words) => lines.insert(
-      Int(position) % (lines.size + 1),
-      "2027-01-07T19:00:00Z {drawn_words[Int(words) % drawn_words.size]}\n",
-    )
-    :remove(position) => if not lines.is_empty() { _ = lines.remove(Int(position) % lines.size) }
-  }
-
-  io.save("log", lines.join(""))
-}
-
-type LogEdits = List<LogEdit> where it.size <= 12
 
 test "however the log changes, the selected order stays selected while it's open" (
   edits: LogEdits,
@@ -576,7 +543,7 @@ test "a changed order is cooked as its new dish, and then can't be changed" {
 
 test "a till can change an order away from a withdrawn dish, and its other changes are skipped" {
   var screen = Screen(change_kitchen)
-  for words in ["order 1 Soup", "withdraw Soup", "withdraw Rib"] { till_writes("19:00", words) }
+  for words in ["order 1 Soup", "withdraw Soup", "withdraw Rib"] { till_logs("19:00", words) }
   lines: List<(Text, Text?)> = [
     ("change 1 Rib", "Rib is withdrawn"),
     ("change 1 Pie", "there's no dish called Pie"),
@@ -586,7 +553,7 @@ test "a till can change an order away from a withdrawn dish, and its other chang
     ("change 1 Risotto", "order 1 is already for Risotto"),
   ]
   for (words, refusal) in lines {
-    till_writes("19:00", words)
+    till_logs("19:00", words)
     screen.wait(refresh_interval)
     expect screen.words().contains("Press l") == (refusal is not none)
     if refusal is some(reason) { expect screen.words().contains("was skipped: {reason}.") }
@@ -597,9 +564,9 @@ test "a till can change an order away from a withdrawn dish, and its other chang
 }
 
 test "a changed order sets its new dish's pace, by the order's own time" {
-  till_writes("19:00", "order 1 Soup")
-  till_writes("19:10", "order 2 Soup")
-  till_writes("19:20", "change 2 Rib")
+  till_logs("19:00", "order 1 Soup")
+  till_logs("19:10", "order 2 Soup")
+  till_logs("19:20", "change 2 Rib")
   (time, pace) = each(("19:20", "3/h"), ("19:45", "0/h"))
   words = Screen(change_kitchen, now: clock(time)).words()
   expect words.contains("Soup 2 stock {pace}") and words.contains("Rib 1 ribs {pace}")
@@ -608,12 +575,12 @@ test "a changed order sets its new dish's pace, by the order's own time" {
 test "a start of something that has no cooking time is skipped, with the alarm" {
   (item, reason) =
     each(("bones", "there's no batch recipe for bones"), ("broth", "broth has no cooking time"))
-  till_writes("19:00", "start {item}")
+  till_logs("19:00", "start {item}")
   expect Screen().words().contains("Press l: log line 1 was skipped: {reason}.")
 }
 
 test "a batch line makes a timed batch at once, and leaves its pot alone" {
-  for words in ["start stock", "batch stock"] { till_writes("19:00", words) }
+  for words in ["start stock", "batch stock"] { till_logs("19:00", words) }
   words = Screen(soup_kitchen).words()
   expect words.contains("│ bones 0 g") and words.contains("│ stock 9 l 0 batches 1 19:45")
 }
@@ -684,7 +651,7 @@ test "for a batch with a time, b offers to start a pot, to finish one or to scra
   expect screen.words().contains("Scrapped a pot of broth.") and screen.app.dialog is none
 
   // Outside the box, s, r and x have other jobs, which they didn't do.
-  expect io.read_text("log").lines().map(line => "{line.cut(' ').1 else ""}")
+  expect logged_words()
     == ["order k1 Soup", "start broth", "start broth", "ready broth", "scrap broth"]
 }
 
@@ -712,7 +679,7 @@ test "an order sets a pace, which says when each dish sells out until it fades" 
 
 test "a dish keeps its pace while it's sold out" {
   for minute in 0..9 {
-    for words in ["order {minute} Fish", "serve {minute}"] { till_writes("19:0{minute}", words) }
+    for words in ["order {minute} Fish", "serve {minute}"] { till_logs("19:0{minute}", words) }
   }
 
   var screen = Screen(
@@ -734,14 +701,14 @@ test "a dish keeps its pace while it's sold out" {
 // It's 20:00, and each dish has been ordered that many times in a full half hour. `stock` is what's
 // left of it, and there are 8 kg of bones.
 fn at_eight(kitchen: Str, orders: [(Str, Int)], stock: Str, size: (Int, Int) = (80, 24)) -> Screen {
-  for words in ["recount stock: 99 l", "recount bones: 99 kg"] { till_writes("19:00", words) }
+  for words in ["recount stock: 99 l", "recount bones: 99 kg"] { till_logs("19:00", words) }
   for (dish, count) in orders {
     for nth in 0..count {
-      for words in ["order {dish}{nth} {dish}", "serve {dish}{nth}"] { till_writes("19:30", words) }
+      for words in ["order {dish}{nth} {dish}", "serve {dish}{nth}"] { till_logs("19:30", words) }
     }
   }
 
-  for words in ["recount stock: {stock}", "recount bones: 8 kg"] { till_writes("20:00", words) }
+  for words in ["recount stock: {stock}", "recount bones: 8 kg"] { till_logs("20:00", words) }
   Screen(kitchen, size, clock("20:00"))
 }
 
@@ -812,18 +779,18 @@ test "a dish stays on for a pot that will come too late to keep it from running 
 fn after_half_hour(kitchen: Str, orders: [(Str, Int)]) -> Screen {
   opened = samples.evening_after([], kitchen)
   for item in opened.menu.items.keys() {
-    till_writes("19:00", "recount {item}: {opened.menu.quantity(item, 99_000).written()}")
+    till_logs("19:00", "recount {item}: {opened.menu.quantity(item, 99_000).written()}")
   }
 
   for number, (dish, count) in orders {
     for nth in 0..count {
       id = "{number}-{nth}"
-      for words in ["order {id} {dish}", "serve {id}"] { till_writes("19:30", words) }
+      for words in ["order {id} {dish}", "serve {id}"] { till_logs("19:30", words) }
     }
   }
 
   for item in opened.menu.items.keys() {
-    till_writes("20:00", "recount {item}: {opened.free(item).written()}")
+    till_logs("20:00", "recount {item}: {opened.free(item).written()}")
   }
 
   Screen(kitchen, now: clock("20:00"))
@@ -925,7 +892,7 @@ test "a pot that no dish uses isn't started just to keep its stock from a poor e
 
 test "nothing is suggested when the pots under way will come in time" {
   var screen = soup_and_rib()
-  for time in ["19:30", "19:35"] { till_writes(time, "start stock") }
+  for time in ["19:30", "19:35"] { till_logs(time, "start stock") }
   screen.app.refresh(screen.now)
   screen.press("")
   expect screen.words().contains("Soup 6 stock 6/h 12")
@@ -936,8 +903,8 @@ test "nothing is suggested when the pots under way will come in time" {
 test "a till's order that can't be made raises an alarm until someone looks" {
   var screen = Screen()
   screen.press("3333")
-  till_writes("19:00", "order 7 Pie")
-  till_writes("19:00", "order 8 Steak")
+  till_logs("19:00", "order 7 Pie")
+  till_logs("19:00", "order 8 Steak")
   screen.wait(1m)
   screen.press("c")
   expect screen.words().contains("log line 6 was skipped: not enough steaks.")
@@ -949,9 +916,9 @@ test "a till's order that can't be made raises an alarm until someone looks" {
 
 test "an edit that makes an order be skipped raises the alarm again" {
   var screen = Screen()
-  till_writes("19:00", "waste steaks: 1")
+  till_logs("19:00", "waste steaks: 1")
   screen.press("33")
-  till_writes("19:00", "order 7 Pie")
+  till_logs("19:00", "order 7 Pie")
   screen.wait(refresh_interval)
   screen.press("l{escape}")
   edit_log("steaks: 1", "steaks: 3")
@@ -979,10 +946,6 @@ test "however the log changes, a skipped line that nobody has seen raises the al
 
 const log_edited = "The log was edited"
 
-fn empty_log(is_replaced: Bool) {
-  if is_replaced { io.save("log", "") } else { io.open_to_write("log").resize(0) }
-}
-
 test "the warning that the log was edited outlasts every key but l" {
   var screen = Screen(bistro)
   screen.press("5s".repeat(9))
@@ -1002,7 +965,7 @@ test "the warning that the log was edited outlasts every key but l" {
   screen.wait(1m)
   expect screen.words().contains("Refused") and screen.words().contains(log_edited)
   screen.press("l{escape}")
-  till_writes("19:01", "order 7 Steak frites")
+  till_logs("19:01", "order 7 Steak frites")
   screen.wait(refresh_interval)
   expect not screen.words().contains(log_edited)
   empty_log(is_replaced)
@@ -1043,7 +1006,7 @@ test "whatever reads an edited log, the screen warns from then until someone pre
 test "a till's order that's dated an hour out counts, and warns until someone presses l" {
   (time, warning) = each(("20:00", "about 1 hour ahead"), ("18:00", "about 1 hour behind"))
   var screen = Screen()
-  till_writes(time, "order 1 Steak")
+  till_logs(time, "order 1 Steak")
   screen.wait(refresh_interval)
   expect screen.words().contains("Steak 3 steaks 0/h") and screen.words().contains(warning)
   screen.press("c")
@@ -1072,15 +1035,15 @@ test "the warning says how far out the date is, however far that is" {
 
 test "a till that's four minutes out raises no warning" {
   var screen = Screen()
-  till_writes(each("19:04", "18:56"), "order 1 Steak")
+  till_logs(each("19:04", "18:56"), "order 1 Steak")
   screen.wait(refresh_interval)
   expect screen.words().contains("Steak 3 steaks") and not screen.words().contains("is dated")
 }
 
 test "at the start, old lines raise no warning, and ones from the future do" {
-  till_writes("18:00", "order 1 Steak")
+  till_logs("18:00", "order 1 Steak")
   expect not Screen().words().contains("is dated")
-  till_writes("20:00", "order 2 Steak")
+  till_logs("20:00", "order 2 Steak")
   expect Screen().words().contains("about 1 hour ahead")
 }
 
@@ -1134,8 +1097,6 @@ test "whatever a line says, and however it's read, a wrong date warns until some
   }
 }
 
-fn till_adds(text: Str) { io.open_to_write("log").add(text) }
-
 test "an order with no line break warns until it's finished, and then counts once" {
   var screen = Screen()
   till_adds("2027-01-07T19:00:00Z order 1 Steak")
@@ -1159,7 +1120,7 @@ fn Screen.expect_soup_and_sole(self) {
 const sole_order = "2027-01-07T19:00:00Z order 2 Sole meunière"
 
 test "a till's order counts after part of a line, on every screen and after a restart" {
-  till_writes("19:00", "order 1 Onion soup")
+  till_logs("19:00", "order 1 Onion soup")
   var screens = [Screen(bistro, (100, 30)), Screen(bistro, (100, 30))]
   till_adds(each("2027-01-08T06:2", "\x00".repeat(30), "2027-01-07T19:00:00Z order 7 Onion soup"))
   for _ in 0..2 { screens[0].wait(time_to_finish_line) }
@@ -1167,13 +1128,13 @@ test "a till's order counts after part of a line, on every screen and after a re
   for edit screen in screens { screen.wait(refresh_interval) }
   for screen in screens { screen.expect_soup_and_sole() }
   Screen(bistro, (100, 30)).expect_soup_and_sole()
-  till_writes("19:00", "serve 2")
+  till_logs("19:00", "serve 2")
   screens[0].wait(refresh_interval)
   expect screens[0].app.tonight().tickets["2"].stage is :served
 }
 
 test "what the screen's own failed write leaves isn't blamed on the till, and swallows nothing" {
-  till_writes("19:00", "order 1 Onion soup")
+  till_logs("19:00", "order 1 Onion soup")
   var screen = Screen(bistro, (100, 30))
   Fs.free_bytes = each(15, "2027-01-07T19:00:00.000Z order k2 Onion soup".size)
   screen.press("1")
@@ -1195,7 +1156,7 @@ test "a line with no break of its own doesn't count after part of another" {
 }
 
 test "an order's id may be a time" {
-  till_writes("19:00", "order 2027-01-07T19:02:11Z Onion soup")
+  till_logs("19:00", "order 2027-01-07T19:02:11Z Onion soup")
   screen = Screen(bistro)
   expect screen.app.tonight().tickets.keys() == ["2027-01-07T19:02:11Z"]
   expect not screen.words().contains("was skipped")
@@ -1253,8 +1214,8 @@ fn long_menu(dishes: Int, first_dish: Str = "Soup", base: Str = small_kitchen) -
 test "at 80 by 20, under every warning about the till, s serves the order that's shown" {
   var screen = Screen(long_menu(20), (80, 20))
   screen.press("214{to_orders}{down}")
-  till_writes("20:00", "recount item3: 0")
-  till_writes("19:00", "order 7 Pie")
+  till_logs("20:00", "recount item3: 0")
+  till_logs("19:00", "order 7 Pie")
   till_adds("2027-01-07T19:00:00Z order 8 Soup")
   for _ in 0..12 { screen.wait(refresh_interval) }
   for text in ["Withdraw Soup", "was skipped", "1 order is short", "is dated", "no line break"] {
@@ -1301,9 +1262,9 @@ const every_warning: List<Text> = [
 
 fn Screen.crowd(edit self, step: Crowding) {
   match step {
-    :skipped_line => till_writes("19:00", "order 7 Pie")
-    :short_order => till_writes("19:00", "recount item3: 0")
-    :wrong_clock => till_writes("20:00", "restore Steak")
+    :skipped_line => till_logs("19:00", "order 7 Pie")
+    :short_order => till_logs("19:00", "recount item3: 0")
+    :wrong_clock => till_logs("20:00", "restore Steak")
     :no_line_break => till_adds("order")
     :edited_log => io.save("log", "\n{io.read_text("log")}")
     :resize(columns, rows) => @session.resize((columns, rows))
@@ -1359,8 +1320,8 @@ test "from 80 by 20 up, the selections show beside a start, a withdrawal and a p
     dish Terrine: price 12
       {aspic}: 1
     """
-  for words in ["start glaze", "recount {broth}: 2 l"] { till_writes("18:00", words) }
-  for words in ["order 1 Terrine", "serve 1"] { till_writes("19:00", words) }
+  for words in ["start glaze", "recount {broth}: 2 l"] { till_logs("18:00", words) }
+  for words in ["order 1 Terrine", "serve 1"] { till_logs("19:00", words) }
   var screen = Screen(kitchen.replace("broth", broth), (80, 20))
   screen.press("214444")
   for step in steps.first_items(10) + worst_crowding {
@@ -1421,25 +1382,24 @@ test "each key says what it has done" {
 test "an order that a till cancels while x is asking is canceled only once" {
   var screen = Screen(bistro)
   screen.press("1x")
-  till_writes("19:00", "cancel k1")
+  till_logs("19:00", "cancel k1")
   screen.wait(refresh_interval)
   expect screen.words().contains("It has just been canceled.")
   screen.press("\r")
   expect screen.words().contains("Refused: order k1 is already canceled.")
-  expect io.read_text("log").lines().map(line => "{line.cut(' ').1 else ""}")
-    == ["order k1 Onion soup", "cancel k1"]
+  expect logged_words() == ["order k1 Onion soup", "cancel k1"]
   expect screen.words().contains("│ stock 9 l")
 }
 
 fn four_soups_waiting(size: (Int, Int) = (80, 24)) -> Screen {
-  for id in 1..=4 { till_writes("19:00", "order {id} Onion soup") }
+  for id in 1..=4 { till_logs("19:00", "order {id} Onion soup") }
   Screen(bistro, size)
 }
 
 test "when the last order is selected and a till serves it, the one before it is selected" {
   var screen = four_soups_waiting()
   screen.press("{to_orders}{end}")
-  till_writes("19:00", "serve 4")
+  till_logs("19:00", "serve 4")
   screen.wait(refresh_interval)
   screen.press("c")
   expect screen.words().contains("Order 3 is cooking.")
@@ -1471,7 +1431,7 @@ test "a missing line break shares its row with an edit, and has all of it once l
 }
 
 test "l lists each skipped line with its reason, and a part before the line that's joined to it" {
-  for words in ["ready bones", "scrap bones", "cook 4 1"] { till_writes("19:00", words) }
+  for words in ["ready bones", "scrap bones", "cook 4 1"] { till_logs("19:00", words) }
   till_adds("2027-01-08T06:22027-01-07T19:00:00Z order 9 Pie\n")
   var screen = Screen(bistro)
   expect screen.words().contains("log line 4 was skipped: there's no dish called Pie.")
