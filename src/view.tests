@@ -1,64 +1,19 @@
-// A Session runs the view with no terminal.
 import io
 import system { FakeDisk }
-import zone { Zone }
 import ./evening { Action }
-import ./journal { Journal }
-import ./kitchen_file
+import ./journal
 import ./log_line { Event }
 import ./log_writers {
   LogEdit, LogEdits, drawn_words, edit_log, empty_log, logged_words, till_adds, till_logs,
 }
-import ./outlook { Hours }
 import ./samples { clock, counts, milliliters, pieces, small_kitchen, soup_kitchen, timed_kitchen }
+import ./screen { Screen, down, end, escape, home, to_orders, to_stock }
 
 with Fs, Disk, FileInfo, FileControl = FakeDisk.new()
 
-const down = "\x1b[B"
-const home = "\x1b[H"
-const end = "\x1b[F"
-const escape = "\x1b"
-const to_stock = "\t"
-const to_orders = "\x1b[Z"  // Shift-Tab
-
-type Screen { app: App, session: ui.Session, now: Moment, text: Text = "", selected: Text = "" }
-
-fn Screen.new(
-  kitchen_text: Str = small_kitchen,
-  size: (Int, Int) = (80, 24),
-  now: Moment = clock("19:00"),
-) -> Screen {
-  kitchen = kitchen_file.parse(kitchen_text)
-  hours = Hours { zone: Zone.new_utc(), closes: kitchen.closes }
-  app = App(Journal.open("log", Frozen.of(kitchen.menu), now), hours, now)
-  var screen = Screen { app, session: ui.Session.new(size), now }
-  screen.press("")
-  screen
-}
-
-fn Screen.press(edit self, keys: Str) {
-  @session.send_keys(keys)
-  frame = @session.render((edit provider) => with ui.View = edit provider { show(edit @app, @now) })
-  @text = frame.text()
-
-  // A selected row is reversed in the panel that has the focus, and underlined in the others.
-  marked =
-    frame.runs().flat_map(runs => runs.filter(run => run.style.reverse or run.style.underline))
-  @selected = marked.map(run => run.text).join(" ").words().list().join(" ")
-}
-
-fn Screen.wait(edit self, time: Duration) {
-  @now += time
-  @session.advance(time)
-  @press("")
-}
-
-// Any run of spaces counts as one.
-fn Screen.words(self) -> Text { @text.words().list().join(" ") }
-
 test "each dish has its count, its scarcest ingredient and what it earns" {
-  expect Screen().words().contains("1 Soup 4 broth 0/h 0 lasts 5.00")
-  expect Screen().words().contains("3 Steak 4 steaks 0/h 0 lasts 20.00")
+  expect Screen().shows("1 Soup 4 broth 0/h 0 lasts 5.00")
+  expect Screen().shows("3 Steak 4 steaks 0/h 0 lasts 20.00")
 }
 
 test "a short menu leaves its spare rows to the stock and the orders" {
@@ -68,35 +23,35 @@ test "a short menu leaves its spare rows to the stock and the orders" {
 test "a digit orders its dish, and o orders the selected one" {
   var screen = Screen()
   screen.press("1{down}o9")
-  expect screen.words().contains("Order k2: Risotto.")
-  expect screen.words().contains("Risotto 5 broth")
+  expect screen.shows("Order k2: Risotto.")
+  expect screen.shows("Risotto 5 broth")
 }
 
 test "an order that can't be made says what's short, and that stays on the screen" {
   var screen = Screen()
   screen.press("3")
   screen.wait(notice_time)
-  expect not screen.words().contains("Order k1:")
+  expect not screen.shows("Order k1:")
   screen.press("3333")
   screen.wait(notice_time)
-  expect screen.words().contains("Refused: not enough steaks.")
+  expect screen.shows("Refused: not enough steaks.")
 }
 
 test "p pulls a dish from the menu, and puts it back" {
   var screen = Screen()
   screen.press("p1")
-  expect screen.words().contains("Refused: Soup is withdrawn.")
+  expect screen.shows("Refused: Soup is withdrawn.")
   screen.press("p1")
-  expect screen.words().contains("Order k1: Soup.")
+  expect screen.shows("Order k1: Soup.")
 }
 
 test "a till's orders appear by themselves, and keyed ones avoid its ids" {
   var screen = Screen()
   till_logs("19:00", "order k2 Soup")
   screen.wait(refresh_interval)
-  expect screen.words().contains("Soup 3 broth")
+  expect screen.shows("Soup 3 broth")
   screen.press("1")
-  expect screen.words().contains("Order k3: Soup.")
+  expect screen.shows("Order k3: Soup.")
 }
 
 test "it says so for as long as the log can't be read" {
@@ -104,36 +59,36 @@ test "it says so for as long as the log can't be read" {
   io.rename("log", "away")
   screen.wait(refresh_interval)
   screen.press("1")
-  expect screen.words().contains("may be out of date") and screen.words().contains("Couldn't save")
+  expect screen.shows("may be out of date") and screen.shows("Couldn't save")
   io.rename("away", "log")
   screen.wait(refresh_interval)
-  expect not screen.words().contains("may be out of date")
+  expect not screen.shows("may be out of date")
 }
 
 test "once the disk has failed, orders are still taken, but with a warning" {
   var screen = Screen()
   Disk.failing_syncs = 1
   screen.press("1")
-  expect screen.words().contains("Couldn't save")
+  expect screen.shows("Couldn't save")
   screen.press("1")
-  expect screen.words().contains("a power cut may lose this. Order k2: Soup.")
+  expect screen.shows("a power cut may lose this. Order k2: Soup.")
 }
 
 test "an order is listed until it's served" {
   var screen = Screen()
   screen.press("13")
-  expect screen.words().contains("k1 Soup waiting")
+  expect screen.shows("k1 Soup waiting")
   screen.press("c")
-  expect screen.words().contains("k1 Soup cooking")
+  expect screen.shows("k1 Soup cooking")
   screen.press("sc")
-  expect not screen.words().contains("k1 Soup") and screen.words().contains("k2 Steak cooking")
+  expect not screen.shows("k1 Soup") and screen.shows("k2 Steak cooking")
 }
 
 test "a till's long ids can be told apart" {
   var screen = Screen()
   for id in ["20270107001", "20270107002"] { till_logs("19:00", "order {id} Soup") }
   screen.wait(refresh_interval)
-  expect screen.words().contains("20270107001 Soup") and screen.words().contains("20270107002 Soup")
+  expect screen.shows("20270107001 Soup") and screen.shows("20270107002 Soup")
 }
 
 test "an id of any length shows its start and its end, where a till puts its count" {
@@ -141,21 +96,21 @@ test "an id of any length shows its start and its end, where a till puts its cou
   id = "A1234{"-".repeat(each(0..40))}Z6789"
   till_logs("19:00", "order {id} Risotto")
   screen.wait(refresh_interval)
-  expect screen.words().contains("│ A1234") and screen.words().contains("Z6789 Risotto waiting")
+  expect screen.shows("│ A1234") and screen.shows("Z6789 Risotto waiting")
 }
 
 test "x asks first, and says whether stock comes back" {
   var screen = Screen()
   screen.press("11x")
-  expect screen.words().contains("its stock comes back")
+  expect screen.shows("its stock comes back")
   screen.press(escape)
-  expect screen.words().contains("Soup 2 broth")
+  expect screen.shows("Soup 2 broth")
   screen.press("x\r")
-  expect screen.words().contains("Soup 3 broth")
+  expect screen.shows("Soup 3 broth")
   screen.press("cx")
-  expect screen.words().contains("no stock comes back")
+  expect screen.shows("no stock comes back")
   screen.press("\r")
-  expect screen.words().contains("Soup 3 broth") and screen.words().contains("k2 is canceled")
+  expect screen.shows("Soup 3 broth") and screen.shows("k2 is canceled")
 }
 
 test "e shows the order and both dishes, and changes nothing until Enter" {
@@ -163,12 +118,12 @@ test "e shows the order and both dishes, and changes nothing until Enter" {
   screen.press("1{down}")
   log = io.read_text("log")
   screen.press("e")
-  for text in ["Order: k1 ", "From: Soup", "To: Risotto"] { expect screen.words().contains(text) }
+  for text in ["Order: k1 ", "From: Soup", "To: Risotto"] { expect screen.shows(text) }
   screen.press(escape)
-  expect screen.app.dialog is none and screen.words().contains("k1 Soup waiting")
+  expect screen.app.dialog is none and screen.shows("k1 Soup waiting")
   expect io.read_text("log") == log
   screen.press("e\r")
-  expect screen.words().contains("Order k1 is changed to Risotto.")
+  expect screen.shows("Order k1 is changed to Risotto.")
   expect io.read_text("log") == "{log}2027-01-07T19:00:00.000Z change k1 Risotto\n"
 }
 
@@ -194,7 +149,7 @@ test "a change keeps to its order, whatever a till does while the box is open" {
   till_logs("19:00", words)
   screen.wait(refresh_interval)
   screen.press("\r")
-  expect screen.words().contains(outcome) and screen.words().contains("k2 Soup waiting")
+  expect screen.shows(outcome) and screen.shows("k2 Soup waiting")
 }
 
 test "the help has e, and fits its two rows at 80 columns" {
@@ -208,7 +163,7 @@ test "the selection keeps to its order when a till closes an earlier one" {
   till_logs("19:00", "cancel k1")
   screen.wait(refresh_interval)
   screen.press("c")
-  expect screen.words().contains("k2 Risotto cooking")
+  expect screen.shows("k2 Risotto cooking")
 }
 
 test "the selection keeps to its order when an earlier one is edited out of the log" {
@@ -217,7 +172,7 @@ test "the selection keeps to its order when an earlier one is edited out of the 
   edit_log("2027-01-07T19:00:00.000Z order k1 Soup\n", "")
   screen.wait(refresh_interval)
   screen.press("s")
-  expect screen.words().contains("Order k2 is served.")
+  expect screen.shows("Order k2 is served.")
 }
 
 test "a change is refused if its order is edited out of the log while the box is open" {
@@ -226,7 +181,7 @@ test "a change is refused if its order is edited out of the log while the box is
   edit_log("2027-01-07T19:00:00.000Z order k1 Soup\n", "")
   screen.wait(refresh_interval)
   screen.press("\r")
-  expect screen.words().contains("Refused: there's no order k1.")
+  expect screen.shows("Refused: there's no order k1.")
 }
 
 test "however the log changes, the selected order stays selected while it's open" (
@@ -248,13 +203,13 @@ test "however the log changes, the selected order stays selected while it's open
 test "the stock lists batches first, with how many more could be made" {
   screen = Screen()
   expect screen.app.listed_items() == ["broth", "glaze", "bones", "rice", "steaks"]
-  expect screen.words().contains("broth 2 l 2 batches")
+  expect screen.shows("broth 2 l 2 batches")
 }
 
 test "w records waste, and its digits aren't orders" {
   var screen = Screen()
   screen.press("w1.2 l\r")
-  expect screen.words().contains("broth 800 ml") and screen.words().contains("Soup 1 broth")
+  expect screen.shows("broth 800 ml") and screen.shows("Soup 1 broth")
   expect screen.app.tonight().tickets.is_empty()
 }
 
@@ -262,30 +217,30 @@ test "a steak that's dropped while orders wait for it isn't offered again after 
   var screen = Screen()
   screen.press("3333{to_stock}{down.repeat(4)}{each("r0", "w1")}\r")
   screen.press("x\r")
-  expect screen.words().contains("k1 is canceled") and screen.words().contains("Steak 0 steaks")
+  expect screen.shows("k1 is canceled") and screen.shows("Steak 0 steaks")
 }
 
 test "an item that's short says by how much, and a cancellation says that it's made up first" {
   var screen = Screen()
   screen.press("11r700 ml\rx")
-  expect screen.words().contains("What's short is made up first.")
+  expect screen.shows("What's short is made up first.")
   screen.press(escape)
-  expect screen.words().contains("broth short 300 ml 2 batches")
+  expect screen.shows("broth short 300 ml 2 batches")
   screen.press("x\r")
-  expect screen.words().contains("broth 200 ml 2 batches")
+  expect screen.shows("broth 200 ml 2 batches")
   screen.press("x")
-  expect not screen.words().contains("short")
+  expect not screen.shows("short")
 }
 
 test "short orders are marked, and are counted even when they're out of view" {
   var screen = Screen()
   screen.press("r9 l\r{"2".repeat(20)}r4.75 l\r")
-  expect screen.words().contains("1 order is short.") and not screen.words().contains("k20")
+  expect screen.shows("1 order is short.") and not screen.shows("k20")
   screen.press("{to_orders}{down.repeat(19)}")
-  expect screen.words().contains("k19 Risotto waiting")
-  expect screen.words().contains("k20 Risotto short")
+  expect screen.shows("k19 Risotto waiting")
+  expect screen.shows("k20 Risotto short")
   screen.press("b\r")
-  expect screen.words().contains("k20 Risotto waiting") and not screen.words().contains("short")
+  expect screen.shows("k20 Risotto waiting") and not screen.shows("short")
 }
 
 // The ways in which an action can reach a screen.
@@ -340,7 +295,7 @@ fn Screen.keys_for(self, action: Action) -> Text {
 
 fn to_row(row: Int?) -> Text { home + down.repeat(row else panic("it's on the screen")) }
 
-fn Shift.shows(self, text: Str) -> Bool { @screen.words().contains(text) }
+fn Shift.shows(self, text: Str) -> Bool { @screen.shows(text) }
 
 fn Shift.short_ids(self) -> List<Text> {
   @screen.app.tonight().tickets.filter_map((id, ticket) => {
@@ -555,12 +510,12 @@ test "a till can change an order away from a withdrawn dish, and its other chang
   for (words, refusal) in lines {
     till_logs("19:00", words)
     screen.wait(refresh_interval)
-    expect screen.words().contains("Press l") == (refusal is not none)
-    if refusal is some(reason) { expect screen.words().contains("was skipped: {reason}.") }
+    expect screen.shows("Press l") == (refusal is not none)
+    if refusal is some(reason) { expect screen.shows("was skipped: {reason}.") }
     screen.press("l{escape}")
   }
 
-  expect screen.words().contains("│ stock 1.25 l") and screen.words().contains("1 Risotto waiting")
+  expect screen.shows("│ stock 1.25 l") and screen.shows("1 Risotto waiting")
 }
 
 test "a changed order sets its new dish's pace, by the order's own time" {
@@ -568,44 +523,44 @@ test "a changed order sets its new dish's pace, by the order's own time" {
   till_logs("19:10", "order 2 Soup")
   till_logs("19:20", "change 2 Rib")
   (time, pace) = each(("19:20", "3/h"), ("19:45", "0/h"))
-  words = Screen(change_kitchen, now: clock(time)).words()
-  expect words.contains("Soup 2 stock {pace}") and words.contains("Rib 1 ribs {pace}")
+  screen = Screen(change_kitchen, now: clock(time))
+  expect screen.shows("Soup 2 stock {pace}") and screen.shows("Rib 1 ribs {pace}")
 }
 
 test "a start of something that has no cooking time is skipped, with the alarm" {
   (item, reason) =
     each(("bones", "there's no batch recipe for bones"), ("broth", "broth has no cooking time"))
   till_logs("19:00", "start {item}")
-  expect Screen().words().contains("Press l: log line 1 was skipped: {reason}.")
+  expect Screen().shows("Press l: log line 1 was skipped: {reason}.")
 }
 
 test "a batch line makes a timed batch at once, and leaves its pot alone" {
   for words in ["start stock", "batch stock"] { till_logs("19:00", words) }
-  words = Screen(soup_kitchen).words()
-  expect words.contains("│ bones 0 g") and words.contains("│ stock 9 l 0 batches 1 19:45")
+  screen = Screen(soup_kitchen)
+  expect screen.shows("│ bones 0 g") and screen.shows("│ stock 9 l 0 batches 1 19:45")
 }
 
 test "the screen says which pots are due when their rows are out of view" {
   var screen = Screen(bistro, (80, 20))
   screen.press("{to_stock}bs{down}bs{down}bs{end}")
   screen.wait(45m)
-  expect screen.words().contains("2 pots are due: stock, demi-glace.")
-  expect not screen.words().contains("│ stock") and not screen.words().contains("│ demi-glace")
+  expect screen.shows("2 pots are due: stock, demi-glace.")
+  expect not screen.shows("│ stock") and not screen.shows("│ demi-glace")
 }
 
 // A clock time after the year 9999 shows as that year's last minute.
 test "a pot may be started at any date" {
   (date, due) = each(("0000-01-01T00:00:00Z", "00:45"), ("9999-12-31T23:59:59Z", "23:59"))
   io.append_lines("log", "{date} start stock\n")
-  expect Screen(soup_kitchen).words().contains("│ stock 3 l 1 batch 1 {due}")
+  expect Screen(soup_kitchen).shows("│ stock 3 l 1 batch 1 {due}")
 }
 
 test "waste and recounts show all that's in the kitchen, and what waiting orders hold of it" {
   var screen = Screen()
   screen.press("333c{to_stock}{down.repeat(4)}{each("w", "r")}")
-  expect screen.words().contains("3 in the kitchen.")
-  expect screen.words().contains("Waiting orders hold 2.")
-  expect not screen.words().contains("cancel them")
+  expect screen.shows("3 in the kitchen.")
+  expect screen.shows("Waiting orders hold 2.")
+  expect not screen.shows("cancel them")
 }
 
 test "what orders are said to hold is what canceling them all would give back" (keys: List<u8>) {
@@ -619,36 +574,36 @@ test "what orders are said to hold is what canceling them all would give back" (
   }
 
   returned = canceled.larder.free.of(item) - screen.app.tonight().larder.free.of(item)
-  expect screen.words().contains("hold {canceled.menu.quantity(item, returned).written()}.")
+  expect screen.shows("hold {canceled.menu.quantity(item, returned).written()}.")
 }
 
 test "an amount without its unit can be corrected or abandoned" {
   var screen = Screen()
   screen.press("w2\r")
-  expect screen.words().contains("Give an amount in ml or l.")
+  expect screen.shows("Give an amount in ml or l.")
   screen.press("ml\rw1 l{escape}")
-  expect screen.app.dialog is none and screen.words().contains("broth 1.998 l")
+  expect screen.app.dialog is none and screen.shows("broth 1.998 l")
 }
 
 test "b shows the recipe, and records a batch" {
   var screen = Screen()
   screen.press("b")
-  expect screen.words().contains("bones: 2 kg of 5 kg")
+  expect screen.shows("bones: 2 kg of 5 kg")
   screen.press("\r")
-  expect screen.words().contains("Soup 12 broth") and screen.words().contains("bones 3 kg")
+  expect screen.shows("Soup 12 broth") and screen.shows("bones 3 kg")
 }
 
 test "for a batch with a time, b offers to start a pot, to finish one or to scrap one" {
   var screen = Screen(timed_kitchen)
   screen.press("1b")
-  expect screen.words().contains("A pot makes 4 l in 45 min")
-  expect screen.words().contains("bones: 2 kg of 5 kg") and screen.words().contains("None is under")
+  expect screen.shows("A pot makes 4 l in 45 min")
+  expect screen.shows("bones: 2 kg of 5 kg") and screen.shows("None is under")
   screen.press("\rsbsb")
-  expect screen.words().contains("2 under way. The first is due at 19:45.")
+  expect screen.shows("2 under way. The first is due at 19:45.")
   screen.press("r")
-  expect screen.words().contains("A pot of broth is ready.")
+  expect screen.shows("A pot of broth is ready.")
   screen.press("bxb{escape}")
-  expect screen.words().contains("Scrapped a pot of broth.") and screen.app.dialog is none
+  expect screen.shows("Scrapped a pot of broth.") and screen.app.dialog is none
 
   // Outside the box, s, r and x have other jobs, which they didn't do.
   expect logged_words()
@@ -658,23 +613,23 @@ test "for a batch with a time, b offers to start a pot, to finish one or to scra
 test "a bought ingredient is recounted, not made" {
   var screen = Screen()
   screen.press("{to_stock}{down}{down}b")
-  expect screen.words().contains("no batch recipe for bones")
+  expect screen.shows("no batch recipe for bones")
   screen.press("r9kg\r")
-  expect screen.words().contains("bones 9 kg") and screen.words().contains("broth 2 l 4 batches")
+  expect screen.shows("bones 9 kg") and screen.shows("broth 2 l 4 batches")
 }
 
 test "an order sets a pace, which says when each dish sells out until it fades" {
   var screen = Screen()
   screen.press("2")
-  expect screen.words().contains("19:00 closes 22:00")
-  expect screen.words().contains("Soup 3 broth 0/h 0 20:00 in 1h00")
-  expect screen.words().contains("Risotto 7 broth 6/h 7 20:10 in 1h10")
+  expect screen.shows("19:00 closes 22:00")
+  expect screen.shows("Soup 3 broth 0/h 0 20:00 in 1h00")
+  expect screen.shows("Risotto 7 broth 6/h 7 20:10 in 1h10")
   screen.wait(30m)
-  expect screen.words().contains("Risotto 7 broth 2/h 5 lasts to 23:00")
+  expect screen.shows("Risotto 7 broth 2/h 5 lasts to 23:00")
   screen.wait(1m)
-  expect screen.words().contains("Risotto 7 broth 0/h 0 lasts 19.00")
+  expect screen.shows("Risotto 7 broth 0/h 0 lasts 19.00")
   screen.wait(3h)
-  expect screen.words().contains("closed 22:00 on 07 Jan")
+  expect screen.shows("closed 22:00 on 07 Jan")
 }
 
 test "a dish keeps its pace while it's sold out" {
@@ -691,11 +646,11 @@ test "a dish keeps its pace while it's sold out" {
       """,
     now: clock("19:50"),
   )
-  expect screen.words().contains("Fish 0 sole 54/h 0 SOLD OUT")
+  expect screen.shows("Fish 0 sole 54/h 0 SOLD OUT")
   screen.press("r2\r")
-  expect screen.words().contains("Fish 2 sole 54/h 2 19:52 in 2m")
+  expect screen.shows("Fish 2 sole 54/h 2 19:52 in 2m")
   screen.wait(10m)
-  expect screen.words().contains("Fish 2 sole 30/h")
+  expect screen.shows("Fish 2 sole 30/h")
 }
 
 // It's 20:00, and each dish has been ordered that many times in a full half hour. `stock` is what's
@@ -721,48 +676,48 @@ test "a dish that will be back by closing says when it runs out, and when it's b
   )
   var screen = at_eight(soup_kitchen.replace("22:00", closes), [("Soup", 6)], stock)
   screen.press("bs")
-  expect screen.words().contains(shown)
+  expect screen.shows(shown)
 }
 
 test "dishes that are sold out or withdrawn say so" {
   var screen = Screen()
   screen.press("1p3333")
-  expect screen.words().contains("Soup 2 broth 0/h 0 withdrawn")
-  expect screen.words().contains("Steak 0 steaks 24/h 0 SOLD OUT")
+  expect screen.shows("Soup 2 broth 0/h 0 withdrawn")
+  expect screen.shows("Steak 0 steaks 24/h 0 SOLD OUT")
 }
 
 test "the screen suggests a withdrawal until it's made" {
   var screen = Screen()
   screen.press("21")
-  expect screen.words().contains("Withdraw Soup now, to earn 66.00 extra by closing.")
-  expect screen.words().contains("Saves broth for 4 Risotto.")
+  expect screen.shows("Withdraw Soup now, to earn 66.00 extra by closing.")
+  expect screen.shows("Saves broth for 4 Risotto.")
   screen.press("b\r")
-  expect screen.words().contains("Withdraw Soup after 1 more")
+  expect screen.shows("Withdraw Soup after 1 more")
   screen.press("p")
-  expect not screen.words().contains("Withdraw ")
+  expect not screen.shows("Withdraw ")
 }
 
 test "the screen suggests a pot now, and once that's started, the next in its time" {
   var screen = at_eight(soup_kitchen, [("Soup", 6)], "3 l")
-  expect screen.words().contains("Soup 6 stock 12/h 6 20:30 in 30m")
-  expect screen.words().contains("Start stock now, to earn 96.00 extra by closing.")
+  expect screen.shows("Soup 6 stock 12/h 6 20:30 in 30m")
+  expect screen.shows("Start stock now, to earn 96.00 extra by closing.")
   screen.press("bs")
-  expect screen.words().contains("Soup 6 stock 12/h 18 20:30, back 20:45")
-  expect screen.words().contains("Start stock by 20:55, to earn 32.00 extra by closing.")
+  expect screen.shows("Soup 6 stock 12/h 18 20:30, back 20:45")
+  expect screen.shows("Start stock by 20:55, to earn 32.00 extra by closing.")
 }
 
 test "a pot isn't suggested for one bowl" {
   var screen = at_eight(soup_kitchen.replace("22:00", "21:45"), [("Soup", 6)], "3 l")
-  expect screen.words().contains("Start stock now")
+  expect screen.shows("Start stock now")
   screen.press("bs")
-  expect not screen.words().contains("▶")
+  expect not screen.shows("▶")
 }
 
 test "a pot can wait until it's needed, unless its bones would be gone by then" {
   (marrows, suggestion) = each((0, "by 20:15, to earn 96.00"), (12, "now, to earn 92.00"))
   kitchen = "{soup_kitchen}\ndish Marrow: price 4.00\n  bones: 1 kg"
   screen = at_eight(kitchen, [("Soup", 6), ("Marrow", marrows)], "6 l")
-  expect screen.words().contains("Start stock {suggestion} extra by closing.")
+  expect screen.shows("Start stock {suggestion} extra by closing.")
 }
 
 fn soup_and_rib() -> Screen {
@@ -815,7 +770,7 @@ test "a dish stays on while a pot would do, and that pot then feeds both dishes"
   var screen = after_half_hour(rib_kitchen, [("Soup", 3), ("Rib", 3)])
   expect screen.suggestions() == ["Start stock by 20:15, to earn 216.00 extra by closing."]
   screen.press("bs")
-  for dish in ["Soup", "Rib"] { expect screen.words().contains("{dish} 12 stock 6/h 12") }
+  for dish in ["Soup", "Rib"] { expect screen.shows("{dish} 12 stock 6/h 12") }
   expect screen.suggestions().is_empty()
 }
 
@@ -840,8 +795,8 @@ test "a dish stays on for a pot that it needs through a part, but not through an
     dish Rib: price 29.00
       stock: 1 l
     """
-  words = after_half_hour(kitchen, [("Soup", 3), ("Tart", 3), ("Rib", 3)]).words()
-  expect words.contains("Start stock") and words.contains("Withdraw Soup") == is_withdrawn
+  screen = after_half_hour(kitchen, [("Soup", 3), ("Tart", 3), ("Rib", 3)])
+  expect screen.shows("Start stock") and screen.shows("Withdraw Soup") == is_withdrawn
 }
 
 fn with_mousse(bones: Str) -> Screen {
@@ -895,9 +850,8 @@ test "nothing is suggested when the pots under way will come in time" {
   for time in ["19:30", "19:35"] { till_logs(time, "start stock") }
   screen.app.refresh(screen.now)
   screen.press("")
-  expect screen.words().contains("Soup 6 stock 6/h 12")
-    and screen.words().contains("Rib 6 stock 6/h 12")
-  expect not screen.words().contains("▶")
+  expect screen.shows("Soup 6 stock 6/h 12") and screen.shows("Rib 6 stock 6/h 12")
+  expect not screen.shows("▶")
 }
 
 test "a till's order that can't be made raises an alarm until someone looks" {
@@ -907,11 +861,11 @@ test "a till's order that can't be made raises an alarm until someone looks" {
   till_logs("19:00", "order 8 Steak")
   screen.wait(1m)
   screen.press("c")
-  expect screen.words().contains("log line 6 was skipped: not enough steaks.")
+  expect screen.shows("log line 6 was skipped: not enough steaks.")
   screen.press("l")
-  expect screen.words().contains("order 7 Pie") and screen.words().contains("order 8 Steak")
+  expect screen.shows("order 7 Pie") and screen.shows("order 8 Steak")
   screen.press(escape)
-  expect not screen.words().contains("was skipped")
+  expect not screen.shows("was skipped")
 }
 
 test "an edit that makes an order be skipped raises the alarm again" {
@@ -923,7 +877,7 @@ test "an edit that makes an order be skipped raises the alarm again" {
   screen.press("l{escape}")
   edit_log("steaks: 1", "steaks: 3")
   screen.wait(refresh_interval)
-  expect not screen.app.tonight().tickets.has("k2") and screen.words().contains("Press l")
+  expect not screen.app.tonight().tickets.has("k2") and screen.shows("Press l")
 }
 
 test "however the log changes, a skipped line that nobody has seen raises the alarm" (
@@ -935,11 +889,11 @@ test "however the log changes, a skipped line that nobody has seen raises the al
     screen.wait(refresh_interval)
     skipped = screen.app.journal.skipped
     seen.retain(skip => skipped.has(skip))
-    if seen.size < skipped.size { expect screen.words().contains("Press l") }
+    if seen.size < skipped.size { expect screen.shows("Press l") }
     if looks {
       seen = copy skipped
       screen.press("l{escape}")
-      expect not screen.words().contains("Press l")
+      expect not screen.shows("Press l")
     }
   }
 }
@@ -949,28 +903,28 @@ const log_edited = "The log was edited"
 test "the warning that the log was edited outlasts every key but l" {
   var screen = Screen(bistro)
   screen.press("5s".repeat(9))
-  expect screen.words().contains("Sole meunière 0 sole")
+  expect screen.shows("Sole meunière 0 sole")
   is_replaced = each(false, true)
   empty_log(is_replaced)
   screen.press("5")
   for text in ["Order k1: Sole meunière.", "Sole meunière 8 sole", log_edited, "l clears this"] {
-    expect screen.words().contains(text)
+    expect screen.shows(text)
   }
 
   for keys in ["1", "p1"] {
     screen.press(keys)
-    expect screen.words().contains(log_edited)
+    expect screen.shows(log_edited)
   }
 
   screen.wait(1m)
-  expect screen.words().contains("Refused") and screen.words().contains(log_edited)
+  expect screen.shows("Refused") and screen.shows(log_edited)
   screen.press("l{escape}")
   till_logs("19:01", "order 7 Steak frites")
   screen.wait(refresh_interval)
-  expect not screen.words().contains(log_edited)
+  expect not screen.shows(log_edited)
   empty_log(is_replaced)
   screen.wait(refresh_interval)
-  expect screen.words().contains(log_edited)
+  expect screen.shows(log_edited)
 }
 
 type EditStep = change(LogEdit) | empty(is_replaced: Bool) | key(u8) | refresh | look
@@ -999,7 +953,7 @@ test "whatever reads an edited log, the screen warns from then until someone pre
       last_read = io.read_text("log")
     }
 
-    expect screen.words().contains(log_edited) == is_due
+    expect screen.shows(log_edited) == is_due
   }
 }
 
@@ -1008,13 +962,13 @@ test "a till's order that's dated an hour out counts, and warns until someone pr
   var screen = Screen()
   till_logs(time, "order 1 Steak")
   screen.wait(refresh_interval)
-  expect screen.words().contains("Steak 3 steaks 0/h") and screen.words().contains(warning)
+  expect screen.shows("Steak 3 steaks 0/h") and screen.shows(warning)
   screen.press("c")
   screen.wait(2h)
-  expect screen.words().contains(warning)
+  expect screen.shows(warning)
   screen.press("l{escape}")
   screen.wait(refresh_interval)
-  expect not screen.words().contains("is dated")
+  expect not screen.shows("is dated")
 }
 
 test "the warning says how far out the date is, however far that is" {
@@ -1030,21 +984,21 @@ test "the warning says how far out the date is, however far that is" {
   var screen = Screen()
   io.append_lines("log", "{date} order 1 Steak\n")
   screen.wait(refresh_interval)
-  expect screen.words().contains("is dated about {distance}. l clears this.")
+  expect screen.shows("is dated about {distance}. l clears this.")
 }
 
 test "a till that's four minutes out raises no warning" {
   var screen = Screen()
   till_logs(each("19:04", "18:56"), "order 1 Steak")
   screen.wait(refresh_interval)
-  expect screen.words().contains("Steak 3 steaks") and not screen.words().contains("is dated")
+  expect screen.shows("Steak 3 steaks") and not screen.shows("is dated")
 }
 
 test "at the start, old lines raise no warning, and ones from the future do" {
   till_logs("18:00", "order 1 Steak")
-  expect not Screen().words().contains("is dated")
+  expect not Screen().shows("is dated")
   till_logs("20:00", "order 2 Steak")
-  expect Screen().words().contains("about 1 hour ahead")
+  expect Screen().shows("about 1 hour ahead")
 }
 
 // How far a line's date is from the screen's clock.
@@ -1093,7 +1047,7 @@ test "whatever a line says, and however it's read, a wrong date warns until some
       }
     }
 
-    expect screen.words().contains("is dated") == is_due
+    expect screen.shows("is dated") == is_due
   }
 }
 
@@ -1101,20 +1055,20 @@ test "an order with no line break warns until it's finished, and then counts onc
   var screen = Screen()
   till_adds("2027-01-07T19:00:00Z order 1 Steak")
   for _ in 0..12 { screen.wait(refresh_interval) }
-  expect screen.words().contains("no line break") and screen.words().contains("Steak 4 steaks")
+  expect screen.shows("no line break") and screen.shows("Steak 4 steaks")
   till_adds("\n")
   screen.wait(refresh_interval)
-  expect not screen.words().contains("no line break") and screen.words().contains("Steak 3 steaks")
+  expect not screen.shows("no line break") and screen.shows("Steak 3 steaks")
 }
 
 fn Screen.expect_soup_and_sole(self) {
   expect @app.tonight().tickets.keys() == ["1", "2"]
   for text in ["1 Onion soup waiting", "2 Sole meunière waiting", "Sole meunière 8 sole"] {
-    expect @words().contains(text)
+    expect @shows(text)
   }
 
-  expect @words().contains("Press l: log line 2 was skipped: it was cut short.")
-  expect not @words().contains("line break") and not @words().contains(log_edited)
+  expect @shows("Press l: log line 2 was skipped: it was cut short.")
+  expect not @shows("line break") and not @shows(log_edited)
 }
 
 const sole_order = "2027-01-07T19:00:00Z order 2 Sole meunière"
@@ -1138,10 +1092,10 @@ test "what the screen's own failed write leaves isn't blamed on the till, and sw
   var screen = Screen(bistro, (100, 30))
   Fs.free_bytes = each(15, "2027-01-07T19:00:00.000Z order k2 Onion soup".size)
   screen.press("1")
-  expect screen.words().contains("Couldn't save")
+  expect screen.shows("Couldn't save")
   Fs.free_bytes = 1 << 20
   screen.wait(time_to_finish_line)
-  expect screen.words().contains("Check disk and till: the last log line has no line break")
+  expect screen.shows("Check disk and till: the last log line has no line break")
   till_adds("{sole_order}\n")
   screen.wait(refresh_interval)
   screen.expect_soup_and_sole()
@@ -1152,14 +1106,14 @@ test "a line with no break of its own doesn't count after part of another" {
   till_adds("2027-01-08T06:2{sole_order}")
   var screen = Screen(bistro)
   screen.press("1")
-  expect screen.app.tonight().tickets.keys() == ["k1"] and screen.words().contains("cut short")
+  expect screen.app.tonight().tickets.keys() == ["k1"] and screen.shows("cut short")
 }
 
 test "an order's id may be a time" {
   till_logs("19:00", "order 2027-01-07T19:02:11Z Onion soup")
   screen = Screen(bistro)
   expect screen.app.tonight().tickets.keys() == ["2027-01-07T19:02:11Z"]
-  expect not screen.words().contains("was skipped")
+  expect not screen.shows("was skipped")
 }
 
 type Ticks = Int where 1 <= it <= 14
@@ -1196,7 +1150,7 @@ test "the screen warns exactly while the same last line has lacked its break for
     if step is :finish | :finish_and_begin | :key { since = none }
     if step is :add_more | :finish_and_begin and since is none { since = screen.now }
     is_due = since is some(start) and screen.now - start >= 5s
-    expect screen.words().contains("no line break") == is_due
+    expect screen.shows("no line break") == is_due
   }
 }
 
@@ -1219,13 +1173,13 @@ test "at 80 by 20, under every warning about the till, s serves the order that's
   till_adds("2027-01-07T19:00:00Z order 8 Soup")
   for _ in 0..12 { screen.wait(refresh_interval) }
   for text in ["Withdraw Soup", "was skipped", "1 order is short", "is dated", "no line break"] {
-    expect screen.words().contains(text)
+    expect screen.shows(text)
   }
 
   expect screen.selected.contains("4 Dish3 0") and screen.selected.contains("broth 1.25 l")
   expect screen.selected.ends_with("k2 Soup waiting")
   screen.press("s")
-  expect screen.words().contains("Order k2 is served.")
+  expect screen.shows("Order k2 is served.")
 }
 
 type Columns = Int where 80 <= it <= 130
@@ -1299,7 +1253,7 @@ test "from 80 by 20 up, the selected dish, item and order show, whatever else do
   screen.expect_selections()
 
   // No warning has been pushed out to make room.
-  for text in every_warning { expect screen.words().contains(text) }
+  for text in every_warning { expect screen.shows(text) }
 }
 
 test "from 80 by 20 up, the selections show beside a start, a withdrawal and a pot that's due" (
@@ -1332,17 +1286,15 @@ test "from 80 by 20 up, the selections show beside a start, a withdrawal and a p
   io.remove("log")
   screen.wait(refresh_interval)
   screen.expect_selections()
-  for text in every_warning + ["Start aspic", "1 pot is due: glaze."] {
-    expect screen.words().contains(text)
-  }
+  for text in every_warning + ["Start aspic", "1 pot is due: glaze."] { expect screen.shows(text) }
 }
 
 test "i explains a dish's count" {
   var screen = Screen()
   screen.press("{down}{down}i")
-  expect screen.words().contains("Sells for 30.00, and its ingredients cost 10.00.")
-  expect screen.words().contains("broth: 100 ml of 2 l, enough for 20")
-  expect screen.words().contains("also in Soup, Risotto")
+  expect screen.shows("Sells for 30.00, and its ingredients cost 10.00.")
+  expect screen.shows("broth: 100 ml of 2 l, enough for 20")
+  expect screen.shows("also in Soup, Risotto")
 }
 
 test "after any keys, on a screen of any size, a restart finds the same evening" (
@@ -1371,12 +1323,10 @@ test "each key says what it has done" {
   ]
   for (keys, notice) in steps {
     screen.press(keys)
-    expect screen.words().contains(notice)
+    expect screen.shows(notice)
   }
 
-  for text in ["│ stock 8 l", "│ bones 4 kg", "Onion soup 22 stock"] {
-    expect screen.words().contains(text)
-  }
+  for text in ["│ stock 8 l", "│ bones 4 kg", "Onion soup 22 stock"] { expect screen.shows(text) }
 }
 
 test "an order that a till cancels while x is asking is canceled only once" {
@@ -1384,11 +1334,11 @@ test "an order that a till cancels while x is asking is canceled only once" {
   screen.press("1x")
   till_logs("19:00", "cancel k1")
   screen.wait(refresh_interval)
-  expect screen.words().contains("It has just been canceled.")
+  expect screen.shows("It has just been canceled.")
   screen.press("\r")
-  expect screen.words().contains("Refused: order k1 is already canceled.")
+  expect screen.shows("Refused: order k1 is already canceled.")
   expect logged_words() == ["order k1 Onion soup", "cancel k1"]
-  expect screen.words().contains("│ stock 9 l")
+  expect screen.shows("│ stock 9 l")
 }
 
 fn four_soups_waiting(size: (Int, Int) = (80, 24)) -> Screen {
@@ -1402,7 +1352,7 @@ test "when the last order is selected and a till serves it, the one before it is
   till_logs("19:00", "serve 4")
   screen.wait(refresh_interval)
   screen.press("c")
-  expect screen.words().contains("Order 3 is cooking.")
+  expect screen.shows("Order 3 is cooking.")
 }
 
 test "when the selected order is edited out of the log, the first is selected" {
@@ -1411,10 +1361,8 @@ test "when the selected order is edited out of the log, the first is selected" {
   edit_log("2027-01-07T19:00:00Z order 3 Onion soup\n", "")
   screen.wait(refresh_interval)
   screen.press("c")
-  expect screen.words().contains("Order 1 is cooking.")
+  expect screen.shows("Order 1 is cooking.")
 }
-
-fn Screen.rows(self) -> List<Text> { @text.lines().map(line => "{line.trim()}") }
 
 test "a missing line break shares its row with an edit, and has all of it once l is pressed" {
   var screen = four_soups_waiting((80, 20))
@@ -1423,18 +1371,18 @@ test "a missing line break shares its row with an edit, and has all of it once l
   expect screen.rows()
     .has("Check disk and till: no line break at end. The log was edited. l clears this.")
   screen.press("l")
-  expect screen.words().contains("There are none.")
+  expect screen.shows("There are none.")
   screen.press(escape)
   expect screen.rows()
     .has("Check disk and till: the last log line has no line break, so it doesn't count.")
-  expect not screen.words().contains("edit")
+  expect not screen.shows("edit")
 }
 
 test "l lists each skipped line with its reason, and a part before the line that's joined to it" {
   for words in ["ready bones", "scrap bones", "cook 4 1"] { till_logs("19:00", words) }
   till_adds("2027-01-08T06:22027-01-07T19:00:00Z order 9 Pie\n")
   var screen = Screen(bistro)
-  expect screen.words().contains("log line 4 was skipped: there's no dish called Pie.")
+  expect screen.shows("log line 4 was skipped: there's no dish called Pie.")
   screen.press("l")
   listed = screen.rows().filter_map(row => "Line {(try row.cut_text("Line ").1).cut_text("  ").0}")
   expect listed == [
@@ -1444,7 +1392,7 @@ test "l lists each skipped line with its reason, and a part before the line that
     "Line 4: it was cut short",
     "Line 4: there's no dish called Pie",
   ]
-  expect screen.words().contains("2027-01-08T06:2 [cut short]")
+  expect screen.shows("2027-01-08T06:2 [cut short]")
 }
 
 test "only the first nine dishes have a digit, and o orders the tenth" {
@@ -1453,11 +1401,11 @@ test "only the first nine dishes have a digit, and o orders the tenth" {
   var screen = Screen(kitchen, (80, 30))
   for row in 0..10 {
     digit = if row < 9 { "{row + 1} " } else { "" }
-    expect screen.words().contains("│ {digit}D{row + 1} 30 eggs 0/h 0 lasts -0.50 │")
+    expect screen.shows("│ {digit}D{row + 1} 30 eggs 0/h 0 lasts -0.50 │")
   }
 
   screen.press("0")
   expect io.read_text("log") == ""
   screen.press("{end}o")
-  expect screen.words().contains("Order k1: D10.")
+  expect screen.shows("Order k1: D10.")
 }
