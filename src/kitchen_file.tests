@@ -1,7 +1,7 @@
 import random
 import ./drawn_kitchen
+import ./samples { bistro }
 
-const bistro: Str = embed "../demo/bistro.txt"
 const start = "closes: 22:00\ningredient egg: have 6, costs 3 per 12\n"
 
 fn mistake_in(text: Str) -> Text {

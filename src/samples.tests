@@ -44,6 +44,8 @@ pub const soup_kitchen = """
     stock: 500 ml
   """
 
+pub const bistro: Str = embed "../demo/bistro.txt"
+
 // A time such as "19:30" on the evening of the tests, in UTC.
 pub fn clock(text: Str) -> Moment {
   time.parse("2027-01-07T{text}:00Z") else panic("{text} isn't a time")

@@ -16,7 +16,16 @@ pub const escape = "\x1b"
 pub const to_stock = "\t"
 pub const to_orders = "\x1b[Z"  // Shift-Tab
 
-pub data Screen { app: App, session: ui.Session, now: Moment, text: Text = "", selected: Text = "" }
+pub data Screen {
+  kitchen: Text,
+  size: (Int, Int),
+  app: App,
+  session: ui.Session,
+  now: Moment,
+  // The last frame, and the words of its selected rows.
+  text: Text = "",
+  selected: Text = "",
+}
 
 pub fn Screen.new(
   kitchen_text: Str = small_kitchen,
@@ -26,7 +35,7 @@ pub fn Screen.new(
   kitchen = kitchen_file.parse(kitchen_text)
   hours = Hours { zone: Zone.new_utc(), closes: kitchen.closes }
   app = App(Journal.open("log", Frozen.of(kitchen.menu), now), hours, now)
-  var screen = Screen { app, session: ui.Session.new(size), now }
+  var screen = Screen { kitchen: kitchen_text, size, app, session: ui.Session.new(size), now }
   screen.press("")
   screen
 }
@@ -48,6 +57,8 @@ pub fn Screen.wait(edit self, time: Duration) {
   @session.advance(time)
   @press("")
 }
+
+pub fn Screen.restart(edit self) { self = Screen(@kitchen, @size, @now) }
 
 // Any run of spaces counts as one.
 pub fn Screen.words(self) -> Text { @text.words().list().join(" ") }

@@ -8,7 +8,7 @@ import ./pot_advice { PotAdvice }
 import ./styles { alarm, caution, good, muted, plain, strong }
 import ./till_watch { time_to_finish_line }
 
-const refresh_interval = 500ms
+pub const refresh_interval = 500ms
 const notice_time = 8s
 const few_portions = 5
 const soon = 30m

@@ -1,12 +1,10 @@
 import io
 import system { FakeDisk }
-import ./evening { Action }
 import ./journal
-import ./log_line { Event }
 import ./log_writers {
   LogEdit, LogEdits, drawn_words, edit_log, empty_log, logged_words, till_adds, till_logs,
 }
-import ./samples { clock, counts, milliliters, pieces, small_kitchen, soup_kitchen, timed_kitchen }
+import ./samples { bistro, clock, small_kitchen, soup_kitchen, timed_kitchen }
 import ./screen { Screen, down, end, escape, home, to_orders, to_stock }
 
 with Fs, Disk, FileInfo, FileControl = FakeDisk.new()
@@ -243,316 +241,12 @@ test "short orders are marked, and are counted even when they're out of view" {
   expect screen.shows("k20 Risotto waiting") and not screen.shows("short")
 }
 
-// The ways in which an action can reach a screen.
-type Route = keys | till | restart
-
-type Shift { screen: Screen, route: Route, kitchen: Text }
-
-fn Shift.new(route: Route, kitchen: Str) -> Shift {
-  Shift { screen: Screen(kitchen, (100, 40)), route, kitchen }
-}
-
-fn Shift.enter(edit self, action: Action) {
-  if @route is :keys { return @screen.press(@screen.keys_for(action)) }
-  io.append_lines("log", "{Event { at: @screen.now, action }.written()}\n")
-  if @route is :till {
-    @screen.wait(refresh_interval)
-  } else {
-    @screen = Screen(@kitchen, (100, 40), @screen.now)
-  }
-}
-
-fn Shift.wait_until(edit self, time: Str) { @screen.wait(clock(time) - @screen.now) }
-
-// These begin and end with the focus on the dishes.
-fn Screen.keys_for(self, action: Action) -> Text {
-  tonight = @app.tonight()
-  open = @app.open_orders().map(position => tonight.tickets.keys()[position])
-  (row, keys) = match action {
-    :order(_, dish) => (tonight.menu.dishes.position(dish), "o")
-    :change(id, _) => (open.find(id), "e\r")
-    :cook(id) => (open.find(id), "c")
-    :serve(id) => (open.find(id), "s")
-    :cancel(id) => (open.find(id), "x\r")
-    :batch(item) => (@app.listed_items().find(item), "b\r")
-    :start(item) => (@app.listed_items().find(item), "bs")
-    :ready(item) => (@app.listed_items().find(item), "br")
-    :scrap(item) => (@app.listed_items().find(item), "bx")
-    :waste(item, lost) => (@app.listed_items().find(item), "w{lost.written()}\r")
-    :recount(item, found) => (@app.listed_items().find(item), "r{found.written()}\r")
-    :withdraw(dish) | :restore(dish) => (tonight.menu.dishes.position(dish), "p")
-  }
-
-  panel = match action {
-    :order(_, _) | :withdraw(_) | :restore(_) => 0
-    :batch(_) | :start(_) | :ready(_) | :scrap(_) | :waste(_, _) | :recount(_, _) => 1
-    :change(_, _) | :cook(_) | :serve(_) | :cancel(_) => 2
-  }
-
-  to_dish = if action is :change(_, dish) { to_row(tonight.menu.dishes.position(dish)) } else { "" }
-  "{to_dish}{"\t".repeat(panel)}{to_row(row)}{keys}{"\t".repeat(3 - panel)}"
-}
-
-fn to_row(row: Int?) -> Text { home + down.repeat(row else panic("it's on the screen")) }
-
-fn Shift.shows(self, text: Str) -> Bool { @screen.shows(text) }
-
-fn Shift.short_ids(self) -> List<Text> {
-  @screen.app.tonight().tickets.filter_map((id, ticket) => {
-    if @shows("{id} {ticket.dish} short") { "{id}" } else { none }
-  })
-}
-
-fn four_steaks_waiting(route: Route) -> Shift {
-  var shift = Shift(route, """
-    closes: 22:00
-    ingredient steaks: have 4, costs 9 per 1
-    dish Steak: price 30
-      steaks: 1
-    """)
-  for number in 1..=4 { shift.enter(:order("k{number}", "Steak")) }
-  shift
-}
-
-test "cancellations make up for a wasted steak before any goes on sale" {
-  var shift = four_steaks_waiting(each(Route.all))
-  shift.enter(:waste("steaks", pieces(1)))
-  expect shift.shows("steaks short 1") and shift.shows("Steak 0 steaks")
-  expect shift.short_ids() == ["k4"]
-  shift.enter(:cancel("k1"))
-  expect shift.shows("│ steaks 0") and not shift.shows("short")
-  shift.enter(:order("k5", "Steak"))
-  expect shift.shows("not enough steaks.")
-  shift.enter(:cancel("k2"))
-  expect shift.shows("│ steaks 1") and shift.shows("Steak 1 steaks")
-}
-
-test "a recount gives all that's there, and makes up a shortfall first" {
-  var shift = four_steaks_waiting(each(Route.all))
-  shift.enter(:recount("steaks", pieces(0)))
-  shift.enter(:cancel("k1"))
-  expect shift.shows("steaks short 3") and shift.shows("Steak 0 steaks")
-  expect shift.shows("3 orders are short.")
-  shift.enter(:recount("steaks", pieces(5)))
-  expect shift.shows("│ steaks 2") and not shift.shows("short")
-}
-
-test "a steak in the pan can't be wasted, and serving a short order uses what there is" {
-  var shift = four_steaks_waiting(each(Route.all))
-  shift.enter(:cook("k1"))
-  shift.enter(:waste("steaks", pieces(4)))
-  expect shift.shows("not enough steaks: only 3 in the kitchen.")
-  shift.enter(:waste("steaks", pieces(3)))
-  expect shift.shows("steaks short 3")
-  shift.enter(:serve("k2"))
-  expect shift.shows("steaks short 2")
-  for id in ["k3", "k4"] { shift.enter(:cancel(id)) }
-  expect shift.shows("│ steaks 0") and not shift.shows("short")
-}
-
-test "cooking a short order leaves another short in its place" {
-  var shift = four_steaks_waiting(each(Route.all))
-  shift.enter(:waste("steaks", pieces(1)))
-  shift.enter(:cook("k4"))
-  expect shift.shows("k4 Steak cooking") and shift.shows("steaks short 1")
-  expect shift.short_ids() == ["k3"]
-}
-
-const bistro: Str = embed "../demo/bistro.txt"
-
-fn without_times(kitchen: Str) -> Text {
-  kitchen.lines().map(line => "{line.cut_text(", takes").0}").join("\n")
-}
-
-test "a later order that still fits isn't short, and a batch makes up the shortfall first" {
-  var shift = Shift(each(Route.all), without_times(bistro))
-  for number, dish in ["Onion soup", "Onion soup", "Braised short rib"] {
-    shift.enter(:order("k{number + 1}", dish))
-  }
-
-  shift.enter(:recount("stock", milliliters(600)))
-  expect shift.shows("stock short 300 ml") and shift.short_ids() == ["k2"]
-  expect counts(shift.screen.app.tonight())[..5] == [0, 0, 0, 0, 9]
-  shift.enter(:batch("demi-glace"))
-  expect shift.shows("not enough stock.")
-  shift.enter(:batch("stock"))
-  expect shift.short_ids().is_empty() and not shift.shows("is short")
-  expect shift.shows("│ stock 5.7 l") and shift.shows("Onion soup 16 stock")
-}
-
-test "a pot uses its bones when it's started, and adds its stock only when it's marked ready" {
-  var shift = Shift(each(Route.all), soup_kitchen)
-  shift.enter(:start("stock"))
-  expect shift.shows("│ bones 4 kg") and shift.shows("│ stock 3 l 1 batch 1 19:45")
-  shift.wait_until("19:44")
-  expect shift.shows("Soup 6 stock") and not shift.shows("is due")
-  for time in ["19:45", "19:50"] {
-    shift.wait_until(time)
-    expect shift.shows("Soup 6 stock") and shift.shows("1 pot is due: stock.")
-  }
-
-  shift.enter(:ready("stock"))
-  expect shift.shows("Soup 18 stock") and not shift.shows("due") and not shift.shows("Due")
-  shift.enter(each(Action.ready("stock"), Action.scrap("stock")))
-  expect shift.shows("no pot of stock is under way.")
-  expect shift.shows("│ bones 4 kg") and shift.shows("│ stock 9 l")
-}
-
-test "scrapping gives nothing back, a recount leaves pots out, and one can be ready early" {
-  var shift = Shift(each(Route.all), soup_kitchen)
-  shift.enter(:start("stock"))
-  shift.wait_until("19:10")
-  shift.enter(:start("stock"))
-  shift.enter(:start("stock"))
-  expect shift.shows("not enough bones.") and shift.shows("│ stock 3 l 0 batches 2 19:45")
-  shift.enter(:scrap("stock"))
-  expect shift.shows("│ bones 0 g") and shift.shows("│ stock 3 l 0 batches 1 19:55")
-  shift.enter(:recount("stock", milliliters(1000)))
-  shift.wait_until("19:30")
-  shift.enter(:ready("stock"))
-  expect shift.shows("│ stock 7 l")
-}
-
-test "a pot makes up a shortfall only once it's ready" {
-  var shift = Shift(each(Route.all), soup_kitchen)
-  for number in 1..=6 { shift.enter(:order("k{number}", "Soup")) }
-  shift.enter(:waste("stock", milliliters(1000)))
-  shift.enter(:start("stock"))
-  expect shift.shows("stock short 1 l") and shift.short_ids() == ["k5", "k6"]
-  shift.enter(:order("k7", "Soup"))
-  expect shift.shows("not enough stock.")
-  shift.enter(:ready("stock"))
-  expect shift.shows("│ stock 5 l") and not shift.shows("short")
-}
-
-const change_kitchen = """
-  closes: 22:00
-  ingredient stock: have 2 l, costs 2.00 per 1 l
-  ingredient ribs: have 2, costs 7.00 per 1
-  ingredient sole: have 1, costs 11.00 per 1
-  dish Soup: price 9.00
-    stock: 500 ml
-  dish Rib: price 29.00
-    ribs: 1
-    stock: 250 ml
-  dish Risotto: price 21.00
-    stock: 750 ml
-  dish Sole: price 30.00
-    sole: 1
-  """
-
-fn orders_to_change(route: Route, dishes: [Str]) -> Shift {
-  var shift = Shift(route, change_kitchen)
-  for number, dish in dishes { shift.enter(:order("k{number + 1}", dish)) }
-  shift
-}
-
-fn Shift.shows_free(self, rows: [Str]) -> Bool { rows.all(row => @shows("│ {row} │")) }
-
-fn Shift.in_kitchen(self) -> Text {
-  tonight = @screen.app.tonight()
-  tonight.menu.items.map((item, _) => "{item} {tonight.there(item).written()}").join(", ")
-}
-
-test "a changed order keeps its place, and canceling it releases its new dish" {
-  var shift = orders_to_change(each(Route.all), ["Soup", "Soup"])
-  shift.enter(:change("k1", "Rib"))
-  words = shift.screen.words()
-  expect words.cut_text("k1 Rib waiting").1 is some(below) and below.contains("k2 Soup waiting")
-  expect shift.shows_free(["stock 1.25 l", "ribs 1"])
-  expect shift.in_kitchen() == "stock 2 l, ribs 2, sole 1"
-  shift.enter(:cancel("k1"))
-  expect shift.shows_free(["stock 1.5 l", "ribs 2"])
-}
-
-test "what an order holds counts toward a dish that has 0 left" {
-  var shift = orders_to_change(each(Route.all), ["Soup", "Soup", "Soup", "Soup"])
-  expect counts(shift.screen.app.tonight()) == [0, 0, 0, 1]
-  shift.enter(:change("k1", "Risotto"))
-  expect shift.shows("not enough stock.") and shift.shows("k1 Soup waiting")
-  shift.enter(:change("k2", "Rib"))
-  expect shift.shows_free(["stock 250 ml"])
-  shift.enter(:change("k1", "Risotto"))
-  expect shift.shows("k1 Risotto waiting") and shift.shows_free(["stock 0 ml"])
-}
-
-test "what one change releases is there for the next" {
-  var shift = orders_to_change(each(Route.all), ["Sole", "Soup"])
-  shift.enter(:change("k2", "Sole"))
-  expect shift.shows("not enough sole.")
-  shift.enter(:change("k1", "Rib"))
-  shift.enter(:change("k2", "Sole"))
-  expect shift.shows_free(["stock 1.75 l", "ribs 1", "sole 0"])
-}
-
-test "a changed order is cooked as its new dish, and then can't be changed" {
-  var shift = orders_to_change(each(Route.all), ["Soup"])
-  shift.enter(:change("k1", "Rib"))
-  shift.enter(:cook("k1"))
-  expect shift.in_kitchen() == "stock 1.75 l, ribs 1, sole 1"
-  shift.enter(:change("k1", "Soup"))
-  expect shift.shows("order k1 is already cooking.") and shift.shows("k1 Rib cooking")
-  shift.enter(:cancel("k1"))
-  expect shift.in_kitchen() == "stock 1.75 l, ribs 1, sole 1"
-}
-
-test "a till can change an order away from a withdrawn dish, and its other changes are skipped" {
-  var screen = Screen(change_kitchen)
-  for words in ["order 1 Soup", "withdraw Soup", "withdraw Rib"] { till_logs("19:00", words) }
-  lines: List<(Text, Text?)> = [
-    ("change 1 Rib", "Rib is withdrawn"),
-    ("change 1 Pie", "there's no dish called Pie"),
-    ("change 9 Sole", "there's no order 9"),
-    ("change 1", "it can't be read"),
-    ("change 1 Risotto", none),
-    ("change 1 Risotto", "order 1 is already for Risotto"),
-  ]
-  for (words, refusal) in lines {
-    till_logs("19:00", words)
-    screen.wait(refresh_interval)
-    expect screen.shows("Press l") == (refusal is not none)
-    if refusal is some(reason) { expect screen.shows("was skipped: {reason}.") }
-    screen.press("l{escape}")
-  }
-
-  expect screen.shows("│ stock 1.25 l") and screen.shows("1 Risotto waiting")
-}
-
-test "a changed order sets its new dish's pace, by the order's own time" {
-  till_logs("19:00", "order 1 Soup")
-  till_logs("19:10", "order 2 Soup")
-  till_logs("19:20", "change 2 Rib")
-  (time, pace) = each(("19:20", "3/h"), ("19:45", "0/h"))
-  screen = Screen(change_kitchen, now: clock(time))
-  expect screen.shows("Soup 2 stock {pace}") and screen.shows("Rib 1 ribs {pace}")
-}
-
-test "a start of something that has no cooking time is skipped, with the alarm" {
-  (item, reason) =
-    each(("bones", "there's no batch recipe for bones"), ("broth", "broth has no cooking time"))
-  till_logs("19:00", "start {item}")
-  expect Screen().shows("Press l: log line 1 was skipped: {reason}.")
-}
-
-test "a batch line makes a timed batch at once, and leaves its pot alone" {
-  for words in ["start stock", "batch stock"] { till_logs("19:00", words) }
-  screen = Screen(soup_kitchen)
-  expect screen.shows("│ bones 0 g") and screen.shows("│ stock 9 l 0 batches 1 19:45")
-}
-
 test "the screen says which pots are due when their rows are out of view" {
   var screen = Screen(bistro, (80, 20))
   screen.press("{to_stock}bs{down}bs{down}bs{end}")
   screen.wait(45m)
   expect screen.shows("2 pots are due: stock, demi-glace.")
   expect not screen.shows("│ stock") and not screen.shows("│ demi-glace")
-}
-
-// A clock time after the year 9999 shows as that year's last minute.
-test "a pot may be started at any date" {
-  (date, due) = each(("0000-01-01T00:00:00Z", "00:45"), ("9999-12-31T23:59:59Z", "23:59"))
-  io.append_lines("log", "{date} start stock\n")
-  expect Screen(soup_kitchen).shows("│ stock 3 l 1 batch 1 {due}")
 }
 
 test "waste and recounts show all that's in the kitchen, and what waiting orders hold of it" {
@@ -1042,7 +736,7 @@ test "whatever a line says, and however it's read, a wrong date warns until some
         if dates.any(date => date > screen.now + 5m) { is_due = true }
       }
       :restart => {
-        screen = Screen(now: screen.now)
+        screen.restart()
         is_due = dates.any(date => date > screen.now + 5m)
       }
     }
@@ -1142,7 +836,7 @@ test "the screen warns exactly while the same last line has lacked its break for
       :key => screen.press("p")  // This marks the line as cut short.
       :look => screen.press("l{escape}")
       :edit_log => io.save("log", "\n{io.read_text("log")}")
-      :restart => screen = Screen(now: screen.now)
+      :restart => screen.restart()
     }
 
     if step is :restart and since is not none { since = screen.now }
