@@ -4,7 +4,8 @@
 // that it's asked. It shares no code with the program, which gets only the kitchen file's text.
 import random { Rng }
 import ./evening { Evening }
-import ./samples { evening_after }
+import ./log_line { Event }
+import ./samples { evening_after, with_stock_put_back }
 
 pub type Kind = ingredient | batch | part | dish
 
@@ -135,6 +136,16 @@ pub fn Kitchen.file(self) -> Text {
 }
 
 pub fn Kitchen.opened(self) -> Evening { evening_after([], @file()) }
+
+// The events have happened, and recounts that are dated `at` have put the stock back as it opened.
+pub fn Kitchen.opened_after(self, events: [Event], at: Moment) -> Evening {
+  var tonight = @opened()
+  for event in with_stock_put_back(tonight.menu, at, events, at) {
+    tonight.apply(event.action, event.at)
+  }
+
+  tonight
+}
 
 // Takes the needs from the amounts, if they're all there. An amount below 0 is a shortfall.
 pub fn take_from(edit amounts: List<Int>, needs: [Int]) -> Bool {

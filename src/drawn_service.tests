@@ -5,7 +5,7 @@ import ./advice { Advice }
 import ./drawn_kitchen { Kitchen, take_from }
 import ./evening { Evening }
 import ./forecast { Pace, Prospect, Rate }
-import ./quantity { Quantity }
+import ./log_line { Event }
 import ./samples { clock }
 
 pub data Service {
@@ -82,20 +82,18 @@ pub fn Service.prospect(self) -> Prospect {
 }
 
 pub fn Service.evening(self) -> Evening {
-  (opened, now) = (@kitchen.opened(), clock("19:00"))
-  var tonight = copy opened
-  for item in opened.menu.items.keys() {
-    tonight.apply(:recount(item, Quantity { ..opened.free(item), amount: 1_000_000_000 }), now)
-  }
-
+  now = clock("19:00")
+  var events = List<Event>()
   for (due, batch) in @pots {
     minutes = @kitchen.entries[batch].minutes else panic("a pot has a cooking time")
-    tonight.apply(:start(@kitchen.name(batch)), now + due - 1m * minutes)
+    events.push(Event { at: now + due - 1m * minutes, action: :start(@kitchen.name(batch)) })
   }
 
-  for id, dish in @waiting { tonight.apply(:order("{id}", @name(dish)), now) }
-  for item in opened.menu.items.keys() { tonight.apply(:recount(item, opened.free(item)), now) }
-  tonight
+  for id, dish in @waiting {
+    events.push(Event { at: now, action: :order("{id}", @name(dish)) })
+  }
+
+  @kitchen.opened_after(events, now)
 }
 
 // `pulled` is a dish, and how many it may still sell.

@@ -1,6 +1,6 @@
 import random
 import ./drawn_service { Service }
-import ./quantity { Quantity }
+import ./log_line { Event }
 import ./samples { clock, evening_after }
 
 fn closing_at(text: Str, rule: Str = "UTC0") -> Hours {
@@ -43,24 +43,18 @@ test "a first event with a wild date doesn't put closing far off" {
   expect Outlook(evening_after([]), hours, began, clock("19:00")).closing <= clock("19:00") + 24h
 }
 
-// Serves one span of the service's orders, and then puts the stock back to its opening amounts.
+// Serves one span of the service's orders, which leave the stock at its opening amounts.
 fn after_one_span(service: Service, span: Duration, began: Moment) -> Evening {
-  opened = service.kitchen.opened()
-  items = opened.menu.items.keys()
-  var tonight = copy opened
-  for item in items {
-    tonight.apply(:recount(item, Quantity { ..opened.free(item), amount: 1_000_000_000 }), began)
-  }
-
+  var events = List<Event>()
   for dish, count in service.orders {
     for nth in 0..count {
-      tonight.apply(:order("{dish}-{nth}", service.name(dish)), began + span * nth / count)
-      tonight.apply(:serve("{dish}-{nth}"), began)
+      id = "{dish}-{nth}"
+      events.push(Event { at: began + span * nth / count, action: :order(id, service.name(dish)) })
+      events.push(Event { at: began, action: :serve(id) })
     }
   }
 
-  for item in items { tonight.apply(:recount(item, opened.free(item)), began) }
-  tonight
+  service.kitchen.opened_after(events, began)
 }
 
 // Its dishes share a span, and nothing is waiting or under way.

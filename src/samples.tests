@@ -1,11 +1,13 @@
-// A small kitchen that many tests share. Its three dishes compete for two liters of broth.
+// The kitchens that many tests share, and helpers to make evenings in them.
 import time
 import ./evening { Action, Evening }
 import ./forecast { Pace, Rate }
 import ./kitchen_file
+import ./log_line { Event }
+import ./menu { Menu }
 import ./quantity { Amount, Quantity, Thousandths }
 
-// Soup earns 5.00, Risotto 19.00 and Steak 20.00.
+// Three dishes compete for two liters of broth. Soup earns 5.00, Risotto 19.00 and Steak 20.00.
 pub const small_kitchen = """
   closes: 22:00
   ingredient bones: have 5 kg, costs 4 per 1 kg
@@ -55,6 +57,20 @@ pub fn evening_after(actions: [Action], kitchen: Str = small_kitchen) -> Evening
   var tonight = Evening.new(Frozen.of(kitchen_file.parse(kitchen).menu))
   for action in actions { tonight.apply(action, clock("19:00")) }
   tonight
+}
+
+// Puts recounts around the events, so that they leave the stock as the kitchen file has it. The
+// first, at `start`, find plenty of everything, and the last, at `end`, find the opening amounts.
+pub fn with_stock_put_back(menu: Menu, start: Moment, events: [Event], end: Moment) -> List<Event> {
+  plenty = menu.items.map((item, _) => {
+    Event { at: start, action: :recount(item, menu.quantity(item, 1_000_000_000)) }
+  })
+
+  opening = menu.items.map((item, _) => {
+    Event { at: end, action: :recount(item, menu.quantity(item, menu.opening_stock.of(item))) }
+  })
+
+  plenty + events + opening
 }
 
 // Each dish is ordered this many times in every `span`.
