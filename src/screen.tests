@@ -5,8 +5,9 @@ import extra/term_ui as ui
 import ./app { App }
 import ./journal { Journal }
 import ./kitchen_file
+import ./log_writers { till_logs }
 import ./outlook { Hours }
-import ./samples { clock, small_kitchen }
+import ./samples { bistro, clock, small_kitchen }
 import ./view
 
 pub const down = "\x1b[B"
@@ -66,3 +67,8 @@ pub fn Screen.words(self) -> Text { @text.words().list().join(" ") }
 pub fn Screen.shows(self, text: Str) -> Bool { @words().contains(text) }
 
 pub fn Screen.rows(self) -> List<Text> { @text.lines().map(line => "{line.trim()}") }
+
+pub fn four_soups_waiting(size: (Int, Int) = (80, 24)) -> Screen {
+  for id in 1..=4 { till_logs("19:00", "order {id} Onion soup") }
+  Screen(bistro, size)
+}
