@@ -231,10 +231,10 @@ pub fn Evening.apply(edit self, action: Action, at: Moment) {
     }
   }
 
-  var former_dish: Text? = none
+  given_up = @dish_given_up(action)
   match action {
     :order(id, dish) => @take_order(id, dish, at)
-    :change(id, dish) => former_dish = @change_order(id, dish)
+    :change(id, dish) => @change_order(id, dish)
     :cook(id) => @advance(id, :cooking)
     :serve(id) => @advance(id, :served)
     :cancel(id) => @advance(id, :canceled)
@@ -266,29 +266,7 @@ pub fn Evening.apply(edit self, action: Action, at: Moment) {
   }
 
   offer = Offer { menu: @menu.value, free: @larder.free, withdrawn: @withdrawn, at }
-  note_pauses(edit @availability, action, @tickets, offer)
-  if former_dish is some(dish) { @availability.note_needs_of(dish, offer) }
-}
-
-// Looks at each dish that an accepted action may have taken off sale, or put back on.
-fn note_pauses(
-  edit availability: Availability,
-  action: Action,
-  tickets: Map<Text, Ticket>,
-  offer: Offer,
-) {
-  match action {
-    :order(_, dish) | :change(_, dish) => availability.note_needs_of(dish, offer)
-    :cancel(id) => availability.note_needs_of(tickets[id].dish, offer)
-    :batch(made) | :start(made) => {
-      batch = offer.menu.items[made].batch else panic("only a batch is made or started")
-      for item, _ in batch.needs { availability.note_item(item, offer) }
-      availability.note_item(made, offer)
-    }
-    :ready(item) | :waste(item, _) | :recount(item, _) => availability.note_item(item, offer)
-    :withdraw(dish) | :restore(dish) => availability.note_dish(dish, offer)
-    :cook(_) | :serve(_) | :scrap(_) => {}  // These leave what's free as it was.
-  }
+  note_pauses(edit @availability, action, given_up, offer)
 }
 
 fn Evening.check_dish(self, dish: Str) {
@@ -303,8 +281,7 @@ fn Evening.take_order(edit self, id: Str, dish: Str, at: Moment) {
   @tickets[id] = Ticket { dish, ordered_at: at, stage: :waiting }
 }
 
-// Returns the dish that the order had.
-fn Evening.change_order(edit self, id: Str, dish: Str) -> Text {
+fn Evening.change_order(edit self, id: Str, dish: Str) {
   claim if (old self).short_orders() returns short {
     succeeds == (old self).can_change(id, dish, short)
   }
@@ -338,7 +315,7 @@ fn Evening.change_order(edit self, id: Str, dish: Str) -> Text {
     fail Refusal.stock(problem)
   }
 
-  replace(edit @tickets[id].dish, dish)
+  @tickets[id].dish = dish
 }
 
 // A cold dish is served without being cooked, and a served one can still be sent back.
@@ -404,6 +381,27 @@ fn Evening.check_pot(self, item: Str) {
 fn Evening.check_measure(self, item: Str, given: Quantity) {
   measure = @menu.items.get(item)?.measure else fail Refusal.unknown_item(item)
   if given.measure != measure { fail Refusal.wrong_measure(item, measure) }
+}
+
+// The dish whose portion an order would let go of. It's asked first, since a change replaces it.
+fn Evening.dish_given_up(self, action: Action) -> Text? {
+  if action is :change(id, _) | :cancel(id) { @tickets.get(id)?.dish } else { none }
+}
+
+// Looks at each dish that an accepted action may have taken off sale, or put back on.
+fn note_pauses(edit availability: Availability, action: Action, given_up: Text?, offer: Offer) {
+  if given_up is some(dish) { availability.note_needs_of(dish, offer) }
+  match action {
+    :order(_, dish) | :change(_, dish) => availability.note_needs_of(dish, offer)
+    :batch(made) | :start(made) => {
+      batch = offer.menu.items[made].batch else panic("only a batch is made or started")
+      for item, _ in batch.needs { availability.note_item(item, offer) }
+      availability.note_item(made, offer)
+    }
+    :ready(item) | :waste(item, _) | :recount(item, _) => availability.note_item(item, offer)
+    :withdraw(dish) | :restore(dish) => availability.note_dish(dish, offer)
+    :cancel(_) | :cook(_) | :serve(_) | :scrap(_) => {}  // Nothing else that's free has changed.
+  }
 }
 
 // The rest of this file is the words of the claims above.
