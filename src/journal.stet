@@ -5,13 +5,14 @@
 import file_details
 import io
 import ./evening { Action, Evening }
-import ./log_line { Event, cut_short_mark }
+import ./log_line { Event, Line, cut_short_mark }
 import ./menu { Menu }
 import ./till_watch { TillWatch }
 
 // This line tells other screens, and this one after a restart, that a sync has failed. It has a
 // colon, so that no name can be taken for it.
 const disk_failure_mark = "[warning: the disk failed here]"
+const cut_short = "it was cut short"
 const read_write_for_all = 0x1b6
 
 const lock_wait = 2s
@@ -48,7 +49,8 @@ pub type Journal {
       or (not old @has_unseen_edit and @whole_lines.value.starts_with((old @whole_lines).value))
   }
 
-pub type Change = same | grown | rewritten
+// What one reading of the log found. After an edit, all of its lines are new.
+pub data Reading { was_edited: Bool, new_lines: List<Line> }
 
 // Creates the log if it's missing.
 pub fn Journal.open(path: Path, take menu: Frozen<Menu>, now: Moment) -> Journal {
@@ -59,7 +61,7 @@ pub fn Journal.open(path: Path, take menu: Frozen<Menu>, now: Moment) -> Journal
 }
 
 // Applies the lines that are new. If an old one was edited, it starts again from the top.
-pub fn Journal.catch_up(edit self, now: Moment) -> Change {
+pub fn Journal.catch_up(edit self, now: Moment) -> Reading {
   // **An edit is never read past.**
   claim if succeeds {
     any io.read(_, _) returned found {
@@ -71,8 +73,8 @@ pub fn Journal.catch_up(edit self, now: Moment) -> Change {
   ends_mid_line = contents.last() is some(byte) and byte != '\n'
   contents.truncate(if contents.find_last('\n') is some(last) { last + 1 } else { 0 })
 
-  is_edited = not contents.starts_with(@whole_lines.value)
-  if is_edited {
+  was_edited = not contents.starts_with(@whole_lines.value)
+  if was_edited {
     evening = Evening.new(@evening.menu)
     self = Journal { path: @path, evening, is_at_risk: @is_at_risk, till: @till }
     @has_unseen_edit = true
@@ -80,25 +82,24 @@ pub fn Journal.catch_up(edit self, now: Moment) -> Change {
   }
 
   added = contents[@whole_lines.size..].utf8_lossy()
-  lines = @lines_in(added)
-  @till.note_read(lines.flat_map(writes => writes), ends_mid_line, now)
-  for writes in lines {
-    @line_count += 1
-    for line in writes {
-      if line.is_blank() { continue }
-      @apply_line(line) catch refused {
-        @skipped.push(Skipped { number: @line_count, line, reason: refused.reason })
-      }
-    }
-  }
-
+  new_lines = added.lines().map(text => Line.split(text, @evening.menu))
+  @till.note_read(new_lines, ends_mid_line, now)
+  for line in new_lines { @add(line) }
   @whole_lines = Frozen.of(contents)
-  if is_edited { :rewritten } else if added.is_empty() { :same } else { :grown }
+  Reading { was_edited, new_lines }
 }
 
-// Each line is given as what was written to it: a whole line, perhaps after part of another.
-fn Journal.lines_in(self, text: Str) -> List<List<Text>> {
-  text.lines().map(line => log_line.separate(line, @evening.menu))
+fn Journal.add(edit self, line: Line) {
+  @line_count += 1
+
+  // A part is listed with the mark that a screen would have given it.
+  if line.part is some(part) { @skip("{part}{cut_short_mark}", cut_short) }
+  if line.whole.is_blank() { return }
+  @apply_line(line.whole) catch refused { @skip(line.whole, refused.reason) }
+}
+
+fn Journal.skip(edit self, take line: Text, reason: Str) {
+  @skipped.push(Skipped { number: @line_count, line, reason })
 }
 
 fn Journal.apply_line(edit self, line: Str) {
@@ -107,7 +108,7 @@ fn Journal.apply_line(edit self, line: Str) {
     fail Refused { reason: "the disk failed here" }
   }
 
-  if line.ends_with(cut_short_mark) { fail Refused { reason: "it was cut short" } }
+  if line.ends_with(cut_short_mark) { fail Refused { reason: cut_short } }
   event = Event.parse(line) else fail Refused { reason: "it can't be read" }
   @evening.apply(event.action, event.at) catch why { fail Refused { reason: why.message() } }
   if @began is none { @began = event.at }
@@ -153,8 +154,8 @@ fn Journal.append(edit self, edit turn: io.Appender, line: Str, now: Moment) -> 
   claim before io.Appender.add(_, _) { io.sync never called }
   claim if succeeds { io.sync(old @path) returned _ }
 
-  (start, skipped_before) = (@whole_lines.size, @skipped.size)
-  ending = if turn.size > start { "{cut_short_mark}\n" } else { "" }
+  skipped_before = @skipped.size
+  ending = if turn.size > @whole_lines.size { "{cut_short_mark}\n" } else { "" }
   turn.add("{ending}{line}\n") catch io.Error { reason: :changed, .. } {}
   io.sync(@path) catch error {
     @is_at_risk = true
@@ -165,10 +166,11 @@ fn Journal.append(edit self, edit turn: io.Appender, line: Str, now: Moment) -> 
     fail error
   }
 
-  if @catch_up(now) is :rewritten { fail io.error(@path, :changed) }
+  reading = @catch_up(now)
+  if reading.was_edited { fail io.error(@path, :changed) }
   if @skipped[skipped_before..].first_where(skip => skip.line == line) is some(ours) {
     fail Refused { reason: ours.reason }
   }
 
-  @lines_in(@whole_lines.value[start..].utf8_lossy()).any(writes => writes.has(line))
+  reading.new_lines.any(found => found.whole == line)
 }

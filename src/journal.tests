@@ -10,6 +10,8 @@ const stamp = "2027-01-07T19:00:00.000Z"
 
 fn open_log() -> Journal { Journal.open("log", evening_after([]).menu, clock("19:00")) }
 
+const nothing_new = Reading { was_edited: false, new_lines: [] }
+
 fn Journal.enter(edit self, action: Action) { _ = @record(clock("19:00"), _ => action) }
 
 test "what's recorded survives a power cut" {
@@ -46,10 +48,11 @@ test "an action is checked against what others have written, and isn't logged if
 test "a till's line counts once, when it's whole" {
   var journal = open_log()
   till_adds("{stamp} order 1 So")
-  expect journal.catch_up(clock("19:00")) == :same
+  expect journal.catch_up(clock("19:00")) == nothing_new
   till_adds("up\n")
-  expect journal.catch_up(clock("19:00")) == :grown
-  expect journal.catch_up(clock("19:00")) == :same
+  expect journal.catch_up(clock("19:00"))
+    == Reading { was_edited: false, new_lines: [Line { whole: "{stamp} order 1 Soup" }] }
+  expect journal.catch_up(clock("19:00")) == nothing_new
   expect counts(journal.evening) == [3, 6, 4] and journal.skipped.is_empty()
 }
 
@@ -161,7 +164,7 @@ test "a log that's edited is read again from the top" {
   var journal = open_log()
   journal.enter(:order("1", "Soup"))
   io.save("log", "{stamp} order 1 Steak\n")
-  expect journal.catch_up(clock("19:00")) == :rewritten
+  expect journal.catch_up(clock("19:00")).was_edited
   expect counts(journal.evening) == [3, 7, 3]
 }
 
@@ -216,9 +219,10 @@ test "a screen still knows of a failed sync when the lost lines stop reading bac
   journal.enter(:order("1", "Risotto"))
   Disk.failing_syncs = 1
   expect journal.enter(:order("2", "Risotto")) fails io.Error { .. }
-  expect journal.catch_up(clock("19:00")) == :grown
+  reading = journal.catch_up(clock("19:00"))
+  expect not reading.was_edited and not reading.new_lines.is_empty()
   io.save("log", "{stamp} order 1 Risotto\n")
-  expect journal.catch_up(clock("19:00")) == :rewritten and journal.is_at_risk
+  expect journal.catch_up(clock("19:00")).was_edited and journal.is_at_risk
 }
 
 test "whichever change the disk fails, what's confirmed survives a power cut, and counts once" {

@@ -38,15 +38,17 @@ pub fn Event.parse(line: Str) -> Event? {
 // A line that can't be read as an event may still have a date.
 pub fn date_of(line: Str) -> Moment? { time.parse(try line.words().first()) }
 
-// A write that stopped partway leaves part of a line, and the next one is joined to it. This gives
-// them as two, with the part marked as cut short. Any other line is left as it is.
-pub fn separate(line: Str, menu: Menu) -> List<Text> {
-  start = last_write_start(line, menu)
-  part = line[..start]
+// What comes before a line break. A write that stopped partway leaves a `part` of a line, and the
+// next write is joined to it.
+pub data Line { part: Text? = none, whole: Text }
+
+pub fn Line.split(text: Str, menu: Menu) -> Line {
+  start = last_write_start(text, menu)
+  part = text[..start]
 
   // No write begins with a #, so someone has put it there to turn the line off.
-  if part.is_blank() or part.trim().starts_with("#") { return [line] }
-  ["{part}{cut_short_mark}", line[start..]]
+  if part.is_blank() or part.trim().starts_with("#") { return Line { whole: text } }
+  Line { part, whole: text[start..] }
 }
 
 // An id may be a time too, so the first time from which the rest makes sense wins. Failing that,

@@ -1,5 +1,5 @@
 // Looks at the log, as it's read, for signs of a faulty till. It never changes what a line does.
-import ./log_line
+import ./log_line { Line }
 
 const max_clock_error = 5m
 pub const time_to_finish_line = 5s
@@ -18,14 +18,11 @@ pub type TillWatch {
 
 pub fn TillWatch.new() -> TillWatch { TillWatch {} }
 
-// Call this for every read of the log, with the whole lines that were new.
-pub fn TillWatch.note_read(edit self, lines: [Text], ends_mid_line: Bool, now: Moment) {
+// Call this for every read of the log, with the lines that were new.
+pub fn TillWatch.note_read(edit self, lines: [Line], ends_mid_line: Bool, now: Moment) {
   for line in lines {
-    // Unless this read is from the top, its first line is the one that was unfinished.
-    finished = if @last_read is none { none } else { @unfinished.take() }
-    added_after = if finished is some(begun) { begun.added_after } else { @last_read }
-    date = log_line.date_of(line) else continue
-    @clock_error = clock_error(date, added_after, now) else @clock_error
+    if line.part is some(part) { @note_write(part, now) }
+    @note_write(line.whole, now)
   }
 
   if not ends_mid_line {
@@ -35,6 +32,14 @@ pub fn TillWatch.note_read(edit self, lines: [Text], ends_mid_line: Bool, now: M
   }
 
   @last_read = now
+}
+
+fn TillWatch.note_write(edit self, text: Str, now: Moment) {
+  // Unless this read is from the top, it begins with the write that was unfinished.
+  finished = if @last_read is none { none } else { @unfinished.take() }
+  added_after = if finished is some(begun) { begun.added_after } else { @last_read }
+  date = log_line.date_of(text) else return
+  @clock_error = clock_error(date, added_after, now) else @clock_error
 }
 
 // How far ahead the date is, or behind if that's negative. It's none if the date is near enough.

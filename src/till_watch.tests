@@ -1,6 +1,6 @@
 import ./samples { clock }
 
-fn dated(time: Str) -> Text { "{clock(time)} cook 1" }
+fn dated(time: Str) -> Line { Line { whole: "{clock(time)} cook 1" } }
 
 test "a line that's read late is judged by when it could have been added" {
   (time, error) = each(
@@ -18,7 +18,8 @@ test "a line that's read late is judged by when it could have been added" {
 
 test "the last wrong date is the one that's reported" {
   var watch = TillWatch()
-  watch.note_read([dated("21:00"), dated("19:10"), dated("19:00"), "hello"], false, clock("19:00"))
+  lines = [dated("21:00"), dated("19:10"), dated("19:00"), Line { whole: "hello" }]
+  watch.note_read(lines, false, clock("19:00"))
   expect watch.clock_error == 10m
 }
 
@@ -43,6 +44,7 @@ test "a line that's finished late is judged by when it was begun, and the next b
 test "an old line that was unfinished at the start isn't taken for a wrong clock" {
   var watch = TillWatch()
   watch.note_read([], true, clock("19:00"))
-  watch.note_read(["{dated("18:00")}{log_line.cut_short_mark}"], false, clock("19:01"))
+  marked = Line { whole: "{dated("18:00").whole}{log_line.cut_short_mark}" }
+  watch.note_read([marked], false, clock("19:01"))
   expect watch.clock_error is none
 }
