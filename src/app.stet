@@ -4,6 +4,7 @@ import ./evening { Action, Evening }
 import ./journal { Journal }
 import ./outlook { Hours, Outlook }
 import ./quantity { Quantity }
+import ./replay
 
 pub data Notice { text: Text, is_problem: Bool = false }
 
@@ -35,10 +36,10 @@ pub data App {
 }
 
 pub fn App.new(take log: Journal, take hours: Hours, now: Moment) -> App {
-  App { outlook: Outlook(log.evening, hours, log.began, now), journal: log, hours }
+  App { outlook: Outlook(log.replay.evening, hours, log.replay.began, now), journal: log, hours }
 }
 
-pub fn App.tonight(self) -> read Evening { @journal.evening }
+pub fn App.tonight(self) -> read Evening { @journal.replay.evening }
 
 pub fn App.selected_dish(self) -> Str { @tonight().menu.dishes.key_at(@dish_row) }
 
@@ -76,7 +77,7 @@ pub fn App.selected_order(self) -> Text? {
 
 pub fn App.refresh(edit self, now: Moment) {
   @follow_log(now)
-  @outlook = Outlook(@tonight(), @hours, @journal.began, now)
+  @outlook = Outlook(@tonight(), @hours, @journal.replay.began, now)
 }
 
 // Takes in what a till or another screen has added to the log.
@@ -148,7 +149,7 @@ fn App.record(edit self, now: Moment, choose: fn(Evening) -> Action) {
   action = @journal.record(now, choose) catch e {
     @refresh(now)
     return @warn(match e {
-      journal.Refused(refused) => "Refused: {refused.reason}."
+      replay.Refused(refused) => "Refused: {refused.reason}."
       io.Error(error) => "Couldn't save, so check before you repeat it: {error.unquoted()}"
     })
   }

@@ -131,7 +131,7 @@ fn skipped_lines(edit app: App) {
     width: :percent(90),
     height: :percent(70),
     () => {
-      skipped = app.journal.skipped
+      skipped = app.journal.replay.skipped
       if skipped.is_empty() { ui.label("There are none.") }
       ui.scroll_list("lines", skipped.size, follows_end: true, index => {
         ui.text("Line {skipped[index].number}: {skipped[index].reason}")

@@ -7,12 +7,9 @@ import io
 import ./evening { Action, Evening }
 import ./log_line { Event, Line, cut_short_mark }
 import ./menu { Menu }
+import ./replay { Refused, Replay, Skipped, disk_failure_mark }
 import ./till_watch { TillWatch }
 
-// This line tells other screens, and this one after a restart, that a sync has failed. It has a
-// colon, so that no name can be taken for it.
-const disk_failure_mark = "[warning: the disk failed here]"
-const cut_short = "it was cut short"
 const read_write_for_all = 0x1b6
 
 const lock_wait = 2s
@@ -20,20 +17,13 @@ const lock_wait = 2s
 // On a long log an attempt takes milliseconds, so a busy till can spoil more than half of them.
 const max_attempts = 100
 
-// A line of the log that had no effect.
-pub data Skipped { number: Int, line: Text, reason: Text }
-
-pub data Refused { reason: Text }
-
 pub type Journal {
   path: Path,
-  pub readonly evening: Evening,
-  // The time on the first line that had an effect.
-  pub readonly began: Moment? = none,
-  pub readonly skipped: List<Skipped> = [],
-  // How many of those someone has looked at. It starts again with them when the log is edited.
+  // The log as it was last read, up to its last line break, and what that adds up to.
+  whole_lines: Frozen<List<u8>> = Frozen.of([]),
+  pub readonly replay: Replay,
+  // How many skipped lines someone has looked at. It starts again when the log is edited.
   skips_seen: Size = 0,
-  pub readonly line_count: Int = 0,
   // A sync has failed. That can spoil a block of the file without a sign, so a power cut may now
   // lose later lines too, though their own syncs succeed. Mending it would mean cutting or
   // replacing the file, which could lose a till's lines.
@@ -41,7 +31,6 @@ pub type Journal {
   pub readonly till: TillWatch = TillWatch(),
   // The log was found edited, and nobody has looked since.
   pub readonly has_unseen_edit: Bool = false,
-  whole_lines: Frozen<List<u8>> = Frozen.of([]),
 }
   // **No line that has been read changes or goes without a warning, and only looking clears that.**
   claim every method except [mark_warnings_seen] {
@@ -55,7 +44,7 @@ pub data Reading { was_edited: Bool, new_lines: List<Line> }
 // Creates the log if it's missing.
 pub fn Journal.open(path: Path, take menu: Frozen<Menu>, now: Moment) -> Journal {
   _ = io.open_to_write(path)
-  var journal = Journal { path, evening: Evening.new(menu) }
+  var journal = Journal { path, replay: Replay(menu) }
   _ = journal.catch_up(now)
   journal
 }
@@ -69,55 +58,45 @@ pub fn Journal.catch_up(edit self, now: Moment) -> Reading {
     }
   }
 
-  var contents = io.read(@path)
-  ends_mid_line = contents.last() is some(byte) and byte != '\n'
-  contents.truncate(if contents.find_last('\n') is some(last) { last + 1 } else { 0 })
-
-  was_edited = not contents.starts_with(@whole_lines.value)
-  if was_edited {
-    evening = Evening.new(@evening.menu)
-    self = Journal { path: @path, evening, is_at_risk: @is_at_risk, till: @till }
-    @has_unseen_edit = true
-    @till.note_edit()
-  }
-
-  added = contents[@whole_lines.size..].utf8_lossy()
-  new_lines = added.lines().map(text => Line.split(text, @evening.menu))
+  (whole_lines, ends_mid_line) = drop_unfinished_line(io.read(@path))
+  was_edited = not whole_lines.starts_with(@whole_lines.value)
+  if was_edited { @start_again() }
+  new_lines = @replay_lines(whole_lines[@whole_lines.size..])
   @till.note_read(new_lines, ends_mid_line, now)
-  for line in new_lines { @add(line) }
-  @whole_lines = Frozen.of(contents)
+  @whole_lines = Frozen.of(whole_lines)
   Reading { was_edited, new_lines }
 }
 
-fn Journal.add(edit self, line: Line) {
-  @line_count += 1
+// Also says whether there was one.
+fn drop_unfinished_line(take contents: List<u8>) -> (List<u8>, Bool) {
+  claim (old contents).starts_with(result.0)
 
-  // A part is listed with the mark that a screen would have given it.
-  if line.part is some(part) { @skip("{part}{cut_short_mark}", cut_short) }
-  if line.whole.is_blank() { return }
-  @apply_line(line.whole) catch refused { @skip(line.whole, refused.reason) }
+  end = if contents.find_last('\n') is some(last) { last + 1 } else { 0 }
+  ends_mid_line = end < contents.size
+  contents.truncate(end)
+  (contents, ends_mid_line)
 }
 
-fn Journal.skip(edit self, take line: Text, reason: Str) {
-  @skipped.push(Skipped { number: @line_count, line, reason })
+// Forgets the lines of a log that has been edited. What's known of the disk and the till stays.
+fn Journal.start_again(edit self) {
+  @whole_lines = Frozen.of([])
+  @replay = Replay(@replay.evening.menu)
+  @skips_seen = 0
+  @has_unseen_edit = true
+  @till.note_edit()
 }
 
-fn Journal.apply_line(edit self, line: Str) {
-  if line.ends_with(disk_failure_mark) {
-    @is_at_risk = true
-    fail Refused { reason: "the disk failed here" }
-  }
-
-  if line.ends_with(cut_short_mark) { fail Refused { reason: cut_short } }
-  event = Event.parse(line) else fail Refused { reason: "it can't be read" }
-  @evening.apply(event.action, event.at) catch why { fail Refused { reason: why.message() } }
-  if @began is none { @began = event.at }
+fn Journal.replay_lines(edit self, added: [u8]) -> List<Line> {
+  lines = added.utf8_lossy().lines().map(text => Line.split(text, @replay.evening.menu))
+  for line in lines { @replay.add(line) }
+  if @replay.tells_of_disk_failure { @is_at_risk = true }
+  lines
 }
 
-pub fn Journal.unseen_skip(self) -> Skipped? { @skipped[@skips_seen..].last() }
+pub fn Journal.unseen_skip(self) -> Skipped? { @replay.skipped[@skips_seen..].last() }
 
 pub fn Journal.mark_warnings_seen(edit self) {
-  @skips_seen = @skipped.size
+  @skips_seen = @replay.skipped.size
   @has_unseen_edit = false
   @till.mark_clock_error_seen()
 }
@@ -137,8 +116,8 @@ pub fn Journal.record(edit self, at: Moment, choose: fn(Evening) -> Action) -> A
   for _ in 0..max_attempts {
     var turn = io.open_appender(@path, wait: lock_wait, append_only: true)
     _ = @catch_up(at)
-    action = choose(@evening)
-    var trial = copy @evening
+    action = choose(@replay.evening)
+    var trial = copy @replay.evening
     trial.apply(action, at) catch why { fail Refused { reason: why.message() } }
     if @append(edit turn, Event { at, action }.written(), at) { return action }
   }
@@ -154,7 +133,7 @@ fn Journal.append(edit self, edit turn: io.Appender, line: Str, now: Moment) -> 
   claim before io.Appender.add(_, _) { io.sync never called }
   claim if succeeds { io.sync(old @path) returned _ }
 
-  skipped_before = @skipped.size
+  skipped_before = @replay.skipped.size
   ending = if turn.size > @whole_lines.size { "{cut_short_mark}\n" } else { "" }
   turn.add("{ending}{line}\n") catch io.Error { reason: :changed, .. } {}
   io.sync(@path) catch error {
@@ -168,7 +147,7 @@ fn Journal.append(edit self, edit turn: io.Appender, line: Str, now: Moment) -> 
 
   reading = @catch_up(now)
   if reading.was_edited { fail io.error(@path, :changed) }
-  if @skipped[skipped_before..].first_where(skip => skip.line == line) is some(ours) {
+  if @replay.skipped[skipped_before..].first_where(skip => skip.line == line) is some(ours) {
     fail Refused { reason: ours.reason }
   }
 

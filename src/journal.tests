@@ -20,8 +20,9 @@ test "what's recorded survives a power cut" {
   journal.enter(:batch("broth"))
   Disk.restart(each(0..10))
   expect io.read_text("log") == "{stamp} order 1 Soup\n{stamp} batch broth\n"
-  expect counts(journal.evening) == [11, 20, 4] and counts(open_log().evening) == [11, 20, 4]
-  expect open_log().began == clock("19:00")
+  expect counts(journal.replay.evening) == [11, 20, 4]
+    and counts(open_log().replay.evening) == [11, 20, 4]
+  expect open_log().replay.began == clock("19:00")
 }
 
 test "a power cut in the middle keeps all that was confirmed, and at most one more" {
@@ -33,7 +34,7 @@ test "a power cut in the middle keeps all that was confirmed, and at most one mo
   }
 
   Disk.restart(each(0..10))
-  after = open_log().evening
+  after = open_log().replay.evening
   expect confirmed <= after.tickets.size <= confirmed + 1
   expect after.left("Risotto").portions == 8 - after.tickets.size
 }
@@ -53,29 +54,30 @@ test "a till's line counts once, when it's whole" {
   expect journal.catch_up(clock("19:00"))
     == Reading { was_edited: false, new_lines: [Line { whole: "{stamp} order 1 Soup" }] }
   expect journal.catch_up(clock("19:00")) == nothing_new
-  expect counts(journal.evening) == [3, 6, 4] and journal.skipped.is_empty()
+  expect counts(journal.replay.evening) == [3, 6, 4] and journal.replay.skipped.is_empty()
 }
 
 test "a line that was cut short is never taken for a shorter one" {
   till_adds("{stamp} order 1 Soup\n{stamp} order 12 Soup\n{stamp} cancel 1")
   var journal = open_log()
   journal.enter(:cook("12"))
-  expect open_log().evening.tickets.map((_, ticket) => ticket.stage) == [:waiting, :cooking]
-  expect journal.skipped.map(skip => skip.reason) == ["it was cut short"]
+  expect open_log().replay.evening.tickets.map((_, ticket) => ticket.stage) == [:waiting, :cooking]
+  expect journal.replay.skipped.map(skip => skip.reason) == ["it was cut short"]
 }
 
 test "spaces before a line are no part of another, and a # before one turns it off" {
   till_adds("  {stamp} order 1 Soup\n# {stamp} order 2 Soup\n")
   journal = open_log()
-  expect journal.evening.tickets.keys() == ["1"]
-  expect journal.skipped.map(skip => "{skip.number}: {skip.reason}") == ["2: it can't be read"]
+  expect journal.replay.evening.tickets.keys() == ["1"]
+  expect journal.replay.skipped.map(skip => "{skip.number}: {skip.reason}")
+    == ["2: it can't be read"]
 }
 
 test "a line that follows part of another has its own date checked" {
   var journal = open_log()
   till_adds("{each("2027-01-07T19", "{stamp} order 7 Soup")}{clock("18:00")} order 2 Soup\n")
   _ = journal.catch_up(clock("19:00"))
-  expect journal.till.clock_error == -1h and journal.began == clock("18:00")
+  expect journal.till.clock_error == -1h and journal.replay.began == clock("18:00")
 }
 
 // Some of these are refused, and some have names and ids that look like the start of a line.
@@ -120,7 +122,7 @@ fn drawn_part(edit rng: random.Rng) -> List<u8> {
 }
 
 fn Journal.refusals(self) -> List<Skipped> {
-  @skipped.filter(skip => skip.reason != "it was cut short")
+  @replay.skipped.filter(skip => skip.reason != "it was cut short")
 }
 
 test "whatever parts of lines come between them, whole lines are judged as if there were none" (
@@ -144,10 +146,11 @@ test "whatever parts of lines come between them, whole lines are judged as if th
 
   _ = running.catch_up(now)
   _ = clean.catch_up(now)
-  expect clean.skipped == clean.refusals()
+  expect clean.replay.skipped == clean.refusals()
   for journal in [running, Journal.open("log", menu, now)] {
-    expect journal.evening == clean.evening and journal.refusals() == clean.skipped
-    parts = journal.skipped.filter(skip => not clean.skipped.has(skip))
+    expect journal.replay.evening == clean.replay.evening
+      and journal.refusals() == clean.replay.skipped
+    parts = journal.replay.skipped.filter(skip => not clean.replay.skipped.has(skip))
     expect parts.map(skip => skip.number) == broken_lines
   }
 }
@@ -155,8 +158,8 @@ test "whatever parts of lines come between them, whole lines are judged as if th
 test "lines that can't be applied are listed, and the rest go on" {
   till_adds("hello\n\n{stamp} order 1 Pie\n{stamp} order 2 Soup\n{stamp} order 2 Soup\n")
   journal = open_log()
-  expect counts(journal.evening) == [3, 6, 4]
-  expect journal.skipped.map(skip => "{skip.number}: {skip.reason}")
+  expect counts(journal.replay.evening) == [3, 6, 4]
+  expect journal.replay.skipped.map(skip => "{skip.number}: {skip.reason}")
     == ["1: it can't be read", "3: there's no dish called Pie", "5: there's already an order 2"]
 }
 
@@ -165,7 +168,7 @@ test "a log that's edited is read again from the top" {
   journal.enter(:order("1", "Soup"))
   io.save("log", "{stamp} order 1 Steak\n")
   expect journal.catch_up(clock("19:00")).was_edited
-  expect counts(journal.evening) == [3, 7, 3]
+  expect counts(journal.replay.evening) == [3, 7, 3]
 }
 
 fn empty_log_then(action: Action) -> Action {
@@ -182,7 +185,7 @@ test "nothing is confirmed if the log is edited in the middle of a turn" {
     ..,
   }
 
-  expect journal.evening.tickets.is_empty()
+  expect journal.replay.evening.tickets.is_empty()
 }
 
 test "a log that has gone doesn't start the evening again" {
@@ -190,7 +193,7 @@ test "a log that has gone doesn't start the evening again" {
   journal.enter(:order("1", "Soup"))
   io.remove("log")
   expect journal.enter(:cook("1")) fails io.Error { reason: :missing, .. }
-  expect counts(journal.evening) == [3, 6, 4] and not io.exists("log")
+  expect counts(journal.replay.evening) == [3, 6, 4] and not io.exists("log")
 }
 
 test "nothing is confirmed on a full disk, and it works again once there's room" {
@@ -199,7 +202,7 @@ test "nothing is confirmed on a full disk, and it works again once there's room"
   expect journal.enter(:order("1", "Soup")) fails io.Error { reason: :full, .. }
   Fs.free_bytes = 1 << 20
   journal.enter(:order("1", "Soup"))
-  expect counts(open_log().evening) == [3, 6, 4]
+  expect counts(open_log().replay.evening) == [3, 6, 4]
 }
 
 // A failed sync can spoil a block of the file for good, along with all that's later written to it.
@@ -210,8 +213,8 @@ test "after a failed sync every screen knows that the log is at risk, and carrie
   other.enter(:order("2", "Risotto"))
   journal.enter(:order("3", "Risotto"))
   for screen in [journal, other, open_log()] { expect screen.is_at_risk }
-  expect journal.evening.tickets.keys() == ["1", "2", "3"]
-  expect journal.skipped.map(skip => skip.reason) == ["the disk failed here"]
+  expect journal.replay.evening.tickets.keys() == ["1", "2", "3"]
+  expect journal.replay.skipped.map(skip => skip.reason) == ["the disk failed here"]
 }
 
 test "a screen still knows of a failed sync when the lost lines stop reading back" {
@@ -234,7 +237,7 @@ test "whichever change the disk fails, what's confirmed survives a power cut, an
   }
 
   Disk.restart(each(0..10))
-  wasted = 2000 - open_log().evening.larder.free.of("rice").units / 1000
+  wasted = 2000 - open_log().replay.evening.larder.free.of("rice").units / 1000
   expect confirmed <= wasted <= 4
 }
 
@@ -276,9 +279,9 @@ test "an order counts once, wherever a till's whole or unfinished line gets in" 
   journal.order_soup_beside(till_log(), each(Gap.all), [written])
   expect io.read_text("log").starts_with(written) or io.read_text("log").ends_with(written)
   Disk.restart(0)
-  expect open_log().evening.tickets.count((_, ticket) => ticket.dish == "Soup") == 1
-  expect open_log().evening == journal.evening
-  expect journal.skipped.all(skip => skip.reason != "there's already an order 1")
+  expect open_log().replay.evening.tickets.count((_, ticket) => ticket.dish == "Soup") == 1
+  expect open_log().replay.evening == journal.replay.evening
+  expect journal.replay.skipped.all(skip => skip.reason != "there's already an order 1")
 }
 
 // Nothing would refuse a second line for this, as it would for an order.
@@ -290,7 +293,9 @@ test "waste counts once, whatever part of a line gets in just before it" (seed: 
     journal.enter(:waste("rice", grams(1)))
   }
 
-  for screen in [journal, open_log()] { expect screen.evening.larder.free.of("rice") == 1999 }
+  for screen in [journal, open_log()] {
+    expect screen.replay.evening.larder.free.of("rice") == 1999
+  }
 }
 
 test "an order isn't confirmed if a till has just taken the last portion" {
@@ -299,7 +304,7 @@ test "an order isn't confirmed if a till has just taken the last portion" {
   expect journal.order_soup_beside(till_log(), :before_write, [
     "{stamp} order 2 Soup\n",
   ]) fails Refused { reason: "not enough broth" }
-  expect open_log().evening.tickets.keys() == ["2"]
+  expect open_log().replay.evening.tickets.keys() == ["2"]
 }
 
 // A till that writes once the turn has begun makes it refuse our line. This one adds stray text in
@@ -316,7 +321,8 @@ fn order_soup_after_stray_text(spoiled: Int) -> Action {
 test "an order gets in after a busy till has spoiled many attempts in a row" {
   var journal = open_log()
   _ = journal.record(clock("19:00"), _ => order_soup_after_stray_text(30))
-  expect open_log().evening.tickets.keys() == ["1"] and io.read_text("log").count("stray") == 30
+  expect open_log().replay.evening.tickets.keys() == ["1"]
+    and io.read_text("log").count("stray") == 30
 }
 
 test "it gives up, and confirms nothing, if a till spoils every attempt" {
@@ -326,7 +332,7 @@ test "it gives up, and confirms nothing, if a till spoils every attempt" {
     _ => order_soup_after_stray_text(max_attempts),
   ) fails io.Error { reason: :changed, .. }
 
-  expect open_log().evening.tickets.is_empty()
+  expect open_log().replay.evening.tickets.is_empty()
 }
 
 test "other screens hear of a failed sync even if a till wrote during it" {
@@ -364,5 +370,5 @@ test "any name that the kitchen file accepts can be used through the log" (drawn
     :change("1", dish),
   ]
   for action in actions { journal.enter(action) }
-  expect journal.evening == evening_after(actions, kitchen)
+  expect journal.replay.evening == evening_after(actions, kitchen)
 }

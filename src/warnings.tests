@@ -1,8 +1,8 @@
 // Each warning: when it's raised, what it says, and what ends it.
 import io
 import system { FakeDisk }
-import ./journal
 import ./log_writers { LogEdit, LogEdits, drawn_words, edit_log, empty_log, till_adds, till_logs }
+import ./replay { Skipped }
 import ./samples { bistro }
 import ./screen { Screen, down, end, escape, four_soups_waiting, to_orders, to_stock }
 import ./till_watch { time_to_finish_line }
@@ -145,11 +145,11 @@ test "an edit that makes an order be skipped raises the alarm again" {
 test "however the log changes, a skipped line that nobody has seen raises the alarm" (
   steps: List<(LogEdits, Bool)>,
 ) {
-  var screen = Screen(), seen = List<journal.Skipped>()
+  var screen = Screen(), seen = List<Skipped>()
   for (edits, looks) in steps.first_items(8) {
     for change in edits { change.make() }
     screen.wait(refresh_interval)
-    skipped = screen.app.journal.skipped
+    skipped = screen.app.journal.replay.skipped
     seen.retain(skip => skipped.has(skip))
     if seen.size < skipped.size { expect screen.shows("Press l") }
     if looks {
