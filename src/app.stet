@@ -90,7 +90,7 @@ fn App.follow_log(edit self, now: Moment) {
   @log_problem = none
 }
 
-pub fn App.show_skipped_lines(edit self) {
+pub fn App.clear_warnings_and_list_skips(edit self) {
   @journal.mark_warnings_seen()
   @dialog = :skipped_lines
 }

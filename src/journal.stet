@@ -17,25 +17,31 @@ const lock_wait = 2s
 // On a long log an attempt takes milliseconds, so a busy till can spoil more than half of them.
 const max_attempts = 100
 
+// What has been found in the log since someone last looked. Each raises a warning until then.
+pub data Unseen {
+  // The last line that was skipped.
+  skip: Skipped? = none,
+  // How far out the last wrong date was.
+  clock_error: Duration? = none,
+  log_edit: Bool = false,
+}
+
 pub type Journal {
   path: Path,
   // The log as it was last read, up to its last line break, and what that adds up to.
   whole_lines: Frozen<List<u8>> = Frozen.of([]),
   pub readonly replay: Replay,
-  // How many skipped lines someone has looked at. It starts again when the log is edited.
-  skips_seen: Size = 0,
   // A sync has failed. That can spoil a block of the file without a sign, so a power cut may now
   // lose later lines too, though their own syncs succeed. Mending it would mean cutting or
   // replacing the file, which could lose a till's lines.
   pub readonly is_at_risk: Bool = false,
   pub readonly till: TillWatch = TillWatch(),
-  // The log was found edited, and nobody has looked since.
-  pub readonly has_unseen_edit: Bool = false,
+  pub readonly unseen: Unseen = Unseen {},
 }
   // **No line that has been read changes or goes without a warning, and only looking clears that.**
   claim every method except [mark_warnings_seen] {
-    @has_unseen_edit
-      or (not old @has_unseen_edit and @whole_lines.value.starts_with((old @whole_lines).value))
+    @unseen.log_edit
+      or (not old @unseen.log_edit and @whole_lines.value.starts_with((old @whole_lines).value))
   }
 
 // What one reading of the log found. After an edit, all of its lines are new.
@@ -54,7 +60,7 @@ pub fn Journal.catch_up(edit self, now: Moment) -> Reading {
   // **An edit is never read past.**
   claim if succeeds {
     any io.read(_, _) returned found {
-      found.starts_with((old @whole_lines).value) or @has_unseen_edit
+      found.starts_with((old @whole_lines).value) or @unseen.log_edit
     }
   }
 
@@ -62,7 +68,7 @@ pub fn Journal.catch_up(edit self, now: Moment) -> Reading {
   was_edited = not whole_lines.starts_with(@whole_lines.value)
   if was_edited { @start_again() }
   new_lines = @replay_lines(whole_lines[@whole_lines.size..])
-  @till.note_read(new_lines, ends_mid_line, now)
+  if @till.note_read(new_lines, ends_mid_line, now) is some(error) { @unseen.clock_error = error }
   @whole_lines = Frozen.of(whole_lines)
   Reading { was_edited, new_lines }
 }
@@ -81,25 +87,21 @@ fn drop_unfinished_line(take contents: List<u8>) -> (List<u8>, Bool) {
 fn Journal.start_again(edit self) {
   @whole_lines = Frozen.of([])
   @replay = Replay(@replay.evening.menu)
-  @skips_seen = 0
-  @has_unseen_edit = true
+  @unseen.skip = none
+  @unseen.log_edit = true
   @till.note_edit()
 }
 
 fn Journal.replay_lines(edit self, added: [u8]) -> List<Line> {
   lines = added.utf8_lossy().lines().map(text => Line.split(text, @replay.evening.menu))
+  skipped_before = @replay.skipped.size
   for line in lines { @replay.add(line) }
+  if @replay.skipped[skipped_before..].last() is some(skip) { @unseen.skip = skip }
   if @replay.tells_of_disk_failure { @is_at_risk = true }
   lines
 }
 
-pub fn Journal.unseen_skip(self) -> Skipped? { @replay.skipped[@skips_seen..].last() }
-
-pub fn Journal.mark_warnings_seen(edit self) {
-  @skips_seen = @replay.skipped.size
-  @has_unseen_edit = false
-  @till.mark_clock_error_seen()
-}
+pub fn Journal.mark_warnings_seen(edit self) { @unseen = Unseen {} }
 
 // Returns once the action has taken effect and, unless `is_at_risk`, is on the disk. `choose` sees
 // the evening while other screens are locked out, so that it can pick an id that's free.

@@ -77,7 +77,7 @@ test "a line that follows part of another has its own date checked" {
   var journal = open_log()
   till_adds("{each("2027-01-07T19", "{stamp} order 7 Soup")}{clock("18:00")} order 2 Soup\n")
   _ = journal.catch_up(clock("19:00"))
-  expect journal.till.clock_error == -1h and journal.replay.began == clock("18:00")
+  expect journal.unseen.clock_error == -1h and journal.replay.began == clock("18:00")
 }
 
 // Some of these are refused, and some have names and ids that look like the start of a line.

@@ -8,8 +8,6 @@ pub const time_to_finish_line = 5s
 data Unfinished { added_after: Moment?, first_seen: Moment }
 
 pub type TillWatch {
-  // That of the last line with a wrong date, until someone has seen it.
-  pub readonly clock_error: Duration? = none,
   // A new line was added after this. So the till isn't blamed for a screen that was slow to read
   // it. It's none at the start and after an edit, when a line may be of any age.
   last_read: Moment? = none,
@@ -18,11 +16,18 @@ pub type TillWatch {
 
 pub fn TillWatch.new() -> TillWatch { TillWatch {} }
 
-// Call this for every read of the log, with the lines that were new.
-pub fn TillWatch.note_read(edit self, lines: [Line], ends_mid_line: Bool, now: Moment) {
+// Call this for every read of the log, with the lines that were new. It returns the clock error of
+// the last one that has a wrong date.
+pub fn TillWatch.note_read(
+  edit self,
+  lines: [Line],
+  ends_mid_line: Bool,
+  now: Moment,
+) -> Duration? {
+  var last_error: Duration? = none
   for line in lines {
-    if line.part is some(part) { @note_write(part, now) }
-    @note_write(line.whole, now)
+    if line.part is some(part) { last_error = @note_write(part, now) else last_error }
+    last_error = @note_write(line.whole, now) else last_error
   }
 
   if not ends_mid_line {
@@ -32,14 +37,14 @@ pub fn TillWatch.note_read(edit self, lines: [Line], ends_mid_line: Bool, now: M
   }
 
   @last_read = now
+  last_error
 }
 
-fn TillWatch.note_write(edit self, text: Str, now: Moment) {
+fn TillWatch.note_write(edit self, text: Str, now: Moment) -> Duration? {
   // Unless this read is from the top, it begins with the write that was unfinished.
   finished = if @last_read is none { none } else { @unfinished.take() }
   added_after = if finished is some(begun) { begun.added_after } else { @last_read }
-  date = log_line.date_of(text) else return
-  @clock_error = clock_error(date, added_after, now) else @clock_error
+  clock_error(try log_line.date_of(text), added_after, now)
 }
 
 // How far ahead the date is, or behind if that's negative. It's none if the date is near enough.
@@ -53,7 +58,5 @@ fn clock_error(date: Moment, added_after: Moment?, now: Moment) -> Duration? {
 
 // The next read begins again from the top.
 pub fn TillWatch.note_edit(edit self) { @last_read = none }
-
-pub fn TillWatch.mark_clock_error_seen(edit self) { @clock_error = none }
 
 pub fn TillWatch.unfinished_since(self) -> Moment? { @unfinished?.first_seen }

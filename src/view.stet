@@ -106,7 +106,7 @@ fn shortcuts(edit app: App, now: Moment) {
   if ui.is_pressed(:char('w')) { app.ask_for_amount(:waste) }
   if ui.is_pressed(:char('r')) { app.ask_for_amount(:recount) }
   if ui.is_pressed(:char('b')) { app.ask_for_batch() }
-  if ui.is_pressed(:char('l')) { app.show_skipped_lines() }
+  if ui.is_pressed(:char('l')) { app.clear_warnings_and_list_skips() }
   if ui.is_pressed(:char('q')) { ui.quit() }
   if app.selected_order() is some(id) {
     if ui.is_pressed(:char('c')) { app.perform(:cook(id), now) }
@@ -281,11 +281,11 @@ fn short_id(id: Str) -> Text {
 
 fn status_line(edit app: App, now: Moment) {
   if app.log_problem is some(problem) { ui.label(" {problem}", style: alarm) }
-  if app.journal.unseen_skip() is some(skip) {
+  if app.journal.unseen.skip is some(skip) {
     ui.label(" Press l: log line {skip.number} was skipped: {skip.reason}.", style: alarm)
   }
 
-  if app.journal.till.clock_error is some(error) {
+  if app.journal.unseen.clock_error is some(error) {
     ui.label(" Check the till: a line is dated {how_far_out(error)}. l clears this.", style: alarm)
   }
 
@@ -309,12 +309,12 @@ fn line_break_warning(app: App, now: Moment) -> Text {
   if now - since < time_to_finish_line { return "" }
 
   // This leaves room for the other warning in its row.
-  if app.journal.has_unseen_edit { return " Check disk and till: no line break at end." }
+  if app.journal.unseen.log_edit { return " Check disk and till: no line break at end." }
   " Check disk and till: the last log line has no line break, so it doesn't count."
 }
 
 fn edit_warning(app: App) -> Text {
-  if app.journal.has_unseen_edit { " The log was edited. l clears this." } else { "" }
+  if app.journal.unseen.log_edit { " The log was edited. l clears this." } else { "" }
 }
 
 fn short_orders_warning(app: App) -> Text {
