@@ -60,3 +60,7 @@ fn clock_error(date: Moment, added_after: Moment?, now: Moment) -> Duration? {
 pub fn TillWatch.note_edit(edit self) { @last_read = none }
 
 pub fn TillWatch.unfinished_since(self) -> Moment? { @unfinished?.first_seen }
+
+pub fn TillWatch.is_line_break_overdue(self, now: Moment) -> Bool {
+  @unfinished_since() is some(since) and now - since >= time_to_finish_line
+}

@@ -7,6 +7,7 @@ import ./dialogs
 import ./pot_advice { PotAdvice }
 import ./styles { alarm, caution, good, muted, plain, strong }
 import ./till_watch { time_to_finish_line }
+import ./warnings
 
 pub const refresh_interval = 500ms
 const notice_time = 8s
@@ -51,7 +52,8 @@ pub fn show(edit app: App, now: Moment) {
   ui.with_size((_, rows) => {
     heading(app)
     ui.with_size((_, room) => panels(edit app, room, max_dish_rows: rows / 2))
-    status_line(edit app, now)
+    warning_rows(app, now)
+    notice_row(edit app)
     for line in key_help { ui.label(line, style: muted) }
   })
 
@@ -279,73 +281,19 @@ fn short_id(id: Str) -> Text {
   "{chars.first_items(id_end_size).join("")}…{chars.last_items(id_end_size).join("")}"
 }
 
-fn status_line(edit app: App, now: Moment) {
-  if app.log_problem is some(problem) { ui.label(" {problem}", style: alarm) }
-  if app.journal.unseen.skip is some(skip) {
-    ui.label(" Press l: log line {skip.number} was skipped: {skip.reason}.", style: alarm)
-  }
+fn warning_rows(app: App, now: Moment) {
+  for row in warnings.rows(app, now) { ui.label(" {row}", style: alarm) }
 
-  if app.journal.unseen.clock_error is some(error) {
-    ui.label(" Check the till: a line is dated {how_far_out(error)}. l clears this.", style: alarm)
+  // This redraws the screen just as a missing line break becomes overdue.
+  if app.journal.till.unfinished_since() is some(since) {
+    _ = ui.after("unfinished since {since}", time_to_finish_line)
   }
+}
 
-  // Each pair shares a row, since 20 rows have none to spare.
-  unfinished_or_edited = line_break_warning(app, now) + edit_warning(app)
-  short_or_due = short_orders_warning(app) + due_pots_warning(app)
-  for row in [unfinished_or_edited, short_or_due] {
-    if not row.is_empty() { ui.label(row, style: alarm) }
-  }
-
+fn notice_row(edit app: App) {
   notice = app.notice else return ui.label("")
   ui.label(" {notice.text}", style: if notice.is_problem { alarm } else { good })
 
   // A problem stays until the next action, since nobody may have been looking.
   if not notice.is_problem and ui.after(notice.text, notice_time) { app.notice = none }
-}
-
-fn line_break_warning(app: App, now: Moment) -> Text {
-  since = app.journal.till.unfinished_since() else return ""
-  _ = ui.after("unfinished since {since}", time_to_finish_line)  // This redraws on time.
-  if now - since < time_to_finish_line { return "" }
-
-  // This leaves room for the other warning in its row.
-  if app.journal.unseen.log_edit { return " Check disk and till: no line break at end." }
-  " Check disk and till: the last log line has no line break, so it doesn't count."
-}
-
-fn edit_warning(app: App) -> Text {
-  if app.journal.unseen.log_edit { " The log was edited. l clears this." } else { "" }
-}
-
-fn short_orders_warning(app: App) -> Text {
-  short = app.outlook.short_orders.size
-  if short == 0 { "" } else { " {short.with_noun("order is", "orders are")} short." }
-}
-
-fn due_pots_warning(app: App) -> Text {
-  (stove, now) = (app.tonight().stove, app.outlook.at)
-  items = stove.pots.keys().filter(item => stove.count_due(item, now) > 0)
-  due = items.sum(item => stove.count_due(item, now))
-  if due == 0 {
-    ""
-  } else {
-    " {due.with_noun("pot is", "pots are")} due: {items.join(", ")}."
-  }
-}
-
-fn how_far_out(error: Duration) -> Text {
-  (size, way) = if error > 0s { (error, "ahead") } else { (-error, "behind") }
-  minutes = (size + 30s) / 1m
-  hours = (minutes / 60).with_noun("hour", "hours")
-  amount = if size >= 48h {
-    "{(size + 12h) / 24h} days"
-  } else if minutes < 60 {
-    "{minutes} minutes"
-  } else if minutes % 60 == 0 {
-    hours
-  } else {
-    "{hours} {minutes % 60} min"
-  }
-
-  "about {amount} {way}"
 }

@@ -2,7 +2,6 @@
 import io
 import system { FakeDisk }
 import ./log_writers { LogEdit, LogEdits, drawn_words, edit_log, empty_log, till_adds, till_logs }
-import ./replay { Skipped }
 import ./samples { bistro }
 import ./screen { Screen, down, end, escape, four_soups_waiting, to_orders, to_stock }
 import ./till_watch { time_to_finish_line }
