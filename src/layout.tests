@@ -1,4 +1,3 @@
-// How the screen shares out its rows, down to 80 by 20 with everything on it at once.
 import io
 import system { FakeDisk }
 import ./log_writers { till_adds, till_logs }
@@ -89,6 +88,13 @@ fn crowded_screen(kitchen: Str, steps: [Crowding]) -> Screen {
   // No warning has been pushed out to make room.
   for text in every_warning { expect screen.shows(text) }
   screen
+}
+
+test "as the room shrinks, the dishes give way first, and then the suggestions" {
+  (room, dishes, suggestions) =
+    each((26, 15, 5), (20, 11, 5), (13, 4, 5), (12, 4, 4), (11, 4, 3), (0, 4, 3))
+  contents = Contents { dishes: 40, has_start: true, has_withdrawal: true }
+  expect heights(contents, screen_rows: 30, room) == Heights { dishes, suggestions }
 }
 
 test "a short menu leaves its spare rows to the stock and the orders" {

@@ -4,6 +4,7 @@ import extra/tui { Style }
 import ./advice { Advice }
 import ./app { App }
 import ./dialogs
+import ./layout { max_start_rows, max_withdrawal_rows }
 import ./pot_advice { PotAdvice }
 import ./styles { alarm, caution, good, muted, plain, strong }
 import ./till_watch { time_to_finish_line }
@@ -13,11 +14,6 @@ pub const refresh_interval = 500ms
 const notice_time = 8s
 const few_portions = 5
 const soon = 30m
-const border_and_titles = 3
-const least_panel_rows = border_and_titles + 1
-const max_start_rows = 2
-const max_withdrawal_rows = 3
-const least_suggestion_rows = 3
 const id_end_size = 5
 const id_width = 2 * id_end_size + 1
 
@@ -51,7 +47,7 @@ pub fn show(edit app: App, now: Moment) {
 
   ui.with_size((_, rows) => {
     heading(app)
-    ui.with_size((_, room) => panels(edit app, room, max_dish_rows: rows / 2))
+    ui.with_size((_, room) => panels(edit app, rows, room))
     warning_rows(app, now)
     notice_row(edit app)
     for line in key_help { ui.label(line, style: muted) }
@@ -61,16 +57,16 @@ pub fn show(edit app: App, now: Moment) {
   dialogs.show(edit app, now)
 }
 
-// `room` is the rows that the warnings leave. The dishes give way so that every panel can show its
-// selection, since the keys act on those. With all the warnings, 20 rows are just enough for that.
-fn panels(edit app: App, room: Size, max_dish_rows: Size) {
-  start_rows = if app.outlook.pot_to_start is none { 0 } else { max_start_rows }
-  withdrawal_rows = if app.outlook.suggestion is none { 0 } else { max_withdrawal_rows }
-  suggestion_rows =
-    min(start_rows + withdrawal_rows, max(room - 2 * least_panel_rows, least_suggestion_rows))
-  spare = max(room - suggestion_rows - least_panel_rows, least_panel_rows)
-  dish_panel(edit app, min(max_dish_rows, spare))
-  ui.column(height: :at_most(suggestion_rows), padding: (1, 0), () => {
+fn panels(edit app: App, screen_rows: Size, room: Size) {
+  contents = layout.Contents {
+    dishes: app.tonight().menu.dishes.size,
+    has_start: app.outlook.pot_to_start is not none,
+    has_withdrawal: app.outlook.suggestion is not none,
+  }
+
+  heights = layout.heights(contents, screen_rows, room)
+  ui.panel("Dishes", height: :fixed(heights.dishes), padding: (1, 0), () => dish_table(edit app))
+  ui.column(height: :at_most(heights.suggestions), padding: (1, 0), () => {
     if app.outlook.pot_to_start is some(suggested) { start_suggestion(app, suggested) }
     if app.outlook.suggestion is some(suggested) { withdrawal_suggestion(suggested) }
   })
@@ -146,17 +142,10 @@ fn dish_columns(app: App) -> List<ui.TableColumn> {
   ]
 }
 
-fn dish_panel(edit app: App, max_rows: Size) {
+fn dish_table(edit app: App) {
   count = app.tonight().menu.dishes.size
-  ui.panel(
-    "Dishes",
-    height: :fixed(min(count + border_and_titles, max_rows)),
-    padding: (1, 0),
-    () => {
-      app.dish_row =
-        cell_table("dishes", dish_columns(app), count, app.dish_row, row => dish_cells(app, row))
-    },
-  )
+  app.dish_row =
+    cell_table("dishes", dish_columns(app), count, app.dish_row, row => dish_cells(app, row))
 }
 
 fn dish_cells(app: App, row: Size) -> List<Cell> {
