@@ -1,12 +1,12 @@
 // The rest of an evening in a drawn kitchen, played out one order at a time. It's the plain model
 // of the forecast, and is what the advice is judged by. Dishes are known by their menu positions.
 import random { Rng }
-import ./advice { Advice }
 import ./drawn_kitchen { Kitchen, take_from }
 import ./evening { Evening }
 import ./forecast { Pace, Prospect, Rate }
 import ./log_line { Event }
 import ./samples { clock }
+import ./withdrawal_advice { WithdrawalAdvice }
 
 pub data Service {
   kitchen: Kitchen,
@@ -259,7 +259,7 @@ fn Service.position(self, name: Str) -> Int {
 }
 
 // Follows the advice, and expects all that the screen says of it to come true.
-pub fn Service.expect_to_pay_off(self, advice: Advice) {
+pub fn Service.expect_to_pay_off(self, advice: WithdrawalAdvice) {
   pulled = @position(advice.dish)
   (before, after) = (@play(), @play((pulled, advice.after_portions)))
   expect advice.gain_in_cents > 0 and advice.gain_in_cents == i128(@gain(before, after))

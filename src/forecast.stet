@@ -87,8 +87,8 @@ pub data Withdrawal { dish: Int, after_portions: Int }
 data Order { after: Duration, dish: Int }
 data Pot { after: Duration, shelf: Int, makes: Need }
 
-// A dish's need of an item. The advice forecasts twice for each dish, so the loop goes by
-// positions, which is many times faster than going by names.
+// A dish's need of an item. Choosing a withdrawal takes two forecasts for each dish, so the loop
+// goes by positions, which is many times faster than going by names.
 data Draw { dish: Int, shelf: Int, need: Need, is_withdrawn: Bool }
 
 // `draws` is sorted by need, and the amount is enough for the first `covered` of them.
@@ -137,7 +137,7 @@ pub fn Prospect.predict(self, withdrawal: Withdrawal? = none) -> Forecast {
 
 // Supposes that one more pot of a timed batch is started, ahead of any order at that moment. It's
 // none if the ingredients wouldn't be free then.
-pub fn Prospect.predict_with_pot(self, item: Str, after: Duration) -> Forecast? {
+pub fn Prospect.predict_if_cooked(self, item: Str, after: Duration) -> Forecast? {
   batch = try @menu.items.get(item)?.batch
   pot = Pot {
     after: after + try batch.cooking?.time,
@@ -145,25 +145,13 @@ pub fn Prospect.predict_with_pot(self, item: Str, after: Duration) -> Forecast? 
     makes: batch.makes,
   }
 
-  @predict_with_start(batch.needs, after, @pots + [pot])
+  Run(self, @pots + [pot], none).finish_after_using(batch.needs, after)
 }
 
 // Supposes that a pot is started now and scrapped at once, so it only uses its ingredients.
-pub fn Prospect.predict_with_scrapped_pot(self, item: Str) -> Forecast? {
-  @predict_with_start(try @menu.items.get(item)?.batch?.needs, 0s, @pots)
-}
-
-fn Prospect.predict_with_start(self, needs: Needs, after: Duration, pots: [Pot]) -> Forecast? {
-  var run = Run(self, pots, none)
-  run.play_until(after)
-  for used, need in needs {
-    edit shelf = run.shelves[shelf_of(@menu, used)]
-    if need > shelf.amount { return none }
-    shelf.amount -= need
-    shelf.note_sell_outs(edit run.dishes, after)
-  }
-
-  run.finish()
+pub fn Prospect.predict_if_scrapped(self, item: Str) -> Forecast? {
+  needs = try @menu.items.get(item)?.batch?.needs
+  Run(self, @pots, none).finish_after_using(needs, 0s)
 }
 
 // Each dish's orders are evenly spaced. In a tie, the dish that's higher on the menu goes first.
@@ -258,6 +246,19 @@ fn Run.finish(take self) -> Forecast {
     too_low: Map.of_pairs(@shelves.filter_map(shelf => (shelf.item, try shelf.too_low))),
     leftovers: Stock { amounts: Map.of(@shelves, shelf => (shelf.item, shelf.amount)) },
   }
+}
+
+// Takes the needs off the shelves at that time. It's none if they aren't free then.
+fn Run.finish_after_using(take self, needs: Needs, after: Duration) -> Forecast? {
+  @play_until(after)
+  for used, need in needs {
+    edit shelf = @shelves[shelf_of(@prospect.menu, used)]
+    if need > shelf.amount { return none }
+    shelf.amount -= need
+    shelf.note_sell_outs(edit @dishes, after)
+  }
+
+  @finish()
 }
 
 // Takes or loses each order that comes before the one at position `end`.

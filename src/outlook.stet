@@ -1,10 +1,10 @@
 // All that the screen predicts. It's worked out once for each refresh, and not for each frame.
 import time { TimeOfDay }
 import zone { LocalTime, Zone }
-import ./advice { Advice }
 import ./evening { Evening }
 import ./forecast { Forecast, Pace, Prospect }
 import ./pot_advice { PotAdvice }
+import ./withdrawal_advice { WithdrawalAdvice }
 
 // A sell-out this soon after closing is still shown, since it's a near thing.
 const overtime = 2h
@@ -34,8 +34,8 @@ pub data Outlook {
   pace: Pace,
   until_closing: Forecast,
   with_overtime: Forecast,
-  // The dish to withdraw and the pot to start. Each one's gain is worked out without the other.
-  suggestion: Advice?,
+  // The two suggestions. Each one's gain is worked out without the other.
+  dish_to_withdraw: WithdrawalAdvice?,
   pot_to_start: PotAdvice?,
   // These are positions among the evening's tickets.
   short_orders: Set<Int>,
@@ -44,8 +44,8 @@ pub data Outlook {
 // `began` is the time of the evening's first event, which a till with a wrong clock may have put in
 // the future.
 pub fn Outlook.new(tonight: Evening, hours: Hours, began: Moment?, now: Moment) -> Outlook {
-  // **The suggestion pays off by closing,** at the pace that's shown, and not only in overtime.
-  claim if result.suggestion is some(given) {
+  // **The withdrawal pays off by closing,** at the pace that's shown, and not only in overtime.
+  claim if result.dish_to_withdraw is some(given) {
     given.is_sound(Prospect(tonight, result.pace, now, max(result.closing - now, 0s)))
   }
 
@@ -56,7 +56,7 @@ pub fn Outlook.new(tonight: Evening, hours: Hours, began: Moment?, now: Moment) 
   }
 
   // **No dish is withdrawn while a pot that it needs is worth starting,** shown or not.
-  claim if result.suggestion is some(given) {
+  claim if result.dish_to_withdraw is some(given) {
     prospect = Prospect(tonight, result.pace, now, max(result.closing - now, 0s))
     every item, _ in tonight.menu.dishes[given.dish].needs {
       not pot_advice.is_worth_starting(prospect, tonight.larder.free, item)
@@ -70,7 +70,7 @@ pub fn Outlook.new(tonight: Evening, hours: Hours, began: Moment?, now: Moment) 
   until_closing = prospect.predict()
   with_overtime = Prospect(tonight, pace, now, remaining + overtime).predict()
   pots = pot_advice.worth_starting(prospect, tonight.larder.free)
-  suggestion = advice.best(prospect, pots.map(pot => pot.item))
+  dish_to_withdraw = withdrawal_advice.best(prospect, pots.map(pot => pot.item))
   pot_to_start = pot_advice.most_urgent(pots)
   short_orders = tonight.short_orders()
   Outlook {
@@ -79,7 +79,7 @@ pub fn Outlook.new(tonight: Evening, hours: Hours, began: Moment?, now: Moment) 
     pace,
     until_closing,
     with_overtime,
-    suggestion,
+    dish_to_withdraw,
     pot_to_start,
     short_orders,
   }

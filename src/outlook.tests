@@ -76,7 +76,7 @@ test "in a drawn kitchen, the suggestion pays off by closing at the pace of real
   service = plain_service(edit rng, has_times: false)
   outlook = outlook_for(service)
   expect outlook.until_closing.dishes.map(outcome => outcome.sold) == service.play().sold
-  if outlook.suggestion is some(given) { service.expect_to_pay_off(given) }
+  if outlook.dish_to_withdraw is some(given) { service.expect_to_pay_off(given) }
 }
 
 test "in a drawn kitchen, a withdrawal is the best of the dishes that no pot would help" (
@@ -85,13 +85,13 @@ test "in a drawn kitchen, a withdrawal is the best of the dishes that no pot wou
   var rng = random.new(seed)
   service = plain_service(edit rng, has_times: true)
   pots = service.kitchen.all(:batch).filter(batch => service.worthwhile_gain(batch) is not none)
-  suggestion = outlook_for(service).suggestion
-  if suggestion is some(given) { service.expect_to_pay_off(given) }
+  withdrawal = outlook_for(service).dish_to_withdraw
+  if withdrawal is some(given) { service.expect_to_pay_off(given) }
   for dish in 0..service.orders.size {
     if pots.any(batch => service.needs(dish)[batch] > 0) {
-      expect suggestion?.dish != service.name(dish)
+      expect withdrawal?.dish != service.name(dish)
     } else if service.clear_gain(dish) is some(gain) {
-      expect i128(gain) <= (suggestion?.gain_in_cents else 0)
+      expect i128(gain) <= (withdrawal?.gain_in_cents else 0)
     }
   }
 }

@@ -1,8 +1,8 @@
 // Chooses a pot to start, by forecasting the rest of the evening with one more of each in turn.
-import ./advice { gain }
 import ./forecast { Forecast, Prospect }
 import ./menu { Menu }
 import ./stock { Stock }
+import ./withdrawal_advice { gain }
 
 pub data PotAdvice {
   item: Text,
@@ -52,12 +52,12 @@ fn weigh(prospect: Prospect, free: Stock, unchanged: Forecast, item: Text) -> Po
   cooking = try batch.cooking
   if free.limit(batch.needs).portions == 0 { return none }
 
-  at_once = try prospect.predict_with_pot(item, 0s)
+  at_once = try prospect.predict_if_cooked(item, 0s)
   gain_in_cents = extra_cents(prospect.menu, unchanged, at_once)
   if gain_in_cents <= i128(cooking.cost.units) { return none }
 
   // Just using up a poor earner's ingredients can be a gain, but that's no reason to cook.
-  scrapped = try prospect.predict_with_scrapped_pot(item)
+  scrapped = try prospect.predict_if_scrapped(item)
   if extra_cents(prospect.menu, scrapped, at_once) <= i128(cooking.cost.units) { return none }
 
   start_now = PotAdvice { item, after: 0s, gain_in_cents }
@@ -65,7 +65,7 @@ fn weigh(prospect: Prospect, free: Stock, unchanged: Forecast, item: Text) -> Po
   after = (prospect.now + too_low - cooking.time).round_down(1m) - prospect.now
   if after <= 0s { return start_now }
 
-  later = prospect.predict_with_pot(item, after) else return start_now
+  later = prospect.predict_if_cooked(item, after) else return start_now
   if extra_cents(prospect.menu, unchanged, later) < gain_in_cents { return start_now }
   PotAdvice { item, after, gain_in_cents }
 }
@@ -90,16 +90,16 @@ pub spec fn is_worth_starting(prospect: Prospect, free: Stock, item: Text) -> Bo
   batch = menu.items.get(item)?.batch else return false
   cooking = batch.cooking else return false
   if not free.covers(batch.needs, 1) { return false }
-  at_once = prospect.predict_with_pot(item, 0s) else return false
-  scrapped = prospect.predict_with_scrapped_pot(item) else return false
+  at_once = prospect.predict_if_cooked(item, 0s) else return false
+  scrapped = prospect.predict_if_scrapped(item) else return false
   gain(menu, prospect.predict(), at_once, menu.dishes.size) > cooking.cost.units
     and gain(menu, scrapped, at_once, menu.dishes.size) > cooking.cost.units
 }
 
 pub spec fn PotAdvice.is_sound(self, prospect: Prospect, free: Stock) -> Bool {
   menu = prospect.menu
-  at_once = prospect.predict_with_pot(@item, 0s) else return false
-  as_told = prospect.predict_with_pot(@item, @after) else return false
+  at_once = prospect.predict_if_cooked(@item, 0s) else return false
+  as_told = prospect.predict_if_cooked(@item, @after) else return false
   @after >= 0s
     and is_worth_starting(prospect, free, @item)
     and @gain_in_cents == gain(menu, prospect.predict(), at_once, menu.dishes.size)

@@ -1,7 +1,6 @@
 // What the screen shows, and what each key does.
 import extra/term_ui as ui
 import extra/tui { Style }
-import ./advice { Advice }
 import ./app { App }
 import ./dialogs
 import ./layout { max_start_rows, max_withdrawal_rows }
@@ -9,6 +8,7 @@ import ./pot_advice { PotAdvice }
 import ./styles { alarm, caution, good, muted, plain, strong }
 import ./till_watch { time_to_finish_line }
 import ./warnings
+import ./withdrawal_advice { WithdrawalAdvice }
 
 pub const refresh_interval = 500ms
 const notice_time = 8s
@@ -61,14 +61,14 @@ fn panels(edit app: App, screen_rows: Size, room: Size) {
   contents = layout.Contents {
     dishes: app.tonight().menu.dishes.size,
     has_start: app.outlook.pot_to_start is not none,
-    has_withdrawal: app.outlook.suggestion is not none,
+    has_withdrawal: app.outlook.dish_to_withdraw is not none,
   }
 
   heights = layout.heights(contents, screen_rows, room)
   ui.panel("Dishes", height: :fixed(heights.dishes), padding: (1, 0), () => dish_table(edit app))
   ui.column(height: :at_most(heights.suggestions), padding: (1, 0), () => {
     if app.outlook.pot_to_start is some(suggested) { start_suggestion(app, suggested) }
-    if app.outlook.suggestion is some(suggested) { withdrawal_suggestion(suggested) }
+    if app.outlook.dish_to_withdraw is some(suggested) { withdrawal_suggestion(suggested) }
   })
 
   has_pots = not app.tonight().stove.is_empty()
@@ -201,7 +201,7 @@ fn start_suggestion(app: App, suggested: PotAdvice) {
   })
 }
 
-fn withdrawal_suggestion(suggested: Advice) {
+fn withdrawal_suggestion(suggested: WithdrawalAdvice) {
   when = if suggested.after_portions == 0 { "now" } else { "after {suggested.after_portions} more" }
   gain = money(suggested.gain_in_cents)
   dishes = suggested.extra_portions.map(((dish, extra)) => "{extra} {dish}").join(", ")

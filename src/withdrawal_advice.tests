@@ -5,17 +5,17 @@ import ./quantity { Amount, Thousandths }
 import ./samples { clock, evening_after, grams, milliliters, pace_of, small_kitchen, timed_kitchen }
 
 // `orders` are of Soup, Risotto and Steak, in each of the next two hours.
-fn advice_in(tonight: Evening, orders: [Int]) -> Advice? {
+fn advice_in(tonight: Evening, orders: [Int]) -> WithdrawalAdvice? {
   best(Prospect(tonight, pace_of(1h, orders), clock("19:00"), 2h), [])
 }
 
-fn advice_with(broth: Amount, orders: [Int], kitchen: Str = small_kitchen) -> Advice? {
+fn advice_with(broth: Amount, orders: [Int], kitchen: Str = small_kitchen) -> WithdrawalAdvice? {
   advice_in(evening_after([:recount("broth", milliliters(broth))], kitchen), orders)
 }
 
 test "the poor earner gives way" {
   // Left alone, 2 l makes 2 soups and 4 risottos, for 86.00. It could make 8 risottos, for 152.00.
-  expect advice_with(2000, [2, 4, 0]) == Advice {
+  expect advice_with(2000, [2, 4, 0]) == WithdrawalAdvice {
     dish: "Soup",
     after_portions: 0,
     saved_item: "broth",
@@ -25,7 +25,8 @@ test "the poor earner gives way" {
 }
 
 test "it stays on for as long as there's broth to spare" {
-  expect advice_with(3000, [2, 4, 0]) is some(Advice { dish: "Soup", after_portions: 2, .. })
+  expect advice_with(3000, [2, 4, 0])
+    is some(WithdrawalAdvice { dish: "Soup", after_portions: 2, .. })
 }
 
 test "what counts is the earnings from the scarce item, and not from a plate" {
@@ -51,7 +52,7 @@ test "a dish keeps only what's spare before a pot comes, however much is left ov
   kitchen = timed_kitchen.replace("makes 4 l", "makes 9 l").replace("price 6", "price 2")
   tonight = evening_after([:start("broth"), :recount("broth", milliliters(1500))], kitchen)
   expect advice_in(tonight, [4, 6, 0])
-    is some(Advice { dish: "Soup", after_portions: 1, saved_item: "broth", .. })
+    is some(WithdrawalAdvice { dish: "Soup", after_portions: 1, saved_item: "broth", .. })
 }
 
 test "an item is saved for a dish that first runs out of another, and comes back" {
@@ -61,7 +62,7 @@ test "an item is saved for a dish that first runs out of another, and comes back
     kitchen,
   )
   expect advice_in(tonight, [2, 4, 0])
-    is some(Advice { dish: "Soup", after_portions: 0, saved_item: "rice", .. })
+    is some(WithdrawalAdvice { dish: "Soup", after_portions: 0, saved_item: "rice", .. })
 }
 
 // Soup then loses 0.50 a bowl.
@@ -69,9 +70,9 @@ fn with_cheap_soup() -> Text { small_kitchen.replace("price 6", "price 0.50") }
 
 test "a dish that loses money gives way, but keeps what no other dish would use" {
   expect advice_with(2000, [2, 4, 0], with_cheap_soup())
-    is some(Advice { dish: "Soup", after_portions: 0, gain_in_cents: 7700, .. })
+    is some(WithdrawalAdvice { dish: "Soup", after_portions: 0, gain_in_cents: 7700, .. })
   expect advice_with(3000, [2, 4, 0], with_cheap_soup())
-    is some(Advice { dish: "Soup", after_portions: 2, .. })
+    is some(WithdrawalAdvice { dish: "Soup", after_portions: 2, .. })
 }
 
 test "a loss alone is no reason to withdraw a dish, and nothing is saved for one" {
@@ -122,7 +123,7 @@ test "following the advice earns what it says, and no less than pulling any dish
   for dish in ["Soup", "Risotto", "Steak"] { expect play(tonight, orders, dish) <= advised }
 }
 
-fn advice_for(service: Service) -> Advice? { best(service.prospect(), []) }
+fn advice_for(service: Service) -> WithdrawalAdvice? { best(service.prospect(), []) }
 
 test "in a drawn kitchen, the advice comes true, and no other dish would gain more" (seed: u64) {
   var rng = random.new(seed)

@@ -2,7 +2,7 @@
 import ./forecast { Forecast, Prospect, Withdrawal }
 import ./menu { Menu }
 
-pub data Advice {
+pub data WithdrawalAdvice {
   dish: Text,
   // This many can still be sold without costing another dish a portion.
   after_portions: Int,
@@ -13,7 +13,7 @@ pub data Advice {
 }
 
 // A dish is left on if it needs one of `items_to_start`, since a pot is the better answer.
-pub fn best(prospect: Prospect, items_to_start: [Text]) -> Advice? {
+pub fn best(prospect: Prospect, items_to_start: [Text]) -> WithdrawalAdvice? {
   // **Following the advice saves the item that it names, and earns what it says,** by the forecast.
   claim if result is some(advice) { advice.is_sound(prospect) }
   claim if result is some(advice) { advice.needs_none_of(prospect.menu, items_to_start) }
@@ -21,7 +21,7 @@ pub fn best(prospect: Prospect, items_to_start: [Text]) -> Advice? {
   unchanged = prospect.predict()
   if unchanged.dishes.all(outcome => outcome.lacked.is_empty()) { return none }
 
-  var options = List<Advice>()
+  var options = List<WithdrawalAdvice>()
   for dish, outcome in unchanged.dishes {
     invariant every option in options { option.is_sound(prospect) }
     invariant every option in options { option.needs_none_of(prospect.menu, items_to_start) }
@@ -56,7 +56,12 @@ fn spare_portions(prospect: Prospect, dish: Int, unchanged: Forecast) -> Int {
 }
 
 // Returns none unless the withdrawal earns more, and saves an item for a dish that makes money.
-fn weigh(menu: Menu, withdrawal: Withdrawal, unchanged: Forecast, changed: Forecast) -> Advice? {
+fn weigh(
+  menu: Menu,
+  withdrawal: Withdrawal,
+  unchanged: Forecast,
+  changed: Forecast,
+) -> WithdrawalAdvice? {
   proved require unchanged.dishes.size == menu.dishes.size
   claim if result is some(advice) {
     advice.pays_off(menu, unchanged, changed)
@@ -86,7 +91,7 @@ fn weigh(menu: Menu, withdrawal: Withdrawal, unchanged: Forecast, changed: Forec
 
   if gain_in_cents <= 0 { return none }
   saved = try helped.entry_list().max_by(entry => entry.value.sum(((_, extra)) => extra))
-  Advice {
+  WithdrawalAdvice {
     dish: menu.dishes.key_at(withdrawal.dish),
     after_portions: withdrawal.after_portions,
     saved_item: saved.key,
@@ -97,7 +102,7 @@ fn weigh(menu: Menu, withdrawal: Withdrawal, unchanged: Forecast, changed: Forec
 
 // The rest of this file is the words of the claims above.
 
-pub spec fn Advice.is_sound(self, prospect: Prospect) -> Bool {
+pub spec fn WithdrawalAdvice.is_sound(self, prospect: Prospect) -> Bool {
   dish = prospect.menu.dishes.position(@dish) else return false
   @pays_off(
     prospect.menu,
@@ -106,12 +111,17 @@ pub spec fn Advice.is_sound(self, prospect: Prospect) -> Bool {
   )
 }
 
-spec fn Advice.needs_none_of(self, menu: Menu, items: [Text]) -> Bool {
+spec fn WithdrawalAdvice.needs_none_of(self, menu: Menu, items: [Text]) -> Bool {
   menu.dishes.get(@dish) is some(withdrawn)
     and every item in items { not withdrawn.needs.has(item) }
 }
 
-spec fn Advice.pays_off(self, menu: Menu, unchanged: Forecast, changed: Forecast) -> Bool {
+spec fn WithdrawalAdvice.pays_off(
+  self,
+  menu: Menu,
+  unchanged: Forecast,
+  changed: Forecast,
+) -> Bool {
   @gain_in_cents > 0
     and @gain_in_cents == gain(menu, unchanged, changed, menu.dishes.size)
     and menu.dishes.get(@dish) is some(withdrawn)
