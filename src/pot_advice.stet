@@ -1,8 +1,7 @@
 // Chooses a pot to start, by forecasting the rest of the evening with one more of each in turn.
+import ./earnings { extra_cents, gain }
 import ./forecast { Forecast, Prospect }
-import ./menu { Menu }
 import ./stock { Stock }
-import ./withdrawal_advice { gain }
 
 pub data PotAdvice {
   item: Text,
@@ -68,20 +67,6 @@ fn weigh(prospect: Prospect, free: Stock, unchanged: Forecast, item: Text) -> Po
   later = prospect.predict_if_cooked(item, after) else return start_now
   if extra_cents(prospect.menu, unchanged, later) < gain_in_cents { return start_now }
   PotAdvice { item, after, gain_in_cents }
-}
-
-fn extra_cents(menu: Menu, unchanged: Forecast, changed: Forecast) -> i128 {
-  claim result == gain(menu, unchanged, changed, menu.dishes.size)
-
-  var cents = i128(0)
-  for dish in 0..menu.dishes.size {
-    invariant cents == gain(menu, unchanged, changed, dish)
-
-    extra = changed.dishes[dish].sold - unchanged.dishes[dish].sold
-    cents += i128(extra) * i128(menu.dishes.value_at(dish).earns().units)
-  }
-
-  cents
 }
 
 // The ingredients are free, and they cost less than both the pot's gain and its own food's.

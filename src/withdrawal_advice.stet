@@ -1,4 +1,5 @@
 // Chooses a dish to withdraw, by forecasting the rest of the evening without each one in turn.
+import ./earnings { extra_cents, extra_sold, gain, margin }
 import ./forecast { Forecast, Prospect, Withdrawal }
 import ./menu { Menu }
 
@@ -69,9 +70,11 @@ fn weigh(
       and advice.after_portions == withdrawal.after_portions
   }
 
-  var gain_in_cents = i128(0), helped = Map<Text, List<(Text, Int)>>()
+  gain_in_cents = extra_cents(menu, unchanged, changed)
+  if gain_in_cents <= 0 { return none }
+
+  var helped = Map<Text, List<(Text, Int)>>()
   for dish, before in unchanged.dishes {
-    invariant gain_in_cents == gain(menu, unchanged, changed, dish)
     invariant every item, _ in helped {
       0 <= withdrawal.dish < menu.dishes.size
         and menu.dishes.value_at(withdrawal.dish).needs.has(item)
@@ -79,9 +82,7 @@ fn weigh(
     }
 
     extra = changed.dishes[dish].sold - before.sold
-    earns = menu.dishes.value_at(dish).earns()
-    gain_in_cents += i128(extra) * i128(earns.units)
-    if extra <= 0 or earns <= 0 { continue }
+    if extra <= 0 or menu.dishes.value_at(dish).earns() <= 0 { continue }
     for scarce in before.lacked {
       if menu.dishes.value_at(withdrawal.dish).needs.has(scarce) {
         helped.get_or_insert(scarce, []).push((menu.dishes.key_at(dish), extra))
@@ -89,7 +90,6 @@ fn weigh(
     }
   }
 
-  if gain_in_cents <= 0 { return none }
   saved = try helped.entry_list().max_by(entry => entry.value.sum(((_, extra)) => extra))
   WithdrawalAdvice {
     dish: menu.dishes.key_at(withdrawal.dish),
@@ -129,11 +129,6 @@ spec fn WithdrawalAdvice.pays_off(
     and any dish in 0..menu.dishes.size { is_helped(menu, unchanged, changed, dish, @saved_item) }
 }
 
-// How many more cents the first `count` dishes earn in the changed forecast.
-pub spec fn gain(menu: Menu, unchanged: Forecast, changed: Forecast, count: Int) -> Int {
-  range_list(0, count).sum(dish => extra_sold(unchanged, changed, dish) * margin(menu, dish))
-}
-
 // The dish would have run out of the item, now sells more, and makes money.
 spec fn is_helped(
   menu: Menu,
@@ -146,13 +141,4 @@ spec fn is_helped(
     and before.lacked.has(item)
     and extra_sold(unchanged, changed, dish) > 0
     and margin(menu, dish) > 0
-}
-
-spec fn extra_sold(unchanged: Forecast, changed: Forecast, dish: Int) -> Int {
-  (changed.dishes.get(dish)?.sold else 0) - (unchanged.dishes.get(dish)?.sold else 0)
-}
-
-spec fn margin(menu: Menu, dish: Int) -> Int {
-  if dish < 0 or dish >= menu.dishes.size { return 0 }
-  menu.dishes.value_at(dish).price.units - menu.dishes.value_at(dish).cost.units
 }
