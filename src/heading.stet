@@ -71,8 +71,10 @@ pub fn is_commented_heading(comment: Str) -> Bool {
 
   var is_in_word = false
   for (at, char) in unicode.char_indices(comment) {
-    if not is_in_word and Heading.of(comment[at..]).is_more_than_a_note() { return true }
-    is_in_word = unicode.is_letter(char)
+    is_letter = unicode.is_letter(char)
+    begins_word = is_letter and not is_in_word
+    if begins_word and Heading.of(comment[at..]).is_more_than_a_note() { return true }
+    is_in_word = is_letter
   }
 
   false
