@@ -1,5 +1,6 @@
 // The rest of an evening in a drawn kitchen, played out one order at a time. It's the plain model
-// of the forecast, and is what the advice is judged by. Dishes are known by their menu positions.
+// of the forecast, and is what both suggestions are judged by. Dishes are known by their menu
+// positions.
 import random { Rng }
 import ./drawn_kitchen { Kitchen, take_from }
 import ./evening { Evening }

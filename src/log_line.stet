@@ -4,7 +4,8 @@ import ./evening { Action }
 import ./menu { Menu }
 import ./quantity { Quantity }
 
-// This ends a line that a crash left unfinished, so that "cancel 12" can't be read as "cancel 1".
+// A screen ends a line that it finds unfinished with this, so that "cancel 12" can't be read as
+// "cancel 1".
 pub const cut_short_mark = " [cut short]"
 
 pub data Event { at: Moment, action: Action }

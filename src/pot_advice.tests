@@ -94,7 +94,8 @@ fn advice_for(service: Service) -> PotAdvice? {
   most_urgent(worth_starting(service.prospect(), service.evening().larder.free))
 }
 
-// Follows the ticket's words, for one batch. Drawn evenings are forecast from a whole minute.
+// The advice for one batch, found by putting off its start a minute at a time. Drawn evenings are
+// forecast from a whole minute.
 fn model_advice(service: Service, batch: Int) -> PotAdvice? {
   minutes = try service.kitchen.entries[batch].minutes
   gain_now = try service.worthwhile_gain(batch)

@@ -1,4 +1,5 @@
-// What's on hand, and the only arithmetic that changes it.
+// An amount of each item, and how many times that lets a recipe be made. The larder keeps three of
+// these in step.
 import ./quantity { Amount }
 
 pub type Need = Amount where it > 0

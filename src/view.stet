@@ -1,4 +1,4 @@
-// What the screen shows, and what each key does.
+// What the screen shows, and what each key does while no box is open.
 import extra/term_ui as ui
 import extra/tui { Style }
 import ./app { App }
