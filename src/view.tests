@@ -1,7 +1,7 @@
 import io
 import system { FakeDisk }
 import ./log_writers { LogEdits, edit_log, till_logs }
-import ./samples { bistro, small_kitchen, timed_kitchen }
+import ./samples { bistro, clock, small_kitchen, timed_kitchen }
 import ./screen { Screen, down, end, escape, four_soups_waiting, to_orders }
 
 with Fs, Disk, FileInfo, FileControl = FakeDisk.new()
@@ -130,6 +130,22 @@ test "after any keys, on a screen of any size, a restart finds the same evening"
   var screen = Screen(kitchen, (Int(columns), Int(rows) / 4))
   for choice in choices { screen.press(keys[Int(choice) % keys.size]) }
   expect Screen(kitchen).app.tonight() == screen.app.tonight()
+}
+
+test "the README's first evening goes as it says, at any hour" {
+  time_to_go = each(1s, 1h, 2h, 2h + 30m, 3h + 30m, 12h, 24h - 1s)
+  var screen = Screen(bistro, now: clock("22:30") - time_to_go)
+  expect screen.shows("Mushroom risotto 30 stock")
+  screen.press("115")
+  for text in ["Onion soup 23 stock", "Mushroom risotto 27 stock", "│ stock 8.3 l", "k3 Sole"] {
+    expect screen.shows(text)
+  }
+
+  expect if time_to_go > 2h { screen.shows("▶ Start stock") } else { not screen.shows("▶") }
+  screen.press("cx\r")
+  expect screen.shows("Order k1 is canceled.") and screen.shows("Onion soup 23 stock")
+  screen.press("x\r")
+  expect screen.shows("Order k2 is canceled.") and screen.shows("Onion soup 24 stock")
 }
 
 // The selected order
